@@ -1,0 +1,38 @@
+// club-keys --listen HOST:PORT [--data DIR]
+//
+// A console that finds which of a club's accounts would be lost at graduation, and guides their
+// handover. README.md lists the commands.
+import cli
+import net
+import system
+import tasks
+import server/listener
+import server/saved_state
+import ./state { database }
+import ./talk
+
+data Options is cli.Cli {
+  listen: net.Address,  // where maintainers connect
+  data: cli.File?,      // the folder that holds the club (data by default)
+}
+
+fn serve(address: net.Address) {
+  has_listened = listener.serve(
+    address.host,
+    address.port,
+    talk.options,
+    port => Console.line("listening on {address.line_with_port(port)}"),
+    connection => talk.handle_connection(edit connection),
+    talk.send_goodbye,
+  )
+  if not has_listened { tasks.quit(1) }
+}
+
+fn main() {
+  system.private_file_modes()  // The data shows where the club is weakest.
+  options = cli.read<Options>("club-keys")
+  folder: Path = options.data?.path() else "data"
+  with saved_state.Store = database.open_in(folder) {
+    database.upkeep().run(() => serve(options.listen))
+  }
+}

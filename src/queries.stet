@@ -1,0 +1,15 @@
+// Answers the requests that only read the club.
+import ./club { Club }
+import ./protocol { Query, Reply }
+
+pub fn run(club: Club, query: Query) -> Reply {
+  match query {
+    :show => show(club)
+  }
+}
+
+// Lists the club as the commands that would describe it again.
+fn show(club: Club) -> Reply {
+  lines = club.members.map((name, _) => "member {name}")
+  Reply { lines, summary: club.members.size.with_noun("member", "members") }
+}

@@ -1,0 +1,29 @@
+// The saved club. The rules work on a whole Club, and only the rows that changed are written.
+import server/saved_state
+import server/store
+import ./club { Club, Standing }
+import ./names { Name }
+
+pub type State { members: store.Table<Name, Standing> = store.Table() }
+
+pub State is store.Tables
+
+pub State is saved_state.Stored {
+  // The rules are on Club, whose methods are the only way to change one.
+  fn rules(_before: State, _after: State, edit _tx: saved_state.Tx) {}
+}
+
+pub const database = saved_state.Database<State>.new()
+
+pub fn State.club(self) -> Club { Club(@members.all().to_map()) }
+
+// Saves nothing if `change` fails.
+pub fn State.edit_club<T: Owned, E>(edit self, change: fn(edit Club) -> T fails E) -> T {
+  var club = @club()
+  outcome = change(edit club)
+  for name, standing in club.members {
+    if @members.get(name) != standing { @members.put(name, standing) }
+  }
+
+  outcome
+}
