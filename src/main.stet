@@ -1,4 +1,4 @@
-// club-keys --listen HOST:PORT [--data DIR]
+// TOKENS=NAME:TOKEN,… club-keys --listen HOST:PORT [--data DIR]
 //
 // A console that finds which of a club's accounts would be lost at graduation, and guides their
 // handover. README.md lists the commands.
@@ -6,7 +6,9 @@ import cli
 import net
 import system
 import tasks
+import server/config
 import server/listener
+import server/rate
 import server/saved_state
 import ./state { database }
 import ./talk
@@ -16,13 +18,13 @@ data Options is cli.Cli {
   data: cli.File?,      // the folder that holds the club (data by default)
 }
 
-fn serve(address: net.Address) {
+fn serve(address: net.Address, tokens: config.Tokens) {
   has_listened = listener.serve(
     address.host,
     address.port,
     talk.options,
     port => Console.line("listening on {address.line_with_port(port)}"),
-    connection => talk.handle_connection(edit connection),
+    connection => talk.handle_connection(edit connection, tokens),
     talk.send_goodbye,
   )
   if not has_listened { tasks.quit(1) }
@@ -31,8 +33,9 @@ fn serve(address: net.Address) {
 fn main() {
   system.private_file_modes()  // The data shows where the club is weakest.
   options = cli.read<Options>("club-keys")
+  tokens = config.tokens_from_env("TOKENS")
   folder: Path = options.data?.path() else "data"
-  with saved_state.Store = database.open_in(folder) {
-    database.upkeep().run(() => serve(options.listen))
+  with saved_state.Store = database.open_in(folder), rate.Rates = rate.Meter.new() {
+    database.upkeep().run(() => serve(options.listen, tokens))
   }
 }

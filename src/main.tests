@@ -1,10 +1,28 @@
 // These tests run the real main on a simulated network, disk and clock.
-import server/scenarios { power_loss, set_disk_fault, start, write_bytes }
+import server/scenarios { close, power_loss, set_disk_fault, start, wait, write_bytes }
 
 with scenarios
 
+const people: List<Text> = ["ana", "ben", "cleo", "dev"]
+
+fn token_of(person: Str) -> Text { "token-for-tests-{person}" }
+
+// Each person starts out signed in, on a connection that has their name.
 fn with_server(scenario: fn()) {
-  scenarios.run(main, settings: ["--listen", "127.0.0.1:8090"], scenario)
+  tokens = people.map(person => "{person}:{token_of(person)}").join(",")
+  scenarios.run(main, settings: ["--listen", "127.0.0.1:8090", "TOKENS={tokens}"], () => {
+    for person in people { sign_in(person) }
+    scenario()
+  })
+}
+
+fn sign_in(person: Str) {
+  expect send(person, "login {token_of(person)}").contains("\nok hello {person}.")
+}
+
+fn reconnect(person: Str) {
+  close(person)
+  sign_in(person)
 }
 
 // Sends a line on the named connection, which stays open. Returns the reply, which is empty if
@@ -15,10 +33,11 @@ fn send(connection: Str, line: Str) -> Text {
 
 test "what was noted survives a power failure" {
   with_server(() => {
-    expect send("before", "member Ben ana ben") == "ok noted"
+    expect send("ana", "member Ben ana ben") == "ok noted"
     power_loss()
     start([])
-    expect send("after", "show") == "  member ana\n  member ben\nok 2 members"
+    reconnect("ana")
+    expect send("ana", "show") == "  member ana\n  member ben\nok 2 members"
   })
 }
 
@@ -35,5 +54,29 @@ test "a command that's refused partway changes nothing" {
     crowd = List.filled_by(501, i => "m{i}").join(" ")
     expect send("ana", "member {crowd}") == "error there's room for only 500 members"
     expect send("ana", "show") == "ok 0 members"
+  })
+}
+
+test "without the right token the connection is closed, and no later line runs" {
+  with_server(() => {
+    (line, reason) = each(
+      ("show", "the first line has to be: login TOKEN"),
+      ("member eve", "the first line has to be: login TOKEN"),
+      ("login ana", "that isn't anyone's token"),
+    )
+    reply = write_bytes("eve", "{line}\nlogin {token_of("ana")}\nmember eve\n", 1s)
+    expect reply.bytes().utf8_lossy().lines()[1..] == ["error {reason}"]
+    expect reply.is_closed()
+    expect send("ana", "show") == "ok 0 members"
+  })
+}
+
+test "a maintainer can mistype, pause, ask for help and leave" {
+  with_server(() => {
+    expect send("ana", "\r\nshwo\r") == "error that isn't a command, but help lists them"
+    wait(5m)
+    expect send("ana", "HELP").ends_with("Leave with quit.\nok help")
+    reply = write_bytes("ana", "quit\n", 1s)
+    expect reply.bytes() == "ok goodbye\n" and reply.is_closed()
   })
 }

@@ -4,6 +4,7 @@ import ./protocol { Query, Reply }
 
 pub fn run(club: Club, query: Query) -> Reply {
   match query {
+    :help => Reply { lines: protocol.help.lines().map(line => "{line}"), summary: "help" }
     :show => show(club)
   }
 }

@@ -1,15 +1,20 @@
 // Handles one connection. A change gets its reply only once it's on disk.
 import error
 import net
+import server/auth_throttle
+import server/config
 import server/listener
 import server/rules
 import ./commands
+import ./names { Name }
 import ./protocol { Reply, error_line }
 import ./queries
 import ./refusal { Refusal }
 import ./state { database }
 
 const max_line_size = 64 << 10  // A line has room to name every member.
+const max_login_size = 1 << 10
+const signed_in_idle_timeout = 1h  // People leave the console open while they try an account.
 
 pub const options: listener.Options = listener.Options {
   request_read_timeout: 30s,
@@ -18,20 +23,44 @@ pub const options: listener.Options = listener.Options {
   memory_per_connection: 2 * max_line_size,
 }
 
-pub fn handle_connection(edit connection: listener.Connection) {
+pub fn handle_connection(edit connection: listener.Connection, tokens: config.Tokens) {
+  connection.send("ok Club Keys Before Graduation. Begin with: login TOKEN\n")
+  user = sign_in(edit connection, tokens) catch Refusal(reason) {
+    // The client may be speaking another protocol, so its later lines mustn't run.
+    return connection.send(error_line(reason.explain()))
+  }
+
+  connection.idle_timeout = signed_in_idle_timeout
+  connection.send("ok hello {user}. Type help to see the commands\n")
   loop {
-    connection.mark_idle()  // A shutdown doesn't wait for a connection that is between requests.
-    line = connection.read_line(max_line_size).utf8_lossy()
+    line = next_line(edit connection, max_line_size)
+    if line.is_blank() { continue }
+    if line.trim().equals_no_case_ascii("quit") { return connection.send("ok goodbye\n") }
     reply = respond(line).to_wire() catch e {
       match e {
-        // The client may be speaking another protocol, so its later lines mustn't run.
-        Refusal(:unknown_command) => return connection.send(error_line("that isn't a command"))
         Refusal(reason) => error_line(reason.explain())
         error.Error(failure) => report_unsaved(failure)
       }
     }
 
     connection.send(reply)
+  }
+}
+
+fn next_line(edit connection: listener.Connection, max_size: Int) -> Text {
+  connection.mark_idle()  // A shutdown doesn't wait for a connection that is between requests.
+  connection.read_line(max_size).utf8_lossy()
+}
+
+// Returns the name of the token's owner.
+fn sign_in(edit connection: listener.Connection, tokens: config.Tokens) -> Name {
+  line = next_line(edit connection, max_login_size)
+  [verb, token] = line.words().list() else fail Refusal.not_signed_in
+  if not verb.equals_no_case_ascii("login") { fail Refusal.not_signed_in }
+  match auth_throttle.verify_token_text(connection.socket, token, tokens) {
+    :valid(owner) => names.parse(owner) else fail Refusal.bad_name
+    :invalid => fail Refusal.wrong_token
+    :try_later => fail Refusal.too_many_tries
   }
 }
 

@@ -1,16 +1,20 @@
 #!/usr/bin/env python3
 """Drives the built server over real sockets. The runner sets PROGRAM and PORT."""
 import os
+import secrets
 import socket
 import subprocess
 
 PORT = int(os.environ["PORT"])
+TOKENS = {name: secrets.token_hex(16) for name in ["ana", "ben", "cleo", "dev"]}
 
 
 class Server:
     def __enter__(self):
         command = [os.environ["PROGRAM"], "--listen", f"127.0.0.1:{PORT}"]
-        self.process = subprocess.Popen(command, stdout=subprocess.PIPE)
+        tokens = ",".join(f"{name}:{token}" for name, token in TOKENS.items())
+        settings = {**os.environ, "TOKENS": tokens}
+        self.process = subprocess.Popen(command, env=settings, stdout=subprocess.PIPE)
         assert self.process.stdout.readline().startswith(b"listening"), "it didn't start"
         return self
 
@@ -20,9 +24,11 @@ class Server:
 
 
 class Console:
-    def __init__(self):
+    def __init__(self, name):
         self.socket = socket.create_connection(("127.0.0.1", PORT), timeout=60)
         self.replies = self.socket.makefile(encoding="utf-8")
+        self.read_reply()
+        self.ok(f"login {TOKENS[name]}")
 
     def read_reply(self):
         lines = [self.replies.readline().rstrip("\n")]
@@ -40,9 +46,9 @@ class Console:
 
 def survives_a_kill():
     with Server():
-        Console().ok("member ana")
+        Console("ana").ok("member ana")
     with Server() as server:
-        assert "  member ana" in Console().ok("show")
+        assert "  member ana" in Console("ana").ok("show")
         server.process.terminate()
         assert server.process.wait(10) == 0
 
