@@ -1,27 +1,97 @@
 // A club as its maintainers have described it. Only this module can change one.
+import ./accounts { Account, Recovery }
 import ./names { Name }
 import ./refusal { Refusal }
 
 const max_members = 500
+const max_accounts = 200
+const max_recoveries = 10
+const max_needs = 8
 
 pub type Standing = staying
 
-pub type Club { pub readonly members: Map<Name, Standing> = Map() }
+// A member and an account never share a name, so a recovery can name either.
+pub type Club {
+  pub readonly members: Map<Name, Standing>,
+  pub readonly accounts: Map<Name, Account>,
+}
 
-pub fn Club.new(take members: Map<Name, Standing>) -> Club { Club { members } }
+pub fn Club.new(take members: Map<Name, Standing>, take accounts: Map<Name, Account>) -> Club {
+  Club { members, accounts }
+}
+
+pub fn Club.account(self, name: Name) -> Account {
+  @accounts.get(name) else fail Refusal.not_an_account(name)
+}
+
+pub fn Club.check_member(self, name: Name) {
+  if not @members.has(name) { fail Refusal.not_a_member(name) }
+}
+
+// ## Describing
 
 // One thing that a maintainer can say about the club.
-pub type Fact = member(Name)
+pub type Fact =
+  | member(Name)
+  | account(Name)
+  | holds(member: Name, account: Name)
+  | recover(account: Name, needs: List<Name>)
 
 // Saying something twice does no harm, so a command whose reply was lost can be sent again.
 pub fn Club.describe(edit self, fact: Fact) {
   match fact {
     :member(name) => @add_member(name)
+    :account(name) => @add_account(name)
+    :holds(member, name) => @add_holder(member, name)
+    :recover(name, needs) => @add_recovery(name, needs)
   }
 }
 
 fn Club.add_member(edit self, name: Name) {
   if @members.has(name) { return }
+  if @accounts.has(name) { fail Refusal.already_an_account(name) }
   if @members.size >= max_members { fail Refusal.too_many(max_members, "members") }
   @members[name] = :staying
+}
+
+fn Club.add_account(edit self, name: Name) {
+  if @accounts.has(name) { return }
+  if @members.has(name) { fail Refusal.already_a_member(name) }
+  if @accounts.size >= max_accounts { fail Refusal.too_many(max_accounts, "accounts") }
+  @accounts[name] = Account {}
+}
+
+fn Club.add_holder(edit self, member: Name, name: Name) {
+  @check_member(member)
+  var account = @account(name)
+  account.holders.push_unique(member)
+  @accounts[name] = account
+}
+
+fn Club.add_recovery(edit self, name: Name, needs: [Name]) {
+  var account = @account(name)
+  account.recoveries.push_unique(@recovery_of(needs))
+  if account.recoveries.size > max_recoveries {
+    fail Refusal.too_many(max_recoveries, "recoveries of an account")
+  }
+
+  @accounts[name] = account
+}
+
+fn Club.recovery_of(self, needs: [Name]) -> Recovery {
+  distinct = Set.of(needs).keys().sorted()
+  if distinct.size > max_needs { fail Refusal.too_many(max_needs, "needs in a recovery") }
+
+  var members = List<Name>(), accounts = List<Name>()
+  for need in distinct {
+    if @accounts.has(need) {
+      accounts.push(need)
+    } else if @members.has(need) {
+      members.push(need)
+    } else {
+      fail Refusal.unknown_name(need)
+    }
+  }
+
+  Recovery { members, accounts }
 }

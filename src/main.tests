@@ -34,10 +34,21 @@ fn send(connection: Str, line: Str) -> Text {
 test "what was noted survives a power failure" {
   with_server(() => {
     expect send("ana", "member Ben ana ben") == "ok noted"
+    for line in ["account wiki", "holds ben wiki", "recover wiki with ben + ana"] {
+      expect send("ana", line) == "ok noted"
+    }
+
     power_loss()
     start([])
     reconnect("ana")
-    expect send("ana", "show") == "  member ana\n  member ben\nok 2 members"
+    expect send("ana", "show") == """
+        member ana
+        member ben
+        account wiki
+        holds ben wiki
+        recover wiki with ana + ben
+      ok 2 members, 1 account
+      """
   })
 }
 
@@ -45,7 +56,7 @@ test "a change that can't be saved says so, and isn't seen by later reads" {
   with_server(() => {
     set_disk_fault(:full)
     expect send("ana", "member ana") == "error that wasn't saved, so try again later"
-    expect send("ana", "show") == "ok 0 members"
+    expect send("ana", "show") == "ok 0 members, 0 accounts"
   })
 }
 
@@ -53,7 +64,7 @@ test "a command that's refused partway changes nothing" {
   with_server(() => {
     crowd = List.filled_by(501, i => "m{i}").join(" ")
     expect send("ana", "member {crowd}") == "error there's room for only 500 members"
-    expect send("ana", "show") == "ok 0 members"
+    expect send("ana", "show") == "ok 0 members, 0 accounts"
   })
 }
 
@@ -67,7 +78,7 @@ test "without the right token the connection is closed, and no later line runs" 
     reply = write_bytes("eve", "{line}\nlogin {token_of("ana")}\nmember eve\n", 1s)
     expect reply.bytes().utf8_lossy().lines()[1..] == ["error {reason}"]
     expect reply.is_closed()
-    expect send("ana", "show") == "ok 0 members"
+    expect send("ana", "show") == "ok 0 members, 0 accounts"
   })
 }
 
@@ -75,7 +86,7 @@ test "a maintainer can mistype, pause, ask for help and leave" {
   with_server(() => {
     expect send("ana", "\r\nshwo\r") == "error that isn't a command, but help lists them"
     wait(5m)
-    expect send("ana", "HELP").ends_with("Leave with quit.\nok help")
+    expect send("ana", "HELP").ends_with("\nok give names only, and never a password or a code")
     reply = write_bytes("ana", "quit\n", 1s)
     expect reply.bytes() == "ok goodbye\n" and reply.is_closed()
   })

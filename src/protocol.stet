@@ -7,12 +7,27 @@ pub type Query = help | show
 pub type Command = describe(List<Fact>)
 pub type Request = query(Query) | command(Command)
 
-pub const help = """
-  Describe the club. Give names only, and never a password or a code.
-    member NAME...               these people are in the club
-    show                         list all that has been described
-  Leave with quit.
-  """
+data Usage { form: Text, meaning: Text }
+
+const usages: List<Usage> = [
+  Usage { form: "member NAME...", meaning: "these people are in the club" },
+  Usage { form: "account NAME...", meaning: "the club has these accounts or credentials" },
+  Usage { form: "holds MEMBER ACCOUNT...", meaning: "this member can get into these alone" },
+  Usage {
+    form: "recover ACCOUNT with NAME + NAME...",
+    meaning: "these members and accounts, all together, can recover it",
+  },
+  Usage { form: "show", meaning: "list all that has been described" },
+  Usage { form: "help", meaning: "list these commands" },
+  Usage { form: "quit", meaning: "leave the console" },
+]
+
+pub fn help() -> Reply {
+  Reply {
+    lines: usages.map(usage => "{usage.form.pad_end(37)}{usage.meaning}"),
+    summary: "give names only, and never a password or a code",
+  }
+}
 
 pub fn parse(line: Str) -> Request fails Refusal {
   lowered = line.lower_ascii()
@@ -20,10 +35,34 @@ pub fn parse(line: Str) -> Request fails Refusal {
   match words {
     ["help"] => :query(:help)
     ["show"] => :query(:show)
-    ["member", _, ..] => :command(:describe(words[1..].map(word => Fact.member(name_of(word)))))
-    else => fail Refusal.unknown_command
+    else => :command(:describe(parse_facts(words)))
   }
 }
+
+fn parse_facts(words: [Str]) -> List<Fact> fails Refusal {
+  match words {
+    ["member", _, ..] => names_of(words[1..]).map(name => Fact.member(name))
+    ["account", _, ..] => names_of(words[1..]).map(name => Fact.account(name))
+    ["holds", member, _, ..] => names_of(words[2..]).map(name => Fact.holds(name_of(member), name))
+    ["recover", account, "with", ..] => {
+      // Without its plus signs, a list could be read as a choice.
+      needs = words[3..].join(" ")
+      parts = needs.split('+').map(part => part.trim())
+      if parts.any(part => part.is_empty() or part.has(' ')) { fail misuse_of(words) }
+      [:recover(name_of(account), names_of(parts))]
+    }
+    else => fail misuse_of(words)
+  }
+}
+
+fn misuse_of(words: [Str]) -> Refusal {
+  match usages.first_where(usage => usage.form.words().first() == words.first()) {
+    some(usage) => :usage(usage.form)
+    none => :unknown_command
+  }
+}
+
+fn names_of(words: [Str]) -> List<Name> { words.map(word => name_of(word)) }
 
 fn name_of(word: Str) -> Name { names.parse(word) else fail Refusal.bad_name }
 

@@ -1,12 +1,18 @@
 // Why a command was refused. A refused command changes nothing.
-import ./names { max_name_size }
+import ./names { Name, max_name_size }
 
 pub type Refusal =
   | not_signed_in
   | wrong_token
   | too_many_tries
   | unknown_command
+  | usage(Text)
   | bad_name
+  | not_a_member(Name)
+  | not_an_account(Name)
+  | unknown_name(Name)
+  | already_a_member(Name)
+  | already_an_account(Name)
   | too_many(limit: Int, things: Text)
 
 pub fn Refusal.explain(self) -> Text {
@@ -15,7 +21,13 @@ pub fn Refusal.explain(self) -> Text {
     :wrong_token => "that isn't anyone's token"
     :too_many_tries => "there have been too many wrong tokens, so try again later"
     :unknown_command => "that isn't a command, but help lists them"
+    :usage(form) => "write it as: {form}"
     :bad_name => "a name has at most {max_name_size} bytes, and no +, comma or control character"
+    :not_a_member(name) => "{name} isn't a member"
+    :not_an_account(name) => "{name} isn't an account"
+    :unknown_name(name) => "{name} isn't a member or an account"
+    :already_a_member(name) => "{name} is already a member"
+    :already_an_account(name) => "{name} is already an account"
     :too_many(limit, things) => "there's room for only {limit} {things}"
   }
 }

@@ -1,10 +1,14 @@
 // The saved club. The rules work on a whole Club, and only the rows that changed are written.
 import server/saved_state
 import server/store
+import ./accounts { Account }
 import ./club { Club, Standing }
 import ./names { Name }
 
-pub type State { members: store.Table<Name, Standing> = store.Table() }
+pub type State {
+  members: store.Table<Name, Standing> = store.Table(),
+  accounts: store.Table<Name, Account> = store.Table(),
+}
 
 pub State is store.Tables
 
@@ -15,15 +19,19 @@ pub State is saved_state.Stored {
 
 pub const database = saved_state.Database<State>.new()
 
-pub fn State.club(self) -> Club { Club(@members.all().to_map()) }
+pub fn State.club(self) -> Club { Club(@members.all().to_map(), @accounts.all().to_map()) }
 
 // Saves nothing if `change` fails.
 pub fn State.edit_club<T: Owned, E>(edit self, change: fn(edit Club) -> T fails E) -> T {
   var club = @club()
   outcome = change(edit club)
-  for name, standing in club.members {
-    if @members.get(name) != standing { @members.put(name, standing) }
-  }
-
+  save_rows(edit @members, club.members)
+  save_rows(edit @accounts, club.accounts)
   outcome
+}
+
+fn save_rows<Row: Copy + Owned + Equal>(edit saved: store.Table<Name, Row>, rows: Map<Name, Row>) {
+  for name, row in rows {
+    if saved.get(name) != some(row) { saved.put(name, row) }
+  }
 }

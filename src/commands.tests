@@ -1,0 +1,72 @@
+import ./helpers { chess_club, club_of, say }
+
+test "show lists the commands that would describe the club again" {
+  var club = chess_club()
+  expect say(edit club, "recover Website with mailbox+ben") == "ok noted"
+  shown = say(edit club, "show")
+  expect shown == """
+      member ana
+      member ben
+      member cleo
+      account website
+      account domain
+      account mailbox
+      recover website with domain
+      recover website with ben + mailbox
+      holds ana domain
+      recover domain with mailbox
+      holds ana mailbox
+      recover mailbox with domain
+    ok 3 members, 3 accounts
+    """
+
+  lines = shown.lines()
+  expect club_of(lines[..lines.size - 1]) == club
+}
+
+test "saying something again changes nothing, whatever the order of a recovery's needs" {
+  var club = chess_club()
+  _ = say(edit club, "recover website with ben + mailbox + domain")
+  before = copy club
+  line = each(
+    "member ana",
+    "account domain",
+    "holds ana domain",
+    "recover website with domain + ben + mailbox + ben",
+  )
+  expect say(edit club, line) == "ok noted" and club == before
+}
+
+test "a description is refused if it's unclear, or names something unknown" {
+  var club = chess_club()
+  recover_usage = "write it as: recover ACCOUNT with NAME + NAME..."
+  (line, reason) = each(
+    ("member domain", "domain is already an account"),
+    ("account ana", "ana is already a member"),
+    ("member ana,ben", "a name has at most 64 bytes, and no +, comma or control character"),
+    ("holds eve domain", "eve isn't a member"),
+    ("holds ana wiki", "wiki isn't an account"),
+    ("holds ana", "write it as: holds MEMBER ACCOUNT..."),
+    ("recover wiki with domain", "wiki isn't an account"),
+    ("recover domain with phone", "phone isn't a member or an account"),
+    ("recover domain with", recover_usage),
+    ("recover domain with ben +", recover_usage),
+    ("recover domain with ben or mailbox", recover_usage),
+  )
+  expect say(edit club, line) == "error {reason}"
+}
+
+test "accounts, recoveries and needs each stop at their limit" {
+  all = List.filled_by(200, i => "a{i}")
+  var club = club_of(["account {all.join(" ")}"])
+  expect say(edit club, "account more") == "error there's room for only 200 accounts"
+
+  expect say(edit club, "recover a0 with {all[..8].join("+")}") == "ok noted"
+  expect say(edit club, "recover a0 with {all[..9].join("+")}")
+    == "error there's room for only 8 needs in a recovery"
+
+  for i in 0..10 { expect say(edit club, "recover a1 with a{i}") == "ok noted" }
+  expect say(edit club, "recover a1 with a9") == "ok noted"
+  expect say(edit club, "recover a1 with a10")
+    == "error there's room for only 10 recoveries of an account"
+}

@@ -1,0 +1,38 @@
+// Lets a test type at a club as a maintainer would, with no server.
+import ./club { Club }
+import ./commands
+import ./protocol
+import ./queries
+
+// Returns the reply as it would be sent, without its last newline.
+pub fn say(edit club: Club, line: Str) -> Text {
+  var draft = copy club
+  reply = match protocol.parse(line) {
+    :query(query) => queries.run(club, query)
+    :command(command) => commands.run(edit draft, command)
+  } catch refusal {
+    return "error {refusal.explain()}"
+  }
+
+  club = draft
+  reply.to_wire().trim_end()
+}
+
+pub fn club_of(lines: [Str]) -> Club {
+  var club = Club(Map(), Map())
+  for line in lines { expect say(edit club, line) == "ok noted" }
+  club
+}
+
+// The spec's club. Its website depends on a domain, whose password reset goes to a mailbox on that
+// same domain.
+pub fn chess_club() -> Club {
+  club_of([
+    "member ana ben cleo",
+    "account website domain mailbox",
+    "holds ana domain mailbox",
+    "recover website with domain",
+    "recover domain with mailbox",
+    "recover mailbox with domain",
+  ])
+}
