@@ -1,0 +1,174 @@
+// Works out which accounts a group of people could get into, by pooling all that they have.
+import ./accounts { Account, Recovery }
+import ./names { Name }
+
+part proofs/access
+
+// ## What access means
+
+pub spec fn is_held(account: Account, people: Set<Name>) -> Bool {
+  any holder in account.holders { people.has(holder) }
+}
+
+pub spec fn has_its_people(recovery: Recovery, people: Set<Name>) -> Bool {
+  every member in recovery.members { people.has(member) }
+}
+
+// Whether the account is held, or is at the end of a chain of at most `depth` recoveries that
+// starts from held accounts.
+pub spec fn opens_within(
+  accounts: Map<Name, Account>,
+  people: Set<Name>,
+  name: Name,
+  depth: Int,
+) -> Bool {
+  decreases max(depth, 0)
+
+  account = accounts.get(name) else return false
+  if is_held(account, people) { return true }
+  depth > 0 and any recovery in account.recoveries {
+    has_its_people(recovery, people)
+      and every need in recovery.accounts { opens_within(accounts, people, need, depth - 1) }
+  }
+}
+
+pub spec data Chain { depth: Int }
+
+pub spec fn has_way_in(accounts: Map<Name, Account>, people: Set<Name>, name: Name) -> Bool {
+  any chain: Chain { opens_within(accounts, people, name, chain.depth) }
+}
+
+// ## The search
+
+pub type Way = held | recovered(Recovery)
+
+// Returns each account that the people can get into, and how. An account comes after those that its
+// recovery needs.
+pub fn ways_in(accounts: Map<Name, Account>, people: Set<Name>) -> Map<Name, Way> {
+  claim every name: Name { result.has(name) == has_way_in(accounts, people, name) }
+
+  var ways = Map<Name, Way>()
+  for name, account in accounts {
+    if account.holders.any(holder => people.has(holder)) { ways[name] = :held }
+  }
+
+  spec var depth = 0
+  loop {
+    invariant depth >= 0
+    invariant every name: Name {
+      ways.has(name) == opens_within(accounts, people, name, depth)
+    }
+
+    regained = recover_once(accounts, people, ways)
+    prove every name: Name {
+      (ways.has(name) or regained.has(name)) == opens_within(accounts, people, name, depth + 1)
+    } by {
+      one_round_deeper(accounts, people, ways, name, depth)
+    }
+
+    if regained.is_empty() {
+      prove every name: Name { ways.has(name) == has_way_in(accounts, people, name) } by {
+        search_is_over(accounts, people, name, depth)
+      }
+
+      return ways
+    }
+
+    for name, recovery in regained { ways[name] = :recovered(recovery) }
+    spec depth += 1
+  }
+}
+
+// Returns the further accounts that could be recovered with just those in `open`.
+fn recover_once(
+  accounts: Map<Name, Account>,
+  people: Set<Name>,
+  open: Map<Name, Way>,
+) -> Map<Name, Recovery> {
+  claim every name: Name {
+    result.has(name) == (not open.has(name) and is_recoverable(accounts, people, open, name))
+  }
+
+  var regained = Map<Name, Recovery>()
+  for name, account in accounts {
+    if open.has(name) { continue }
+    usable = account.recoveries.first_where(recovery => {
+      recovery.members.all(member => people.has(member))
+        and recovery.accounts.all(need => open.has(need))
+    })
+
+    if usable is some(recovery) { regained[name] = recovery }
+  }
+
+  regained
+}
+
+// Whether one of the account's recoveries has every one of its needs.
+spec fn is_recoverable(
+  accounts: Map<Name, Account>,
+  people: Set<Name>,
+  open: Map<Name, Way>,
+  name: Name,
+) -> Bool {
+  accounts.get(name) is some(account) and any recovery in account.recoveries {
+    has_its_people(recovery, people) and every need in recovery.accounts { open.has(need) }
+  }
+}
+
+// ## What must never count as access
+
+// **Circles.** If nobody holds any account of a group, and each of their recoveries needs one of
+// the group, then none of them has a way in.
+pub proof fn a_circle_is_never_access(
+  accounts: Map<Name, Account>,
+  people: Set<Name>,
+  circle: Set<Name>,
+  name: Name,
+) {
+  require is_closed_circle(accounts, people, circle), circle.has(name)
+  claim not has_way_in(accounts, people, name)
+
+  prove every chain: Chain { not opens_within(accounts, people, name, chain.depth) } by {
+    circle_stays_shut(accounts, people, circle, chain.depth)
+  }
+}
+
+pub spec fn is_closed_circle(
+  accounts: Map<Name, Account>,
+  people: Set<Name>,
+  circle: Set<Name>,
+) -> Bool {
+  every name, account in accounts {
+    if circle.has(name) {
+      not is_held(account, people) and every recovery in account.recoveries {
+        any need in recovery.accounts { circle.has(need) }
+      }
+    }
+  }
+}
+
+// **Combinations.** If nobody holds an account, and each of its recoveries lacks even one person or
+// account, then it has no way in.
+pub proof fn part_of_a_recovery_is_never_enough(
+  accounts: Map<Name, Account>,
+  people: Set<Name>,
+  name: Name,
+) {
+  require accounts.has(name), not is_held(accounts[name], people)
+  require every recovery in accounts[name].recoveries {
+    (any member in recovery.members { not people.has(member) })
+      or (any need in recovery.accounts { not has_way_in(accounts, people, need) })
+  }
+
+  claim not has_way_in(accounts, people, name)
+
+  prove every chain: Chain { not opens_within(accounts, people, name, chain.depth) } by {
+    prove every need: Name {
+      if opens_within(accounts, people, need, chain.depth - 1) {
+        has_way_in(accounts, people, need)
+      }
+    } by {
+      chain_is_a_way_in(accounts, people, need, Chain { depth: chain.depth - 1 })
+    }
+  }
+}

@@ -1,0 +1,95 @@
+// The inductions behind access.stet's claims.
+part of access
+
+proof fn chain_is_a_way_in(
+  accounts: Map<Name, Account>,
+  people: Set<Name>,
+  name: Name,
+  chain: Chain,
+) {
+  claim if opens_within(accounts, people, name, chain.depth) { has_way_in(accounts, people, name) }
+}
+
+proof fn deeper_opens_more(accounts: Map<Name, Account>, people: Set<Name>, low: Int, high: Int) {
+  require low <= high
+  claim every name: Name {
+    if opens_within(accounts, people, name, low) { opens_within(accounts, people, name, high) }
+  }
+
+  decreases max(low, 0)
+
+  if low > 0 { deeper_opens_more(accounts, people, low - 1, high - 1) }
+}
+
+proof fn one_round_deeper(
+  accounts: Map<Name, Account>,
+  people: Set<Name>,
+  open: Map<Name, Way>,
+  name: Name,
+  depth: Int,
+) {
+  require depth >= 0
+  require every other: Name {
+    open.has(other) == opens_within(accounts, people, other, depth)
+  }
+
+  claim opens_within(accounts, people, name, depth + 1)
+    == (open.has(name) or is_recoverable(accounts, people, open, name))
+
+  deeper_opens_more(accounts, people, depth, depth + 1)
+}
+
+spec fn is_settled(accounts: Map<Name, Account>, people: Set<Name>, depth: Int) -> Bool {
+  every name: Name {
+    if opens_within(accounts, people, name, depth + 1) {
+      opens_within(accounts, people, name, depth)
+    }
+  }
+}
+
+// Once a round finds nothing new, no longer chain does.
+proof fn stays_settled(accounts: Map<Name, Account>, people: Set<Name>, depth: Int, other: Int) {
+  require depth >= 0, is_settled(accounts, people, depth)
+  claim every name: Name {
+    if opens_within(accounts, people, name, other) { opens_within(accounts, people, name, depth) }
+  }
+
+  decreases max(other, 0)
+
+  if other > 0 { stays_settled(accounts, people, depth, other - 1) }
+  prove every name: Name {
+    if opens_within(accounts, people, name, other) {
+      opens_within(accounts, people, name, depth + 1)
+    }
+  }
+}
+
+proof fn search_is_over(accounts: Map<Name, Account>, people: Set<Name>, name: Name, depth: Int) {
+  require depth >= 0, is_settled(accounts, people, depth)
+  claim has_way_in(accounts, people, name) == opens_within(accounts, people, name, depth)
+
+  chain_is_a_way_in(accounts, people, name, Chain { depth })
+  prove every chain: Chain {
+    if opens_within(accounts, people, name, chain.depth) {
+      opens_within(accounts, people, name, depth)
+    }
+  } by {
+    stays_settled(accounts, people, depth, chain.depth)
+  }
+}
+
+proof fn circle_stays_shut(
+  accounts: Map<Name, Account>,
+  people: Set<Name>,
+  circle: Set<Name>,
+  depth: Int,
+) {
+  require is_closed_circle(accounts, people, circle)
+  claim every name: Name {
+    if circle.has(name) { not opens_within(accounts, people, name, depth) }
+  }
+
+  decreases max(depth, 0)
+
+  if depth > 0 { circle_stays_shut(accounts, people, circle, depth - 1) }
+}
