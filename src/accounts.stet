@@ -6,7 +6,9 @@ import ./names { Name }
 pub data Recovery { members: List<Name>, accounts: List<Name> }
   where not (members.is_empty() and accounts.is_empty())
 
-pub fn Recovery.spelled(self) -> Text { (@members + @accounts).join(" + ") }
+pub fn Recovery.needs(self) -> List<Name> { @members + @accounts }
+
+pub fn Recovery.spelled(self) -> Text { @needs().join(" + ") }
 
 // Any one holder can get in alone, and so can any one recovery.
 pub data Account { holders: List<Name> = [], recoveries: List<Recovery> = [] }

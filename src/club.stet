@@ -8,7 +8,7 @@ const max_accounts = 200
 const max_recoveries = 10
 const max_needs = 8
 
-pub type Standing = staying
+pub type Standing = staying | graduating
 
 // A member and an account never share a name, so a recovery can name either.
 pub type Club {
@@ -28,11 +28,31 @@ pub fn Club.check_member(self, name: Name) {
   if not @members.has(name) { fail Refusal.not_a_member(name) }
 }
 
+// The members who are here today, whether or not they're graduating.
+pub fn Club.present(self) -> Set<Name> {
+  claim every name: Name { result.has(name) == @members.has(name) }
+
+  Set.of(@members.keys())
+}
+
+// Pairs each account with each account that one of its recoveries needs.
+pub fn Club.recovery_links(self) -> List<(Name, Name)> {
+  var links = List<(Name, Name)>()
+  for name, account in @accounts {
+    for recovery in account.recoveries {
+      for need in recovery.accounts { links.push((name, need)) }
+    }
+  }
+
+  links
+}
+
 // ## Describing
 
 // One thing that a maintainer can say about the club.
 pub type Fact =
   | member(Name)
+  | graduating(Name)
   | account(Name)
   | holds(member: Name, account: Name)
   | recover(account: Name, needs: List<Name>)
@@ -41,6 +61,7 @@ pub type Fact =
 pub fn Club.describe(edit self, fact: Fact) {
   match fact {
     :member(name) => @add_member(name)
+    :graduating(name) => @mark_graduating(name)
     :account(name) => @add_account(name)
     :holds(member, name) => @add_holder(member, name)
     :recover(name, needs) => @add_recovery(name, needs)
@@ -52,6 +73,11 @@ fn Club.add_member(edit self, name: Name) {
   if @accounts.has(name) { fail Refusal.already_an_account(name) }
   if @members.size >= max_members { fail Refusal.too_many(max_members, "members") }
   @members[name] = :staying
+}
+
+fn Club.mark_graduating(edit self, name: Name) {
+  @check_member(name)
+  @members[name] = :graduating
 }
 
 fn Club.add_account(edit self, name: Name) {

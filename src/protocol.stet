@@ -3,7 +3,7 @@ import ./club { Fact }
 import ./names { Name }
 import ./refusal { Refusal }
 
-pub type Query = help | show
+pub type Query = help | show | rehearse(without: List<Name>)
 pub type Command = describe(List<Fact>)
 pub type Request = query(Query) | command(Command)
 
@@ -17,7 +17,12 @@ const usages: List<Usage> = [
     form: "recover ACCOUNT with NAME + NAME...",
     meaning: "these members and accounts, all together, can recover it",
   },
+  Usage { form: "graduating MEMBER...", meaning: "these members will be leaving" },
   Usage { form: "show", meaning: "list all that has been described" },
+  Usage {
+    form: "rehearse [MEMBER...]",
+    meaning: "see what's lost without the graduates, and these",
+  },
   Usage { form: "help", meaning: "list these commands" },
   Usage { form: "quit", meaning: "leave the console" },
 ]
@@ -35,6 +40,7 @@ pub fn parse(line: Str) -> Request fails Refusal {
   match words {
     ["help"] => :query(:help)
     ["show"] => :query(:show)
+    ["rehearse", ..] => :query(:rehearse(names_of(words[1..])))
     else => :command(:describe(parse_facts(words)))
   }
 }
@@ -42,6 +48,7 @@ pub fn parse(line: Str) -> Request fails Refusal {
 fn parse_facts(words: [Str]) -> List<Fact> fails Refusal {
   match words {
     ["member", _, ..] => names_of(words[1..]).map(name => Fact.member(name))
+    ["graduating", _, ..] => names_of(words[1..]).map(name => Fact.graduating(name))
     ["account", _, ..] => names_of(words[1..]).map(name => Fact.account(name))
     ["holds", member, _, ..] => names_of(words[2..]).map(name => Fact.holds(name_of(member), name))
     ["recover", account, "with", ..] => {

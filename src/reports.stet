@@ -1,0 +1,75 @@
+// Words what the console shows about a club.
+import ./accounts { Account, Recovery }
+import ./club { Club }
+import ./names { Name }
+import ./protocol { Reply }
+import ./rehearsal { Rehearsal }
+
+// Lists the club as the commands that would describe it again.
+pub fn description(club: Club) -> Reply {
+  var lines = club.members.map((name, _) => "member {name}")
+  for name, standing in club.members {
+    if standing is :graduating { lines.push("graduating {name}") }
+  }
+
+  for name, _ in club.accounts { lines.push("account {name}") }
+  for name, account in club.accounts {
+    for holder in account.holders { lines.push("holds {holder} {name}") }
+    for recovery in account.recoveries { lines.push("recover {name} with {recovery.spelled()}") }
+  }
+
+  members = club.members.size.with_noun("member", "members")
+  Reply { lines, summary: "{members}, {club.accounts.size.with_noun("account", "accounts")}" }
+}
+
+// ## Rehearsals
+
+// The bad news comes first.
+pub fn outcome(club: Club, rehearsal: Rehearsal) -> Reply {
+  var lost = List<Text>(), safe = List<Text>()
+  for name, account in club.accounts {
+    match rehearsal.fates[name] {
+      :kept => {
+        holders = account.holders.filter(holder => rehearsal.has(holder))
+        safe.push("kept    {name}: held by {holders.join(", ")}")
+      }
+      :regained(recovery) => safe.push("regain  {name}: recover it with {recovery.spelled()}")
+      :lost => lost.push("LOST    {name}: {why_lost(account, rehearsal)}")
+      :lost_already => lost.push("LOST    {name} (already): {why_lost(account, rehearsal)}")
+    }
+  }
+
+  absent = club.present().difference(rehearsal.remaining).keys()
+  heading = if absent.is_empty() {
+    "Nobody is graduating, so this is the club today:"
+  } else {
+    "Without {absent.join(", ")}:"
+  }
+
+  circles = rehearsal.circles(club).map(circle => circle_line(circle))
+  Reply {
+    lines: [heading] + lost + circles + safe,
+    summary: "{lost.size} of {club.accounts.size.with_noun("account", "accounts")} would have no way in",
+  }
+}
+
+fn why_lost(account: Account, rehearsal: Rehearsal) -> Text {
+  holding = if account.holders.is_empty() {
+    "nobody holds it"
+  } else {
+    "held only by {account.holders.join(", ")}"
+  }
+
+  if account.recoveries.is_empty() { return "{holding}, and it has no recovery" }
+  gaps = account.recoveries.map(recovery => missing_needs(recovery, rehearsal).join(" + "))
+  "{holding}, and recovery lacks {Set.of(gaps).keys().join(", or else ")}"
+}
+
+fn missing_needs(recovery: Recovery, rehearsal: Rehearsal) -> List<Name> {
+  recovery.needs().filter(need => not rehearsal.has(need))
+}
+
+fn circle_line(circle: [Name]) -> Text {
+  if circle is [name] { return "CIRCLE  {name}: recovering it takes itself" }
+  "CIRCLE  {circle.join(", ")}: recovering any of these takes another of them"
+}
