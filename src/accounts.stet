@@ -10,5 +10,17 @@ pub fn Recovery.needs(self) -> List<Name> { @members + @accounts }
 
 pub fn Recovery.spelled(self) -> Text { @needs().join(" + ") }
 
+// The member who is to take an account over. There's one only while a handover is under way, so an
+// earlier year's confirmation can't be used for this year's.
+pub data Successor { member: Name, has_confirmed: Bool }
+
 // Any one holder can get in alone, and so can any one recovery.
-pub data Account { holders: List<Name> = [], recoveries: List<Recovery> = [] }
+pub data Account {
+  holders: List<Name> = [],
+  recoveries: List<Recovery> = [],
+  successor: Successor? = none,
+}
+
+pub fn Account.confirmed_by(self) -> Name? {
+  if @successor is some(successor) and successor.has_confirmed { successor.member } else { none }
+}

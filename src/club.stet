@@ -1,7 +1,9 @@
 // A club as its maintainers have described it. Only this module can change one.
-import ./accounts { Account, Recovery }
+import ./accounts { Account, Recovery, Successor }
 import ./names { Name }
 import ./refusal { Refusal }
+
+part handover
 
 const max_members = 500
 const max_accounts = 200
@@ -15,6 +17,12 @@ pub type Club {
   pub readonly members: Map<Name, Standing>,
   pub readonly accounts: Map<Name, Account>,
 }
+  // Nothing but a successor's own step counts as a confirmation.
+  claim every method except [take_step, confirm] {
+    every name, account in @accounts {
+      if account.confirmed_by() is some(member) { (old self).has_confirmed(member, name) }
+    }
+  }
 
 pub fn Club.new(take members: Map<Name, Standing>, take accounts: Map<Name, Account>) -> Club {
   Club { members, accounts }
@@ -23,6 +31,8 @@ pub fn Club.new(take members: Map<Name, Standing>, take accounts: Map<Name, Acco
 pub fn Club.account(self, name: Name) -> Account {
   @accounts.get(name) else fail Refusal.not_an_account(name)
 }
+
+pub fn Club.is_graduating(self, name: Name) -> Bool { @members.get(name) is some(:graduating) }
 
 pub fn Club.check_member(self, name: Name) {
   if not @members.has(name) { fail Refusal.not_a_member(name) }
@@ -78,6 +88,9 @@ fn Club.add_member(edit self, name: Name) {
 fn Club.mark_graduating(edit self, name: Name) {
   @check_member(name)
   @members[name] = :graduating
+  for _, edit account in @accounts {
+    if account.successor?.member == name { account.successor = none }
+  }
 }
 
 fn Club.add_account(edit self, name: Name) {

@@ -1,13 +1,25 @@
 // Carries out the requests that change the club.
-import ./club { Club }
+import ./club { Club, Step }
+import ./names { Name }
 import ./protocol { Command, Reply }
 
 // If this fails, discard the club, since part of the command may have been carried out.
-pub fn run(edit club: Club, command: Command) -> Reply {
+pub fn run(edit club: Club, user: Name, command: Command) -> Reply {
   match command {
     :describe(facts) => {
       for fact in facts { club.describe(fact) }
       Reply { summary: "noted" }
     }
+    :step(step) => {
+      club.take_step(user, step)
+      Reply { summary: what_was_done(user, step) }
+    }
+  }
+}
+
+fn what_was_done(user: Name, step: Step) -> Text {
+  match step {
+    :choose(name, successor) => "{successor} is the successor for {name}"
+    :confirm(name) => "{user} has confirmed access to {name}"
   }
 }

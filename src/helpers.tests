@@ -1,15 +1,16 @@
 // Lets a test type at a club as a maintainer would, with no server.
 import ./club { Club }
 import ./commands
+import ./names { Name }
 import ./protocol
 import ./queries
 
 // Returns the reply as it would be sent, without its last newline.
-pub fn say(edit club: Club, line: Str) -> Text {
+pub fn say(edit club: Club, line: Str, user: Name = "ana") -> Text {
   var draft = copy club
   reply = match protocol.parse(line) {
     :query(query) => queries.run(club, query)
-    :command(command) => commands.run(edit draft, command)
+    :command(command) => commands.run(edit draft, user, command)
   } catch refusal {
     return "error {refusal.explain()}"
   }
@@ -35,4 +36,10 @@ pub fn chess_club() -> Club {
     "recover domain with mailbox",
     "recover mailbox with domain",
   ])
+}
+
+pub fn graduating_club() -> Club {
+  var club = chess_club()
+  expect say(edit club, "graduating ana") == "ok noted"
+  club
 }

@@ -1,10 +1,10 @@
 // Reads a line as a request, and writes a reply as lines.
-import ./club { Fact }
+import ./club { Fact, Step }
 import ./names { Name }
 import ./refusal { Refusal }
 
 pub type Query = help | show | rehearse(without: List<Name>)
-pub type Command = describe(List<Fact>)
+pub type Command = describe(List<Fact>) | step(Step)
 pub type Request = query(Query) | command(Command)
 
 data Usage { form: Text, meaning: Text }
@@ -23,6 +23,8 @@ const usages: List<Usage> = [
     form: "rehearse [MEMBER...]",
     meaning: "see what's lost without the graduates, and these",
   },
+  Usage { form: "successor ACCOUNT MEMBER", meaning: "choose who takes it over" },
+  Usage { form: "confirm ACCOUNT", meaning: "as its successor, say that you've got in yourself" },
   Usage { form: "help", meaning: "list these commands" },
   Usage { form: "quit", meaning: "leave the console" },
 ]
@@ -41,6 +43,8 @@ pub fn parse(line: Str) -> Request fails Refusal {
     ["help"] => :query(:help)
     ["show"] => :query(:show)
     ["rehearse", ..] => :query(:rehearse(names_of(words[1..])))
+    ["successor", account, member] => :command(:step(:choose(name_of(account), name_of(member))))
+    ["confirm", account] => :command(:step(:confirm(name_of(account))))
     else => :command(:describe(parse_facts(words)))
   }
 }

@@ -13,6 +13,10 @@ pub type Refusal =
   | unknown_name(Name)
   | already_a_member(Name)
   | already_an_account(Name)
+  | graduating_successor(Name)
+  | no_handover(Name)
+  | no_successor(Name)
+  | not_the_successor(account: Name, successor: Name)
   | too_many(limit: Int, things: Text)
 
 pub fn Refusal.explain(self) -> Text {
@@ -28,6 +32,10 @@ pub fn Refusal.explain(self) -> Text {
     :unknown_name(name) => "{name} isn't a member or an account"
     :already_a_member(name) => "{name} is already a member"
     :already_an_account(name) => "{name} is already an account"
+    :graduating_successor(name) => "{name} is graduating, so can't be a successor"
+    :no_handover(name) => "{name} has no graduate to take over from"
+    :no_successor(name) => "{name} has no successor yet"
+    :not_the_successor(name, successor) => "only {successor}, its successor, can confirm {name}"
     :too_many(limit, things) => "there's room for only {limit} {things}"
   }
 }

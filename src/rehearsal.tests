@@ -1,8 +1,7 @@
-import ./helpers { chess_club, club_of, say }
+import ./helpers { chess_club, club_of, graduating_club, say }
 
 test "a rehearsal finds the spec's circle, and what hangs on it" {
-  var club = chess_club()
-  _ = say(edit club, "graduating ana")
+  var club = graduating_club()
   expect say(edit club, "rehearse") == """
       Without ana:
       LOST    website: nobody holds it, and recovery lacks domain

@@ -36,7 +36,7 @@ pub fn handle_connection(edit connection: listener.Connection, tokens: config.To
     line = next_line(edit connection, max_line_size)
     if line.is_blank() { continue }
     if line.trim().equals_no_case_ascii("quit") { return connection.send("ok goodbye\n") }
-    reply = respond(line).to_wire() catch e {
+    reply = respond(user, line).to_wire() catch e {
       match e {
         Refusal(reason) => error_line(reason.explain())
         error.Error(failure) => report_unsaved(failure)
@@ -64,11 +64,11 @@ fn sign_in(edit connection: listener.Connection, tokens: config.Tokens) -> Name 
   }
 }
 
-fn respond(line: Str) -> Reply {
+fn respond(user: Name, line: Str) -> Reply {
   match protocol.parse(line) {
     :query(query) => queries.run(database.state().club(), query)
     :command(command) => database.change(rules.no_caller(), (state, _) => {
-      state.edit_club((edit club) => commands.run(edit club, command))
+      state.edit_club((edit club) => commands.run(edit club, user, command))
     })
   }
 }
