@@ -172,3 +172,49 @@ pub proof fn part_of_a_recovery_is_never_enough(
     }
   }
 }
+
+// ## Changes that keep access
+
+// Whether each account that had a way in is now held, or else wasn't held and has kept its usable
+// recoveries. This looks at one account at a time, and `access_is_kept` follows the chains.
+pub spec fn keeps_each_account(
+  before: Map<Name, Account>,
+  people_before: Set<Name>,
+  after: Map<Name, Account>,
+  people_after: Set<Name>,
+) -> Bool {
+  every name, was in before {
+    if has_way_in(before, people_before, name) {
+      after.get(name) is some(now)
+        and (is_held(now, people_after)
+          or (not is_held(was, people_before) and every recovery in was.recoveries {
+            if has_its_people(recovery, people_before) {
+              now.recoveries.has(recovery) and has_its_people(recovery, people_after)
+            }
+          }))
+    }
+  }
+}
+
+pub proof fn access_is_kept(
+  before: Map<Name, Account>,
+  people_before: Set<Name>,
+  after: Map<Name, Account>,
+  people_after: Set<Name>,
+) {
+  require keeps_each_account(before, people_before, after, people_after)
+  claim every name: Name {
+    if has_way_in(before, people_before, name) { has_way_in(after, people_after, name) }
+  }
+
+  prove every name: Name {
+    every chain: Chain {
+      if opens_within(before, people_before, name, chain.depth) {
+        has_way_in(after, people_after, name)
+      }
+    }
+  } by {
+    chains_are_kept(before, people_before, after, people_after, chain)
+    chain_is_a_way_in(after, people_after, name, chain)
+  }
+}

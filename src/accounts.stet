@@ -21,6 +21,11 @@ pub data Account {
   successor: Successor? = none,
 }
 
+// Whether the member holds the account, or is needed by one of its recoveries.
+pub fn Account.relies_on(self, member: Name) -> Bool {
+  @holders.has(member) or @recoveries.any(recovery => recovery.members.has(member))
+}
+
 pub fn Account.confirmed_by(self) -> Name? {
   if @successor is some(successor) and successor.has_confirmed { successor.member } else { none }
 }

@@ -1,4 +1,5 @@
 // A club as its maintainers have described it. Only this module can change one.
+import ./access { has_way_in, keeps_each_account, ways_in }
 import ./accounts { Account, Recovery, Successor }
 import ./names { Name }
 import ./refusal { Refusal }
@@ -17,6 +18,21 @@ pub type Club {
   pub readonly members: Map<Name, Standing>,
   pub readonly accounts: Map<Name, Account>,
 }
+  // **Old holders.** A graduating holder comes off an account only once a member who is staying has
+  // confirmed access to it, and that member still holds it afterward.
+  claim every method {
+    every name, was in old @accounts {
+      every holder in was.holders {
+        if (old self).is_graduating(holder)
+            and @accounts.get(name) is some(now)
+            and not now.holders.has(holder) {
+          was.confirmed_by() is some(successor)
+            and @is_staying(successor)
+            and now.holders.has(successor)
+        }
+      }
+    }
+  }
   // Nothing but a successor's own step counts as a confirmation.
   claim every method except [take_step, confirm] {
     every name, account in @accounts {
@@ -32,6 +48,8 @@ pub fn Club.account(self, name: Name) -> Account {
   @accounts.get(name) else fail Refusal.not_an_account(name)
 }
 
+pub fn Club.is_staying(self, name: Name) -> Bool { @members.get(name) is some(:staying) }
+
 pub fn Club.is_graduating(self, name: Name) -> Bool { @members.get(name) is some(:graduating) }
 
 pub fn Club.check_member(self, name: Name) {
@@ -41,6 +59,8 @@ pub fn Club.check_member(self, name: Name) {
 // The members who are here today, whether or not they're graduating.
 pub fn Club.present(self) -> Set<Name> {
   claim every name: Name { result.has(name) == @members.has(name) }
+  claim never panics
+  claim terminates
 
   Set.of(@members.keys())
 }

@@ -1,4 +1,4 @@
-import ./helpers { graduating_club, say }
+import ./helpers { club_of, graduating_club, say }
 
 test "only the successor can confirm, and then holds the account" {
   var club = graduating_club()
@@ -34,4 +34,57 @@ test "a confirmation lasts until the successor is replaced, or turns out to be g
   )
   expect say(edit club, line).starts_with("ok")
   expect club.account("domain").confirmed_by() == confirmed_by
+}
+
+fn hand_over(edit club: Club, account: Str, successor: Name) {
+  expect say(edit club, "successor {account} {successor}").starts_with("ok")
+  expect say(edit club, "confirm {account}", user: successor).starts_with("ok")
+}
+
+test "the old holder stays until the successor confirms, even one who's said to hold it already" {
+  var club = graduating_club()
+  _ = say(edit club, "holds ben domain")
+  expect say(edit club, "remove ana from domain") == "error a successor has to confirm domain first"
+  _ = say(edit club, "successor domain ben")
+  expect say(edit club, "remove ana from domain") == "error ben has to confirm domain first"
+
+  _ = say(edit club, "confirm domain", user: "ben")
+  expect say(edit club, "remove ben from domain") == "error ben isn't graduating"
+  for _ in 0..2 {
+    expect say(edit club, "remove ana from domain") == "ok domain no longer relies on ana"
+  }
+
+  expect club.account("domain").holders == ["ben"]
+  expect say(edit club, "remove ana from mailbox")
+    == "error a successor has to confirm mailbox first"
+}
+
+test "a confirmation from a finished handover doesn't count for the next" {
+  var club = graduating_club()
+  _ = say(edit club, "holds cleo domain")
+  hand_over(edit club, "domain", "ben")
+  _ = say(edit club, "remove ana from domain")
+  _ = say(edit club, "graduating cleo")
+  expect say(edit club, "remove cleo from domain")
+    == "error a successor has to confirm domain first"
+}
+
+test "a recovery that needs a graduate is handed over like a holding, and then dropped" {
+  var club = club_of([
+    "member ana ben",
+    "account bank card",
+    "holds ben card",
+    "recover bank with ana + card",
+    "graduating ana",
+  ])
+  expect say(edit club, "remove ana from bank") == "error a successor has to confirm bank first"
+  hand_over(edit club, "bank", "ben")
+  expect say(edit club, "remove ana from bank") == "ok bank no longer relies on ana"
+  expect club.account("bank") == Account { holders: ["ben"] }
+}
+
+test "an account that has no way in needs no confirmation" {
+  var club =
+    club_of(["member ana", "account bank card", "recover bank with ana + card", "graduating ana"])
+  expect say(edit club, "remove ana from bank") == "ok bank no longer relies on ana"
 }

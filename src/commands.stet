@@ -21,5 +21,6 @@ fn what_was_done(user: Name, step: Step) -> Text {
   match step {
     :choose(name, successor) => "{successor} is the successor for {name}"
     :confirm(name) => "{user} has confirmed access to {name}"
+    :remove(members, name) => "{name} no longer relies on {members.join(", ")}"
   }
 }

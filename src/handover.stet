@@ -1,10 +1,21 @@
 // The steps that hand an account from graduating members to a successor.
 part of club
 
-pub type Step = choose(account: Name, successor: Name) | confirm(account: Name)
+pub type Step =
+  | choose(account: Name, successor: Name)
+  | confirm(account: Name)
+  | remove(members: List<Name>, account: Name)
 
 // `user` is the person who is signed in.
 pub fn Club.take_step(edit self, user: Name, step: Step) {
+  // **Access.** No step leaves an account that was reachable without a way in.
+  claim if fails { identical(self, old self) }
+  claim every name: Name {
+    if succeeds and has_way_in(old @accounts, (old self).present(), name) {
+      has_way_in(@accounts, @present(), name)
+    }
+  }
+
   // **Confirmations.** Only the chosen successor can confirm, and only for themselves.
   claim every name, account in @accounts {
     if account.confirmed_by() is some(member) and not (old self).has_confirmed(member, name) {
@@ -14,16 +25,25 @@ pub fn Club.take_step(edit self, user: Name, step: Step) {
     }
   }
 
+  spec before = self
   match step {
     :choose(name, successor) => @choose(name, successor)
     :confirm(name) => @confirm(user, name)
+    :remove(members, name) => @remove(members, name)
   }
+
+  proof access.access_is_kept(before.accounts, before.present(), @accounts, @present())
 }
 
 // Whether a graduating member holds the account, or is needed to recover it.
 pub fn Club.needs_handover(self, account: Account) -> Bool {
   account.holders.any(holder => @is_graduating(holder))
     or account.recoveries.any(recovery => recovery.members.any(member => @is_graduating(member)))
+}
+
+// Whether a member who is staying holds the account, and has confirmed it as its successor.
+pub fn Club.is_secured(self, account: Account) -> Bool {
+  account.confirmed_by() is some(member) and @is_staying(member) and account.holders.has(member)
 }
 
 spec fn Club.has_confirmed(self, member: Name, name: Name) -> Bool {
@@ -51,4 +71,40 @@ fn Club.confirm(edit self, user: Name, name: Name) {
   account.holders.push_unique(user)
   account.successor = Successor { member: user, has_confirmed: true }
   @accounts[name] = account
+}
+
+// Takes graduating members off an account, along with each of its recoveries that needs one of
+// them.
+fn Club.remove(edit self, members: [Name], name: Name) {
+  claim if fails { identical(self, old self) }
+  claim identical(@members, old @members)
+  claim keeps_each_account(old @accounts, (old self).present(), @accounts, (old self).present())
+
+  // Once the successor has confirmed, the graduates can be removed, and they really are.
+  claim if old @accounts.get(name) is some(was) and (old self).is_secured(was) {
+    succeeds == every member in members { (old self).is_graduating(member) }
+  }
+
+  claim if succeeds {
+    every member in members { not @accounts[name].relies_on(member) }
+  }
+
+  var account = @account(name)
+  for member in members { @check_graduating(member) }
+  if not members.any(member => account.relies_on(member)) { return }
+
+  // Nobody could confirm an account that has no way in, so that one doesn't hold a graduate back.
+  if not @is_secured(account) and ways_in(@accounts, @present()).has(name) {
+    fail Refusal.unconfirmed(name, account.successor?.member)
+  }
+
+  account.holders.retain(holder => not members.has(holder))
+  account.recoveries.retain(recovery => not recovery.members.any(member => members.has(member)))
+  if not @needs_handover(account) { account.successor = none }
+  @accounts[name] = account
+}
+
+fn Club.check_graduating(self, name: Name) {
+  @check_member(name)
+  if not @is_graduating(name) { fail Refusal.not_graduating(name) }
 }

@@ -25,6 +25,7 @@ const usages: List<Usage> = [
   },
   Usage { form: "successor ACCOUNT MEMBER", meaning: "choose who takes it over" },
   Usage { form: "confirm ACCOUNT", meaning: "as its successor, say that you've got in yourself" },
+  Usage { form: "remove MEMBER... from ACCOUNT", meaning: "say that these graduates are off it" },
   Usage { form: "help", meaning: "list these commands" },
   Usage { form: "quit", meaning: "leave the console" },
 ]
@@ -45,6 +46,9 @@ pub fn parse(line: Str) -> Request fails Refusal {
     ["rehearse", ..] => :query(:rehearse(names_of(words[1..])))
     ["successor", account, member] => :command(:step(:choose(name_of(account), name_of(member))))
     ["confirm", account] => :command(:step(:confirm(name_of(account))))
+    ["remove", _, .., "from", account] => {
+      :command(:step(:remove(names_of(words[1..words.size - 2]), name_of(account))))
+    }
     else => :command(:describe(parse_facts(words)))
   }
 }

@@ -17,6 +17,8 @@ pub type Refusal =
   | no_handover(Name)
   | no_successor(Name)
   | not_the_successor(account: Name, successor: Name)
+  | not_graduating(Name)
+  | unconfirmed(account: Name, successor: Name?)
   | too_many(limit: Int, things: Text)
 
 pub fn Refusal.explain(self) -> Text {
@@ -36,6 +38,8 @@ pub fn Refusal.explain(self) -> Text {
     :no_handover(name) => "{name} has no graduate to take over from"
     :no_successor(name) => "{name} has no successor yet"
     :not_the_successor(name, successor) => "only {successor}, its successor, can confirm {name}"
+    :not_graduating(name) => "{name} isn't graduating"
+    :unconfirmed(name, successor) => "{successor else "a successor"} has to confirm {name} first"
     :too_many(limit, things) => "there's room for only {limit} {things}"
   }
 }

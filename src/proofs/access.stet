@@ -93,3 +93,32 @@ proof fn circle_stays_shut(
 
   if depth > 0 { circle_stays_shut(accounts, people, circle, depth - 1) }
 }
+
+proof fn chains_are_kept(
+  before: Map<Name, Account>,
+  people_before: Set<Name>,
+  after: Map<Name, Account>,
+  people_after: Set<Name>,
+  chain: Chain,
+) {
+  require keeps_each_account(before, people_before, after, people_after)
+  claim every name: Name {
+    if opens_within(before, people_before, name, chain.depth) {
+      opens_within(after, people_after, name, chain.depth)
+    }
+  }
+
+  decreases max(chain.depth, 0)
+
+  if chain.depth > 0 {
+    chains_are_kept(before, people_before, after, people_after, Chain { depth: chain.depth - 1 })
+  }
+
+  prove every name: Name {
+    if opens_within(before, people_before, name, chain.depth) {
+      opens_within(after, people_after, name, chain.depth)
+    }
+  } by {
+    chain_is_a_way_in(before, people_before, name, chain)
+  }
+}
