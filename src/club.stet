@@ -11,7 +11,8 @@ const max_accounts = 200
 const max_recoveries = 10
 const max_needs = 8
 
-pub type Standing = staying | graduating
+// Someone who has graduated is remembered, so that their token stops working.
+pub type Standing = staying | graduating | graduated
 
 // A member and an account never share a name, so a recovery can name either.
 pub type Club {
@@ -52,17 +53,28 @@ pub fn Club.is_staying(self, name: Name) -> Bool { @members.get(name) is some(:s
 
 pub fn Club.is_graduating(self, name: Name) -> Bool { @members.get(name) is some(:graduating) }
 
+pub fn Club.has_graduated(self, name: Name) -> Bool { @members.get(name) is some(:graduated) }
+
+// Anyone with a token is a maintainer until they graduate, even if they aren't a member.
+pub fn Club.check_maintainer(self, user: Name) {
+  if @has_graduated(user) { fail Refusal.graduated(user) }
+}
+
 pub fn Club.check_member(self, name: Name) {
   if not @members.has(name) { fail Refusal.not_a_member(name) }
+  if @has_graduated(name) { fail Refusal.graduated(name) }
 }
 
 // The members who are here today, whether or not they're graduating.
 pub fn Club.present(self) -> Set<Name> {
-  claim every name: Name { result.has(name) == @members.has(name) }
+  claim every name: Name {
+    result.has(name) == (@is_staying(name) or @is_graduating(name))
+  }
+
   claim never panics
   claim terminates
 
-  Set.of(@members.keys())
+  Set.of(@members.keys().filter(name => not @has_graduated(name)))
 }
 
 // Pairs each account with each account that one of its recoveries needs.
@@ -99,9 +111,12 @@ pub fn Club.describe(edit self, fact: Fact) {
 }
 
 fn Club.add_member(edit self, name: Name) {
-  if @members.has(name) { return }
+  if @is_graduating(name) { return }
   if @accounts.has(name) { fail Refusal.already_an_account(name) }
-  if @members.size >= max_members { fail Refusal.too_many(max_members, "members") }
+  if not @members.has(name) and @members.size >= max_members {
+    fail Refusal.too_many(max_members, "members")
+  }
+
   @members[name] = :staying
 }
 
@@ -146,6 +161,7 @@ fn Club.recovery_of(self, needs: [Name]) -> Recovery {
     if @accounts.has(need) {
       accounts.push(need)
     } else if @members.has(need) {
+      @check_member(need)
       members.push(need)
     } else {
       fail Refusal.unknown_name(need)

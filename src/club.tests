@@ -88,3 +88,24 @@ test "an account that has no way in needs no confirmation" {
     club_of(["member ana", "account bank card", "recover bank with ana + card", "graduating ana"])
   expect say(edit club, "remove ana from bank") == "ok bank no longer relies on ana"
 }
+
+test "a graduate leaves only once nothing relies on them, and can be brought back" {
+  var club = graduating_club()
+  expect say(edit club, "farewell ben") == "error ben isn't graduating"
+  for account in ["domain", "mailbox"] {
+    expect say(edit club, "farewell ana") == "error {account} still relies on ana"
+    hand_over(edit club, account, "ben")
+    _ = say(edit club, "remove ana from {account}")
+  }
+
+  for _ in 0..2 {
+    expect say(edit club, "farewell ana", user: "ben") == "ok ana has graduated"
+  }
+
+  for line in ["holds ana domain", "recover domain with ana", "graduating ana", "rehearse ana"] {
+    expect say(edit club, line, user: "ben") == "error ana has graduated"
+  }
+
+  expect not say(edit club, "show", user: "ben").contains("ana")
+  expect say(edit club, "member ana", user: "ben") == "ok noted" and club.is_staying("ana")
+}

@@ -5,6 +5,8 @@ import ./protocol { Command, Reply }
 
 // If this fails, discard the club, since part of the command may have been carried out.
 pub fn run(edit club: Club, user: Name, command: Command) -> Reply {
+  // An open connection can outlast its user's graduation.
+  club.check_maintainer(user)
   match command {
     :describe(facts) => {
       for fact in facts { club.describe(fact) }
@@ -22,5 +24,6 @@ fn what_was_done(user: Name, step: Step) -> Text {
     :choose(name, successor) => "{successor} is the successor for {name}"
     :confirm(name) => "{user} has confirmed access to {name}"
     :remove(members, name) => "{name} no longer relies on {members.join(", ")}"
+    :farewell(member) => "{member} has graduated"
   }
 }

@@ -5,6 +5,7 @@ pub type Step =
   | choose(account: Name, successor: Name)
   | confirm(account: Name)
   | remove(members: List<Name>, account: Name)
+  | farewell(member: Name)
 
 // `user` is the person who is signed in.
 pub fn Club.take_step(edit self, user: Name, step: Step) {
@@ -30,6 +31,7 @@ pub fn Club.take_step(edit self, user: Name, step: Step) {
     :choose(name, successor) => @choose(name, successor)
     :confirm(name) => @confirm(user, name)
     :remove(members, name) => @remove(members, name)
+    :farewell(member) => @farewell(member)
   }
 
   proof access.access_is_kept(before.accounts, before.present(), @accounts, @present())
@@ -102,6 +104,24 @@ fn Club.remove(edit self, members: [Name], name: Name) {
   account.recoveries.retain(recovery => not recovery.members.any(member => members.has(member)))
   if not @needs_handover(account) { account.successor = none }
   @accounts[name] = account
+}
+
+fn Club.farewell(edit self, member: Name) {
+  // A graduate can leave exactly when no account relies on them.
+  claim if (old self).is_graduating(member) {
+    succeeds == every _, account in old @accounts { not account.relies_on(member) }
+  }
+
+  claim if succeeds { @has_graduated(member) } else { identical(self, old self) }
+  claim keeps_each_account(old @accounts, (old self).present(), @accounts, @present())
+
+  if @has_graduated(member) { return }
+  @check_graduating(member)
+  for name, account in @accounts {
+    if account.relies_on(member) { fail Refusal.still_relied_on(member, name) }
+  }
+
+  @members[member] = :graduated
 }
 
 fn Club.check_graduating(self, name: Name) {

@@ -9,7 +9,7 @@ import ./queries
 pub fn say(edit club: Club, line: Str, user: Name = "ana") -> Text {
   var draft = copy club
   reply = match protocol.parse(line) {
-    :query(query) => queries.run(club, query)
+    :query(query) => queries.run(club, user, query)
     :command(command) => commands.run(edit draft, user, command)
   } catch refusal {
     return "error {refusal.explain()}"

@@ -91,3 +91,14 @@ test "a maintainer can mistype, pause, ask for help and leave" {
     expect reply.bytes() == "ok goodbye\n" and reply.is_closed()
   })
 }
+
+test "a graduate's token stops working, even on a connection that's already open" {
+  with_server(() => {
+    for line in ["member ana ben", "graduating ana"] { expect send("ben", line) == "ok noted" }
+    expect send("ben", "farewell ana") == "ok ana has graduated"
+    for line in ["show", "member ana"] { expect send("ana", line) == "error ana has graduated" }
+
+    reply = write_bytes("again", "login {token_of("ana")}\n", 1s)
+    expect reply.bytes().ends_with("\nerror ana has graduated\n") and reply.is_closed()
+  })
+}

@@ -26,6 +26,7 @@ const usages: List<Usage> = [
   Usage { form: "successor ACCOUNT MEMBER", meaning: "choose who takes it over" },
   Usage { form: "confirm ACCOUNT", meaning: "as its successor, say that you've got in yourself" },
   Usage { form: "remove MEMBER... from ACCOUNT", meaning: "say that these graduates are off it" },
+  Usage { form: "farewell MEMBER", meaning: "let a graduate go, once nothing relies on them" },
   Usage { form: "help", meaning: "list these commands" },
   Usage { form: "quit", meaning: "leave the console" },
 ]
@@ -49,6 +50,7 @@ pub fn parse(line: Str) -> Request fails Refusal {
     ["remove", _, .., "from", account] => {
       :command(:step(:remove(names_of(words[1..words.size - 2]), name_of(account))))
     }
+    ["farewell", member] => :command(:step(:farewell(name_of(member))))
     else => :command(:describe(parse_facts(words)))
   }
 }

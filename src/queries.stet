@@ -1,10 +1,12 @@
 // Answers the requests that only read the club.
 import ./club { Club }
+import ./names { Name }
 import ./protocol { Query, Reply }
 import ./rehearsal { rehearse }
 import ./reports
 
-pub fn run(club: Club, query: Query) -> Reply {
+pub fn run(club: Club, user: Name, query: Query) -> Reply {
+  club.check_maintainer(user)
   match query {
     :help => protocol.help()
     :show => reports.description(club)

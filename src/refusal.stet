@@ -9,6 +9,7 @@ pub type Refusal =
   | usage(Text)
   | bad_name
   | not_a_member(Name)
+  | graduated(Name)
   | not_an_account(Name)
   | unknown_name(Name)
   | already_a_member(Name)
@@ -19,6 +20,7 @@ pub type Refusal =
   | not_the_successor(account: Name, successor: Name)
   | not_graduating(Name)
   | unconfirmed(account: Name, successor: Name?)
+  | still_relied_on(member: Name, account: Name)
   | too_many(limit: Int, things: Text)
 
 pub fn Refusal.explain(self) -> Text {
@@ -30,6 +32,7 @@ pub fn Refusal.explain(self) -> Text {
     :usage(form) => "write it as: {form}"
     :bad_name => "a name has at most {max_name_size} bytes, and no +, comma or control character"
     :not_a_member(name) => "{name} isn't a member"
+    :graduated(name) => "{name} has graduated"
     :not_an_account(name) => "{name} isn't an account"
     :unknown_name(name) => "{name} isn't a member or an account"
     :already_a_member(name) => "{name} is already a member"
@@ -40,6 +43,7 @@ pub fn Refusal.explain(self) -> Text {
     :not_the_successor(name, successor) => "only {successor}, its successor, can confirm {name}"
     :not_graduating(name) => "{name} isn't graduating"
     :unconfirmed(name, successor) => "{successor else "a successor"} has to confirm {name} first"
+    :still_relied_on(member, name) => "{name} still relies on {member}"
     :too_many(limit, things) => "there's room for only {limit} {things}"
   }
 }

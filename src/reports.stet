@@ -7,7 +7,8 @@ import ./rehearsal { Rehearsal }
 
 // Lists the club as the commands that would describe it again.
 pub fn description(club: Club) -> Reply {
-  var lines = club.members.map((name, _) => "member {name}")
+  present = club.present()
+  var lines = present.map(name => "member {name}")
   for name, standing in club.members {
     if standing is :graduating { lines.push("graduating {name}") }
   }
@@ -18,7 +19,7 @@ pub fn description(club: Club) -> Reply {
     for recovery in account.recoveries { lines.push("recover {name} with {recovery.spelled()}") }
   }
 
-  members = club.members.size.with_noun("member", "members")
+  members = present.size.with_noun("member", "members")
   Reply { lines, summary: "{members}, {club.accounts.size.with_noun("account", "accounts")}" }
 }
 

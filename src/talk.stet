@@ -57,16 +57,19 @@ fn sign_in(edit connection: listener.Connection, tokens: config.Tokens) -> Name 
   line = next_line(edit connection, max_login_size)
   [verb, token] = line.words().list() else fail Refusal.not_signed_in
   if not verb.equals_no_case_ascii("login") { fail Refusal.not_signed_in }
-  match auth_throttle.verify_token_text(connection.socket, token, tokens) {
+  user = match auth_throttle.verify_token_text(connection.socket, token, tokens) {
     :valid(owner) => names.parse(owner) else fail Refusal.bad_name
     :invalid => fail Refusal.wrong_token
     :try_later => fail Refusal.too_many_tries
   }
+
+  database.state().club().check_maintainer(user)
+  user
 }
 
 fn respond(user: Name, line: Str) -> Reply {
   match protocol.parse(line) {
-    :query(query) => queries.run(database.state().club(), query)
+    :query(query) => queries.run(database.state().club(), user, query)
     :command(command) => database.change(rules.no_caller(), (state, _) => {
       state.edit_club((edit club) => commands.run(edit club, user, command))
     })
