@@ -8,6 +8,10 @@ pub data Recovery { members: List<Name>, accounts: List<Name> }
 
 pub fn Recovery.needs(self) -> List<Name> { @members + @accounts }
 
+pub fn Recovery.needs_any_of(self, people: [Name]) -> Bool {
+  @members.any(member => people.has(member))
+}
+
 pub fn Recovery.spelled(self) -> Text { @needs().join(" + ") }
 
 // The member who is to take an account over. There's one only while a handover is under way, so an

@@ -1,7 +1,9 @@
 // Carries out the requests that change the club.
+import ./checklist { choose_successors, remaining_steps }
 import ./club { Club, Step }
 import ./names { Name }
 import ./protocol { Command, Reply }
+import ./reports
 
 // If this fails, discard the club, since part of the command may have been carried out.
 pub fn run(edit club: Club, user: Name, command: Command) -> Reply {
@@ -11,6 +13,10 @@ pub fn run(edit club: Club, user: Name, command: Command) -> Reply {
     :describe(facts) => {
       for fact in facts { club.describe(fact) }
       Reply { summary: "noted" }
+    }
+    :checklist => {
+      choose_successors(edit club, user)
+      reports.numbered_steps(club, remaining_steps(club))
     }
     :step(step) => {
       club.take_step(user, step)

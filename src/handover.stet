@@ -101,7 +101,7 @@ fn Club.remove(edit self, members: [Name], name: Name) {
   }
 
   account.holders.retain(holder => not members.has(holder))
-  account.recoveries.retain(recovery => not recovery.members.any(member => members.has(member)))
+  account.recoveries.retain(recovery => not recovery.needs_any_of(members))
   if not @needs_handover(account) { account.successor = none }
   @accounts[name] = account
 }

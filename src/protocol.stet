@@ -4,7 +4,7 @@ import ./names { Name }
 import ./refusal { Refusal }
 
 pub type Query = help | show | rehearse(without: List<Name>)
-pub type Command = describe(List<Fact>) | step(Step)
+pub type Command = describe(List<Fact>) | checklist | step(Step)
 pub type Request = query(Query) | command(Command)
 
 data Usage { form: Text, meaning: Text }
@@ -23,6 +23,7 @@ const usages: List<Usage> = [
     form: "rehearse [MEMBER...]",
     meaning: "see what's lost without the graduates, and these",
   },
+  Usage { form: "checklist", meaning: "choose any missing successors, and list the steps left" },
   Usage { form: "successor ACCOUNT MEMBER", meaning: "choose who takes it over" },
   Usage { form: "confirm ACCOUNT", meaning: "as its successor, say that you've got in yourself" },
   Usage { form: "remove MEMBER... from ACCOUNT", meaning: "say that these graduates are off it" },
@@ -45,6 +46,7 @@ pub fn parse(line: Str) -> Request fails Refusal {
     ["help"] => :query(:help)
     ["show"] => :query(:show)
     ["rehearse", ..] => :query(:rehearse(names_of(words[1..])))
+    ["checklist"] => :command(:checklist)
     ["successor", account, member] => :command(:step(:choose(name_of(account), name_of(member))))
     ["confirm", account] => :command(:step(:confirm(name_of(account))))
     ["remove", _, .., "from", account] => {

@@ -21,6 +21,7 @@ pub type Refusal =
   | not_graduating(Name)
   | unconfirmed(account: Name, successor: Name?)
   | still_relied_on(member: Name, account: Name)
+  | nobody_staying(account: Name)
   | too_many(limit: Int, things: Text)
 
 pub fn Refusal.explain(self) -> Text {
@@ -44,6 +45,7 @@ pub fn Refusal.explain(self) -> Text {
     :not_graduating(name) => "{name} isn't graduating"
     :unconfirmed(name, successor) => "{successor else "a successor"} has to confirm {name} first"
     :still_relied_on(member, name) => "{name} still relies on {member}"
+    :nobody_staying(name) => "nobody is staying to take over {name}"
     :too_many(limit, things) => "there's room for only {limit} {things}"
   }
 }

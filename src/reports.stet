@@ -1,5 +1,7 @@
 // Words what the console shows about a club.
+import ./access { Way, ways_in }
 import ./accounts { Account, Recovery }
+import ./checklist { Item }
 import ./club { Club }
 import ./names { Name }
 import ./protocol { Reply }
@@ -73,4 +75,65 @@ fn missing_needs(recovery: Recovery, rehearsal: Rehearsal) -> List<Name> {
 fn circle_line(circle: [Name]) -> Text {
   if circle is [name] { return "CIRCLE  {name}: recovering it takes itself" }
   "CIRCLE  {circle.join(", ")}: recovering any of these takes another of them"
+}
+
+// ## Checklists
+
+// Each step ends with the command that records it.
+pub fn numbered_steps(club: Club, steps: [Item]) -> Reply {
+  if steps.is_empty() { return Reply { summary: "nobody is graduating" } }
+
+  ways = ways_in(club.accounts, club.present())
+  var lines = List<Text>()
+  lost = club.accounts.keys().filter(name => not ways.has(name))
+  if not lost.is_empty() {
+    lines.push("No way in even now, so ask their providers before anyone leaves: {lost.join(", ")}")
+  }
+
+  for index, step in steps { lines.push("{index + 1}. {instruction(club, ways, step)}") }
+  Reply { lines, summary: "{steps.size.with_noun("step", "steps")} left" }
+}
+
+fn instruction(club: Club, ways: Map<Name, Way>, step: Item) -> Text {
+  match step {
+    :confirm(name) => {
+      account = club.accounts[name]
+      how = how_to_get_in(account, ways[name])
+      "{successor_of(account)} gets into {name} ({how}), then types: confirm {name}"
+    }
+    :remove(members, name) => {
+      command = "remove {members.join(" ")} from {name}"
+      if not ways.has(name) {
+        return "If it can't be saved, give up on {name} with: {command}"
+      }
+
+      "{removal(club, members, name)}, then type: {command}"
+    }
+    :farewell(member) => "Once nothing relies on {member}, type: farewell {member}"
+  }
+}
+
+fn how_to_get_in(account: Account, way: Way) -> Text {
+  match way {
+    :held if account.holders.has(successor_of(account)) => "with their own sign-in"
+    :held => "ask {account.holders.join(" or ")}"
+    :recovered(recovery) => "recover it with {recovery.spelled()}"
+  }
+}
+
+fn removal(club: Club, members: [Name], name: Name) -> Text {
+  account = club.accounts[name]
+  condition = if club.is_secured(account) {
+    "{successor_of(account)} has confirmed, so"
+  } else {
+    "Once {successor_of(account)} has confirmed,"
+  }
+
+  is_in_recovery = account.recoveries.any(recovery => recovery.needs_any_of(members))
+  scope = if is_in_recovery { "{name} and its recoveries" } else { name }
+  "{condition} take {members.join(", ")} off {scope}"
+}
+
+fn successor_of(account: Account) -> Name {
+  account.successor?.member else panic("successors are chosen before a checklist is shown")
 }

@@ -1,0 +1,59 @@
+// Plans the rest of the handover. The plan only advises: Club.take_step decides what's safe, so
+// successors needn't wait for one another.
+import graph
+import ./access { Way, ways_in }
+import ./club { Club }
+import ./names { Name }
+import ./refusal { Refusal }
+
+pub type Item =
+  | confirm(account: Name)
+  | remove(members: List<Name>, account: Name)
+  | farewell(member: Name)
+
+// Chooses a successor for each account that needs one. It prefers a member who holds the account
+// already, and then whoever has the fewest accounts.
+pub fn choose_successors(edit club: Club, user: Name) {
+  staying = club.members.keys().filter(member => club.is_staying(member))
+  var loads = Map.of(staying, member => (member, load_of(club, member)))
+  ways = ways_in(club.accounts, club.present())
+  for name in handover_order(club, ways) {
+    account = club.account(name)
+    if account.successor is not none or not ways.has(name) { continue }
+
+    holders = account.holders.filter(holder => club.is_staying(holder))
+    candidates = if holders.is_empty() { staying } else { holders }
+    successor = candidates.min_by(member => loads[member]) else fail Refusal.nobody_staying(name)
+    if not account.holders.has(successor) { loads.increment(successor) }
+    club.take_step(user, :choose(name, successor))
+  }
+}
+
+fn load_of(club: Club, member: Name) -> Int {
+  club.accounts.count(
+    (_, account) => account.holders.has(member) or account.successor?.member == member
+  )
+}
+
+// Every confirmation comes first, while the graduates can still help, and then the removals.
+pub fn remaining_steps(club: Club) -> List<Item> {
+  ways = ways_in(club.accounts, club.present())
+  graduates = club.members.keys().filter(member => club.is_graduating(member))
+  var confirmations = List<Item>(), removals = List<Item>()
+  for name in handover_order(club, ways) {
+    account = club.accounts[name]
+    if ways.has(name) and not club.is_secured(account) { confirmations.push(:confirm(name)) }
+    removals.push(:remove(graduates.filter(member => account.relies_on(member)), name))
+  }
+
+  confirmations + removals + graduates.map(member => Item.farewell(member))
+}
+
+// Returns the accounts that need a handover, each after those that can recover it. So the ones that
+// others depend on are secured first, and a graduate can't use one to get back into the others. In
+// a circle, the order is that in which they can be opened.
+fn handover_order(club: Club, ways: Map<Name, Way>) -> List<Name> {
+  graph.strongly_connected_components(club.accounts.keys(), club.recovery_links())
+    .flat_map(group => group.sorted_by(name => ways.position(name) else ways.size))
+    .filter(name => club.needs_handover(club.accounts[name]))
+}

@@ -1,0 +1,74 @@
+import ./helpers { chess_club, club_of, graduating_club, say }
+
+test "the spec's club is handed over by its checklist, which shrinks as it's followed" {
+  var club = graduating_club()
+  expect say(edit club, "checklist") == """
+      1. ben gets into domain (ask ana), then types: confirm domain
+      2. cleo gets into mailbox (ask ana), then types: confirm mailbox
+      3. Once ben has confirmed, take ana off domain, then type: remove ana from domain
+      4. Once cleo has confirmed, take ana off mailbox, then type: remove ana from mailbox
+      5. Once nothing relies on ana, type: farewell ana
+    ok 5 steps left
+    """
+
+  _ = say(edit club, "confirm mailbox", user: "cleo")
+  _ = say(edit club, "remove ana from mailbox")
+  _ = say(edit club, "confirm domain", user: "ben")
+  expect say(edit club, "checklist") == """
+      1. ben has confirmed, so take ana off domain, then type: remove ana from domain
+      2. Once nothing relies on ana, type: farewell ana
+    ok 2 steps left
+    """
+
+  _ = say(edit club, "remove ana from domain")
+  _ = say(edit club, "farewell ana")
+  expect say(edit club, "checklist", user: "ben") == "ok nobody is graduating"
+}
+
+test "an account comes after those that can recover it" {
+  var club = club_of([
+    "member ana ben",
+    "account app bank zone",
+    "holds ana app zone",
+    "recover app with bank",
+    "recover bank with ana + zone",
+    "graduating ana",
+  ])
+  expect say(edit club, "checklist") == """
+      1. ben gets into zone (ask ana), then types: confirm zone
+      2. ben gets into bank (recover it with ana + zone), then types: confirm bank
+      3. ben gets into app (ask ana), then types: confirm app
+      4. Once ben has confirmed, take ana off zone, then type: remove ana from zone
+      5. Once ben has confirmed, take ana off bank and its recoveries, then type: remove ana from bank
+      6. Once ben has confirmed, take ana off app, then type: remove ana from app
+      7. Once nothing relies on ana, type: farewell ana
+    ok 7 steps left
+    """
+}
+
+test "a choice that was made stands, and otherwise someone who holds the account is preferred" {
+  var club = graduating_club()
+  _ = say(edit club, "holds cleo website domain mailbox")
+  _ = say(edit club, "successor mailbox ben")
+  expect say(edit club, "checklist").lines()[..2] == [
+    "  1. cleo gets into domain (with their own sign-in), then types: confirm domain",
+    "  2. ben gets into mailbox (ask ana or cleo), then types: confirm mailbox",
+  ]
+}
+
+test "the checklist warns of accounts that no handover can save" {
+  var club =
+    club_of(["member ana", "account bank card", "recover bank with ana + card", "graduating ana"])
+  expect say(edit club, "checklist") == """
+      No way in even now, so ask their providers before anyone leaves: bank, card
+      1. If it can't be saved, give up on bank with: remove ana from bank
+      2. Once nothing relies on ana, type: farewell ana
+    ok 2 steps left
+    """
+}
+
+test "there's no checklist if everyone is graduating" {
+  var club = chess_club()
+  _ = say(edit club, "graduating ana ben cleo")
+  expect say(edit club, "checklist") == "error nobody is staying to take over domain"
+}
