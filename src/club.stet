@@ -4,7 +4,7 @@ import ./accounts { Account, Recovery, Successor }
 import ./names { Name }
 import ./refusal { Refusal }
 
-part handover
+part corrections, handover
 
 const max_members = 500
 const max_accounts = 200
@@ -123,8 +123,12 @@ fn Club.add_member(edit self, name: Name) {
 fn Club.mark_graduating(edit self, name: Name) {
   @check_member(name)
   @members[name] = :graduating
+  @release_successor(name)
+}
+
+fn Club.release_successor(edit self, member: Name) {
   for _, edit account in @accounts {
-    if account.successor?.member == name { account.successor = none }
+    if account.successor?.member == member { account.successor = none }
   }
 }
 

@@ -1,4 +1,4 @@
-import ./helpers { club_of, graduating_club, say }
+import ./helpers { chess_club, club_of, graduating_club, say }
 
 test "only the successor can confirm, and then holds the account" {
   var club = graduating_club()
@@ -108,4 +108,60 @@ test "a graduate leaves only once nothing relies on them, and can be brought bac
 
   expect not say(edit club, "show", user: "ben").contains("ana")
   expect say(edit club, "member ana", user: "ben") == "ok noted" and club.is_staying("ana")
+}
+
+test "each kind of fact can be taken back" {
+  var club = chess_club()
+  line = each(
+    "member dev eve",
+    "account wiki",
+    "graduating ben",
+    "holds ben domain mailbox",
+    "recover domain with ben + website",
+  )
+  expect say(edit club, line) == "ok noted"
+  expect say(edit club, "forget {line}") == "ok forgotten" and club == chess_club()
+}
+
+test "a correction warns of the accounts that it strands" {
+  var club = chess_club()
+  expect say(edit club, "forget holds ana domain") == "ok forgotten"
+  expect say(edit club, "forget holds ana mailbox") == """
+      Warning: website now has no way in
+      Warning: domain now has no way in
+      Warning: mailbox now has no way in
+    ok forgotten
+    """
+}
+
+test "a correction can't get around the checklist, or leave a name dangling" {
+  var club = graduating_club()
+  _ = say(edit club, "recover website with ana + ben")
+  _ = say(edit club, "account codes")
+  _ = say(edit club, "recover domain with codes")
+  use_the_checklist = "ana is graduating, so follow the checklist, or first: forget graduating ana"
+  (line, reason) = each(
+    ("holds ana domain", use_the_checklist),
+    ("recover website with ben + ana", use_the_checklist),
+    ("member ana", use_the_checklist),
+    (
+      "account website",
+      "website relies on a graduate, so follow the checklist, or first forget that they're graduating",
+    ),
+    ("member ben", "website still relies on ben"),
+    ("account codes", "domain still relies on codes"),
+    ("holds ben domain", "ben doesn't hold domain"),
+    ("recover website with ben", "website has no such recovery"),
+    ("graduating ben", "ben isn't graduating"),
+  )
+  expect say(edit club, "forget {line}") == "error {reason}"
+}
+
+test "a successor who loses access has to confirm again, as does one whose handover was called off" {
+  var club = graduating_club()
+  hand_over(edit club, "domain", "ben")
+  line = each("holds ben domain", "graduating ana")
+  expect say(edit club, "forget {line}") == "ok forgotten"
+  expect say(edit club, line) == "ok noted"
+  expect say(edit club, "remove ana from domain").ends_with("has to confirm domain first")
 }

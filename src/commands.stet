@@ -1,6 +1,7 @@
 // Carries out the requests that change the club.
+import ./access { ways_in }
 import ./checklist { choose_successors, remaining_steps }
-import ./club { Club, Step }
+import ./club { Club, Fact, Step }
 import ./names { Name }
 import ./protocol { Command, Reply }
 import ./reports
@@ -14,6 +15,7 @@ pub fn run(edit club: Club, user: Name, command: Command) -> Reply {
       for fact in facts { club.describe(fact) }
       Reply { summary: "noted" }
     }
+    :forget(facts) => forget(edit club, facts)
     :checklist => {
       choose_successors(edit club, user)
       reports.numbered_steps(club, remaining_steps(club))
@@ -23,6 +25,16 @@ pub fn run(edit club: Club, user: Name, command: Command) -> Reply {
       Reply { summary: what_was_done(user, step) }
     }
   }
+}
+
+// Warns of each account that the correction leaves with no way in.
+fn forget(edit club: Club, facts: [Fact]) -> Reply {
+  before = ways_in(club.accounts, club.present())
+  for fact in facts { club.forget(fact) }
+
+  after = ways_in(club.accounts, club.present())
+  stranded = club.accounts.keys().filter(name => before.has(name) and not after.has(name))
+  Reply { lines: stranded.map(name => "Warning: {name} now has no way in"), summary: "forgotten" }
 }
 
 fn what_was_done(user: Name, step: Step) -> Text {

@@ -117,11 +117,14 @@ fn Club.farewell(edit self, member: Name) {
 
   if @has_graduated(member) { return }
   @check_graduating(member)
+  @check_nothing_relies_on(member)
+  @members[member] = :graduated
+}
+
+fn Club.check_nothing_relies_on(self, member: Name) {
   for name, account in @accounts {
     if account.relies_on(member) { fail Refusal.still_relied_on(member, name) }
   }
-
-  @members[member] = :graduated
 }
 
 fn Club.check_graduating(self, name: Name) {

@@ -38,6 +38,11 @@ test "what was noted survives a power failure" {
       expect send("ana", line) == "ok noted"
     }
 
+    for line in ["member typo", "account oops"] {
+      expect send("ana", line) == "ok noted"
+      expect send("ana", "forget {line}") == "ok forgotten"
+    }
+
     power_loss()
     start([])
     reconnect("ana")

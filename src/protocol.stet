@@ -4,7 +4,7 @@ import ./names { Name }
 import ./refusal { Refusal }
 
 pub type Query = help | show | rehearse(without: List<Name>)
-pub type Command = describe(List<Fact>) | checklist | step(Step)
+pub type Command = describe(List<Fact>) | forget(List<Fact>) | checklist | step(Step)
 pub type Request = query(Query) | command(Command)
 
 data Usage { form: Text, meaning: Text }
@@ -18,6 +18,7 @@ const usages: List<Usage> = [
     meaning: "these members and accounts, all together, can recover it",
   },
   Usage { form: "graduating MEMBER...", meaning: "these members will be leaving" },
+  Usage { form: "forget LINE", meaning: "take back a line of any kind above" },
   Usage { form: "show", meaning: "list all that has been described" },
   Usage {
     form: "rehearse [MEMBER...]",
@@ -46,6 +47,7 @@ pub fn parse(line: Str) -> Request fails Refusal {
     ["help"] => :query(:help)
     ["show"] => :query(:show)
     ["rehearse", ..] => :query(:rehearse(names_of(words[1..])))
+    ["forget", _, ..] => :command(:forget(parse_facts(words[1..])))
     ["checklist"] => :command(:checklist)
     ["successor", account, member] => :command(:step(:choose(name_of(account), name_of(member))))
     ["confirm", account] => :command(:step(:confirm(name_of(account))))

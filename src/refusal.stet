@@ -20,8 +20,12 @@ pub type Refusal =
   | not_the_successor(account: Name, successor: Name)
   | not_graduating(Name)
   | unconfirmed(account: Name, successor: Name?)
-  | still_relied_on(member: Name, account: Name)
+  | still_relied_on(need: Name, account: Name)
   | nobody_staying(account: Name)
+  | use_the_checklist(member: Name)
+  | being_handed_over(account: Name)
+  | not_a_holder(member: Name, account: Name)
+  | no_such_recovery(account: Name)
   | too_many(limit: Int, things: Text)
 
 pub fn Refusal.explain(self) -> Text {
@@ -44,8 +48,13 @@ pub fn Refusal.explain(self) -> Text {
     :not_the_successor(name, successor) => "only {successor}, its successor, can confirm {name}"
     :not_graduating(name) => "{name} isn't graduating"
     :unconfirmed(name, successor) => "{successor else "a successor"} has to confirm {name} first"
-    :still_relied_on(member, name) => "{name} still relies on {member}"
+    :still_relied_on(need, name) => "{name} still relies on {need}"
     :nobody_staying(name) => "nobody is staying to take over {name}"
+    :use_the_checklist(member) =>
+      "{member} is graduating, so follow the checklist, or first: forget graduating {member}"
+    :being_handed_over(name) => "{name} relies on a graduate, so follow the checklist, or first forget that they're graduating"
+    :not_a_holder(member, name) => "{member} doesn't hold {name}"
+    :no_such_recovery(name) => "{name} has no such recovery"
     :too_many(limit, things) => "there's room for only {limit} {things}"
   }
 }

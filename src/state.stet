@@ -34,4 +34,8 @@ fn save_rows<Row: Copy + Owned + Equal>(edit saved: store.Table<Name, Row>, rows
   for name, row in rows {
     if saved.get(name) != some(row) { saved.put(name, row) }
   }
+
+  for name in saved.all().keys() {
+    if not rows.has(name) { saved.remove(name) }
+  }
 }

@@ -1,0 +1,64 @@
+// Takes back facts that were wrong, or are no longer true. A correction may leave an account with
+// no way in, but it's no way around the checklist.
+part of club
+
+pub fn Club.forget(edit self, fact: Fact) {
+  match fact {
+    :member(name) => @forget_member(name)
+    :graduating(name) => @forget_graduating(name)
+    :account(name) => @forget_account(name)
+    :holds(member, name) => @forget_holder(member, name)
+    :recover(name, needs) => @forget_recovery(name, needs)
+  }
+}
+
+fn Club.forget_member(edit self, member: Name) {
+  @check_member(member)
+  if @is_graduating(member) { fail Refusal.use_the_checklist(member) }
+  @check_nothing_relies_on(member)
+  @release_successor(member)
+  @members.swap_remove(member)
+}
+
+fn Club.forget_graduating(edit self, member: Name) {
+  @check_graduating(member)
+  @members[member] = :staying
+  for name in @accounts.keys() {
+    if not @needs_handover(@accounts[name]) { @accounts[name].successor = none }
+  }
+}
+
+fn Club.forget_account(edit self, name: Name) {
+  if @needs_handover(@account(name)) { fail Refusal.being_handed_over(name) }
+  for other, account in @accounts {
+    is_needed = account.recoveries.any(recovery => recovery.accounts.has(name))
+    if is_needed and other != name { fail Refusal.still_relied_on(name, other) }
+  }
+
+  @accounts.swap_remove(name)
+}
+
+fn Club.forget_holder(edit self, member: Name, name: Name) {
+  var account = @account(name)
+  if not account.holders.has(member) { fail Refusal.not_a_holder(member, name) }
+  if @is_graduating(member) { fail Refusal.use_the_checklist(member) }
+
+  account.holders.retain(holder => holder != member)
+  if account.confirmed_by() == member {
+    account.successor = Successor { member, has_confirmed: false }
+  }
+
+  @accounts[name] = account
+}
+
+fn Club.forget_recovery(edit self, name: Name, needs: [Name]) {
+  var account = @account(name)
+  recovery = @recovery_of(needs)
+  position = account.recoveries.find(recovery) else fail Refusal.no_such_recovery(name)
+  for member in recovery.members {
+    if @is_graduating(member) { fail Refusal.use_the_checklist(member) }
+  }
+
+  _ = account.recoveries.remove(position)
+  @accounts[name] = account
+}
