@@ -1,0 +1,187 @@
+// Generated clubs and sessions, judged by a slow model that reads only what the console prints.
+import ./club { Club }
+import ./helpers { club_of, say }
+
+type Person = ana | ben | cleo | dev
+type Thing = domain | mailbox | website | codes | bank
+
+type Description =
+  | holds(Person, Thing)
+  | recover_with_one(Thing, Thing)
+  | recover_with_two(Thing, Thing, Thing)
+  | recover_in_person(Thing, Person, Thing)
+  | recover_by_people(Thing, Person, Person)
+  | graduating(Person)
+
+fn Description.line(self) -> Text {
+  match self {
+    :holds(person, thing) => "holds {person.name} {thing.name}"
+    :recover_with_one(thing, need) => "recover {thing.name} with {need.name}"
+    :recover_with_two(thing, a, b) => "recover {thing.name} with {a.name} + {b.name}"
+    :recover_in_person(thing, a, b) => "recover {thing.name} with {a.name} + {b.name}"
+    :recover_by_people(thing, a, b) => "recover {thing.name} with {a.name} + {b.name}"
+    :graduating(person) => "graduating {person.name}"
+  }
+}
+
+// The adviser has a token but isn't a member, and so never graduates.
+fn ask(edit club: Club, line: Str) -> Text { say(edit club, line, user: "adviser") }
+
+fn described(descriptions: [Description]) -> Club {
+  var club = club_of(["member ana ben cleo dev", "account domain mailbox website codes bank"])
+  _ = ask(edit club, "graduating ana")
+
+  // The limit on recoveries may refuse one, and the model then doesn't see it either.
+  for description in descriptions { _ = ask(edit club, description.line()) }
+  club
+}
+
+// ## The model
+
+// Having all of `needs` gives `account`. A holder is a rule with one need.
+data Rule { account: Text, needs: List<Text> }
+data Model { members: List<Text> = [], graduating: List<Text> = [], rules: List<Rule> = [] }
+
+fn model_of(edit club: Club) -> Model {
+  var model = Model {}
+  for line in ask(edit club, "show").lines() {
+    words = line.words().map(word => "{word}")
+    match line.words().list() {
+      ["member", name] => model.members.push(name)
+      ["graduating", name] => model.graduating.push(name)
+      ["holds", name, account] => model.rules.push(Rule { account, needs: [name] })
+      ["recover", account, ..] => {
+        model.rules.push(Rule { account, needs: words[3..].filter(word => word != "+") })
+      }
+      else => {}
+    }
+  }
+
+  model
+}
+
+// An account is out of reach if it's in some group that no rule leads into from outside. This tries
+// every group, where the real code searches forward.
+fn Model.reach(self, people: [Text]) -> List<Thing> {
+  var reached = copy Thing.all[..]
+  for bits in 0..32 {
+    group = Thing.all.filter(thing => ((bits >> Int(thing)) & 1) == 1).map(thing => "{thing.name}")
+    can_enter = @rules.any(rule => {
+      group.has(rule.account) and rule.needs.all(need => {
+        if Thing.from_name(need) is none { people.has(need) } else { not group.has(need) }
+      })
+    })
+
+    if not can_enter { reached.retain(thing => not group.has(thing.name)) }
+  }
+
+  reached
+}
+
+fn Model.reach_today(self) -> List<Thing> { @reach(@members) }
+
+fn Model.reach_afterward(self) -> List<Thing> {
+  @reach(@members.filter(member => not @graduating.has(member)))
+}
+
+// ## The tests
+
+test "a rehearsal prints what the model finds, and changes nothing" (
+  descriptions: List<Description>,
+) {
+  var club = described(descriptions)
+  before = copy club
+  model = model_of(edit club)
+  report = ask(edit club, "rehearse")
+  for thing in Thing.all {
+    name = thing.name
+    is_safe = report.contains("kept    {name}:") or report.contains("regain  {name}:")
+    expect is_safe == model.reach_afterward().has(thing)
+    expect report.contains("LOST    {name}") == not is_safe
+    expect report.contains("LOST    {name} (already)") == not model.reach_today().has(thing)
+  }
+
+  expect club == before
+}
+
+// Does what a line of the checklist says, as the person that it names.
+fn follow(edit club: Club, item: Str) -> Text {
+  command = item.cut_last(':').1 else panic("a step ends with its command")
+  if not command.starts_with(" confirm") { return ask(edit club, command) }
+  say(edit club, command, user: item.words().list()[1])
+}
+
+fn checklist_of(edit club: Club) -> List<Text> {
+  ask(edit club, "checklist")
+    .lines()
+    .filter(line => line.trim()[0].is_digit())
+    .map(line => "{line}")
+}
+
+type Move =
+  | describe(Description)
+  | forget(Description)
+  | follow_item(u8)
+  | choose(Thing, Person)
+  | confirm(Person, Thing)
+  | remove(Person, Thing)
+  | farewell(Person)
+
+fn play(edit club: Club, move: Move) {
+  _ = match move {
+    :describe(description) => ask(edit club, description.line())
+    :forget(description) => ask(edit club, "forget {description.line()}")
+    :follow_item(number) => {
+      items = checklist_of(edit club)
+      if items.is_empty() { return }
+      follow(edit club, items[Int(number) % items.size])
+    }
+    :choose(thing, person) => ask(edit club, "successor {thing.name} {person.name}")
+    :confirm(person, thing) => say(edit club, "confirm {thing.name}", user: person.name)
+    :remove(person, thing) => ask(edit club, "remove {person.name} from {thing.name}")
+    :farewell(person) => ask(edit club, "farewell {person.name}")
+  }
+}
+
+fn expect_nothing_lost(before: Model, after: Model) {
+  expect before.reach_today().all(thing => after.reach_today().has(thing))
+  expect before.reach_afterward().all(thing => after.reach_afterward().has(thing))
+}
+
+test "steps in any order lose nothing, and the checklist then finishes the handover" (
+  descriptions: List<Description>,
+  moves: List<Move>,
+) {
+  var club = described(descriptions)
+  for move in moves {
+    before = model_of(edit club)
+    play(edit club, move)
+    if move is not :describe(_) | :forget(_) { expect_nothing_lost(before, model_of(edit club)) }
+  }
+
+  start = model_of(edit club)
+  staying = start.members.filter(member => not start.graduating.has(member))
+  if staying.is_empty() and not start.reach_today().is_empty() {
+    expect ask(edit club, "checklist").starts_with("error nobody is staying")
+    return
+  }
+
+  for item in checklist_of(edit club) {
+    before = model_of(edit club)
+    expect follow(edit club, item).starts_with("ok")
+    expect_nothing_lost(before, model_of(edit club))
+  }
+
+  end = model_of(edit club)
+  expect end.members == staying
+  expect end.reach_today() == start.reach_today()
+  expect end.rules.all(rule => not rule.needs.any(need => start.graduating.has(need)))
+  expect ask(edit club, "checklist") == "ok nobody is graduating"
+}
+
+test "any words at all get a reply" (words: List<Text>, verb: u8) {
+  var club = described([])
+  verbs = ask(edit club, "help").lines().map(line => "{line.words().list()[0]}")
+  reply = ask(edit club, "{verbs[Int(verb) % verbs.size]} {words.join(" ")}").lines()
+  expect reply.count(line => not line.starts_with("  ")) == 1
+}
