@@ -1,4 +1,5 @@
 // These tests run the real main on a simulated network, disk and clock.
+import tasks
 import server/scenarios { close, power_loss, set_disk_fault, start, wait, write_bytes }
 
 with scenarios
@@ -105,5 +106,83 @@ test "a graduate's token stops working, even on a connection that's already open
 
     reply = write_bytes("again", "login {token_of("ana")}\n", 1s)
     expect reply.bytes().ends_with("\nerror ana has graduated\n") and reply.is_closed()
+  })
+}
+
+// Leaves Ana graduating, and Ben as the domain's successor.
+fn begin_handover() {
+  lines = ["member ana ben cleo", "account domain", "holds ana domain", "graduating ana"]
+  for line in lines { expect send("ana", line) == "ok noted" }
+  expect send("ana", "checklist").starts_with("  1. ben gets into domain")
+}
+
+fn holders() -> List<Text> {
+  lines =
+    send("cleo", "show").lines().filter(line => line.starts_with("  holds")).map(line => "{line}")
+  lines.map(line => "{line.words().list()[1]}")
+}
+
+test "a confirmation counts only on the successor's own connection" {
+  with_server(() => {
+    begin_handover()
+    expect send("ana", "confirm domain") == "error only ben, its successor, can confirm domain"
+    expect send("ben", "confirm domain") == "ok ben has confirmed access to domain"
+  })
+}
+
+test "a removal that races with the confirmation succeeds only if it came second" {
+  with_server(() => {
+    begin_handover()
+    (removal, confirmation) = simulate(
+      only: [],
+      () => tasks.all(
+        () => send("ana", "remove ana from domain"),
+        () => send("ben", "confirm domain"),
+      ),
+    )
+    expect confirmation == "ok ben has confirmed access to domain"
+    if removal == "ok domain no longer relies on ana" {
+      expect holders() == ["ben"]
+    } else {
+      expect removal == "error ben has to confirm domain first" and holders() == ["ana", "ben"]
+    }
+  })
+}
+
+test "holders who remove each other while the successor starts graduating can't empty an account" {
+  with_server(() => {
+    begin_handover()
+    expect send("ben", "confirm domain").starts_with("ok")
+    replies = simulate(
+      only: [],
+      () => tasks.map(
+        [
+          ("ana", "remove ben from domain"),
+          ("ben", "remove ana from domain"),
+          ("cleo", "graduating ben"),
+        ],
+        ((person, line)) => send(person, line),
+      ),
+    )
+    expect replies[0].starts_with("error") and replies[2] == "ok noted"
+    expect holders() == if replies[1].starts_with("ok") { ["ben"] } else { ["ana", "ben"] }
+  })
+}
+
+// This runs many times, with a crash, a power loss, a full disk or a failed sync at each write.
+test "whatever fails, a confirmation is saved whole or not at all, and one that got ok is kept" {
+  with_server(() => {
+    begin_handover()
+    reply = simulate(() => send("ben", "confirm domain"))
+
+    for person in ["ana", "cleo"] { reconnect(person) }
+    removal = send("ana", "remove ana from domain")
+    if removal.starts_with("ok") {
+      expect holders() == ["ben"]
+      expect reply != "error that wasn't saved, so try again later"
+    } else {
+      expect removal == "error ben has to confirm domain first" and holders() == ["ana"]
+      expect not reply.starts_with("ok")
+    }
   })
 }

@@ -179,6 +179,15 @@ test "steps in any order lose nothing, and the checklist then finishes the hando
   expect ask(edit club, "checklist") == "ok nobody is graduating"
 }
 
+test "a checklist that's followed backward loses nothing either" (descriptions: List<Description>) {
+  var club = described(descriptions)
+  for item in checklist_of(edit club).reversed() {
+    before = model_of(edit club)
+    _ = follow(edit club, item)
+    expect_nothing_lost(before, model_of(edit club))
+  }
+}
+
 test "any words at all get a reply" (words: List<Text>, verb: u8) {
   var club = described([])
   verbs = ask(edit club, "help").lines().map(line => "{line.words().list()[0]}")
