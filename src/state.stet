@@ -2,7 +2,7 @@
 import server/saved_state
 import server/store
 import ./accounts { Account }
-import ./club { Club, Standing }
+import ./club { Club, Standing, max_needs, max_recoveries }
 import ./names { Name }
 
 pub type State {
@@ -20,6 +20,11 @@ pub State is saved_state.Stored {
 pub const database = saved_state.Database<State>.new()
 
 pub fn State.club(self) -> Club { Club(@members.all().to_map(), @accounts.all().to_map()) }
+
+// How many names the club could hold, given its number of members and accounts.
+pub fn State.max_names(self) -> Int {
+  @members.size() + @accounts.size() * (1 + @members.size() + max_recoveries * max_needs)
+}
 
 // Saves nothing if `change` fails.
 pub fn State.edit_club<T: Owned, E>(edit self, change: fn(edit Club) -> T fails E) -> T {

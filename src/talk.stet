@@ -6,7 +6,7 @@ import server/config
 import server/listener
 import server/rules
 import ./commands
-import ./names { Name }
+import ./names { Name, max_name_size }
 import ./protocol { Reply, error_line }
 import ./queries
 import ./refusal { Refusal }
@@ -14,6 +14,7 @@ import ./state { database }
 
 const max_line_size = 64 << 10  // A line has room to name every member.
 const max_login_size = 1 << 10
+const memory_per_name = 10 * max_name_size  // A report repeats names, and is copied to be sent.
 const signed_in_idle_timeout = 1h  // People leave the console open while they try an account.
 
 pub const options: listener.Options = listener.Options {
@@ -36,6 +37,9 @@ pub fn handle_connection(edit connection: listener.Connection, tokens: config.To
     line = next_line(edit connection, max_line_size)
     if line.is_blank() { continue }
     if line.trim().equals_no_case_ascii("quit") { return connection.send("ok goodbye\n") }
+
+    // A report on the largest club takes tens of megabytes, so only so many are built at once.
+    connection.reserve_memory(database.state().max_names() * memory_per_name)
     reply = respond(user, line).to_wire() catch e {
       match e {
         Refusal(reason) => error_line(reason.explain())

@@ -4,14 +4,21 @@ import os
 import secrets
 import socket
 import subprocess
+import time
 
 PORT = int(os.environ["PORT"])
 TOKENS = {name: secrets.token_hex(16) for name in ["ana", "ben", "cleo", "dev"]}
 
+# How many accounts every graduate holds. slow/largest.sh sets all 200, which writes gigabytes.
+CROWDED = int(os.environ.get("CROWDED", 5))
+
 
 class Server:
+    def __init__(self, folder):
+        self.folder = folder
+
     def __enter__(self):
-        command = [os.environ["PROGRAM"], "--listen", f"127.0.0.1:{PORT}"]
+        command = [os.environ["PROGRAM"], "--listen", f"127.0.0.1:{PORT}", "--data", self.folder]
         tokens = ",".join(f"{name}:{token}" for name, token in TOKENS.items())
         settings = {**os.environ, "TOKENS": tokens}
         self.process = subprocess.Popen(command, env=settings, stdout=subprocess.PIPE)
@@ -44,13 +51,66 @@ class Console:
         return reply
 
 
-def survives_a_kill():
-    with Server():
-        Console("ana").ok("member ana")
-    with Server() as server:
-        assert "  member ana" in Console("ana").ok("show")
+def a_handover_survives_a_kill():
+    with Server("small"):
+        ana = Console("ana")
+        for line in ["member ana ben", "account domain", "holds ana domain", "graduating ana"]:
+            ana.ok(line)
+        ana.ok("checklist")
+        Console("ben").ok("confirm domain")
+
+    with Server("small") as server:
+        ben = Console("ben")
+        ben.ok("remove ana from domain")
+        ben.ok("farewell ana")
+        assert "  kept    domain: held by ben" in ben.ok("rehearse")
         server.process.terminate()
         assert server.process.wait(10) == 0
 
 
-survives_a_kill()
+def timed(console, line):
+    began = time.monotonic()
+    reply = console.ok(line)
+    print(f"{line.split()[0]}: {time.monotonic() - began:.2f} s, {sum(map(len, reply))} bytes")
+    return reply
+
+
+def the_largest_club_is_handed_over():
+    """Each limit is reached, and the search has to follow one chain through all the accounts."""
+    graduates = [f"member-{i:03}".ljust(64, "x") for i in range(499)]
+    accounts = [f"account-{i:03}".ljust(64, "x") for i in range(200)]
+    with Server("large"):
+        ben = Console("ben")
+        ben.ok(f"member ben {' '.join(graduates)}")
+        ben.ok(f"account {' '.join(accounts)}")
+        for i, account in enumerate(accounts):
+            for route in range(10):
+                people = graduates[route:route + 7] if route else ["ben"]
+                needs = people + [accounts[i - 1]]
+                ben.ok(f"recover {account} with {' + '.join(needs)}")
+        ben.ok(f"holds {graduates[0]} {' '.join(accounts)}")
+        for member in graduates[1:]:
+            ben.ok(f"holds {member} {' '.join(accounts[:CROWDED])}")
+        timed(ben, f"graduating {' '.join(graduates)}")
+
+        assert timed(ben, "rehearse")[-1].startswith("ok 200 of 200 ")
+        timed(ben, f"holds ben {accounts[0]}")
+        assert timed(ben, "rehearse")[-1].startswith("ok 0 of 200 ")
+        holdings = 1 + 200 + 498 * CROWDED
+        assert len(timed(ben, "show")[:-1]) == 500 + 499 + 200 + 2000 + holdings
+
+        # Others ask for the largest reply and don't read it.
+        stalled = [Console("cleo") for _ in range(20)]
+        for console in stalled:
+            console.socket.sendall(b"show\n")
+
+        steps = timed(ben, "checklist")
+        assert steps.pop() == f"ok {200 + 200 + 499} steps left"
+        for step in steps:
+            ben.ok(step.rpartition(":")[2])
+        assert ben.ok("rehearse")[-1].startswith("ok 0 of 200 ")
+        assert ben.ok("checklist") == ["ok nobody is graduating"]
+
+
+a_handover_survives_a_kill()
+the_largest_club_is_handed_over()
