@@ -25,6 +25,6 @@
 - `member` brings back someone who has graduated, and their token with them.
 - `forget` refuses a member or an account that another account relies on, and an account that relies on a graduate.
 - A refused command changes nothing. Repeating a description or a step changes nothing more.
-- Names ignore case, have at most 64 bytes, and hold no space, `+`, comma or control character. A member and an account can't share one.
+- Names ignore case, have at most 64 bytes of UTF-8, and hold no space, `+`, comma or control character. A member and an account can't share one.
 - There's room for 500 members, counting those who have graduated, 200 accounts, 10 recoveries of an account and 8 needs in a recovery. A line has at most 64 KiB.
 - The connection closes if its first line isn't a valid `login`, or after a minute's silence before signing in and an hour's after.

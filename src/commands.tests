@@ -43,10 +43,15 @@ test "a description is refused if it's unclear, or names something unknown" {
   (line, reason) = each(
     ("member domain", "domain is already an account"),
     ("account ana", "ana is already a member"),
-    ("member ana,ben", "a name has at most 64 bytes, and no +, comma or control character"),
+    (
+      "member ana,ben",
+      "a name has at most 64 bytes of UTF-8, and no +, comma or control character",
+    ),
     ("holds eve domain", "eve isn't a member"),
     ("holds ana wiki", "wiki isn't an account"),
     ("holds ana", "write it as: holds MEMBER ACCOUNT..."),
+    ("forget holds ana", "write it as: forget LINE"),
+    ("forget show", "write it as: forget LINE"),
     ("recover wiki with domain", "wiki isn't an account"),
     ("recover domain with phone", "phone isn't a member or an account"),
     ("recover domain with", recover_usage),

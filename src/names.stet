@@ -11,6 +11,9 @@ pub fn parse(word: Str) -> Name? {
   key = unicode.name_key(word)
   for letter in key.chars {
     if letter is '+' | ',' or letter.is_space() or letter.is_unsafe_to_print() { return none }
+
+    // This replaces any byte that isn't UTF-8, so two different names could become one.
+    if letter == '\u{fffd}' { return none }
   }
 
   Name.of(key)
@@ -19,4 +22,4 @@ pub fn parse(word: Str) -> Name? {
 expect parse("Ana") == "ana" and parse("JOSÉ") == "josé"
 expect parse("board@chess.example") == "board@chess.example"
 expect parse("a".repeat(64)) is not none
-expect parse(each("", "a+b", "ana,", "a b", "a\u{1b}[2J", "a".repeat(65))) is none
+expect parse(each("", "a+b", "ana,", "a b", "jos\u{fffd}", "a\u{1b}[2J", "a".repeat(65))) is none

@@ -47,7 +47,11 @@ pub fn parse(line: Str) -> Request fails Refusal {
     ["help"] => :query(:help)
     ["show"] => :query(:show)
     ["rehearse", ..] => :query(:rehearse(names_of(words[1..])))
-    ["forget", _, ..] => :command(:forget(parse_facts(words[1..])))
+    ["forget", ..] => {
+      // The usage of the line itself would tell the user to assert what they want forgotten.
+      facts = parse_facts(words[1..]) catch :usage(_) | :unknown_command { fail misuse_of(words) }
+      :command(:forget(facts))
+    }
     ["checklist"] => :command(:checklist)
     ["successor", account, member] => :command(:step(:choose(name_of(account), name_of(member))))
     ["confirm", account] => :command(:step(:confirm(name_of(account))))

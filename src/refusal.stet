@@ -35,7 +35,8 @@ pub fn Refusal.explain(self) -> Text {
     :too_many_tries => "there have been too many wrong tokens, so try again later"
     :unknown_command => "that isn't a command, but help lists them"
     :usage(form) => "write it as: {form}"
-    :bad_name => "a name has at most {max_name_size} bytes, and no +, comma or control character"
+    :bad_name =>
+      "a name has at most {max_name_size} bytes of UTF-8, and no +, comma or control character"
     :not_a_member(name) => "{name} isn't a member"
     :graduated(name) => "{name} has graduated"
     :not_an_account(name) => "{name} isn't an account"
