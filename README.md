@@ -67,7 +67,7 @@ These are about the club as it was described. The server can't see the real acco
 - A rehearsal counts an account as safe exactly when the remaining members could get into it, and tells a new loss from an old one.
 - No handover step (`successor`, `confirm`, `remove` or `farewell`), in any order, leaves a reachable account without a way in.
 - While a member is marked as graduating, they come off an account that they hold only if a staying holder has confirmed it. Only the chosen successor's own `confirm` makes a confirmation.
-- Once the successor has confirmed, the graduates can be removed. A graduate can leave exactly when no account relies on them.
+- Once a staying holder has confirmed, the graduates can be removed. A graduate can leave exactly when no account relies on them.
 
 ## What's only tested
 - That the checklist is in a good order, and that following it finishes the handover. Generated clubs are compared with a slow model.

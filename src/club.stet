@@ -24,12 +24,12 @@ pub type Club {
   claim every method {
     every name, was in old @accounts {
       every holder in was.holders {
-        if (old self).is_graduating(holder)
-            and @accounts.get(name) is some(now)
-            and not now.holders.has(holder) {
-          was.confirmed_by() is some(successor)
-            and @is_staying(successor)
-            and now.holders.has(successor)
+        if (old self).is_graduating(holder) {
+          @accounts.get(name) is some(now)
+            and (now.holders.has(holder)
+              or (was.confirmed_by() is some(successor)
+                and @is_staying(successor)
+                and now.holders.has(successor)))
         }
       }
     }
