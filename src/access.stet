@@ -161,16 +161,6 @@ pub proof fn part_of_a_recovery_is_never_enough(
   }
 
   claim not has_way_in(accounts, people, name)
-
-  prove every chain: Chain { not opens_within(accounts, people, name, chain.depth) } by {
-    prove every need: Name {
-      if opens_within(accounts, people, need, chain.depth - 1) {
-        has_way_in(accounts, people, need)
-      }
-    } by {
-      chain_is_a_way_in(accounts, people, need, Chain { depth: chain.depth - 1 })
-    }
-  }
 }
 
 // ## Changes that keep access
@@ -215,6 +205,5 @@ pub proof fn access_is_kept(
     }
   } by {
     chains_are_kept(before, people_before, after, people_after, chain)
-    chain_is_a_way_in(after, people_after, name, chain)
   }
 }

@@ -1,15 +1,6 @@
 // The inductions behind access.stet's claims.
 part of access
 
-proof fn chain_is_a_way_in(
-  accounts: Map<Name, Account>,
-  people: Set<Name>,
-  name: Name,
-  chain: Chain,
-) {
-  claim if opens_within(accounts, people, name, chain.depth) { has_way_in(accounts, people, name) }
-}
-
 proof fn deeper_opens_more(accounts: Map<Name, Account>, people: Set<Name>, low: Int, high: Int) {
   require low <= high
   claim every name: Name {
@@ -57,18 +48,12 @@ proof fn stays_settled(accounts: Map<Name, Account>, people: Set<Name>, depth: I
   decreases max(other, 0)
 
   if other > 0 { stays_settled(accounts, people, depth, other - 1) }
-  prove every name: Name {
-    if opens_within(accounts, people, name, other) {
-      opens_within(accounts, people, name, depth + 1)
-    }
-  }
 }
 
 proof fn search_is_over(accounts: Map<Name, Account>, people: Set<Name>, name: Name, depth: Int) {
   require depth >= 0, is_settled(accounts, people, depth)
   claim has_way_in(accounts, people, name) == opens_within(accounts, people, name, depth)
 
-  chain_is_a_way_in(accounts, people, name, Chain { depth })
   prove every chain: Chain {
     if opens_within(accounts, people, name, chain.depth) {
       opens_within(accounts, people, name, depth)
@@ -112,13 +97,5 @@ proof fn chains_are_kept(
 
   if chain.depth > 0 {
     chains_are_kept(before, people_before, after, people_after, Chain { depth: chain.depth - 1 })
-  }
-
-  prove every name: Name {
-    if opens_within(before, people_before, name, chain.depth) {
-      opens_within(after, people_after, name, chain.depth)
-    }
-  } by {
-    chain_is_a_way_in(before, people_before, name, chain)
   }
 }
