@@ -56,6 +56,79 @@ test "a choice that was made stands, and otherwise someone who holds the account
   ]
 }
 
+// Ana graduates from the club that the lines describe. Returns who takes over what, in the
+// checklist's order.
+fn successors_in(lines: [Str]) -> List<Text> {
+  var club = club_of([])
+  for line in lines + ["graduating ana"] { expect say(edit club, line).starts_with("ok") }
+  say(edit club, "checklist").lines().filter_map(line => {
+    [_, member, "gets", "into", account, ..] = line.words().list() else return none
+    "{member} for {account}"
+  })
+}
+
+test "the holder with the fewest accounts is preferred to the first by name" {
+  expect successors_in([
+    "member ana ben eve",
+    "account domain",
+    "holds ana domain",
+    "holds eve domain",
+    "holds ben domain",
+    "account chat",
+    "holds ben chat",
+  ]) == ["eve for domain"]
+}
+
+test "a holder is preferred to a member who has fewer accounts" {
+  expect successors_in([
+    "member ana ben cleo eve",
+    "account domain",
+    "holds ana domain",
+    "holds eve domain",
+    "holds cleo domain",
+  ]) == ["cleo for domain"]
+}
+
+test "an account that a member both holds and takes over counts once" {
+  expect successors_in([
+    "member ana ben eve",
+    "account domain mailbox",
+    "recover domain with mailbox",
+    "holds ana domain mailbox",
+    "holds eve domain mailbox",
+    "holds ben domain mailbox",
+  ]) == ["ben for mailbox", "ben for domain"]
+}
+
+test "a holding that's forgotten and described again doesn't lose its holder a tie" {
+  expect successors_in([
+    "member ana ben eve",
+    "account domain",
+    "holds ana domain",
+    "holds ben domain",
+    "holds eve domain",
+    "forget holds ben domain",
+    "holds ben domain",
+  ]) == ["ben for domain"]
+}
+
+test "names are compared byte by byte, as they're printed" {
+  (later, first) = each(
+    ("Eve", "ben"),
+    ("benji", "ben"),
+    ("ben2", "ben10"),
+    ("émile", "zoe"),
+    ("𠮷", "﨑"),  // UTF-16 has these two the other way around.
+  )
+  expect successors_in([
+    "member ana {later} {first}",
+    "account domain",
+    "holds ana domain",
+    "holds {later} domain",
+    "holds {first} domain",
+  ]) == ["{first} for domain"]
+}
+
 test "the checklist warns of accounts that no handover can save" {
   var club =
     club_of(["member ana", "account bank card", "recover bank with ana + card", "graduating ana"])

@@ -4,7 +4,7 @@ import server/scenarios { close, power_loss, set_disk_fault, start, wait, write_
 
 with scenarios
 
-const people: List<Text> = ["ana", "ben", "cleo", "dev"]
+const people: List<Text> = ["ana", "ben", "cleo", "dev", "eve"]
 
 fn token_of(person: Str) -> Text { "token-for-tests-{person}" }
 
@@ -81,7 +81,7 @@ test "without the right token the connection is closed, and no later line runs" 
       ("member eve", "the first line has to be: login TOKEN"),
       ("login ana", "that isn't anyone's token"),
     )
-    reply = write_bytes("eve", "{line}\nlogin {token_of("ana")}\nmember eve\n", 1s)
+    reply = write_bytes("stranger", "{line}\nlogin {token_of("ana")}\nmember eve\n", 1s)
     expect reply.bytes().utf8_lossy().lines()[1..] == ["error {reason}"]
     expect reply.is_closed()
     expect send("ana", "show") == "ok 0 members, 0 accounts"
@@ -106,6 +106,53 @@ test "a graduate's token stops working, even on a connection that's already open
 
     reply = write_bytes("again", "login {token_of("ana")}\n", 1s)
     expect reply.bytes().ends_with("\nerror ana has graduated\n") and reply.is_closed()
+  })
+}
+
+// Leaves Ana graduating from a domain that Eve and Ben hold too.
+fn share_the_domain() {
+  for line in [
+    "member ana ben eve",
+    "account domain",
+    "holds ana domain",
+    "holds eve domain",
+    "holds ben domain",
+    "graduating ana",
+  ] {
+    expect send("ana", line) == "ok noted"
+  }
+}
+
+test "of two holders who tie, the first by name is the successor, and can confirm" {
+  with_server(() => {
+    share_the_domain()
+    expect send("ana", "checklist").lines()[0]
+      == "  1. ben gets into domain (with their own sign-in), then types: confirm domain"
+    expect send("eve", "confirm domain") == "error only ben, its successor, can confirm domain"
+    expect send("ben", "confirm domain") == "ok ben has confirmed access to domain"
+  })
+}
+
+test "a successor who was chosen stays after a restart, though the rule prefers another" {
+  with_server(() => {
+    share_the_domain()
+    expect send("ana", "successor domain eve") == "ok eve is the successor for domain"
+    steps = send("ana", "checklist")
+    expect steps.starts_with("  1. eve gets into domain")
+
+    power_loss()
+    start([])
+    reconnect("ana")
+    expect send("ana", "checklist") == steps
+  })
+}
+
+test "if nobody who stays holds the account, a tie goes to the first by name too" {
+  with_server(() => {
+    lines = ["member ana eve ben", "account domain", "holds ana domain", "graduating ana"]
+    for line in lines { expect send("ana", line) == "ok noted" }
+    expect send("ana", "checklist").lines()[0]
+      == "  1. ben gets into domain (ask ana), then types: confirm domain"
   })
 }
 
