@@ -2,6 +2,7 @@
 // successors needn't wait for one another.
 import graph
 import ./access { Way, ways_in }
+import ./accounts { Account }
 import ./club { Club }
 import ./names { Name }
 import ./refusal { Refusal }
@@ -14,10 +15,23 @@ pub type Item =
 // Chooses a successor for each account that needs one. It prefers a member who holds the account
 // already, and then whoever has the fewest accounts.
 pub fn choose_successors(edit club: Club, user: Name) {
+  // Each choice follows the rule, in the club as the earlier choices have left it.
+  claim before Club.take_step(current, _, step) {
+    step is :choose(name, successor) and is_rightful_successor(current, name, successor)
+  }
+
+  // A successor who has been chosen stays, and so does their confirmation.
+  claim every name, was in (old club).accounts {
+    if was.successor is not none { club.accounts.get(name) == some(was) }
+  }
+
   staying = club.members.keys().filter(member => club.is_staying(member))
   var loads = Map.of(staying, member => (member, load_of(club, member)))
   ways = ways_in(club.accounts, club.present())
   for name in handover_order(club, ways) {
+    invariant identical(club.members, (old club).members)
+    invariant every member in staying { loads.get(member) == some(load_of(club, member)) }
+
     account = club.account(name)
     if account.successor is not none or not ways.has(name) { continue }
 
@@ -27,6 +41,26 @@ pub fn choose_successors(edit club: Club, user: Name) {
     if not account.holders.has(successor) { loads.increment(successor) }
     club.take_step(user, :choose(name, successor))
   }
+}
+
+// Whether the member is staying, and is preferred to everyone else who is.
+spec fn is_rightful_successor(club: Club, name: Name, member: Name) -> Bool {
+  account = club.accounts.get(name) else return false
+  club.is_staying(member) and every other: Name {
+    if club.is_staying(other) and other != member { is_preferred(club, account, member, other) }
+  }
+}
+
+spec fn is_preferred(club: Club, account: Account, member: Name, other: Name) -> Bool {
+  if account.holders.has(member) != account.holders.has(other) {
+    return account.holders.has(member)
+  }
+
+  if load_of(club, member) != load_of(club, other) {
+    return load_of(club, member) < load_of(club, other)
+  }
+
+  member < other
 }
 
 fn load_of(club: Club, member: Name) -> Int {

@@ -26,6 +26,16 @@ pub fn Club.take_step(edit self, user: Name, step: Step) {
     }
   }
 
+  // Choosing a successor changes that account's successor, and nothing else.
+  claim if succeeds and step is :choose(name, successor) {
+    identical(@members, old @members)
+      and (old @accounts).get(name) is some(was)
+      and @accounts.get(name) is some(now)
+      and now.holders == was.holders
+      and now.successor?.member == successor
+      and identical(@accounts.entry_list(), map_with_entry((old @accounts).entry_list(), name, now))
+  }
+
   spec before = self
   match step {
     :choose(name, successor) => @choose(name, successor)

@@ -27,8 +27,10 @@ fn Description.line(self) -> Text {
 // The adviser has a token but isn't a member, and so never graduates.
 fn ask(edit club: Club, line: Str) -> Text { say(edit club, line, user: "adviser") }
 
-fn described(descriptions: [Description]) -> Club {
-  var club = club_of(["member ana ben cleo dev", "account domain mailbox website codes bank"])
+// Everyone is a member, and those in `first` are entered before the rest.
+fn described(descriptions: [Description], first: [Person] = []) -> Club {
+  members = (first + Person.all).map(person => person.name).join(" ")
+  var club = club_of(["member {members}", "account domain mailbox website codes bank"])
   _ = ask(edit club, "graduating ana")
 
   // The limit on recoveries may refuse one, and the model then doesn't see it either.
@@ -40,7 +42,14 @@ fn described(descriptions: [Description]) -> Club {
 
 // Having all of `needs` gives `account`. A holder is a rule with one need.
 data Rule { account: Text, needs: List<Text> }
-data Model { members: List<Text> = [], graduating: List<Text> = [], rules: List<Rule> = [] }
+data Holding { member: Text, account: Text }
+
+data Model {
+  members: List<Text> = [],
+  graduating: List<Text> = [],
+  holdings: List<Holding> = [],
+  rules: List<Rule> = [],
+}
 
 fn model_of(edit club: Club) -> Model {
   var model = Model {}
@@ -49,7 +58,10 @@ fn model_of(edit club: Club) -> Model {
     match line.words().list() {
       ["member", name] => model.members.push(name)
       ["graduating", name] => model.graduating.push(name)
-      ["holds", name, account] => model.rules.push(Rule { account, needs: [name] })
+      ["holds", name, account] => {
+        model.holdings.push(Holding { member: name, account })
+        model.rules.push(Rule { account, needs: [name] })
+      }
       ["recover", account, ..] => {
         model.rules.push(Rule { account, needs: words[3..].filter(word => word != "+") })
       }
@@ -80,8 +92,36 @@ fn Model.reach(self, people: [Text]) -> List<Thing> {
 
 fn Model.reach_today(self) -> List<Thing> { @reach(@members) }
 
-fn Model.reach_afterward(self) -> List<Thing> {
-  @reach(@members.filter(member => not @graduating.has(member)))
+fn Model.reach_afterward(self) -> List<Thing> { @reach(@staying()) }
+
+fn Model.staying(self) -> List<Text> { @members.filter(member => not @graduating.has(member)) }
+
+// Returns each account's successor, whom the console names when anyone else tries to confirm.
+fn successors_of(edit club: Club) -> Map<Text, Text> {
+  var successors = Map<Text, Text>()
+  for thing in Thing.all {
+    reply = ask(edit club, "confirm {thing.name}")
+    if reply.strip_prefix("error only ") is some(rest) { successors[thing.name] = rest.cut(',').0 }
+  }
+
+  successors
+}
+
+// Narrows down those who are staying by each part of the rule in turn.
+fn Model.next_successor(self, account: Text, successors: Map<Text, Text>) -> Text {
+  var candidates = @staying()
+  holders = candidates.filter(member => @holdings.has(Holding { member, account }))
+  if not holders.is_empty() { candidates = holders }
+
+  counts = candidates.map(member => @accounts_of(member, successors).size)
+  candidates.retain(member => @accounts_of(member, successors).size == counts.min())
+  candidates.sorted()[0]
+}
+
+fn Model.accounts_of(self, member: Text, successors: Map<Text, Text>) -> List<Thing> {
+  Thing.all.filter(thing => {
+    @holdings.has(Holding { member, account: thing.name }) or successors.get(thing.name) == member
+  })
 }
 
 // ## The tests
@@ -160,7 +200,7 @@ test "steps in any order lose nothing, and the checklist then finishes the hando
   }
 
   start = model_of(edit club)
-  staying = start.members.filter(member => not start.graduating.has(member))
+  staying = start.staying()
   if staying.is_empty() and not start.reach_today().is_empty() {
     expect ask(edit club, "checklist").starts_with("error nobody is staying")
     return
@@ -186,6 +226,46 @@ test "a checklist that's followed backward loses nothing either" (descriptions: 
     _ = follow(edit club, item)
     expect_nothing_lost(before, model_of(edit club))
   }
+}
+
+// Drawing holdings on their own makes shared accounts, and so ties, common.
+fn as_descriptions(holdings: [(Person, Thing)]) -> List<Description> {
+  holdings.map(((person, thing)) => Description.holds(person, thing))
+}
+
+test "the checklist keeps the successors that were chosen, and chooses the rest by the rule" (
+  first: List<Person>,
+  holdings: List<(Person, Thing)>,
+  descriptions: List<Description>,
+  moves: List<Move>,
+) {
+  var club = described(as_descriptions(holdings) + descriptions, first)
+  for move in moves { play(edit club, move) }
+
+  model = model_of(edit club)
+  var successors = successors_of(edit club)
+  for item in checklist_of(edit club) {
+    [_, member, "gets", "into", account, ..] = item.words().list() else continue
+    if not successors.has(account) {
+      successors[account] = model.next_successor(account, successors)
+    }
+
+    expect member == successors[account]
+  }
+
+  expect successors_of(edit club) == successors
+}
+
+test "nobody gains or loses an account by the order in which members and holders were entered" (
+  first: List<Person>,
+  holdings: List<(Person, Thing)>,
+  descriptions: List<Description>,
+) {
+  var club = described(as_descriptions(holdings) + descriptions)
+  var reordered = described(as_descriptions(holdings.reversed()) + descriptions, first)
+  _ = ask(edit club, "checklist")
+  _ = ask(edit reordered, "checklist")
+  expect successors_of(edit reordered) == successors_of(edit club)
 }
 
 test "any words at all get a reply" (words: List<Text>, verb: u8) {
