@@ -13,7 +13,7 @@ pub type Item =
   | farewell(member: Name)
 
 // Chooses a successor for each account that needs one. It prefers a member who holds the account
-// already, and then whoever has the fewest accounts.
+// already, then whoever has the fewest accounts, and then the first by name.
 pub fn choose_successors(edit club: Club, user: Name) {
   // Each choice follows the rule, in the club as the earlier choices have left it.
   claim before Club.take_step(current, _, step) {
@@ -37,7 +37,20 @@ pub fn choose_successors(edit club: Club, user: Name) {
 
     holders = account.holders.filter(holder => club.is_staying(holder))
     candidates = if holders.is_empty() { staying } else { holders }
-    successor = candidates.min_by(member => loads[member]) else fail Refusal.nobody_staying(name)
+    successor =
+      candidates.min_by(member => (loads[member], member)) else fail Refusal.nobody_staying(name)
+    prove every other in candidates { (loads[successor], successor) <= (loads[other], other) }
+    prove every other in candidates { loads[successor] <= loads[other] }
+    prove every other in candidates {
+      if loads[successor] == loads[other] { successor <= other }
+    }
+
+    prove every other in candidates { staying.has(other) }
+    prove every other in candidates {
+      if other != successor { is_preferred(club, account, successor, other) }
+    }
+
+    prove is_rightful_successor(club, name, successor)
     if not account.holders.has(successor) { loads.increment(successor) }
     club.take_step(user, :choose(name, successor))
   }
