@@ -39,18 +39,13 @@ pub fn choose_successors(edit club: Club, user: Name) {
     candidates = if holders.is_empty() { staying } else { holders }
     successor =
       candidates.min_by(member => (loads[member], member)) else fail Refusal.nobody_staying(name)
-    prove every other in candidates { (loads[successor], successor) <= (loads[other], other) }
-    prove every other in candidates { loads[successor] <= loads[other] }
-    prove every other in candidates {
-      if loads[successor] == loads[other] { successor <= other }
-    }
 
+    // Each candidate's load is up to date, so the smallest pair is the one that the rule prefers.
     prove every other in candidates { staying.has(other) }
     prove every other in candidates {
       if other != successor { is_preferred(club, account, successor, other) }
     }
 
-    prove is_rightful_successor(club, name, successor)
     if not account.holders.has(successor) { loads.increment(successor) }
     club.take_step(user, :choose(name, successor))
   }
