@@ -1,9 +1,7 @@
 # Notes
 
 ## Open questions
-- **Who may use the console?** The spec doesn't say, but a confirmation means nothing unless it comes from the successor. So each person signs in with a token that the operator gives them. Everyone who signs in is a maintainer, and the server keeps one club.
-- **What if a description was wrong?** A correction is accepted even when it leaves an account with no way in, since the club needs to know that. It isn't a checklist step. It can't take a graduating member off an account: to correct that, unmark them with `forget graduating`, and mark them again afterward.
-- **Must an account be handed over if the others could regain it anyway?** Yes, if a graduate holds it or is named in one of its recoveries. A description may be out of date, so someone has to get in before the graduate goes.
+None.
 
 ## Rules that must always hold
 1. A circle of accounts that recover only one another never counts as access.
@@ -13,16 +11,22 @@
 5. A graduating holder isn't taken off an account until its successor has confirmed access, and nobody can confirm for the successor.
 6. If we follow the checklist to its end, the graduates are gone and we can still reach all that we could before.
 7. What the server has answered with `ok` survives a crash.
+8. Each successor that the checklist chooses is the one that the rule below gives, in whatever order the members and holders were entered.
+9. The checklist never replaces a successor who has been chosen.
 
 ## Other rules
+- There's one club to a server, and each person signs in with their own token.
 - Members pool what they have, so a recovery works even if its needs are held by different people.
 - Anyone with a token may use the console, member or not, until their `farewell`. A token's name is matched to the member with that name, so a successor needs a token to confirm.
-- `checklist` prefers a successor who holds the account already, then whoever has the fewest accounts, then the first by name. It's refused if an account needs a successor and nobody is staying.
+- `checklist` prefers a successor who holds the account already, then whoever has the fewest accounts, then the first by name. A member's accounts are those that they hold or are the successor for, each counted once, including those given to them earlier in the same checklist. Names are compared byte by byte, as the console prints them.
+- `checklist` is refused if an account needs a successor and nobody is staying.
 - The checklist lists all confirmations, then removals, then farewells, with each account after those that can recover it, circles aside. Steps may be taken in any order that's safe.
+- A reachable account that relies on a graduate, as a holder or in a recovery, needs a confirmed successor, even if the others could regain it.
 - A successor has to confirm even if they were described as a holder. Confirming makes them a holder.
 - A confirmation ends when the successor is replaced, is marked as graduating or is forgotten as a holder, and when the account no longer relies on a graduate.
 - `remove` also drops each of the account's recoveries that names the graduate. An account that has no way in needs no confirmation for that.
 - `member` brings back someone who has graduated, and their token with them.
+- A correction is accepted, with its warning, even if it leaves an account with no way in. It isn't a checklist step. To correct a graduate's holding, first unmark them with `forget graduating`.
 - `forget` refuses a member or an account that another account relies on, and an account that relies on a graduate.
 - A refused command changes nothing. Repeating a description or a step changes nothing more.
 - Names ignore case, have at most 64 bytes of UTF-8, and hold no space, `+`, comma or control character. A member and an account can't share one.

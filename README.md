@@ -68,9 +68,11 @@ These are about the club as it was described. The server can't see the real acco
 - No handover step (`successor`, `confirm`, `remove` or `farewell`), in any order, leaves a reachable account without a way in.
 - While a member is marked as graduating, they come off an account that they hold only if a staying holder has confirmed it. Only the chosen successor's own `confirm` makes a confirmation.
 - Once a staying holder has confirmed, the graduates can be removed. A graduate can leave exactly when no account relies on them.
+- Each successor that the checklist chooses is the staying member that the rule prefers at that point: a holder of the account, then whoever has the fewest accounts, then the first by name. It never replaces a successor who has been chosen.
 
 ## What's only tested
-- That the checklist is in a good order, and that following it finishes the handover. Generated clubs are compared with a slow model.
+- That the checklist is in a good order, that it chooses a successor wherever one is needed, and that following it finishes the handover. Generated clubs are compared with a slow model.
+- How a member's accounts are counted, and that a club gets the same successors in whatever order its members and holders were entered.
 - That a graduate who is only needed for a recovery also waits for a confirmation, and that a confirmation doesn't outlast its handover.
 - The wording of reports, including the circles and recoveries that they name.
 - Signing in, parsing, and that each command reaches the right rule with the right user.
