@@ -74,7 +74,15 @@ pub fn Club.present(self) -> Set<Name> {
   claim never panics
   claim terminates
 
-  Set.of(@members.keys().filter(name => not @has_graduated(name)))
+  var present = Set<Name>()
+  for name, standing in @members {
+    // The set can't fill up, so the claims that call this needn't assume that it returns.
+    invariant present.size + _rest.size() <= @members.size
+
+    if standing is not :graduated { present.add(name) }
+  }
+
+  present
 }
 
 // Pairs each account with each account that one of its recoveries needs.
