@@ -30,7 +30,9 @@ pub fn choose_successors(edit club: Club, user: Name) {
   ways = ways_in(club.accounts, club.present())
   for name in handover_order(club, ways) {
     invariant identical(club.members, (old club).members)
-    invariant every member in staying { loads.get(member) == some(load_of(club, member)) }
+    invariant every member in staying {
+      loads.get(member) is some(load) and load == account_count(club, member)
+    }
 
     account = club.account(name)
     if account.successor is not none or not ways.has(name) { continue }
@@ -64,14 +66,30 @@ spec fn is_preferred(club: Club, account: Account, member: Name, other: Name) ->
     return account.holders.has(member)
   }
 
-  if load_of(club, member) != load_of(club, other) {
-    return load_of(club, member) < load_of(club, other)
+  if account_count(club, member) != account_count(club, other) {
+    return account_count(club, member) < account_count(club, other)
   }
 
   member < other
 }
 
+// The accounts that the member holds, and the further ones that they're to take over. The rule
+// counts them for itself, so that a slip in `load_of` can't change the rule too.
+spec fn account_count(club: Club, member: Name) -> Int {
+  accounts = club.accounts.entry_list()
+  accounts.count(entry => entry.value.holders.has(member))
+    + accounts.count(entry => is_new_to(entry.value, member))
+}
+
+spec fn is_new_to(account: Account, member: Name) -> Bool {
+  account.successor is some(successor)
+    and successor.member == member
+    and not account.holders.has(member)
+}
+
 fn load_of(club: Club, member: Name) -> Int {
+  claim result == account_count(club, member)
+
   club.accounts.count(
     (_, account) => account.holders.has(member) or account.successor?.member == member
   )
