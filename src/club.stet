@@ -4,7 +4,7 @@ import ./accounts { Account, Recovery, Successor }
 import ./names { Name }
 import ./refusal { Refusal }
 
-part corrections, handover
+part corrections, handover, rules
 
 const max_members = 500
 const max_accounts = 200
@@ -19,6 +19,11 @@ pub type Club {
   pub readonly members: Map<Name, Standing>,
   pub readonly accounts: Map<Name, Account>,
 }
+  // **Soundness.** No confirmation outlasts its handover, and nothing relies on someone who has
+  // left.
+  claim every method {
+    if (old self).is_sound() { @is_sound() }
+  }
   // **Old holders.** A graduating holder comes off an account only once a member who is staying has
   // confirmed access to it, and that member still holds it afterward.
   claim every method {
@@ -135,6 +140,15 @@ fn Club.mark_graduating(edit self, name: Name) {
 }
 
 fn Club.release_successor(edit self, member: Name) {
+  claim identical(@members, old @members)
+  claim every name: Name { @accounts.has(name) == (old @accounts).has(name) }
+  claim every name, now in @accounts {
+    (old @accounts).get(name) is some(was)
+      and now.holders == was.holders
+      and now.recoveries == was.recoveries
+      and now.successor == if was.successor?.member == member { none } else { was.successor }
+  }
+
   for _, edit account in @accounts {
     if account.successor?.member == member { account.successor = none }
   }

@@ -17,13 +17,37 @@ fn Club.forget_member(edit self, member: Name) {
   if @is_graduating(member) { fail Refusal.use_the_checklist(member) }
   @check_nothing_relies_on(member)
   @release_successor(member)
+  spec released = self
+  prove every _, account in @accounts { not is_tied_to(account, member) }
   @members.swap_remove(member)
+  prove every other: Name {
+    other == member or @members.get(other) == released.members.get(other)
+  }
+
+  prove every _, account in @accounts {
+    if released.is_tied_to_a_graduate(account) { @is_tied_to_a_graduate(account) }
+  }
 }
 
 fn Club.forget_graduating(edit self, member: Name) {
   @check_graduating(member)
   @members[member] = :staying
-  for name in @accounts.keys() {
+  spec unmarked = self
+  for done, name in @accounts.keys() {
+    invariant identical(@members, unmarked.members)
+    invariant every other: Name { @accounts.has(other) == unmarked.accounts.has(other) }
+    invariant every other, now in @accounts {
+      unmarked.accounts.get(other) is some(was)
+        and now.holders == was.holders
+        and now.recoveries == was.recoveries
+        and (now.successor is none or now.successor == was.successor)
+    }
+
+    invariant every earlier in unmarked.accounts.keys()[..done] {
+      @accounts[earlier].successor is none
+        or unmarked.is_tied_to_a_graduate(unmarked.accounts[earlier])
+    }
+
     if not @needs_handover(@accounts[name]) { @accounts[name].successor = none }
   }
 }

@@ -49,6 +49,8 @@ pub fn Club.take_step(edit self, user: Name, step: Step) {
 
 // Whether a graduating member holds the account, or is needed to recover it.
 pub fn Club.needs_handover(self, account: Account) -> Bool {
+  claim result == @is_tied_to_a_graduate(account)
+
   account.holders.any(holder => @is_graduating(holder))
     or account.recoveries.any(recovery => recovery.members.any(member => @is_graduating(member)))
 }
