@@ -25,11 +25,22 @@ pub data Account {
   successor: Successor? = none,
 }
 
-// Whether the member holds the account, or is needed by one of its recoveries.
+// Whether the member holds the account, or is named in one of its recoveries. The rules use this,
+// and the code uses `relies_on`.
+pub spec fn is_tied_to(account: Account, member: Name) -> Bool {
+  account.holders.has(member) or any recovery in account.recoveries { recovery.members.has(member) }
+}
+
 pub fn Account.relies_on(self, member: Name) -> Bool {
+  claim result == is_tied_to(self, member)
+
   @holders.has(member) or @recoveries.any(recovery => recovery.members.has(member))
 }
 
 pub fn Account.confirmed_by(self) -> Name? {
+  claim every member: Name {
+    (result == member) == (@successor == some(Successor { member, has_confirmed: true }))
+  }
+
   if @successor is some(successor) and successor.has_confirmed { successor.member } else { none }
 }

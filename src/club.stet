@@ -1,6 +1,6 @@
 // A club as its maintainers have described it. Only this module can change one.
 import ./access { has_way_in, keeps_each_account, ways_in }
-import ./accounts { Account, Recovery, Successor }
+import ./accounts { Account, Recovery, Successor, is_tied_to }
 import ./names { Name }
 import ./refusal { Refusal }
 
@@ -39,6 +39,14 @@ pub type Club {
       }
     }
   }
+  // **Recoveries.** A graduate who is only named in a recovery waits for that confirmation too.
+  claim every method {
+    every graduate: Name {
+      if (old self).stands(graduate, :graduating) {
+        waits_for_confirmation(old self, self, graduate)
+      }
+    }
+  }
   // Nothing but a successor's own step counts as a confirmation.
   claim every method except [take_step, confirm] {
     every name, account in @accounts {
@@ -54,11 +62,23 @@ pub fn Club.account(self, name: Name) -> Account {
   @accounts.get(name) else fail Refusal.not_an_account(name)
 }
 
-pub fn Club.is_staying(self, name: Name) -> Bool { @members.get(name) is some(:staying) }
+pub fn Club.is_staying(self, name: Name) -> Bool {
+  claim result == @stands(name, :staying)
 
-pub fn Club.is_graduating(self, name: Name) -> Bool { @members.get(name) is some(:graduating) }
+  @members.get(name) is some(:staying)
+}
 
-pub fn Club.has_graduated(self, name: Name) -> Bool { @members.get(name) is some(:graduated) }
+pub fn Club.is_graduating(self, name: Name) -> Bool {
+  claim result == @stands(name, :graduating)
+
+  @members.get(name) is some(:graduating)
+}
+
+pub fn Club.has_graduated(self, name: Name) -> Bool {
+  claim result == @stands(name, :graduated)
+
+  @members.get(name) is some(:graduated)
+}
 
 // Anyone with a token is a maintainer until they graduate, even if they aren't a member.
 pub fn Club.check_maintainer(self, user: Name) {

@@ -57,6 +57,8 @@ pub fn Club.needs_handover(self, account: Account) -> Bool {
 
 // Whether a member who is staying holds the account, and has confirmed it as its successor.
 pub fn Club.is_secured(self, account: Account) -> Bool {
+  claim result == @is_handed_over(account, account)
+
   account.confirmed_by() is some(member) and @is_staying(member) and account.holders.has(member)
 }
 

@@ -1,14 +1,9 @@
-// The rules that a club and its changes have to follow, as words for claims. They read the club's
-// fields, and call none of its code, so that one slip can't change both.
+// The rules that a club and its changes have to follow, as words for claims. They share no unproved
+// helper with the code, so that one slip can't change both.
 part of club
 
 pub spec fn Club.stands(self, name: Name, standing: Standing) -> Bool {
   @members.get(name) == some(standing)
-}
-
-// Whether the member holds the account, or is named in one of its recoveries.
-pub spec fn is_tied_to(account: Account, member: Name) -> Bool {
-  account.holders.has(member) or any recovery in account.recoveries { recovery.members.has(member) }
 }
 
 pub spec fn Club.is_tied_to_a_graduate(self, account: Account) -> Bool {
@@ -38,4 +33,35 @@ pub spec fn Club.has_live_successor(self, account: Account) -> Bool {
       and @is_tied_to_a_graduate(account)
       and (account.holders.has(successor.member) or not successor.has_confirmed)
   }
+}
+
+// ## How a club may change
+
+pub spec fn Club.can_reach(self, name: Name) -> Bool { has_way_in(@accounts, @present(), name) }
+
+// The graduate keeps each holding and each place in a recovery, until the account is handed over.
+// The exception is an account that has no way in, which nobody could confirm.
+pub spec fn waits_for_confirmation(before: Club, after: Club, graduate: Name) -> Bool {
+  every name, was in before.accounts {
+    if is_tied_to(was, graduate) {
+      after.accounts.get(name) is some(now)
+        and (keeps_ties(was, now, graduate)
+          or after.is_handed_over(was, now)
+          or not before.can_reach(name))
+    }
+  }
+}
+
+pub spec fn keeps_ties(was: Account, now: Account, member: Name) -> Bool {
+  (now.holders.has(member) or not was.holders.has(member)) and every recovery in was.recoveries {
+    if recovery.members.has(member) { now.recoveries.has(recovery) }
+  }
+}
+
+// Whether the account's successor had confirmed, and is now a holder who stays.
+pub spec fn Club.is_handed_over(self, was: Account, now: Account) -> Bool {
+  was.successor is some(successor)
+    and successor.has_confirmed
+    and @stands(successor.member, :staying)
+    and now.holders.has(successor.member)
 }
