@@ -96,6 +96,44 @@ fn Model.reach_afterward(self) -> List<Thing> { @reach(@staying()) }
 
 fn Model.staying(self) -> List<Text> { @members.filter(member => not @graduating.has(member)) }
 
+fn names_of(things: [Thing]) -> List<Text> { things.map(thing => "{thing.name}") }
+
+// Returns the accounts that recovering this one could call on, directly or by way of others, if
+// only those in `among` are counted.
+fn Model.depends_on(self, account: Text, among: [Text]) -> Set<Text> {
+  var needs = Set<Text>()
+  for _ in among {
+    for rule in @rules {
+      if rule.account == account or needs.has(rule.account) {
+        needs.extend(rule.needs.filter(need => among.has(need)))
+      }
+    }
+  }
+
+  needs
+}
+
+// A circle is all the lost accounts that depend on one another. Each is sorted, and so is the list.
+fn Model.circles(self, lost: [Text]) -> List<List<Text>> {
+  circles = lost.map(account => {
+    @depends_on(account, lost).keys().filter(need => @depends_on(need, lost).has(account)).sorted()
+  })
+
+  Set.of(circles.filter(circle => not circle.is_empty())).keys().sorted()
+}
+
+// Whether the people could open each of these recoveries' accounts, with only those that they hold
+// and these recoveries.
+fn Model.can_follow(self, recoveries: [Rule], people: [Text]) -> Bool {
+  holdings = @holdings.map(holding => Rule { account: holding.account, needs: [holding.member] })
+  opened = names_of(Model { rules: holdings + recoveries }.reach(people))
+  recoveries.all(rule => @rules.has(rule) and opened.has(rule.account))
+}
+
+fn Model.holders_of(self, account: Text) -> List<Text> {
+  @holdings.filter(holding => holding.account == account).map(holding => holding.member)
+}
+
 // Returns each account's successor, whom the console names when anyone else tries to confirm.
 fn successors_of(edit club: Club) -> Map<Text, Text> {
   var successors = Map<Text, Text>()
@@ -142,6 +180,52 @@ test "a rehearsal prints what the model finds, and changes nothing" (
   }
 
   expect club == before
+}
+
+// Returns the words of each line that begins with this one, without their punctuation.
+fn lines_of(report: Str, first: Str) -> List<List<Text>> {
+  report.lines().map(line => words_of(line)).filter(words => words[0] == first)
+}
+
+fn words_of(line: Str) -> List<Text> {
+  line.words().map(word => "{word.trim_chars(punctuation)}").filter(word => not word.is_empty())
+}
+
+const punctuation = ascii_set(":,+()")
+
+// Drawing these on their own makes chains and circles common.
+fn as_recoveries(links: [(Thing, Thing)]) -> List<Description> {
+  links.map(((thing, need)) => Description.recover_with_one(thing, need))
+}
+
+// Short lists leave some accounts out of each circle, and some of them lost.
+type Few<T> = List<T> where it.size <= 6
+
+test "a rehearsal names the model's circles and holders, and recoveries that work" (
+  links: Few<(Thing, Thing)>,
+  descriptions: List<Description>,
+  absent: Person,
+) {
+  var club = described(as_recoveries(links) + descriptions)
+  model = model_of(edit club)
+  people = model.staying().filter(member => member != absent.name)
+  report = ask(edit club, "rehearse {absent.name}")
+
+  safe = names_of(model.reach(people))
+  lost = names_of(Thing.all).filter(account => not safe.has(account))
+  circles = lines_of(report, "CIRCLE").map(words => words.filter(word => lost.has(word)))
+  expect circles.sorted() == model.circles(lost)
+
+  kept = lines_of(report, "kept")
+  for words in kept {
+    expect words[4..] == model.holders_of(words[1]).filter(holder => people.has(holder))
+  }
+
+  regained = lines_of(report, "regain").map(words => Rule { account: words[1], needs: words[5..] })
+  expect model.can_follow(regained, people)
+  expect regained.all(rule => not model.holders_of(rule.account).any(holder => people.has(holder)))
+  expect (kept.map(words => words[1]) + regained.map(rule => rule.account)).sorted()
+    == safe.sorted()
 }
 
 // Does what a line of the checklist says, as the person that it names.
@@ -225,6 +309,57 @@ test "a checklist that's followed backward loses nothing either" (descriptions: 
     before = model_of(edit club)
     _ = follow(edit club, item)
     expect_nothing_lost(before, model_of(edit club))
+  }
+}
+
+// Expects that no account comes before one that could recover it, unless they're in a circle.
+fn expect_needs_first(model: Model, accounts: [Text]) {
+  all = names_of(Thing.all)
+  for at, account in accounts {
+    for later in accounts[at + 1..] {
+      if model.depends_on(account, all).has(later) {
+        expect model.depends_on(later, all).has(account)
+      }
+    }
+  }
+}
+
+test "the checklist lists just the steps that are needed, with each account after its needs" (
+  links: Few<(Thing, Thing)>,
+  held: Few<Thing>,
+  descriptions: Few<Description>,
+) {
+  holdings = held.map(thing => Description.holds(:ana, thing))
+  var club = described(as_recoveries(links) + holdings + descriptions)
+  model = model_of(edit club)
+  if model.staying().is_empty() { return }
+
+  items = checklist_of(edit club)
+  commands = items.map(item => words_of(item.cut_last(':').1 else ""))
+  confirmed = commands.filter(words => words[0] == "confirm").map(words => words[1])
+  removed = commands.filter(words => words[0] == "remove").map(words => words[words.size - 1])
+  verbs: List<Text> = ["confirm", "remove", "farewell"]
+  expect commands.map(words => verbs.find(words[0]) else panic("an unknown step")).is_sorted()
+  expect commands[confirmed.size + removed.size..].map(words => words[1]) == model.graduating
+
+  handed_over = names_of(Thing.all).filter(account => {
+    model.rules.any(
+      rule => rule.account == account and rule.needs.any(need => model.graduating.has(need))
+    )
+  })
+
+  expect removed.sorted() == handed_over.sorted()
+  expect confirmed == removed.filter(account => names_of(model.reach_today()).has(account))
+  expect_needs_first(model, removed)
+
+  // Even in a circle, a successor is never sent to an account that has yet to be confirmed.
+  for at, account in confirmed {
+    words = words_of(items[at].cut_text(", then").0)
+    if words[5] != "recover" { continue }
+    needs = words[8..]
+    expect model.rules.has(Rule { account, needs })
+    expect needs.all(need => model.members.has(need) or names_of(model.reach_today()).has(need))
+    expect not needs.any(need => confirmed[at..].has(need))
   }
 }
 
