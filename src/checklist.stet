@@ -3,7 +3,7 @@
 import graph
 import ./access { Way, ways_in }
 import ./accounts { Account }
-import ./club { Club }
+import ./club { Club, differs_only_in_successors, reach_ignores_successors }
 import ./names { Name }
 import ./refusal { Refusal }
 
@@ -17,7 +17,9 @@ pub type Item =
 pub fn choose_successors(edit club: Club, user: Name) {
   // Each choice follows the rule, in the club as the earlier choices have left it.
   claim before Club.take_step(current, _, step) {
-    step is :choose(name, successor) and is_rightful_successor(current, name, successor)
+    step is :choose(name, successor)
+      and current.accounts.get(name) is some(account)
+      and is_rightful_successor(current, account, successor)
   }
 
   // A successor who has been chosen stays, and so does their confirmation.
@@ -25,11 +27,26 @@ pub fn choose_successors(edit club: Club, user: Name) {
     if was.successor is not none { club.accounts.get(name) == some(was) }
   }
 
+  // Each account that needs a successor gets one, unless nobody is staying to be one.
+  claim if succeeds { has_successors(club) }
+  claim fails == is_stuck(old club)
+
+  // It changes nothing but successors.
+  claim differs_only_in_successors(old club, club)
+  claim if (old club).is_sound() { club.is_sound() }
+
   staying = club.members.keys().filter(member => club.is_staying(member))
   var loads = Map.of(staying, member => (member, load_of(club, member)))
   ways = ways_in(club.accounts, club.present())
-  for name in handover_order(club, ways) {
-    invariant identical(club.members, (old club).members)
+  order = handover_order(club, ways)
+  for done, name in order {
+    invariant differs_only_in_successors(old club, club)
+    invariant if (old club).is_sound() { club.is_sound() }
+    invariant if staying.is_empty() { identical(club, old club) }
+    invariant every earlier in order[..done] {
+      if ways.has(earlier) { club.accounts.get(earlier)?.successor is not none }
+    }
+
     invariant every member in staying {
       loads.get(member) is some(load) and load == account_count(club, member)
     }
@@ -37,25 +54,55 @@ pub fn choose_successors(edit club: Club, user: Name) {
     account = club.account(name)
     if account.successor is not none or not ways.has(name) { continue }
 
-    holders = account.holders.filter(holder => club.is_staying(holder))
-    candidates = if holders.is_empty() { staying } else { holders }
-    successor =
-      candidates.min_by(member => (loads[member], member)) else fail Refusal.nobody_staying(name)
-
-    // Each candidate's load is up to date, so the smallest pair is the one that the rule prefers.
-    prove every other in candidates { staying.has(other) }
-    prove every other in candidates {
-      if other != successor { is_preferred(club, account, successor, other) }
-    }
-
+    successor = best_successor(club, account, staying, loads) else fail Refusal.nobody_staying(name)
     if not account.holders.has(successor) { loads.increment(successor) }
     club.take_step(user, :choose(name, successor))
   }
+
+  proof reach_ignores_successors(old club, club)
+}
+
+fn best_successor(club: Club, account: Account, staying: [Name], loads: Map<Name, Int>) -> Name? {
+  proved require every member: Name { staying.has(member) == club.stands(member, :staying) }
+  proved require every member in staying {
+    loads.get(member) is some(load) and load == account_count(club, member)
+  }
+
+  claim if result is some(member) {
+    is_rightful_successor(club, account, member)
+  } else {
+    staying.is_empty()
+  }
+
+  holders = account.holders.filter(holder => club.is_staying(holder))
+  candidates = if holders.is_empty() { staying } else { holders }
+  successor = try candidates.min_by(member => (loads[member], member))
+
+  // Each candidate's load is up to date, so the smallest pair is the one that the rule prefers.
+  prove every other in candidates { staying.has(other) }
+  prove every other in candidates {
+    if other != successor { is_preferred(club, account, successor, other) }
+  }
+
+  successor
+}
+
+// Whether there's a successor for each account that has a way in and relies on a graduate.
+pub spec fn has_successors(club: Club) -> Bool {
+  every name, account in club.accounts {
+    if club.is_tied_to_a_graduate(account) and club.can_reach(name) {
+      account.successor is not none
+    }
+  }
+}
+
+// Whether an account needs a successor, and nobody is staying.
+pub spec fn is_stuck(club: Club) -> Bool {
+  not has_successors(club) and every member: Name { not club.stands(member, :staying) }
 }
 
 // Whether the member is staying, and is preferred to everyone else who is.
-spec fn is_rightful_successor(club: Club, name: Name, member: Name) -> Bool {
-  account = club.accounts.get(name) else return false
+spec fn is_rightful_successor(club: Club, account: Account, member: Name) -> Bool {
   club.is_staying(member) and every other: Name {
     if club.is_staying(other) and other != member { is_preferred(club, account, member, other) }
   }
@@ -113,7 +160,14 @@ pub fn remaining_steps(club: Club) -> List<Item> {
 // others depend on are secured first, and a graduate can't use one to get back into the others. In
 // a circle, the order is that in which they can be opened.
 fn handover_order(club: Club, ways: Map<Name, Way>) -> List<Name> {
-  graph.strongly_connected_components(club.accounts.keys(), club.recovery_links())
-    .flat_map(group => group.sorted_by(name => ways.position(name) else ways.size))
+  claim every name: Name { result.has(name) == club.awaits_handover(name) }
+
+  // The graph only decides the order, so a fault there can't leave an account out.
+  order = Set.of(
+    graph.strongly_connected_components(club.accounts.keys(), club.recovery_links())
+      .flat_map(group => group.sorted_by(name => ways.position(name) else ways.size))
+  )
+  club.accounts.keys()
     .filter(name => club.needs_handover(club.accounts[name]))
+    .sorted_by(name => order.position(name) else panic("each account is in a component"))
 }

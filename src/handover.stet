@@ -32,8 +32,13 @@ pub fn Club.take_step(edit self, user: Name, step: Step) {
       and (old @accounts).get(name) is some(was)
       and @accounts.get(name) is some(now)
       and now.holders == was.holders
+      and now.recoveries == was.recoveries
       and now.successor?.member == successor
       and identical(@accounts.entry_list(), map_with_entry((old @accounts).entry_list(), name, now))
+  }
+
+  claim if step is :choose(name, successor) {
+    succeeds == ((old self).awaits_handover(name) and (old self).stands(successor, :staying))
   }
 
   spec before = self

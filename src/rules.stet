@@ -10,6 +10,10 @@ pub spec fn Club.is_tied_to_a_graduate(self, account: Account) -> Bool {
   any member: Name { @stands(member, :graduating) and is_tied_to(account, member) }
 }
 
+pub spec fn Club.awaits_handover(self, name: Name) -> Bool {
+  @accounts.get(name) is some(account) and @is_tied_to_a_graduate(account)
+}
+
 // ## What's true of a club between changes
 
 pub spec fn Club.is_sound(self) -> Bool {
@@ -64,4 +68,22 @@ pub spec fn Club.is_handed_over(self, was: Account, now: Account) -> Bool {
     and successor.has_confirmed
     and @stands(successor.member, :staying)
     and now.holders.has(successor.member)
+}
+
+pub spec fn differs_only_in_successors(before: Club, after: Club) -> Bool {
+  identical(after.members, before.members) and every name: Name {
+    match (before.accounts.get(name), after.accounts.get(name)) {
+      (some(was), some(now)) => now.holders == was.holders and now.recoveries == was.recoveries
+      (none, none) => true
+      else => false
+    }
+  }
+}
+
+pub proof fn reach_ignores_successors(before: Club, after: Club) {
+  require differs_only_in_successors(before, after)
+  claim every name: Name { after.can_reach(name) == before.can_reach(name) }
+
+  access.access_is_kept(before.accounts, before.present(), after.accounts, after.present())
+  access.access_is_kept(after.accounts, after.present(), before.accounts, before.present())
 }
