@@ -38,23 +38,53 @@ pub spec fn has_way_in(accounts: Map<Name, Account>, people: Set<Name>, name: Na
   any chain: Chain { opens_within(accounts, people, name, chain.depth) }
 }
 
+// Whether this is one of the account's recoveries, and the people could use it without going round
+// a circle, since its needs open by shorter chains than the account does.
+pub spec fn is_way_back(
+  accounts: Map<Name, Account>,
+  people: Set<Name>,
+  name: Name,
+  recovery: Recovery,
+) -> Bool {
+  accounts.get(name) is some(account)
+    and account.recoveries.has(recovery)
+    and has_its_people(recovery, people)
+    and any chain: Chain { opens_needs_first(accounts, people, name, recovery, chain) }
+}
+
+spec fn opens_needs_first(
+  accounts: Map<Name, Account>,
+  people: Set<Name>,
+  name: Name,
+  recovery: Recovery,
+  chain: Chain,
+) -> Bool {
+  not opens_within(accounts, people, name, chain.depth)
+    and every need in recovery.accounts { opens_within(accounts, people, need, chain.depth) }
+}
+
 // ## The search
 
 pub type Way = held | recovered(Recovery)
+
+pub spec fn works(accounts: Map<Name, Account>, people: Set<Name>, name: Name, way: Way) -> Bool {
+  match way {
+    :held => accounts.get(name) is some(account) and is_held(account, people)
+    :recovered(recovery) => is_way_back(accounts, people, name, recovery)
+  }
+}
 
 // Returns each account that the people can get into, and how. An account comes after those that its
 // recovery needs.
 pub fn ways_in(accounts: Map<Name, Account>, people: Set<Name>) -> Map<Name, Way> {
   claim every name: Name { result.has(name) == has_way_in(accounts, people, name) }
+  claim every name, way in result { works(accounts, people, name, way) }
 
-  var ways = Map<Name, Way>()
-  for name, account in accounts {
-    if account.holders.any(holder => people.has(holder)) { ways[name] = :held }
-  }
-
+  var ways = held_accounts(accounts, people)
   spec var depth = 0
   loop {
     invariant depth >= 0
+    invariant every name, way in ways { works(accounts, people, name, way) }
     invariant every name: Name {
       ways.has(name) == opens_within(accounts, people, name, depth)
     }
@@ -74,9 +104,28 @@ pub fn ways_in(accounts: Map<Name, Account>, people: Set<Name>) -> Map<Name, Way
       return ways
     }
 
+    prove every name, recovery in regained { is_way_back(accounts, people, name, recovery) } by {
+      prove opens_needs_first(accounts, people, name, recovery, Chain { depth })
+    }
+
     for name, recovery in regained { ways[name] = :recovered(recovery) }
     spec depth += 1
   }
+}
+
+fn held_accounts(accounts: Map<Name, Account>, people: Set<Name>) -> Map<Name, Way> {
+  claim every name: Name {
+    result.has(name) == (accounts.get(name) is some(account) and is_held(account, people))
+  }
+
+  claim every _, way in result { way is :held }
+
+  var ways = Map<Name, Way>()
+  for name, account in accounts {
+    if account.holders.any(holder => people.has(holder)) { ways[name] = :held }
+  }
+
+  ways
 }
 
 // Returns the further accounts that could be recovered with just those in `open`.
@@ -87,6 +136,13 @@ fn recover_once(
 ) -> Map<Name, Recovery> {
   claim every name: Name {
     result.has(name) == (not open.has(name) and is_recoverable(accounts, people, open, name))
+  }
+
+  claim every name, recovery in result {
+    accounts.get(name) is some(account)
+      and account.recoveries.has(recovery)
+      and has_its_people(recovery, people)
+      and every need in recovery.accounts { open.has(need) }
   }
 
   var regained = Map<Name, Recovery>()
@@ -161,6 +217,28 @@ pub proof fn part_of_a_recovery_is_never_enough(
   }
 
   claim not has_way_in(accounts, people, name)
+}
+
+// A recovery that has all of its needs is enough.
+pub proof fn a_whole_recovery_is_enough(
+  accounts: Map<Name, Account>,
+  people: Set<Name>,
+  name: Name,
+  recovery: Recovery,
+) {
+  require accounts.has(name), accounts[name].recoveries.has(recovery)
+  require has_its_people(recovery, people)
+  require every need in recovery.accounts { has_way_in(accounts, people, need) }
+  claim has_way_in(accounts, people, name)
+
+  one_depth_opens_all(accounts, people, recovery.accounts)
+  prove every chain: Chain {
+    if opens_all(accounts, people, recovery.accounts, chain) { has_way_in(accounts, people, name) }
+  } by {
+    spec deeper = Chain { depth: max(chain.depth, 0) + 1 }
+    deeper_opens_more(accounts, people, chain.depth, deeper.depth - 1)
+    prove opens_within(accounts, people, name, deeper.depth)
+  }
 }
 
 // ## Changes that keep access

@@ -1,6 +1,6 @@
 // Tries out a graduation without changing the club.
 import graph
-import ./access { has_way_in, ways_in }
+import ./access { has_way_in, ways_in, works }
 import ./accounts { Recovery }
 import ./club { Club }
 import ./names { Name }
@@ -11,7 +11,11 @@ pub type Fate =
   | lost                // It has a way in now, but wouldn't afterward.
   | lost_already        // It has no way in even now.
 
-pub fn Fate.is_safe(self) -> Bool { self is :kept | :regained(_) }
+pub fn Fate.is_safe(self) -> Bool {
+  claim result == (self is not :lost | :lost_already)
+
+  self is :kept | :regained(_)
+}
 
 pub data Rehearsal { remaining: Set<Name>, fates: Map<Name, Fate> }
 
@@ -30,6 +34,15 @@ pub fn rehearse(club: Club, others: [Name]) -> Rehearsal {
   claim every name, fate in result.fates {
     if not fate.is_safe() {
       (fate is :lost) == has_way_in(club.accounts, club.present(), name)
+    }
+  }
+
+  // What it says to do would work.
+  claim every name, fate in result.fates {
+    match fate {
+      :kept => works(club.accounts, result.remaining, name, :held)
+      :regained(recovery) => works(club.accounts, result.remaining, name, :recovered(recovery))
+      :lost | :lost_already => true
     }
   }
 

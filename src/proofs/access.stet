@@ -79,6 +79,41 @@ proof fn circle_stays_shut(
   if depth > 0 { circle_stays_shut(accounts, people, circle, depth - 1) }
 }
 
+spec fn opens_all(
+  accounts: Map<Name, Account>,
+  people: Set<Name>,
+  names: [Name],
+  chain: Chain,
+) -> Bool {
+  every name in names { opens_within(accounts, people, name, chain.depth) }
+}
+
+// The longest of their chains will do for all of them.
+proof fn one_depth_opens_all(accounts: Map<Name, Account>, people: Set<Name>, names: [Name]) {
+  require every name in names { has_way_in(accounts, people, name) }
+  claim any chain: Chain { opens_all(accounts, people, names, chain) }
+
+  if names.is_empty() {
+    prove opens_all(accounts, people, names, Chain { depth: 0 })
+    return
+  }
+
+  one_depth_opens_all(accounts, people, names[1..])
+  prove every first: Chain {
+    every rest: Chain {
+      if opens_within(accounts, people, names[0], first.depth)
+          and opens_all(accounts, people, names[1..], rest) {
+        any chain: Chain { opens_all(accounts, people, names, chain) }
+      }
+    }
+  } by {
+    spec longer = Chain { depth: max(first.depth, rest.depth) }
+    deeper_opens_more(accounts, people, first.depth, longer.depth)
+    deeper_opens_more(accounts, people, rest.depth, longer.depth)
+    prove opens_all(accounts, people, names, longer)
+  }
+}
+
 proof fn chains_are_kept(
   before: Map<Name, Account>,
   people_before: Set<Name>,
