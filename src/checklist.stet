@@ -2,7 +2,7 @@
 // successors needn't wait for one another.
 import graph
 import ./access { Way, ways_in }
-import ./accounts { Account }
+import ./accounts { Account, is_tied_to }
 import ./club { Club, differs_only_in_successors, reach_ignores_successors }
 import ./names { Name }
 import ./refusal { Refusal }
@@ -144,16 +144,76 @@ fn load_of(club: Club, member: Name) -> Int {
 
 // Every confirmation comes first, while the graduates can still help, and then the removals.
 pub fn remaining_steps(club: Club) -> List<Item> {
+  claim is_plan(club, result)
+
   ways = ways_in(club.accounts, club.present())
   graduates = club.members.keys().filter(member => club.is_graduating(member))
   var confirmations = List<Item>(), removals = List<Item>()
-  for name in handover_order(club, ways) {
+  order = handover_order(club, ways)
+  for done, name in order {
+    invariant every step in confirmations { step is :confirm(_) and is_due(club, step) }
+    invariant every step in removals { step is :remove(_, _) and is_due(club, step) }
+    invariant every earlier in order[..done] {
+      has_confirmation(club, confirmations, earlier) and has_removals(club, removals, earlier)
+    }
+
     account = club.accounts[name]
     if ways.has(name) and not club.is_secured(account) { confirmations.push(:confirm(name)) }
     removals.push(:remove(graduates.filter(member => account.relies_on(member)), name))
   }
 
   confirmations + removals + graduates.map(member => Item.farewell(member))
+}
+
+// Whether these steps are all that's left to do, with the confirmations first and farewells last.
+pub spec fn is_plan(club: Club, steps: [Item]) -> Bool {
+  (every step in steps { is_due(club, step) })
+    and (every name, _ in club.accounts {
+      has_confirmation(club, steps, name) and has_removals(club, steps, name)
+    })
+    and (every member: Name {
+      if club.stands(member, :graduating) { steps.has(:farewell(member)) }
+    })
+    and every later in 0..steps.size {
+      every earlier in 0..later { stage_of(steps[earlier]) <= stage_of(steps[later]) }
+    }
+}
+
+spec fn is_due(club: Club, step: Item) -> Bool {
+  match step {
+    :confirm(name) => club.awaits_handover(name) and club.can_reach(name)
+    :remove(members, name) => club.accounts.has(name)
+      and every member in members { club.stands(member, :graduating) }
+    :farewell(member) => club.stands(member, :graduating) or club.stands(member, :graduated)
+  }
+}
+
+spec fn has_confirmation(club: Club, steps: [Item], name: Name) -> Bool {
+  if club.accounts.get(name) is some(account)
+      and club.is_tied_to_a_graduate(account)
+      and club.can_reach(name) {
+    club.is_handed_over(account, account) or steps.has(:confirm(name))
+  }
+}
+
+spec fn has_removals(club: Club, steps: [Item], name: Name) -> Bool {
+  every member: Name {
+    if club.accounts.get(name) is some(account)
+        and club.stands(member, :graduating)
+        and is_tied_to(account, member) {
+      any step in steps {
+        step is :remove(members, from) and from == name and members.has(member)
+      }
+    }
+  }
+}
+
+spec fn stage_of(step: Item) -> Int {
+  match step {
+    :confirm(_) => 1
+    :remove(_, _) => 2
+    :farewell(_) => 3
+  }
 }
 
 // Returns the accounts that need a handover, each after those that can recover it. So the ones that
