@@ -285,3 +285,42 @@ pub proof fn access_is_kept(
     chains_are_kept(before, people_before, after, people_after, chain)
   }
 }
+
+// Whether each account that had no way in is still unheld, and has no new recovery, and nobody new
+// has come.
+pub spec fn opens_no_account(
+  before: Map<Name, Account>,
+  people_before: Set<Name>,
+  after: Map<Name, Account>,
+  people_after: Set<Name>,
+) -> Bool {
+  (every member in people_after { people_before.has(member) }) and every name, now in after {
+    if not has_way_in(before, people_before, name) {
+      before.get(name) is some(was)
+        and not is_held(now, people_after)
+        and every recovery in now.recoveries { was.recoveries.has(recovery) }
+    }
+  }
+}
+
+pub proof fn access_is_not_gained(
+  before: Map<Name, Account>,
+  people_before: Set<Name>,
+  after: Map<Name, Account>,
+  people_after: Set<Name>,
+) {
+  require opens_no_account(before, people_before, after, people_after)
+  claim every name: Name {
+    if has_way_in(after, people_after, name) { has_way_in(before, people_before, name) }
+  }
+
+  prove every name: Name {
+    every chain: Chain {
+      if opens_within(after, people_after, name, chain.depth) {
+        has_way_in(before, people_before, name)
+      }
+    }
+  } by {
+    chains_are_not_new(before, people_before, after, people_after, name, chain.depth)
+  }
+}

@@ -3,9 +3,14 @@
 import graph
 import ./access { Way, ways_in }
 import ./accounts { Account, is_tied_to }
-import ./club { Club, differs_only_in_successors, reach_ignores_successors }
+import ./club {
+  Club, differs_only_in_successors, is_confirmation, is_farewell, is_removal,
+  reach_ignores_successors,
+}
 import ./names { Name }
 import ./refusal { Refusal }
+
+part proofs/checklist
 
 pub type Item =
   | confirm(account: Name)

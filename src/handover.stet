@@ -37,9 +37,13 @@ pub fn Club.take_step(edit self, user: Name, step: Step) {
       and identical(@accounts.entry_list(), map_with_entry((old @accounts).entry_list(), name, now))
   }
 
-  claim if step is :choose(name, successor) {
-    succeeds == ((old self).awaits_handover(name) and (old self).stands(successor, :staying))
-  }
+  // Each of the other steps does just what it says.
+  claim if succeeds and step is :confirm(name) { is_confirmation(old self, self, user, name) }
+  claim if succeeds and step is :remove(members, name) { is_removal(old self, self, members, name) }
+  claim if succeeds and step is :farewell(member) { is_farewell(old self, self, member) }
+
+  // A step is accepted exactly when its turn has come.
+  claim succeeds == (old self).is_ready_for(user, step)
 
   spec before = self
   match step {
@@ -109,6 +113,9 @@ fn Club.remove(edit self, members: [Name], name: Name) {
   claim if succeeds {
     every member in members { not @accounts[name].relies_on(member) }
   }
+
+  claim if succeeds { is_removal(old self, self, members, name) }
+  claim succeeds == (old self).is_ready_to_remove(members, name)
 
   var account = @account(name)
   for member in members { @check_graduating(member) }

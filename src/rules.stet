@@ -87,3 +87,67 @@ pub proof fn reach_ignores_successors(before: Club, after: Club) {
   access.access_is_kept(before.accounts, before.present(), after.accounts, after.present())
   access.access_is_kept(after.accounts, after.present(), before.accounts, before.present())
 }
+
+// ## What each step does
+
+pub spec fn Club.is_ready_for(self, user: Name, step: Step) -> Bool {
+  match step {
+    :choose(name, successor) => @awaits_handover(name) and @stands(successor, :staying)
+    :confirm(name) => @awaits_handover(name) and @accounts.get(name)?.successor?.member == user
+    :remove(members, name) => @is_ready_to_remove(members, name)
+    :farewell(member) => {
+      @stands(member, :graduated)
+        or (@stands(member, :graduating)
+          and every _, account in @accounts { not is_tied_to(account, member) })
+    }
+  }
+}
+
+// A removal that finds nothing to remove is accepted too, so that it can be sent again.
+spec fn Club.is_ready_to_remove(self, members: [Name], name: Name) -> Bool {
+  account = @accounts.get(name) else return false
+  (every member in members { @stands(member, :graduating) })
+    and (@is_handed_over(account, account)
+      or not @can_reach(name)
+      or every member in members { not is_tied_to(account, member) })
+}
+
+spec fn differs_only_at(before: Club, after: Club, name: Name) -> Bool {
+  identical(after.members, before.members) and every other: Name {
+    other == name or after.accounts.get(other) == before.accounts.get(other)
+  }
+}
+
+pub spec fn is_confirmation(before: Club, after: Club, user: Name, name: Name) -> Bool {
+  differs_only_at(before, after, name)
+    and before.accounts.get(name) is some(was)
+    and after.accounts.get(name) is some(now)
+    and now.recoveries == was.recoveries
+    and now.successor == some(Successor { member: user, has_confirmed: true })
+    and every holder: Name {
+      now.holders.has(holder) == (was.holders.has(holder) or holder == user)
+    }
+}
+
+pub spec fn is_removal(before: Club, after: Club, members: [Name], name: Name) -> Bool {
+  differs_only_at(before, after, name)
+    and before.accounts.get(name) is some(was)
+    and after.accounts.get(name) is some(now)
+    and (now.successor == was.successor or not after.is_tied_to_a_graduate(now))
+    and (every holder: Name {
+      now.holders.has(holder) == (was.holders.has(holder) and not members.has(holder))
+    })
+    and every recovery: Recovery {
+      now.recoveries.has(recovery)
+        == (was.recoveries.has(recovery)
+          and every member in recovery.members { not members.has(member) })
+    }
+}
+
+pub spec fn is_farewell(before: Club, after: Club, member: Name) -> Bool {
+  identical(after.accounts, before.accounts)
+    and after.stands(member, :graduated)
+    and every other: Name {
+      other == member or after.members.get(other) == before.members.get(other)
+    }
+}

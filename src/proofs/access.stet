@@ -134,3 +134,32 @@ proof fn chains_are_kept(
     chains_are_kept(before, people_before, after, people_after, Chain { depth: chain.depth - 1 })
   }
 }
+
+proof fn chains_are_not_new(
+  before: Map<Name, Account>,
+  people_before: Set<Name>,
+  after: Map<Name, Account>,
+  people_after: Set<Name>,
+  name: Name,
+  depth: Int,
+) {
+  require opens_no_account(before, people_before, after, people_after)
+  require opens_within(after, people_after, name, depth)
+  claim has_way_in(before, people_before, name)
+  decreases max(depth, 0)
+
+  if has_way_in(before, people_before, name) { return }
+  prove every recovery in after[name].recoveries {
+    if depth > 0
+        and has_its_people(recovery, people_after)
+        and every need in recovery.accounts { opens_within(after, people_after, need, depth - 1) } {
+      has_way_in(before, people_before, name)
+    }
+  } by {
+    prove every need in recovery.accounts { has_way_in(before, people_before, need) } by {
+      chains_are_not_new(before, people_before, after, people_after, need, depth - 1)
+    }
+
+    a_whole_recovery_is_enough(before, people_before, name, recovery)
+  }
+}

@@ -1,0 +1,152 @@
+// Follows a whole checklist, to prove where that leads. The server never calls this.
+part of checklist
+
+// **Finishing.** If we follow the checklist to its end, no step is refused, the graduates are gone,
+// and we can reach just what we could before.
+pub fn follow_checklist(edit club: Club, user: Name) {
+  proved require club.is_sound()
+  claim fails == is_stuck(old club)
+  claim if succeeds {
+    every member: Name {
+      if (old club).stands(member, :graduating) {
+        club.stands(member, :graduated)
+          and every _, account in club.accounts { not is_tied_to(account, member) }
+      } else {
+        club.members.get(member) == (old club).members.get(member)
+      }
+    }
+  }
+
+  claim if succeeds {
+    every name: Name { club.can_reach(name) == (old club).can_reach(name) }
+  }
+
+  choose_successors(edit club, user)
+  proof reach_ignores_successors(old club, club)
+  steps = remaining_steps(club)
+  for at in 0..steps.size {
+    invariant club.is_sound() and has_successors(club) and is_plan(club, steps[at..])
+    invariant only_graduates_left(old club, club)
+    invariant every name: Name { club.can_reach(name) == (old club).can_reach(name) }
+
+    follow_first(edit club, user, steps[at..])
+  }
+}
+
+spec fn only_graduates_left(before: Club, after: Club) -> Bool {
+  every member: Name {
+    after.members.get(member) == before.members.get(member)
+      or (before.stands(member, :graduating) and after.stands(member, :graduated))
+  }
+}
+
+// Whether `after` has the same access, and the rest of the steps are a plan for it.
+spec fn is_on_track(before: Club, after: Club, steps: [Item]) -> Bool {
+  has_successors(after) and is_plan(after, steps) and has_same_access(before, after)
+}
+
+spec fn has_same_access(before: Club, after: Club) -> Bool {
+  every name: Name { after.can_reach(name) == before.can_reach(name) }
+}
+
+// A plan's first step is accepted, and the rest is then a plan too.
+fn follow_first(edit club: Club, user: Name, steps: [Item]) {
+  proved require not steps.is_empty()
+  proved require club.is_sound() and has_successors(club) and is_plan(club, steps)
+  claim succeeds
+  claim club.is_sound() and only_graduates_left(old club, club)
+  claim is_on_track(old club, club, steps[1..])
+
+  spec before = club
+  match steps[0] {
+    :confirm(name) => {
+      successor = club.account(name).successor?.member else fail Refusal.no_successor(name)
+      club.take_step(successor, :confirm(name))
+      proof after_a_confirmation(before, club, steps, successor, name)
+    }
+    :remove(members, name) => {
+      club.take_step(user, :remove(members, name))
+      proof after_a_removal(before, club, steps, members, name)
+    }
+    :farewell(member) => {
+      club.take_step(user, :farewell(member))
+      proof after_a_farewell(before, club, steps, member)
+    }
+  }
+}
+
+spec fn keeps_access(before: Club, after: Club) -> Bool {
+  every name: Name {
+    if before.can_reach(name) { after.can_reach(name) }
+  }
+}
+
+proof fn rest_has_the_others(steps: [Item]) {
+  require not steps.is_empty()
+  claim every step in steps { step == steps[0] or steps[1..].has(step) }
+}
+
+proof fn after_a_confirmation(before: Club, after: Club, steps: [Item], user: Name, name: Name) {
+  require not steps.is_empty() and steps[0] == :confirm(name)
+  require has_successors(before) and is_plan(before, steps) and before.stands(user, :staying)
+  require is_confirmation(before, after, user, name) and keeps_access(before, after)
+  claim is_on_track(before, after, steps[1..])
+
+  access.access_is_not_gained(before.accounts, before.present(), after.accounts, after.present())
+  prove has_same_access(before, after)
+  prove every other: Name {
+    after.awaits_handover(other) == before.awaits_handover(other)
+  }
+
+  prove has_successors(after)
+  rest_has_the_others(steps)
+  prove every step in steps[1..] { is_due(after, step) }
+  prove every other, _ in after.accounts { has_confirmation(after, steps[1..], other) }
+  prove every other, _ in after.accounts { has_removals(after, steps[1..], other) }
+}
+
+proof fn after_a_removal(
+  before: Club,
+  after: Club,
+  steps: [Item],
+  members: List<Name>,
+  name: Name,
+) {
+  require not steps.is_empty() and steps[0] == :remove(members, name)
+  require has_successors(before) and is_plan(before, steps)
+  require is_removal(before, after, members, name) and keeps_access(before, after)
+  claim is_on_track(before, after, steps[1..])
+
+  access.access_is_not_gained(before.accounts, before.present(), after.accounts, after.present())
+  prove has_same_access(before, after)
+  prove every member: Name {
+    if is_tied_to(after.accounts[name], member) {
+      is_tied_to(before.accounts[name], member) and not members.has(member)
+    }
+  }
+
+  prove every other: Name {
+    if after.awaits_handover(other) { before.awaits_handover(other) }
+  }
+
+  prove has_successors(after)
+  rest_has_the_others(steps)
+  prove every step in steps { step is not :confirm(_) }
+  prove every step in steps[1..] { is_due(after, step) }
+  prove every other, _ in after.accounts { has_confirmation(after, steps[1..], other) }
+  prove every other, _ in after.accounts { has_removals(after, steps[1..], other) }
+}
+
+proof fn after_a_farewell(before: Club, after: Club, steps: [Item], member: Name) {
+  require not steps.is_empty() and steps[0] == :farewell(member)
+  require is_plan(before, steps)
+  require is_farewell(before, after, member) and keeps_access(before, after)
+  claim is_on_track(before, after, steps[1..])
+
+  access.access_is_not_gained(before.accounts, before.present(), after.accounts, after.present())
+  prove has_same_access(before, after)
+  prove every step in steps { step is :farewell(_) }
+  prove every name: Name { not before.awaits_handover(name) }
+  prove every name: Name { not after.awaits_handover(name) }
+  rest_has_the_others(steps)
+}
