@@ -4,8 +4,8 @@ import graph
 import ./access { Way, ways_in }
 import ./accounts { Account, is_tied_to }
 import ./club {
-  Club, differs_only_in_successors, is_confirmation, is_farewell, is_removal,
-  reach_ignores_successors,
+  Club, differs_only_in_successors, is_confirmation, is_farewell, is_removal, keeps_access,
+  confirms_nothing, reach_ignores_successors,
 }
 import ./names { Name }
 import ./refusal { Refusal }
@@ -39,6 +39,7 @@ pub fn choose_successors(edit club: Club, user: Name) {
   // It changes nothing but successors.
   claim differs_only_in_successors(old club, club)
   claim if (old club).is_sound() { club.is_sound() }
+  claim confirms_nothing(old club, club)
 
   staying = club.members.keys().filter(member => club.is_staying(member))
   var loads = Map.of(staying, member => (member, load_of(club, member)))
@@ -47,6 +48,7 @@ pub fn choose_successors(edit club: Club, user: Name) {
   for done, name in order {
     invariant differs_only_in_successors(old club, club)
     invariant if (old club).is_sound() { club.is_sound() }
+    invariant confirms_nothing(old club, club)
     invariant if staying.is_empty() { identical(club, old club) }
     invariant every earlier in order[..done] {
       if ways.has(earlier) { club.accounts.get(earlier)?.successor is not none }

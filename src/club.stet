@@ -134,6 +134,8 @@ pub type Fact =
 
 // Saying something twice does no harm, so a command whose reply was lost can be sent again.
 pub fn Club.describe(edit self, fact: Fact) {
+  claim every member: Name { keeps_all_ties(old self, self, member) }
+
   match fact {
     :member(name) => @add_member(name)
     :graduating(name) => @mark_graduating(name)

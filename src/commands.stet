@@ -1,23 +1,51 @@
 // Carries out the requests that change the club.
 import ./access { ways_in }
-import ./checklist { choose_successors, remaining_steps }
-import ./club { Club, Fact, Step }
+import ./checklist { choose_successors, is_stuck, remaining_steps }
+import ./club {
+  Club, Fact, Step, confirms_nothing, graduates_wait, is_newly_confirmed, keeps_access,
+  keeps_all_ties, reach_ignores_successors,
+}
 import ./names { Name }
 import ./protocol { Command, Reply }
 import ./reports
 
+// What a command has to keep to, even one that's made of several changes.
+pub spec fn follows_the_rules(before: Club, after: Club, user: Name, command: Command) -> Bool {
+  (after.is_sound() or not before.is_sound())
+    and graduates_wait(before, after)
+    and (keeps_access(before, after) or command is :describe(_) | :forget(_))
+    and not before.stands(user, :graduated)
+    and every name: Name {
+      every member: Name {
+        if is_newly_confirmed(before, after, member, name) {
+          member == user
+            and command == :step(:confirm(name))
+            and before.accounts.get(name)?.successor?.member == user
+        }
+      }
+    }
+}
+
 // If this fails, discard the club, since part of the command may have been carried out.
 pub fn run(edit club: Club, user: Name, command: Command) -> Reply {
+  claim if succeeds { follows_the_rules(old club, club, user, command) }
+
+  // The handover's commands are refused only for a reason.
+  spec may_ask = not (old club).stands(user, :graduated)
+  claim if command is :step(step) {
+    succeeds == (may_ask and (old club).is_ready_for(user, step))
+  }
+
+  claim if command is :checklist { succeeds == (may_ask and not is_stuck(old club)) }
+
   // An open connection can outlast its user's graduation.
   club.check_maintainer(user)
   match command {
-    :describe(facts) => {
-      for fact in facts { club.describe(fact) }
-      Reply { summary: "noted" }
-    }
+    :describe(facts) => describe(edit club, facts)
     :forget(facts) => forget(edit club, facts)
     :checklist => {
       choose_successors(edit club, user)
+      proof reach_ignores_successors(old club, club)
       reports.numbered_steps(club, remaining_steps(club))
     }
     :step(step) => {
@@ -27,10 +55,44 @@ pub fn run(edit club: Club, user: Name, command: Command) -> Reply {
   }
 }
 
+fn describe(edit club: Club, facts: [Fact]) -> Reply {
+  claim if succeeds { takes_no_step(old club, club) }
+
+  for fact in facts {
+    invariant (club.is_sound() or not (old club).is_sound()) and confirms_nothing(old club, club)
+    invariant every member: Name { keeps_all_ties(old club, club, member) }
+
+    club.describe(fact)
+  }
+
+  Reply { summary: "noted" }
+}
+
+spec fn takes_no_step(before: Club, after: Club) -> Bool {
+  (after.is_sound() or not before.is_sound())
+    and graduates_wait(before, after)
+    and confirms_nothing(before, after)
+}
+
 // Warns of each account that the correction leaves with no way in.
 fn forget(edit club: Club, facts: [Fact]) -> Reply {
+  claim if succeeds { takes_no_step(old club, club) }
+
   before = ways_in(club.accounts, club.present())
-  for fact in facts { club.forget(fact) }
+  for fact in facts {
+    invariant (club.is_sound() or not (old club).is_sound()) and confirms_nothing(old club, club)
+    invariant every member: Name {
+      if club.stands(member, :graduating) or club.stands(member, :graduated) {
+        club.members.get(member) == (old club).members.get(member)
+      }
+    }
+
+    invariant every member: Name {
+      if club.stands(member, :graduating) { keeps_all_ties(old club, club, member) }
+    }
+
+    club.forget(fact)
+  }
 
   after = ways_in(club.accounts, club.present())
   stranded = club.accounts.keys().filter(name => before.has(name) and not after.has(name))

@@ -3,6 +3,16 @@
 part of club
 
 pub fn Club.forget(edit self, fact: Fact) {
+  claim every member: Name {
+    if (old self).stands(member, :graduating) { keeps_all_ties(old self, self, member) }
+  }
+
+  // It makes nobody a graduate, so the only way past that rule is to unmark them for good.
+  claim every member: Name {
+    @members.get(member) is none | some(:staying)
+      or @members.get(member) == (old @members).get(member)
+  }
+
   match fact {
     :member(name) => @forget_member(name)
     :graduating(name) => @forget_graduating(name)

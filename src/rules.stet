@@ -70,6 +70,41 @@ pub spec fn Club.is_handed_over(self, was: Account, now: Account) -> Bool {
     and now.holders.has(successor.member)
 }
 
+// A whole command may unmark a graduate, and then they have nothing to wait for.
+pub spec fn graduates_wait(before: Club, after: Club) -> Bool {
+  every member: Name {
+    if before.stands(member, :graduating)
+        and (after.stands(member, :graduating) or after.stands(member, :graduated)) {
+      waits_for_confirmation(before, after, member)
+    }
+  }
+}
+
+// Whether the member has kept all their ties, to accounts that have a way in or not.
+pub spec fn keeps_all_ties(before: Club, after: Club, member: Name) -> Bool {
+  every name, was in before.accounts {
+    if is_tied_to(was, member) {
+      after.accounts.get(name) is some(now) and keeps_ties(was, now, member)
+    }
+  }
+}
+
+pub spec fn keeps_access(before: Club, after: Club) -> Bool {
+  every name: Name {
+    if before.can_reach(name) { after.can_reach(name) }
+  }
+}
+
+pub spec fn is_newly_confirmed(before: Club, after: Club, member: Name, name: Name) -> Bool {
+  after.has_confirmed(member, name) and not before.has_confirmed(member, name)
+}
+
+pub spec fn confirms_nothing(before: Club, after: Club) -> Bool {
+  every name: Name {
+    every member: Name { not is_newly_confirmed(before, after, member, name) }
+  }
+}
+
 pub spec fn differs_only_in_successors(before: Club, after: Club) -> Bool {
   identical(after.members, before.members) and every name: Name {
     match (before.accounts.get(name), after.accounts.get(name)) {

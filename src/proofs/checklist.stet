@@ -75,12 +75,6 @@ fn follow_first(edit club: Club, user: Name, steps: [Item]) {
   }
 }
 
-spec fn keeps_access(before: Club, after: Club) -> Bool {
-  every name: Name {
-    if before.can_reach(name) { after.can_reach(name) }
-  }
-}
-
 proof fn rest_has_the_others(steps: [Item]) {
   require not steps.is_empty()
   claim every step in steps { step == steps[0] or steps[1..].has(step) }
