@@ -1,9 +1,14 @@
 // The saved club. The rules work on a whole Club, and only the rows that changed are written.
 import server/saved_state
 import server/store
+import ./access
 import ./accounts { Account }
-import ./club { Club, Standing, max_needs, max_recoveries }
+import ./club { Club, Standing, graduates_wait, max_needs, max_recoveries }
+import ./commands { follows_the_rules }
 import ./names { Name }
+import ./protocol { Command, Reply }
+
+part proofs/state
 
 pub type State {
   members: store.Table<Name, Standing> = store.Table(),
@@ -13,29 +18,96 @@ pub type State {
 pub State is store.Tables
 
 pub State is saved_state.Stored {
-  // The rules are on Club, whose methods are the only way to change one.
-  fn rules(_before: State, _after: State, edit _tx: saved_state.Tx) {}
+  // These are proved for every change to the rows, even one that's added later and goes around
+  // Club's methods.
+  fn rules(before: State, after: State, edit _tx: saved_state.Tx) {
+    proved require if before.is_sound() { after.is_sound() }
+    proved require saved_graduates_wait(before, after)
+  }
+}
+
+// Whether the rows are this club's members and accounts, and no others.
+spec fn State.stores(self, club: Club) -> Bool {
+  @members.contents() == SpecMap.of(club.members)
+    and @accounts.contents() == SpecMap.of(club.accounts)
+}
+
+spec fn State.is_sound(self) -> Bool {
+  every club: Club {
+    if @stores(club) { club.is_sound() }
+  }
+}
+
+pub proof fn a_new_club_is_sound() { claim State {}.is_sound() }
+
+spec fn saved_graduates_wait(before: State, after: State) -> Bool {
+  every was: Club {
+    every now: Club {
+      if before.stores(was) and after.stores(now) { graduates_wait(was, now) }
+    }
+  }
 }
 
 pub const database = saved_state.Database<State>.new()
 
-pub fn State.club(self) -> Club { Club(@members.all().to_map(), @accounts.all().to_map()) }
+pub fn State.club(self) -> Club {
+  claim @stores(result)
+
+  Club(@members.all().to_map(), @accounts.all().to_map())
+}
 
 // How many names the club could hold, given its number of members and accounts.
 pub fn State.max_names(self) -> Int {
   @members.size() + @accounts.size() * (1 + @members.size() + max_recoveries * max_needs)
 }
 
-// Saves nothing if `change` fails.
-pub fn State.edit_club<T: Owned, E>(edit self, change: fn(edit Club) -> T fails E) -> T {
+pub fn State.carry_out(edit self, user: Name, command: Command) -> Reply {
+  // A refused command saves nothing, even if part of it had been carried out.
+  claim if fails { identical(self, old self) }
+
+  // What's proved of a command is true of the rows.
+  claim every was: Club {
+    every now: Club {
+      if succeeds and (old self).stores(was) and @stores(now) {
+        follows_the_rules(was, now, user, command)
+      }
+    }
+  }
+
+  claim if (old self).is_sound() { @is_sound() }
+
+  // The command runs once, on the saved club, and the rows become just the club that it left.
+  claim before commands.run(club, _, _) { (old self).stores(club) }
+  claim commands.run.calls.size == 1
+  claim if fails { commands.run failed _ }
+  claim if succeeds {
+    any commands.run(left, by, asked) returned reply {
+      identical(by, user)
+        and identical(asked, command)
+        and @stores(left)
+        and identical(reply, result)
+    }
+  }
+
   var club = @club()
-  outcome = change(edit club)
+  spec loaded = club
+  reply = commands.run(edit club, user, command)
   save_rows(edit @members, club.members)
   save_rows(edit @accounts, club.accounts)
-  outcome
+  prove every was: Club {
+    every now: Club {
+      if (old self).stores(was) and @stores(now) { follows_the_rules(was, now, user, command) }
+    }
+  } by {
+    rules_ignore_order(loaded, club, was, now, user, command)
+  }
+
+  reply
 }
 
 fn save_rows<Row: Copy + Owned + Equal>(edit saved: store.Table<Name, Row>, rows: Map<Name, Row>) {
+  claim every name: Name { saved.row(name) == rows.get(name) }
+
   for name, row in rows {
     if saved.get(name) != some(row) { saved.put(name, row) }
   }

@@ -5,7 +5,6 @@ import server/auth_throttle
 import server/config
 import server/listener
 import server/rules
-import ./commands
 import ./names { Name, max_name_size }
 import ./protocol { Reply, error_line }
 import ./queries
@@ -74,9 +73,8 @@ fn sign_in(edit connection: listener.Connection, tokens: config.Tokens) -> Name 
 fn respond(user: Name, line: Str) -> Reply {
   match protocol.parse(line) {
     :query(query) => queries.run(database.state().club(), user, query)
-    :command(command) => database.change(rules.no_caller(), (state, _) => {
-      state.edit_club((edit club) => commands.run(edit club, user, command))
-    })
+    :command(command) =>
+      database.change(rules.no_caller(), (state, _) => state.carry_out(user, command))
   }
 }
 
