@@ -13,6 +13,9 @@ import server/saved_state
 import ./state { database }
 import ./talk
 
+// The claims on `respond` cover all that the server saves.
+claim never uses saved_state.Database.change except [talk.respond]
+
 data Options is cli.Cli {
   listen: net.Address,  // where maintainers connect
   data: cli.File?,      // the folder that holds the club (data by default)

@@ -5,11 +5,12 @@ import server/auth_throttle
 import server/config
 import server/listener
 import server/rules
+import server/saved_state
 import ./names { Name, max_name_size }
 import ./protocol { Reply, error_line }
 import ./queries
 import ./refusal { Refusal }
-import ./state { database }
+import ./state { State, database }
 
 const max_line_size = 64 << 10  // A line has room to name every member.
 const max_login_size = 1 << 10
@@ -24,6 +25,9 @@ pub const options: listener.Options = listener.Options {
 }
 
 pub fn handle_connection(edit connection: listener.Connection, tokens: config.Tokens) {
+  // Each request is made in the name of whoever signed in on this connection.
+  claim before respond(asker, _) { last sign_in returned owner and owner == asker }
+
   connection.send("ok Club Keys Before Graduation. Begin with: login TOKEN\n")
   user = sign_in(edit connection, tokens) catch Refusal(reason) {
     // The client may be speaking another protocol, so its later lines mustn't run.
@@ -71,6 +75,15 @@ fn sign_in(edit connection: listener.Connection, tokens: config.Tokens) -> Name 
 }
 
 fn respond(user: Name, line: Str) -> Reply {
+  // A command is carried out as it was parsed, and has a reply only if the store has saved it.
+  claim before State.carry_out(_, by, command) {
+    by == user and any protocol.parse(_) returned request { request == :command(command) }
+  }
+
+  claim if succeeds {
+    protocol.parse returned :query(_) or saved_state.Database.change returned _
+  }
+
   match protocol.parse(line) {
     :query(query) => queries.run(database.state().club(), user, query)
     :command(command) =>
