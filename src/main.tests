@@ -233,3 +233,24 @@ test "whatever fails, a confirmation is saved whole or not at all, and one that 
     }
   })
 }
+
+// Marking Ben changes his row and the domain's. If only his were saved, his confirmation would
+// count again once he was unmarked.
+test "whatever fails, a change to a member and to an account is saved for both or for neither" {
+  with_server(() => {
+    begin_handover()
+    expect send("ben", "confirm domain").starts_with("ok")
+    reply = simulate(() => send("ben", "graduating ben"))
+
+    for person in ["ana", "cleo"] { reconnect(person) }
+    if send("cleo", "show").contains("graduating ben\n") {
+      expect reply != "error that wasn't saved, so try again later"
+      expect send("cleo", "forget graduating ben") == "ok forgotten"
+      expect send("ana", "remove ana from domain")
+        == "error a successor has to confirm domain first"
+    } else {
+      expect not reply.starts_with("ok")
+      expect send("ana", "remove ana from domain") == "ok domain no longer relies on ana"
+    }
+  })
+}
