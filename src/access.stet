@@ -83,7 +83,6 @@ pub fn ways_in(accounts: Map<Name, Account>, people: Set<Name>) -> Map<Name, Way
   var ways = held_accounts(accounts, people)
   spec var depth = 0
   loop {
-    invariant depth >= 0
     invariant every name, way in ways { works(accounts, people, name, way) }
     invariant every name: Name {
       ways.has(name) == opens_within(accounts, people, name, depth)
@@ -102,10 +101,6 @@ pub fn ways_in(accounts: Map<Name, Account>, people: Set<Name>) -> Map<Name, Way
       }
 
       return ways
-    }
-
-    prove every name, recovery in regained { is_way_back(accounts, people, name, recovery) } by {
-      prove opens_needs_first(accounts, people, name, recovery, Chain { depth })
     }
 
     for name, recovery in regained { ways[name] = :recovered(recovery) }
@@ -217,6 +212,12 @@ pub proof fn part_of_a_recovery_is_never_enough(
   }
 
   claim not has_way_in(accounts, people, name)
+}
+
+pub proof fn holding_is_enough(accounts: Map<Name, Account>, people: Set<Name>, name: Name) {
+  claim if accounts.get(name) is some(account) and is_held(account, people) {
+    has_way_in(accounts, people, name)
+  }
 }
 
 // A recovery that has all of its needs is enough.

@@ -126,6 +126,10 @@ fn Club.remove(edit self, members: [Name], name: Name) {
     fail Refusal.unconfirmed(name, account.successor?.member)
   }
 
+  // An account that a graduate holds has a way in, so that exception is only about recoveries.
+  proof access.holding_is_enough(@accounts, @present(), name)
+  prove @is_secured(account) or every holder in account.holders { not @is_graduating(holder) }
+
   account.holders.retain(holder => not members.has(holder))
   account.recoveries.retain(recovery => not recovery.needs_any_of(members))
   if not @needs_handover(account) { account.successor = none }

@@ -93,10 +93,7 @@ proof fn one_depth_opens_all(accounts: Map<Name, Account>, people: Set<Name>, na
   require every name in names { has_way_in(accounts, people, name) }
   claim any chain: Chain { opens_all(accounts, people, names, chain) }
 
-  if names.is_empty() {
-    prove opens_all(accounts, people, names, Chain { depth: 0 })
-    return
-  }
+  if names.is_empty() { return }
 
   one_depth_opens_all(accounts, people, names[1..])
   prove every first: Chain {
@@ -110,7 +107,6 @@ proof fn one_depth_opens_all(accounts: Map<Name, Account>, people: Set<Name>, na
     spec longer = Chain { depth: max(first.depth, rest.depth) }
     deeper_opens_more(accounts, people, first.depth, longer.depth)
     deeper_opens_more(accounts, people, rest.depth, longer.depth)
-    prove opens_all(accounts, people, names, longer)
   }
 }
 

@@ -25,8 +25,11 @@ pub fn follow_checklist(edit club: Club, user: Name) {
   proof reach_ignores_successors(old club, club)
   steps = remaining_steps(club)
   for at in 0..steps.size {
+    // The steps that are left are still a plan.
     invariant club.is_sound() and has_successors(club) and is_plan(club, steps[at..])
     invariant only_graduates_left(old club, club)
+
+    // Nothing is lost. Nor does a lost account open, which would hold up its removal.
     invariant every name: Name { club.can_reach(name) == (old club).can_reach(name) }
 
     follow_first(edit club, user, steps[at..])
