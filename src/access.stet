@@ -83,6 +83,7 @@ pub fn ways_in(accounts: Map<Name, Account>, people: Set<Name>) -> Map<Name, Way
   var ways = held_accounts(accounts, people)
   spec var depth = 0
   loop {
+    // Each round adds the accounts whose shortest chain is one recovery longer.
     invariant every name, way in ways { works(accounts, people, name, way) }
     invariant every name: Name {
       ways.has(name) == opens_within(accounts, people, name, depth)

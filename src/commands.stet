@@ -1,6 +1,6 @@
 // Carries out the requests that change the club.
 import ./access { ways_in }
-import ./checklist { choose_successors, is_stuck, remaining_steps }
+import ./checklist { choose_successors, has_successors, is_plan, is_stuck, remaining_steps }
 import ./club {
   Club, Fact, Step, confirms_nothing, graduates_wait, is_newly_confirmed, keeps_access,
   keeps_all_ties, reach_ignores_successors,
@@ -37,6 +37,17 @@ pub fn run(edit club: Club, user: Name, command: Command) -> Reply {
   }
 
   claim if command is :checklist { succeeds == (may_ask and not is_stuck(old club)) }
+
+  // The step that's taken is the one asked for, and the checklist that's shown is a whole plan.
+  claim if succeeds and command is :step(step) { Club.take_step(_, user, step) returned _ }
+  claim if succeeds and command is :checklist {
+    any reports.numbered_steps(shown, steps) returned reply {
+      identical(reply, result)
+        and identical(shown, club)
+        and has_successors(shown)
+        and is_plan(shown, steps)
+    }
+  }
 
   // An open connection can outlast its user's graduation.
   club.check_maintainer(user)

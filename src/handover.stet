@@ -134,6 +134,9 @@ fn Club.remove(edit self, members: [Name], name: Name) {
   account.recoveries.retain(recovery => not recovery.needs_any_of(members))
   if not @needs_handover(account) { account.successor = none }
   @accounts[name] = account
+
+  // The account has only lost graduates, so its successor still holds it.
+  proof removal_keeps_soundness(old self, self, members, name)
 }
 
 fn Club.farewell(edit self, member: Name) {

@@ -179,6 +179,13 @@ pub spec fn is_removal(before: Club, after: Club, members: [Name], name: Name) -
     }
 }
 
+proof fn removal_keeps_soundness(before: Club, after: Club, members: [Name], name: Name) {
+  require is_removal(before, after, members, name)
+  require every member in members { before.stands(member, :graduating) }
+  require after.accounts[name].successor is none or after.awaits_handover(name)
+  claim if before.is_sound() { after.is_sound() }
+}
+
 pub spec fn is_farewell(before: Club, after: Club, member: Name) -> Bool {
   identical(after.accounts, before.accounts)
     and after.stands(member, :graduated)
