@@ -13,14 +13,16 @@ None.
 7. What the server has answered with `ok` survives a crash.
 8. Each successor that the checklist chooses is the one that the rule below gives, in whatever order the members and holders were entered.
 9. The checklist never replaces a successor who has been chosen.
+10. A confirmation doesn't outlast its handover, and no account relies on someone who has left.
 
 ## Other rules
 - There's one club to a server, and each person signs in with their own token.
 - Members pool what they have, so a recovery works even if its needs are held by different people.
 - Anyone with a token may use the console, member or not, until their `farewell`. A token's name is matched to the member with that name, so a successor needs a token to confirm.
+- A `CIRCLE` line names lost accounts that each have a recovery which leads back to them through the others. They may have other recoveries too, none of which works.
 - `checklist` prefers a successor who holds the account already, then whoever has the fewest accounts, then the first by name. A member's accounts are those that they hold or are the successor for, each counted once, including those given to them earlier in the same checklist. Names are compared byte by byte, as the console prints them.
 - `checklist` is refused if an account needs a successor and nobody is staying.
-- The checklist lists all confirmations, then removals, then farewells, with each account after those that can recover it, circles aside. Steps may be taken in any order that's safe.
+- The checklist lists all confirmations, then removals, then farewells, with each account after those that can recover it, circles aside. A circle's accounts come in an order in which they can be opened. Steps may be taken in any order that's safe.
 - A reachable account that relies on a graduate, as a holder or in a recovery, needs a confirmed successor, even if the others could regain it.
 - A successor has to confirm even if they were described as a holder. Confirming makes them a holder.
 - A confirmation ends when the successor is replaced, is marked as graduating or is forgotten as a holder, and when the account no longer relies on a graduate.

@@ -62,19 +62,46 @@ A reply ends with its only unindented line, which begins with `ok` or `error`.
 
 ## What's proved
 These are about the club as it was described. The server can't see the real accounts, so it takes a successor's word.
+
+**Access**
 - The search finds an account exactly when someone holds it, or a chain of recoveries leads to it from held accounts.
-- A circle of accounts that recover only one another never counts as access, and nor does a recovery that lacks even one of its needs.
-- A rehearsal counts an account as safe exactly when the remaining members could get into it, and tells a new loss from an old one.
+- A circle of accounts that recover only one another never counts as access, and nor does a recovery that lacks even one of its needs. One that has them all does.
+- A rehearsal counts an account as safe exactly when the remaining members could get into it, and tells a new loss from an old one. The recovery that it picks is one that they could use, and never leads round a circle.
+
+**Handovers**
 - No handover step (`successor`, `confirm`, `remove` or `farewell`), in any order, leaves a reachable account without a way in.
-- While a member is marked as graduating, they come off an account that they hold only if a staying holder has confirmed it. Only the chosen successor's own `confirm` makes a confirmation.
-- Once a staying holder has confirmed, the graduates can be removed. A graduate can leave exactly when no account relies on them.
-- Each successor that the checklist chooses is the staying member that the rule prefers at that point: a holder of the account, then whoever has the fewest accounts, then the first by name. It never replaces a successor who has been chosen.
+- While a member is marked as graduating, they come off an account only if a staying holder has confirmed it, whether they hold it or are only named in a recovery. The one exception is an account that has no way in.
+- Only the chosen successor's own `confirm` makes a confirmation. It lasts only while they're the successor, are staying and hold the account, and the account relies on a graduate.
+- Once a staying holder has confirmed, the graduates can be removed. A graduate can leave exactly when no account relies on them, and no account ever relies on someone who has left.
+
+**The checklist**
+- It chooses a successor for each reachable account that relies on a graduate and has none. It's refused only if that's needed and nobody is staying, or if whoever asks has left.
+- Each successor that it chooses is the staying member that the rule prefers at that point: a holder of the account, then whoever has the fewest accounts, then the first by name. It never replaces a successor who has been chosen.
+- It leaves out no step, and has the confirmations first, then the removals, then the farewells.
+- If it's followed in order, with no other change meanwhile, each step is accepted. The graduates are then gone, and just the same accounts have a way in. This supposes that each successor has a token, and that nobody types a step after their own `farewell`.
+
+**Saving**
+- A command runs once on the saved club, in the name of whoever signed in, and the rows then hold just the club that it left. So the rules above are true of what's saved.
+- A refused command changes no row, and a command gets its `ok` only after the store has reported it saved.
+
+### Where the proofs stop
+- They begin after a line has been parsed and a token checked, and end before a reply is put into words.
+- They take the store's word for how it reads and writes rows, that a lookup returns, and that a change is saved whole and survives a crash.
+- They're about commands that finish, so they don't rule out a panic, or running out of memory or time. `Club.present`, which many of the claims call, is proved to return.
+- That no confirmation is stale and no account relies on someone who has left is proved of an empty club, and kept by every change. Nothing checks it when data is loaded, so it needn't hold of data that was edited by other means.
 
 ## What's only tested
-- That the checklist is in a good order, that it chooses a successor wherever one is needed, and that following it finishes the handover. Generated clubs are compared with a slow model.
-- How a member's accounts are counted, and that a club gets the same successors in whatever order its members and holders were entered.
-- That a graduate who is only needed for a recovery also waits for a confirmation, and that a confirmation doesn't outlast its handover.
-- The wording of reports, including the circles and recoveries that they name.
-- Signing in, parsing, and that each command reaches the right rule with the right user.
-- Saving: simultaneous commands, crashes, power losses and full disks.
+Generated clubs are compared with a slow model for these:
+- That the checklist has no needless step, and has each account after those that can recover it. In a circle, a recovery that it names needs no account that's confirmed later.
+- The `CIRCLE` lines, and the holders and recoveries that a rehearsal's `kept` and `regain` lines print.
+- That the checklist can be followed as it's printed, and that a club gets the same successors in whatever order its members and holders were entered.
+
+These are tested by examples and simulations:
+- The rest of the reports' wording, such as why an account is lost, and a correction's warnings.
+- That describing and forgetting record what was typed, and the limits on a club's size.
+- Checking tokens, and parsing.
+- Simultaneous commands, crashes, power losses and full disks.
 - The largest club, on the built server, by test/run.py and slow/largest.sh.
+
+## What's checked at run time
+The size of each name, and that each recovery needs something, are checked as they're made or loaded. The rules in `State.rules` are only proved, and don't run.
