@@ -14,13 +14,14 @@ CROWDED = int(os.environ.get("CROWDED", 5))
 
 
 class Server:
-    def __init__(self, folder):
+    def __init__(self, folder, **settings):
         self.folder = folder
+        self.settings = settings
 
     def __enter__(self):
         command = [os.environ["PROGRAM"], "--listen", f"127.0.0.1:{PORT}", "--data", self.folder]
         tokens = ",".join(f"{name}:{token}" for name, token in TOKENS.items())
-        settings = {**os.environ, "TOKENS": tokens}
+        settings = {**os.environ, **self.settings, "TOKENS": tokens}
         self.process = subprocess.Popen(command, env=settings, stdout=subprocess.PIPE)
         assert self.process.stdout.readline().startswith(b"listening"), "it didn't start"
         return self
@@ -68,6 +69,15 @@ def a_handover_survives_a_kill():
         assert server.process.wait(10) == 0
 
 
+def a_long_roster_fits_a_small_server():
+    with Server("roster", STET_MEMORY="64M"):
+        ben = Console("ben")
+        ben.ok(f"member ben {' '.join(f'm{i}' for i in range(499))}")
+        ben.ok(f"account {' '.join(f'a{i}' for i in range(200))}")
+        assert ben.ok("show")[-1] == "ok 500 members, 200 accounts"
+        ben.ok("forget account a0")
+
+
 def timed(console, line):
     began = time.monotonic()
     reply = console.ok(line)
@@ -113,4 +123,5 @@ def the_largest_club_is_handed_over():
 
 
 a_handover_survives_a_kill()
+a_long_roster_fits_a_small_server()
 the_largest_club_is_handed_over()
