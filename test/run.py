@@ -1,6 +1,7 @@
 #!/usr/bin/env python3
 """Drives the built server over real sockets. The runner sets PROGRAM and PORT."""
 import os
+import random
 import secrets
 import socket
 import subprocess
@@ -78,6 +79,33 @@ def a_long_roster_fits_a_small_server():
         ben.ok("forget account a0")
 
 
+def no_club_locks_its_maintainers_out():
+    """On a small server, any club can be corrected, and one of 20,000 holdings reported on."""
+    draw = random.Random(1)
+    sizes = [(draw.randint(2, 500), draw.randint(1, 200)) for _ in range(6)]
+    shapes = [(people, things, draw.randint(1, people)) for people, things in sizes]
+    for number, (people, things, holders) in enumerate(shapes + [(500, 200, 100), (500, 200, 500)]):
+        members = [f"m{i}" for i in range(people)]
+        accounts = " ".join(f"a{i}" for i in range(things))
+        with Server(f"shape-{number}", STET_MEMORY="32M"):
+            ben = Console("ben")
+            ben.ok(f"member {' '.join(members)}")
+            ben.ok(f"account {accounts}")
+            for member in members[:holders]:
+                ben.ok(f"holds {member} {accounts}")
+
+        with Server(f"shape-{number}", STET_MEMORY="32M"):
+            ben = Console("ben")
+            ben.ok("help")
+            ben.ok("graduating m0")
+            if holders * things <= 20_000:
+                for report in ["show", "rehearse", "checklist"]:
+                    ben.ok(report)
+            ben.ok("forget graduating m0")
+            ben.ok(f"forget account {accounts}")
+            assert ben.ok("show")[-1] == f"ok {people} members, 0 accounts"
+
+
 def timed(console, line):
     began = time.monotonic()
     reply = console.ok(line)
@@ -124,4 +152,5 @@ def the_largest_club_is_handed_over():
 
 a_handover_survives_a_kill()
 a_long_roster_fits_a_small_server()
+no_club_locks_its_maintainers_out()
 the_largest_club_is_handed_over()
