@@ -101,7 +101,7 @@ These are tested by examples and simulations:
 - That describing and forgetting record what was typed, and the limits on a club's size.
 - Checking tokens, and parsing.
 - Simultaneous commands, crashes, power losses and full disks.
-- The largest club, on the built server, by test/run.py and slow/largest.sh.
+- The largest club, and clubs of many shapes with little memory, on the built server, by test/run.py and slow/largest.sh.
 
 ## What's checked at run time
 The size of each name, and that each recovery needs something, are checked as they're made or loaded. The rules in `State.rules` are only proved, and don't run.

@@ -37,6 +37,11 @@ pub fn Account.relies_on(self, member: Name) -> Bool {
   @holders.has(member) or @recoveries.any(recovery => recovery.members.has(member))
 }
 
+// How many names are in its holders and recoveries.
+pub fn Account.name_count(self) -> Int {
+  @holders.size + @recoveries.sum(recovery => recovery.members.size + recovery.accounts.size)
+}
+
 pub fn Account.confirmed_by(self) -> Name? {
   claim every member: Name {
     (result == member) == (@successor == some(Successor { member, has_confirmed: true }))

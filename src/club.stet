@@ -8,8 +8,8 @@ part corrections, handover, rules
 
 const max_members = 500
 const max_accounts = 200
-pub const max_recoveries = 10
-pub const max_needs = 8
+const max_recoveries = 10
+const max_needs = 8
 
 // Someone who has graduated is remembered, so that their token stops working.
 pub type Standing = staying | graduating | graduated

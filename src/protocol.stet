@@ -7,6 +7,11 @@ pub type Query = help | show | rehearse(without: List<Name>)
 pub type Command = describe(List<Fact>) | forget(List<Fact>) | checklist | step(Step)
 pub type Request = query(Query) | command(Command)
 
+// Whether the reply can be as large as the club.
+pub fn Request.is_for_a_report(self) -> Bool {
+  self is :query(:show) | :query(:rehearse(_)) | :command(:checklist)
+}
+
 data Usage { form: Text, meaning: Text }
 
 const usages: List<Usage> = [

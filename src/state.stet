@@ -3,7 +3,7 @@ import server/saved_state
 import server/store
 import ./access
 import ./accounts { Account }
-import ./club { Club, Standing, graduates_wait, max_needs, max_recoveries }
+import ./club { Club, Standing, graduates_wait }
 import ./commands { follows_the_rules }
 import ./names { Name }
 import ./protocol { Command, Reply }
@@ -56,9 +56,9 @@ pub fn State.club(self) -> Club {
   Club(@members.all().to_map(), @accounts.all().to_map())
 }
 
-// How many names the club could hold, given its number of members and accounts.
-pub fn State.max_names(self) -> Int {
-  @members.size() + @accounts.size() * (1 + @members.size() + max_recoveries * max_needs)
+// How many names the club holds, counting one again for each holding or recovery that it's in.
+pub fn State.name_count(self) -> Int {
+  @members.size() + @accounts.all().map(row => row.read(account => 1 + account.name_count())).sum()
 }
 
 pub fn State.carry_out(edit self, user: Name, command: Command) -> Reply {

@@ -26,7 +26,7 @@ pub const options: listener.Options = listener.Options {
 
 pub fn handle_connection(edit connection: listener.Connection, tokens: config.Tokens) {
   // Each request is made in the name of whoever signed in on this connection.
-  claim before respond(asker, _) { last sign_in returned owner and owner == asker }
+  claim before respond(_, asker, _) { last sign_in returned owner and owner == asker }
 
   connection.send("ok Club Keys Before Graduation. Begin with: login TOKEN\n")
   user = sign_in(edit connection, tokens) catch Refusal(reason) {
@@ -41,12 +41,11 @@ pub fn handle_connection(edit connection: listener.Connection, tokens: config.To
     if line.is_blank() { continue }
     if line.trim().equals_no_case_ascii("quit") { return connection.send("ok goodbye\n") }
 
-    // A report on the largest club takes tens of megabytes, so only so many are built at once.
-    connection.reserve_memory(database.state().max_names() * memory_per_name)
-    reply = respond(user, line).to_wire() catch e {
+    reply = respond(edit connection, user, line).to_wire() catch e {
       match e {
         Refusal(reason) => error_line(reason.explain())
         error.Error(failure) => report_unsaved(failure)
+        listener.EndReason(reason) => fail reason
       }
     }
 
@@ -74,17 +73,25 @@ fn sign_in(edit connection: listener.Connection, tokens: config.Tokens) -> Name 
   user
 }
 
-fn respond(user: Name, line: Str) -> Reply {
+fn respond(edit connection: listener.Connection, user: Name, line: Str) -> Reply {
   // A command is carried out as it was parsed, and has a reply only if the store has saved it.
   claim before State.carry_out(_, by, command) {
-    by == user and any protocol.parse(_) returned request { request == :command(command) }
+    by == user and any protocol.parse(_) returned parsed { parsed == :command(command) }
   }
 
   claim if succeeds {
     protocol.parse returned :query(_) or saved_state.Database.change returned _
   }
 
-  match protocol.parse(line) {
+  request = protocol.parse(line)
+
+  // A report on the largest club takes tens of megabytes, so only so many are built at once. Other
+  // requests don't wait for that, so a club that's too large to report on can still be corrected.
+  if request.is_for_a_report() {
+    connection.reserve_memory(database.state().name_count() * memory_per_name)
+  }
+
+  match request {
     :query(query) => queries.run(database.state().club(), user, query)
     :command(command) =>
       database.change(rules.no_caller(), (state, _) => state.carry_out(user, command))
