@@ -145,3 +145,14 @@ test "there's no checklist if everyone is graduating" {
   _ = say(edit club, "graduating ana ben cleo")
   expect say(edit club, "checklist") == "error nobody is staying to take over domain"
 }
+
+test "a graduate who follows their own checklist isn't signed out before its end" {
+  var club = club_of(["member ana ben dev", "graduating ana dev"])
+  steps = say(edit club, "checklist", user: "ana").lines().map(line => "{line}")
+  for step in steps[..2] {
+    command = step.cut_last(':').1 else panic("a step ends with its command")
+    expect say(edit club, command, user: "ana").starts_with("ok")
+  }
+
+  expect say(edit club, "show", user: "ben") == "  member ben\nok 1 member, 0 accounts"
+}
