@@ -1,6 +1,7 @@
 // Generated clubs and sessions, judged by a slow model that reads only what the console prints.
 import ./club { Club }
 import ./helpers { club_of, say }
+import ./names { Name }
 
 type Person = ana | ben | cleo | dev
 type Thing = domain | mailbox | website | codes | bank
@@ -228,15 +229,15 @@ test "a rehearsal names the model's circles and holders, and recoveries that wor
     == safe.sorted()
 }
 
-// Does what a line of the checklist says, as the person that it names.
-fn follow(edit club: Club, item: Str) -> Text {
+// Does what a line of the checklist says, as the person that it names, or else as `user`.
+fn follow(edit club: Club, item: Str, user: Name = "adviser") -> Text {
   command = item.cut_last(':').1 else panic("a step ends with its command")
-  if not command.starts_with(" confirm") { return ask(edit club, command) }
+  if not command.starts_with(" confirm") { return say(edit club, command, user) }
   say(edit club, command, user: item.words().list()[1])
 }
 
-fn checklist_of(edit club: Club) -> List<Text> {
-  ask(edit club, "checklist")
+fn checklist_of(edit club: Club, user: Name = "adviser") -> List<Text> {
+  say(edit club, "checklist", user)
     .lines()
     .filter(line => line.trim()[0].is_digit())
     .map(line => "{line}")
@@ -300,6 +301,21 @@ test "steps in any order lose nothing, and the checklist then finishes the hando
   expect end.members == staying
   expect end.reach_today() == start.reach_today()
   expect end.rules.all(rule => not rule.needs.any(need => start.graduating.has(need)))
+  expect ask(edit club, "checklist") == "ok nobody is graduating"
+}
+
+test "whoever asks for the checklist can follow it to its end" (
+  graduates: Few<Person>,
+  descriptions: Few<Description>,
+  user: Person,
+) {
+  var club = described(graduates.map(person => Description.graduating(person)) + descriptions)
+  if model_of(edit club).staying().is_empty() { return }
+
+  for item in checklist_of(edit club, user.name) {
+    expect follow(edit club, item, user.name).starts_with("ok")
+  }
+
   expect ask(edit club, "checklist") == "ok nobody is graduating"
 }
 

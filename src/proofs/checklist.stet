@@ -2,9 +2,10 @@
 part of checklist
 
 // **Finishing.** If we follow the checklist to its end, no step is refused, the graduates are gone,
-// and we can reach just what we could before.
+// and we can reach just what we could before. Each successor types their own confirmation, and
+// `user`, who asked for the checklist, types the rest.
 pub fn follow_checklist(edit club: Club, user: Name) {
-  proved require club.is_sound()
+  proved require club.is_sound() and not club.stands(user, :graduated)
   claim fails == is_stuck(old club)
   claim if succeeds {
     every member: Name {
@@ -54,7 +55,7 @@ spec fn has_same_access(before: Club, after: Club) -> Bool {
 
 // A plan's first step is accepted, and the rest is then a plan too.
 fn follow_first(edit club: Club, user: Name, steps: [Item]) {
-  proved require not steps.is_empty()
+  proved require not steps.is_empty() and not club.stands(user, :graduated)
   proved require club.is_sound() and has_successors(club) and is_plan(club, steps)
   claim succeeds
   claim club.is_sound() and only_graduates_left(old club, club)
@@ -64,14 +65,17 @@ fn follow_first(edit club: Club, user: Name, steps: [Item]) {
   match steps[0] {
     :confirm(name) => {
       successor = club.account(name).successor?.member else fail Refusal.no_successor(name)
+      club.check_maintainer(successor)
       club.take_step(successor, :confirm(name))
       proof after_a_confirmation(before, club, steps, successor, name)
     }
     :remove(members, name) => {
+      club.check_maintainer(user)
       club.take_step(user, :remove(members, name))
       proof after_a_removal(before, club, steps, members, name)
     }
     :farewell(member) => {
+      club.check_maintainer(user)
       club.take_step(user, :farewell(member))
       proof after_a_farewell(before, club, steps, member)
     }
