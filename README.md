@@ -77,8 +77,8 @@ These are about the club as it was described. The server can't see the real acco
 **The checklist**
 - It chooses a successor for each reachable account that relies on a graduate and has none. It's refused only if that's needed and nobody is staying, or if whoever asks has left.
 - Each successor that it chooses is the staying member that the rule prefers at that point: a holder of the account, then whoever has the fewest accounts, then the first by name. It never replaces a successor who has been chosen.
-- It leaves out no step, and has the confirmations first, then the removals, then the farewells.
-- If it's followed in order, with no other change meanwhile, each step is accepted. The graduates are then gone, and just the same accounts have a way in. This supposes that each successor has a token, and that nobody types a step after their own `farewell`.
+- It leaves out no step, and has the confirmations first, then the removals, then the farewells. If whoever asks is graduating, their own farewell is the last step.
+- If it's followed in order, with no other change meanwhile, each step is accepted. The graduates are then gone, and just the same accounts have a way in. This supposes that each successor has a token and types their own `confirm`, and that whoever asked for the checklist types the rest.
 
 **Saving**
 - A command runs once on the saved club, in the name of whoever signed in, and the rows then hold just the club that it left. So the rules above are true of what's saved.

@@ -150,8 +150,8 @@ fn load_of(club: Club, member: Name) -> Int {
 }
 
 // Every confirmation comes first, while the graduates can still help, and then the removals.
-pub fn remaining_steps(club: Club) -> List<Item> {
-  claim is_plan(club, result)
+pub fn remaining_steps(club: Club, user: Name) -> List<Item> {
+  claim is_plan(club, result) and leaves_last(user, result)
 
   ways = ways_in(club.accounts, club.present())
   graduates = club.members.keys().filter(member => club.is_graduating(member))
@@ -169,7 +169,16 @@ pub fn remaining_steps(club: Club) -> List<Item> {
     removals.push(:remove(graduates.filter(member => account.relies_on(member)), name))
   }
 
-  confirmations + removals + graduates.map(member => Item.farewell(member))
+  var farewells = graduates.filter(member => member != user).map(member => Item.farewell(member))
+  if club.is_graduating(user) { farewells.push(:farewell(user)) }
+  confirmations + removals + farewells
+}
+
+// A user can type nothing after their own farewell, so no step may follow it.
+pub spec fn leaves_last(user: Name, steps: [Item]) -> Bool {
+  every at in 0..steps.size {
+    if steps[at] == :farewell(user) { at == steps.size - 1 }
+  }
 }
 
 // Whether these steps are all that's left to do, with the confirmations first and farewells last.

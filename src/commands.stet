@@ -1,6 +1,8 @@
 // Carries out the requests that change the club.
 import ./access { ways_in }
-import ./checklist { choose_successors, has_successors, is_plan, is_stuck, remaining_steps }
+import ./checklist {
+  choose_successors, has_successors, is_plan, is_stuck, leaves_last, remaining_steps,
+}
 import ./club {
   Club, Fact, Step, confirms_nothing, graduates_wait, is_newly_confirmed, keeps_access,
   keeps_all_ties, reach_ignores_successors,
@@ -46,6 +48,7 @@ pub fn run(edit club: Club, user: Name, command: Command) -> Reply {
         and identical(shown, club)
         and has_successors(shown)
         and is_plan(shown, steps)
+        and leaves_last(user, steps)
     }
   }
 
@@ -57,7 +60,7 @@ pub fn run(edit club: Club, user: Name, command: Command) -> Reply {
     :checklist => {
       choose_successors(edit club, user)
       proof reach_ignores_successors(old club, club)
-      reports.numbered_steps(club, remaining_steps(club))
+      reports.numbered_steps(club, remaining_steps(club, user))
     }
     :step(step) => {
       club.take_step(user, step)

@@ -24,11 +24,12 @@ pub fn follow_checklist(edit club: Club, user: Name) {
 
   choose_successors(edit club, user)
   proof reach_ignores_successors(old club, club)
-  steps = remaining_steps(club)
+  steps = remaining_steps(club, user)
   for at in 0..steps.size {
     // The steps that are left are still a plan.
     invariant club.is_sound() and has_successors(club) and is_plan(club, steps[at..])
     invariant only_graduates_left(old club, club)
+    invariant at == steps.size or not club.stands(user, :graduated)
 
     // Nothing is lost. Nor does a lost account open, which would hold up its removal.
     invariant every name: Name { club.can_reach(name) == (old club).can_reach(name) }
@@ -60,6 +61,7 @@ fn follow_first(edit club: Club, user: Name, steps: [Item]) {
   claim succeeds
   claim club.is_sound() and only_graduates_left(old club, club)
   claim is_on_track(old club, club, steps[1..])
+  claim if club.stands(user, :graduated) { steps[0] == :farewell(user) }
 
   spec before = club
   match steps[0] {
