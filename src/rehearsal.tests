@@ -45,3 +45,20 @@ test "only members can graduate or be left out" {
   var club = chess_club()
   expect say(edit club, each("rehearse eve", "graduating eve")) == "error eve isn't a member"
 }
+
+test "a circle that has a recovery from outside isn't said to have none" {
+  var club = graduating_club()
+  for line in [
+    "account codes",
+    "holds ana codes",
+    "recover mailbox with codes",
+    "recover website with website",
+  ] {
+    expect say(edit club, line) == "ok noted"
+  }
+
+  expect say(edit club, "rehearse").lines().filter(line => line.starts_with("  CIRCLE")) == [
+    "  CIRCLE  domain, mailbox: each has a recovery that takes another of them, and no other works",
+    "  CIRCLE  website: it has a recovery that takes itself, and no other works",
+  ]
+}
