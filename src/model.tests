@@ -49,6 +49,7 @@ data Model {
   members: List<Text> = [],
   graduating: List<Text> = [],
   holdings: List<Holding> = [],
+  recoveries: List<Rule> = [],
   rules: List<Rule> = [],
 }
 
@@ -64,7 +65,9 @@ fn model_of(edit club: Club) -> Model {
         model.rules.push(Rule { account, needs: [name] })
       }
       ["recover", account, ..] => {
-        model.rules.push(Rule { account, needs: words[3..].filter(word => word != "+") })
+        recovery = Rule { account, needs: words[3..].filter(word => word != "+") }
+        model.recoveries.push(recovery)
+        model.rules.push(recovery)
       }
       else => {}
     }
@@ -227,6 +230,23 @@ test "a rehearsal names the model's circles and holders, and recoveries that wor
   expect regained.all(rule => not model.holders_of(rule.account).any(holder => people.has(holder)))
   expect (kept.map(words => words[1]) + regained.map(rule => rule.account)).sorted()
     == safe.sorted()
+}
+
+test "a circle is said to need itself exactly when no help from outside would open it" (
+  links: Few<(Thing, Thing)>,
+  descriptions: Few<Description>,
+) {
+  var club = described(as_recoveries(links) + descriptions)
+  model = model_of(edit club)
+  for words in lines_of(ask(edit club, "rehearse"), "CIRCLE") {
+    circle = words.filter(word => Thing.from_name(word) is not none)
+
+    // Nobody holds the circle's accounts, but everyone is here and has all the others.
+    others = names_of(Thing.all).filter(account => not circle.has(account))
+    helped = Model { rules: model.recoveries + others.map(account => Rule { account, needs: [] }) }
+    stays_shut = not names_of(helped.reach(model.members)).any(account => circle.has(account))
+    expect words.has("recovering") == stays_shut
+  }
 }
 
 // Does what a line of the checklist says, as the person that it names, or else as `user`.
