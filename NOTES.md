@@ -19,7 +19,7 @@ None.
 - There's one club to a server, and each person signs in with their own token.
 - Members pool what they have, so a recovery works even if its needs are held by different people.
 - Anyone with a token may use the console, member or not, until their `farewell`. A token's name is matched to the member with that name, so a successor needs a token to confirm.
-- A `CIRCLE` line names lost accounts that each have a recovery which leads back to them through the others. They may have other recoveries too, none of which works.
+- A `CIRCLE` line names lost accounts that each have a recovery which leads back to them through the others. It says that recovering them takes one of them only if all their recoveries do, and otherwise that no other works.
 - `checklist` prefers a successor who holds the account already, then whoever has the fewest accounts, then the first by name. A member's accounts are those that they hold or are the successor for, each counted once, including those given to them earlier in the same checklist. Names are compared byte by byte, as the console prints them.
 - `checklist` is refused if an account needs a successor and nobody is staying.
 - The checklist lists all confirmations, then removals, then farewells, with each account after those that can recover it, circles aside. A circle's accounts come in an order in which they can be opened. Steps may be taken in any order that's safe.

@@ -49,7 +49,7 @@ pub fn outcome(club: Club, rehearsal: Rehearsal) -> Reply {
     "Without {absent.join(", ")}:"
   }
 
-  circles = rehearsal.circles(club).map(circle => circle_line(circle))
+  circles = rehearsal.circles(club).map(circle => circle_line(club, circle))
   Reply {
     lines: [heading] + lost + circles + safe,
     summary: "{lost.size} of {club.accounts.size.with_noun("account", "accounts")} would have no way in",
@@ -72,9 +72,19 @@ fn missing_needs(recovery: Recovery, rehearsal: Rehearsal) -> List<Name> {
   recovery.needs().filter(need => not rehearsal.has(need))
 }
 
-fn circle_line(circle: [Name]) -> Text {
-  if circle is [name] { return "CIRCLE  {name}: recovering it takes itself" }
-  "CIRCLE  {circle.join(", ")}: recovering any of these takes another of them"
+fn circle_line(club: Club, circle: [Name]) -> Text {
+  is_closed = circle.all(name => {
+    club.accounts[name].recoveries.all(recovery => recovery.accounts.any(need => circle.has(need)))
+  })
+
+  "CIRCLE  {circle.join(", ")}: {circle_wording(is_closed, is_alone: circle.size == 1)}"
+}
+
+table circle_wording(is_closed: Bool, is_alone: Bool) -> Str {
+  true  | true  => "recovering it takes itself"
+  true  | false => "recovering any of these takes another of them"
+  false | true  => "it has a recovery that takes itself, and no other works"
+  false | false => "each has a recovery that takes another of them, and no other works"
 }
 
 // ## Checklists
