@@ -165,3 +165,11 @@ test "a successor who loses access has to confirm again, as does one whose hando
   expect say(edit club, line) == "ok noted"
   expect say(edit club, "remove ana from domain").ends_with("has to confirm domain first")
 }
+
+test "a line that repeats a name can be taken back" {
+  var club = chess_club()
+  line =
+    each("member Dev eve dev", "account wiki wiki", "graduating ben ben", "holds ben domain domain")
+  expect say(edit club, line) == "ok noted"
+  expect say(edit club, "forget {line}") == "ok forgotten" and club == chess_club()
+}
