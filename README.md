@@ -96,9 +96,11 @@ Generated clubs are compared with a slow model for these:
 - The `CIRCLE` lines, and the holders and recoveries that a rehearsal's `kept` and `regain` lines print.
 - That the checklist can be followed as it's printed, and that a club gets the same successors in whatever order its members and holders were entered.
 
+Generated lines check that describing records what was typed, and that forgetting takes back just that.
+
 These are tested by examples and simulations:
 - The rest of the reports' wording, such as why an account is lost, and a correction's warnings.
-- That describing and forgetting record what was typed, and the limits on a club's size.
+- The limits on a club's size, and what `forget` refuses.
 - Checking tokens, and parsing.
 - Simultaneous commands, crashes, power losses and full disks.
 - The largest club, and clubs of many shapes with little memory, on the built server, by test/run.py and slow/largest.sh.

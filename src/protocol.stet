@@ -92,7 +92,8 @@ fn misuse_of(words: [Str]) -> Refusal {
   }
 }
 
-fn names_of(words: [Str]) -> List<Name> { words.map(word => name_of(word)) }
+// A name that's repeated counts once.
+fn names_of(words: [Str]) -> List<Name> { Set.of(words.map(word => name_of(word))).keys() }
 
 fn name_of(word: Str) -> Name { names.parse(word) else fail Refusal.bad_name }
 
