@@ -35,4 +35,4 @@ None.
 - Names ignore case, have at most 64 bytes of UTF-8, and hold no space, `+`, comma or control character. A member and an account can't share one.
 - There's room for 500 members, counting those who have graduated, 200 accounts, 10 recoveries of an account and 8 needs in a recovery. A line has at most 64 KiB.
 - `show`, `rehearse` and `checklist` wait for enough memory for the club as it is, and close the connection if there isn't enough. Other commands don't wait, so the club can still be corrected.
-- The connection closes if its first line isn't a valid `login`, or after a minute's silence before signing in and an hour's after.
+- The connection closes if its first line isn't a valid `login`, after a minute's silence before signing in and an hour's after, or if a line is too long or takes over 30 s to arrive.

@@ -101,7 +101,7 @@ Generated lines check that describing records what was typed, and that forgettin
 These are tested by examples and simulations:
 - The rest of the reports' wording, such as why an account is lost, and a correction's warnings.
 - The limits on a club's size, and what `forget` refuses.
-- Checking tokens, and parsing.
+- Checking tokens, parsing and a connection's time limits.
 - Simultaneous commands, crashes, power losses and full disks.
 - The largest club, and clubs of many shapes with little memory, on the built server, by test/run.py and slow/largest.sh.
 

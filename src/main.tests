@@ -254,3 +254,30 @@ test "whatever fails, a change to a member and to an account is saved for both o
     }
   })
 }
+
+// Returns what the server sends on the connection within this time.
+fn hear(connection: Str, time: Duration) -> Text {
+  write_bytes(connection, "", time).bytes().utf8_lossy().trim_end()
+}
+
+test "a client has a minute to sign in, an hour between lines and 30 s to finish one" {
+  with_server(() => {
+    goodbye = "error you were silent for too long"
+    expect hear("stranger", 1s).starts_with("ok Club Keys")
+    expect hear("stranger", 55s) == "" and hear("stranger", 10s) == goodbye
+
+    expect write_bytes("ben", "sho", 25s).bytes().is_empty() and hear("ben", 10s) == goodbye
+
+    expect send("ana", "show") == "ok 0 members, 0 accounts"
+    expect hear("ana", 59m) == "" and hear("ana", 2m) == goodbye
+  })
+}
+
+test "a checklist whose successors have been chosen can still be read when the disk is full" {
+  with_server(() => {
+    begin_handover()
+    set_disk_fault(:full)
+    expect send("ben", "confirm domain") == "error that wasn't saved, so try again later"
+    expect send("ana", "checklist").ends_with("\nok 3 steps left")
+  })
+}
