@@ -6,6 +6,19 @@ import ./rehearsal { rehearse }
 import ./reports
 
 pub fn run(club: Club, user: Name, query: Query) -> Reply {
+  claim if succeeds { not club.stands(user, :graduated) }
+
+  // The rehearsal that's shown is of this club, without just the members who were named.
+  claim if succeeds and query is :rehearse(others) {
+    any rehearse(tried, absent) returned rehearsal {
+      identical(tried, club)
+        and absent == others
+        and any reports.outcome(shown, outcome) returned reply {
+          identical(shown, club) and identical(outcome, rehearsal) and identical(reply, result)
+        }
+    }
+  }
+
   club.check_maintainer(user)
   match query {
     :help => protocol.help()

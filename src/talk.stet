@@ -83,6 +83,13 @@ fn respond(edit connection: listener.Connection, user: Name, line: Str) -> Reply
     protocol.parse returned :query(_) or saved_state.Database.change returned _
   }
 
+  // So is a query, on a club that was read from the store.
+  claim before queries.run(club, by, query) {
+    by == user
+      and (any protocol.parse(_) returned parsed { parsed == :query(query) })
+      and any State.club(_) returned saved { identical(saved, club) }
+  }
+
   request = protocol.parse(line)
 
   // A report on the largest club takes tens of megabytes, so only so many are built at once. Other
