@@ -1,7 +1,9 @@
 # Notes
 
 ## Open questions
-None.
+- **Should the checklist pass over a member who has no token?** It goes by the rule below alone, so it may choose someone who can't sign in to confirm. The handover then waits until they get a token, or someone uses `successor`. The alternative is to prefer members who have one.
+- **Should a graduate's token come back with their name?** `member ana` revives the old Ana's token, even if it's meant for a new student, so the operator has to replace that token. It's also the only way to forget a graduate and free their place among the 500. The alternative is to refuse a graduate's name until their token has changed.
+- **Should a name be allowed to hold invisible characters?** A pasted `ben` with a zero-width space is a second member who looks like the first. Refusing them all would also refuse names in scripts that need joiners, such as Persian.
 
 ## Rules that must always hold
 1. A circle of accounts that recover only one another never counts as access.

@@ -12,6 +12,8 @@ Give each person a random token, so that the server knows who is confirming.
 
 Connect with `nc 127.0.0.1 7000`, and type `login` and your token. The connection isn't encrypted, so from another machine use an SSH tunnel. To add a token, restart the server. The club is saved in `data`.
 
+The largest club, with 500 members who each hold all 200 accounts, needs about 256 MB of memory. Each change saves the whole of every account that it touches, so entering that club at full speed can take 4 GB of disk until the store has compacted it.
+
 ## A handover
 The website depends on a domain, whose password reset goes to a mailbox on that same domain. Ana types:
 
