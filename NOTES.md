@@ -32,6 +32,7 @@
 - `member` brings back someone who has graduated, and their token with them.
 - A correction is accepted, with its warning, even if it leaves an account with no way in. It isn't a checklist step. To correct a graduate's holding, first unmark them with `forget graduating`.
 - `forget` refuses a member or an account that another account relies on, and an account that relies on a graduate.
+- A command whose connection was cut before its reply may still take effect a moment later. `show` has only what's been saved.
 - A name that's repeated in a list counts once.
 - A refused command changes nothing. Repeating a description or a step changes nothing more.
 - Names ignore case, have at most 64 bytes of UTF-8, and hold no space, `+`, comma or control character. A member and an account can't share one.

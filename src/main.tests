@@ -242,6 +242,9 @@ test "whatever fails, a change to a member and to an account is saved for both o
     expect send("ben", "confirm domain").starts_with("ok")
     reply = simulate(() => send("ben", "graduating ben"))
 
+    // A command whose connection was cut may still be on its way to the disk.
+    if reply.is_empty() { wait(10s) }
+
     for person in ["ana", "cleo"] { reconnect(person) }
     if send("cleo", "show").contains("graduating ben\n") {
       expect reply != "error that wasn't saved, so try again later"
