@@ -69,7 +69,7 @@ These are about the club as it was described. The server can't see the real acco
 - The search finds an account exactly when someone holds it, or a chain of recoveries leads to it from held accounts.
 - A circle of accounts that recover only one another never counts as access, and nor does a recovery that lacks even one of its needs. One that has them all does.
 - A rehearsal counts an account as safe exactly when the remaining members could get into it, and tells a new loss from an old one. The recovery that it picks is one that they could use, and never leads round a circle.
-- The rehearsal that's shown is of the saved club, without the graduates and just the members who were named. Someone who has graduated is refused it, and `show` too.
+- The rehearsal that's shown is of the saved club, and leaves out just the graduates and any members who were named. Someone who has had their `farewell` is refused both `rehearse` and `show`.
 
 **Handovers**
 - No handover step (`successor`, `confirm`, `remove` or `farewell`), in any order, leaves a reachable account without a way in.
