@@ -1,6 +1,6 @@
 // These tests run the real main on a simulated network, disk and clock.
 import tasks
-import server/scenarios { close, power_loss, set_disk_fault, start, wait, write_bytes }
+import server/scenarios { checkpoint, close, power_loss, set_disk_fault, start, wait, write_bytes }
 
 with scenarios
 
@@ -8,10 +8,20 @@ const people: List<Text> = ["ana", "ben", "cleo", "dev", "eve"]
 
 fn token_of(person: Str) -> Text { "token-for-tests-{person}" }
 
+// The server isn't running until the scenario starts it.
+fn with_machine(scenario: fn()) {
+  scenarios.run(main, autostart: false, settings: ["--listen", "127.0.0.1:8090"], scenario)
+}
+
+// Starts or restarts the server, with tokens under these names alone.
+fn start_with_tokens(names: [Text]) {
+  start(["TOKENS={names.map(name => "{name}:{token_of(name)}").join(",")}"])
+}
+
 // Each person starts out signed in, on a connection that has their name.
 fn with_server(scenario: fn()) {
-  tokens = people.map(person => "{person}:{token_of(person)}").join(",")
-  scenarios.run(main, settings: ["--listen", "127.0.0.1:8090", "TOKENS={tokens}"], () => {
+  with_machine(() => {
+    start_with_tokens(people)
     for person in people { sign_in(person) }
     scenario()
   })
@@ -282,5 +292,53 @@ test "a checklist whose successors have been chosen can still be read when the d
     set_disk_fault(:full)
     expect send("ben", "confirm domain") == "error that wasn't saved, so try again later"
     expect send("ana", "checklist").ends_with("\nok 3 steps left")
+  })
+}
+
+// ## Tokens
+
+// Returns the reply to a new connection's first line, without the greeting.
+fn reply_to_first_line(line: Str) -> Text {
+  replies = send("newcomer", line)
+  close("newcomer")
+  replies.cut('\n').1 else ""
+}
+
+test "a token may have spaces inside it" {
+  with_machine(() => {
+    start(["TOKENS=ana:correct horse battery staple"])
+    for line in ["login correct horse battery staple", " LOGIN  correct horse battery staple \r"] {
+      expect reply_to_first_line(line).starts_with("ok hello ana.")
+    }
+
+    for line in ["login correct horse", "login correct  horse battery staple"] {
+      expect reply_to_first_line(line) == "error that isn't anyone's token"
+    }
+
+    expect reply_to_first_line("login ") == "error the first line has to be: login TOKEN"
+  })
+}
+
+// Returns what the server logs, which has to exit with code 2 before it listens.
+fn refusal_to_start(tokens: Str) -> Text {
+  before = checkpoint()
+  start(["TOKENS={tokens}"])
+  expect before.exit_codes() == [2] and before.output() == ""
+  before.log_lines().join("\n")
+}
+
+test "the server doesn't start with a token whose name no member could have" {
+  with_machine(() => {
+    token = "correct horse battery staple"
+    pair = each(
+      "ana maria:{token}",
+      "ana+ben:{token}",
+      "{"a".repeat(65)}:{token}",
+      "{token}:ana-has-them-backward",
+    )
+    message = refusal_to_start("op:{token_of("op")},{pair}")
+    expect message.contains("TOKENS")
+      and message.contains("no space, +, comma or control character")
+    expect not message.contains(token) and not message.contains(token_of("op"))
   })
 }
