@@ -1,4 +1,5 @@
 // These tests run the real main on a simulated network, disk and clock.
+import json
 import tasks
 import server/scenarios { checkpoint, close, power_loss, set_disk_fault, start, wait, write_bytes }
 
@@ -340,5 +341,55 @@ test "the server doesn't start with a token whose name no member could have" {
     expect message.contains("TOKENS")
       and message.contains("no space, +, comma or control character")
     expect not message.contains(token) and not message.contains(token_of("op"))
+  })
+}
+
+// What an operator might put in a token or in its name.
+table Piece     | text: Str  | fits_a_name: Bool {
+  word          | "Horse"    | true
+  accent        | "É"        | true
+  colon         | ":"        | true
+  invisible     | "\u{200b}" | true
+  space         | " "        | false
+  two_spaces    | "  "       | false
+  no_break      | "\u{a0}"   | false
+  plus          | "+"        | false
+  comma         | ","        | false
+  control       | "\u{9b}"   | false
+  right_to_left | "\u{202e}" | false
+  replacement   | "\u{fffd}" | false
+}
+
+table NameLength | size: Int {
+  short          | 0
+  longest        | 64
+  too_long       | 65
+}
+
+type Pieces = List<Piece> where it.size <= 3
+
+// The pieces go between two letters, since TOKENS allows no space at an end. More letters then
+// bring it up to `size` bytes.
+fn spelled(pieces: [Piece], size: Int) -> Text {
+  text = "a{pieces.map(piece => piece.text).join("")}z"
+  text + "x".repeat(max(size - text.size, 0))
+}
+
+test "the server starts exactly when its token could sign in, and then it does" (
+  name_pieces: Pieces,
+  token_pieces: Pieces,
+  name_length: NameLength,
+  is_token_long: Bool,
+) {
+  name = spelled(name_pieces, name_length.size)
+  token = spelled(token_pieces, if is_token_long { 16_384 } else { 16 })
+  tokens = json.encode(Map.of_pairs([(token, name)]))
+  with_machine(() => {
+    if name.size <= 64 and name_pieces.all(piece => piece.fits_a_name) {
+      start(["TOKENS={tokens}"])
+      expect reply_to_first_line("login {token}").starts_with("ok hello ")
+    } else {
+      expect not refusal_to_start(tokens).contains(token)
+    }
   })
 }
