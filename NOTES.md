@@ -16,9 +16,12 @@
 8. Each successor that the checklist chooses is the one that the rule below gives, in whatever order the members and holders were entered.
 9. The checklist never replaces a successor who has been chosen.
 10. A confirmation doesn't outlast its handover, and no account relies on someone who has left.
+11. The server never starts with a token that has no way to sign in, unless its owner has had their `farewell`.
 
 ## Other rules
 - There's one club to a server, and each person signs in with their own token.
+- `login` takes the rest of its line as the token, less any ASCII whitespace at either end. The line has at most 17 KiB, which has room for the longest token that `TOKENS` allows.
+- If the server refuses a token's name, it doesn't say which, since that may be a token that was put in the name's place. A name is judged as a member's is, so a no-break space at its end is just dropped.
 - Members pool what they have, so a recovery works even if its needs are held by different people.
 - Anyone with a token may use the console, member or not, until their `farewell`. A token's name is matched to the member with that name, so a successor needs a token to confirm.
 - A `CIRCLE` line names lost accounts that each have a recovery which leads back to them through the others. It says that recovering them takes one of them only if all their recoveries do, and otherwise that no other works.

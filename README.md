@@ -10,6 +10,8 @@ Give each person a random token, so that the server knows who is confirming.
     echo "$TOKENS"
     tmp/main --listen 127.0.0.1:7000 --data data
 
+A token's name has to be one that a member could have: at most 64 bytes, with no space, `+`, comma or control character. Otherwise the server exits with code 2. The token itself may have spaces inside it.
+
 Connect with `nc 127.0.0.1 7000`, and type `login` and your token. The connection isn't encrypted, so from another machine use an SSH tunnel. To add a token, restart the server. The club is saved in `data`.
 
 The largest club, with 500 members who each hold all 200 accounts, needs about 256 MB of memory. Each change saves the whole of every account that it touches, so entering that club at full speed can take 4 GB of disk until the store has compacted it.
@@ -99,7 +101,7 @@ Generated clubs are compared with a slow model for these:
 - The `CIRCLE` lines, and the holders and recoveries that a rehearsal's `kept` and `regain` lines print.
 - That the checklist can be followed as it's printed, and that a club gets the same successors in whatever order its members and holders were entered.
 
-Generated lines check that describing records what was typed, and that forgetting takes back just that.
+Generated lines check that describing records what was typed, and that forgetting takes back just that. Generated tokens check that the server starts exactly when a token could sign in.
 
 These are tested by examples and simulations:
 - The rest of the reports' wording, such as why an account is lost, and a correction's warnings.

@@ -10,6 +10,7 @@ import server/config
 import server/listener
 import server/rate
 import server/saved_state
+import ./names { max_name_size }
 import ./state { database }
 import ./talk
 
@@ -33,10 +34,21 @@ fn serve(address: net.Address, tokens: config.Tokens) {
   if not has_listened { tasks.quit(1) }
 }
 
+// The message leaves the name out, since it's a token if the pair was written backward.
+fn check_names(tokens: config.Tokens) {
+  if tokens.names().any(owner => names.parse(owner) is none) {
+    fail config.invalid(
+      "TOKENS",
+      "a token's name can have at most {max_name_size} bytes of UTF-8, and no space, +, comma or control character",
+    )
+  }
+}
+
 fn main() {
   system.private_file_modes()  // The data shows where the club is weakest.
   options = cli.read<Options>("club-keys")
   tokens = config.tokens_from_env("TOKENS")
+  check_names(tokens)
   folder: Path = options.data?.path() else "data"
   with saved_state.Store = database.open_in(folder), rate.Rates = rate.Meter.new() {
     database.upkeep().run(() => serve(options.listen, tokens))

@@ -320,6 +320,15 @@ test "a token may have spaces inside it" {
   })
 }
 
+test "the longest token that the server starts with can sign in" {
+  with_machine(() => {
+    token = "t".repeat(16_384)
+    expect refusal_to_start("ana:{token}t").contains("TOKENS")
+    start(["TOKENS=ana:{token}"])
+    expect reply_to_first_line("login {token}").starts_with("ok hello ana.")
+  })
+}
+
 // Returns what the server logs, which has to exit with code 2 before it listens.
 fn refusal_to_start(tokens: Str) -> Text {
   before = checkpoint()

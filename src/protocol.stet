@@ -45,6 +45,13 @@ pub fn help() -> Reply {
   }
 }
 
+// The token is all the rest of a `login` line, so it may have spaces inside it.
+pub fn token_in(line: Str) -> Str? {
+  [verb, _, ..] = line.words().list() else return none
+  if not verb.equals_no_case_ascii("login") { return none }
+  line.trim()[verb.size..].trim()
+}
+
 pub fn parse(line: Str) -> Request fails Refusal {
   lowered = line.lower_ascii()
   words = lowered.words().list()

@@ -13,7 +13,7 @@ import ./refusal { Refusal }
 import ./state { State, database }
 
 const max_line_size = 64 << 10  // A line has room to name every member.
-const max_login_size = 1 << 10
+const max_login_size = 17 << 10  // TOKENS allows a token of 16 KiB.
 const memory_per_name = 10 * max_name_size  // A report repeats names, and is copied to be sent.
 const signed_in_idle_timeout = 1h  // People leave the console open while they try an account.
 
@@ -61,10 +61,9 @@ fn next_line(edit connection: listener.Connection, max_size: Int) -> Text {
 // Returns the name of the token's owner.
 fn sign_in(edit connection: listener.Connection, tokens: config.Tokens) -> Name {
   line = next_line(edit connection, max_login_size)
-  [verb, token] = line.words().list() else fail Refusal.not_signed_in
-  if not verb.equals_no_case_ascii("login") { fail Refusal.not_signed_in }
+  token = protocol.token_in(line) else fail Refusal.not_signed_in
   user = match auth_throttle.verify_token_text(connection.socket, token, tokens) {
-    :valid(owner) => names.parse(owner) else fail Refusal.bad_name
+    :valid(owner) => names.parse(owner) else panic("main has checked each token's name")
     :invalid => fail Refusal.wrong_token
     :try_later => fail Refusal.too_many_tries
   }
