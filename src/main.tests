@@ -402,3 +402,57 @@ test "the server starts exactly when its token could sign in, and then it does" 
     }
   })
 }
+
+// Starts with tokens for Ana, Ben and an operator alone, and the operator types the lines.
+fn with_club(lines: [Str], scenario: fn()) {
+  with_machine(() => {
+    start_with_tokens(["ana", "ben", "op"])
+    sign_in("op")
+    for line in lines { expect send("op", line).starts_with("ok") }
+    scenario()
+  })
+}
+
+fn restart_with_tokens(names: [Text]) {
+  start_with_tokens(names)
+  reconnect("op")
+}
+
+test "a graduate's name can't be a member again until their token is off the server" {
+  with_club(["member ana ben", "graduating ana", "farewell ana"], () => {
+    for ana in ["ana", "ANA"] {
+      if ana == "ANA" { restart_with_tokens([ana, "ben", "op"]) }
+      expect send("op", "member cleo ana")
+        == "error ana has graduated, so take their token off the server first"
+      expect send("op", "show") == "  member ben\nok 1 member, 0 accounts"
+      expect reply_to_first_line("login {token_of(ana)}") == "error ana has graduated"
+    }
+
+    restart_with_tokens(["ben", "op"])
+    expect send("op", "member cleo ana") == "ok noted"
+
+    start(["TOKENS=ana:a-token-for-the-new-ana"])
+    expect reply_to_first_line("login a-token-for-the-new-ana").starts_with("ok hello ana.")
+    expect reply_to_first_line("login {token_of("ana")}") == "error that isn't anyone's token"
+  })
+}
+
+test "a graduate who never had a token can be a member again" {
+  with_club(["member abe ben", "graduating abe", "farewell abe"], () => {
+    expect send("op", "member abe") == "ok noted"
+  })
+}
+
+test "a member line that races with the farewell can't keep the graduate's token working" {
+  with_club(["member ana ben", "graduating ana"], () => {
+    for person in ["ana", "ben"] { sign_in(person) }
+    (farewell, naming) = simulate(
+      only: [],
+      () => tasks.all(() => send("op", "farewell ana"), () => send("ben", "member ana")),
+    )
+    expect farewell == "ok ana has graduated"
+    expect naming is "ok noted"
+      | "error ana has graduated, so take their token off the server first"
+    expect send("ana", "show") == "error ana has graduated"
+  })
+}
