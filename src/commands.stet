@@ -4,19 +4,26 @@ import ./checklist {
   choose_successors, has_successors, is_plan, is_stuck, leaves_last, remaining_steps,
 }
 import ./club {
-  Club, Fact, Step, confirms_nothing, graduates_wait, is_newly_confirmed, keeps_access,
-  keeps_all_ties, reach_ignores_successors,
+  Club, Fact, Step, confirms_nothing, graduates_stay_out, graduates_wait, is_newly_confirmed,
+  keeps_access, keeps_all_ties, reach_ignores_successors,
 }
 import ./names { Name }
 import ./protocol { Command, Reply }
 import ./reports
 
 // What a command has to keep to, even one that's made of several changes.
-pub spec fn follows_the_rules(before: Club, after: Club, user: Name, command: Command) -> Bool {
+pub spec fn follows_the_rules(
+  before: Club,
+  after: Club,
+  user: Name,
+  command: Command,
+  token_owners: Set<Name>,
+) -> Bool {
   (after.is_sound() or not before.is_sound())
     and graduates_wait(before, after)
     and (keeps_access(before, after) or command is :describe(_) | :forget(_))
     and not before.stands(user, :graduated)
+    and graduates_stay_out(before, after, token_owners)
     and every name: Name {
       every member: Name {
         if is_newly_confirmed(before, after, member, name) {
@@ -29,8 +36,10 @@ pub spec fn follows_the_rules(before: Club, after: Club, user: Name, command: Co
 }
 
 // If this fails, discard the club, since part of the command may have been carried out.
-pub fn run(edit club: Club, user: Name, command: Command) -> Reply {
-  claim if succeeds { follows_the_rules(old club, club, user, command) }
+pub fn run(edit club: Club, user: Name, command: Command, token_owners: Set<Name>) -> Reply {
+  claim if succeeds {
+    follows_the_rules(old club, club, user, command, token_owners)
+  }
 
   // The handover's commands are refused only for a reason.
   spec may_ask = not (old club).stands(user, :graduated)

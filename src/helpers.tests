@@ -5,12 +5,14 @@ import ./names { Name }
 import ./protocol
 import ./queries
 
-// Returns the reply as it would be sent, without its last newline.
-pub fn say(edit club: Club, line: Str, user: Name = "ana") -> Text {
+// Returns the reply as it would be sent, without its last newline. Each member has a token, unless
+// they're in `tokenless`.
+pub fn say(edit club: Club, line: Str, user: Name = "ana", tokenless: [Name] = []) -> Text {
+  token_owners = Set.of(club.members.keys().filter(member => not tokenless.has(member)))
   var draft = copy club
   reply = match protocol.parse(line) {
     :query(query) => queries.run(club, user, query)
-    :command(command) => commands.run(edit draft, user, command)
+    :command(command) => commands.run(edit draft, user, command, token_owners)
   } catch refusal {
     return "error {refusal.explain()}"
   }

@@ -10,7 +10,7 @@ import server/config
 import server/listener
 import server/rate
 import server/saved_state
-import ./names { max_name_size }
+import ./names { Name, max_name_size }
 import ./state { database }
 import ./talk
 
@@ -22,35 +22,40 @@ data Options is cli.Cli {
   data: cli.File?,      // the folder that holds the club (data by default)
 }
 
-fn serve(address: net.Address, tokens: config.Tokens) {
+fn serve(address: net.Address, tokens: config.Tokens, token_owners: Set<Name>) {
   has_listened = listener.serve(
     address.host,
     address.port,
     talk.options,
     port => Console.line("listening on {address.line_with_port(port)}"),
-    connection => talk.handle_connection(edit connection, tokens),
+    connection => talk.handle_connection(edit connection, tokens, token_owners),
     talk.send_goodbye,
   )
   if not has_listened { tasks.quit(1) }
 }
 
-// The message leaves the name out, since it's a token if the pair was written backward.
-fn check_names(tokens: config.Tokens) {
-  if tokens.names().any(owner => names.parse(owner) is none) {
-    fail config.invalid(
+// Reads each token's name as `login` does. The message leaves out the name that's at fault, since
+// it's a token if the pair was written backward.
+fn owners_of(tokens: config.Tokens) -> Set<Name> {
+  var owners = Set<Name>()
+  for name in tokens.names() {
+    owner = names.parse(name) else fail config.invalid(
       "TOKENS",
       "a token's name can have at most {max_name_size} bytes of UTF-8, and no space, +, comma or control character",
     )
+    owners.add(owner)
   }
+
+  owners
 }
 
 fn main() {
   system.private_file_modes()  // The data shows where the club is weakest.
   options = cli.read<Options>("club-keys")
   tokens = config.tokens_from_env("TOKENS")
-  check_names(tokens)
+  token_owners = owners_of(tokens)
   folder: Path = options.data?.path() else "data"
   with saved_state.Store = database.open_in(folder), rate.Rates = rate.Meter.new() {
-    database.upkeep().run(() => serve(options.listen, tokens))
+    database.upkeep().run(() => serve(options.listen, tokens, token_owners))
   }
 }

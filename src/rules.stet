@@ -80,6 +80,16 @@ pub spec fn graduates_wait(before: Club, after: Club) -> Bool {
   }
 }
 
+// Only the mark that their farewell left stops a graduate's token, so it lasts as long as the
+// token.
+pub spec fn graduates_stay_out(before: Club, after: Club, token_owners: Set<Name>) -> Bool {
+  every member: Name {
+    if before.stands(member, :graduated) and token_owners.has(member) {
+      after.stands(member, :graduated)
+    }
+  }
+}
+
 // Whether the member has kept all their ties, to accounts that have a way in or not.
 pub spec fn keeps_all_ties(before: Club, after: Club, member: Name) -> Bool {
   every name, was in before.accounts {

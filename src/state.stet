@@ -61,7 +61,7 @@ pub fn State.name_count(self) -> Int {
   @members.size() + @accounts.all().map(row => row.read(account => 1 + account.name_count())).sum()
 }
 
-pub fn State.carry_out(edit self, user: Name, command: Command) -> Reply {
+pub fn State.carry_out(edit self, user: Name, command: Command, token_owners: Set<Name>) -> Reply {
   // A refused command saves nothing, even if part of it had been carried out.
   claim if fails { identical(self, old self) }
 
@@ -69,7 +69,7 @@ pub fn State.carry_out(edit self, user: Name, command: Command) -> Reply {
   claim every was: Club {
     every now: Club {
       if succeeds and (old self).stores(was) and @stores(now) {
-        follows_the_rules(was, now, user, command)
+        follows_the_rules(was, now, user, command, token_owners)
       }
     }
   }
@@ -77,13 +77,14 @@ pub fn State.carry_out(edit self, user: Name, command: Command) -> Reply {
   claim if (old self).is_sound() { @is_sound() }
 
   // The command runs once, on the saved club, and the rows become just the club that it left.
-  claim before commands.run(club, _, _) { (old self).stores(club) }
+  claim before commands.run(club, _, _, _) { (old self).stores(club) }
   claim commands.run.calls.size == 1
   claim if fails { commands.run failed _ }
   claim if succeeds {
-    any commands.run(left, by, asked) returned reply {
+    any commands.run(left, by, asked, owners) returned reply {
       identical(by, user)
         and identical(asked, command)
+        and identical(owners, token_owners)
         and @stores(left)
         and identical(reply, result)
     }
@@ -91,15 +92,17 @@ pub fn State.carry_out(edit self, user: Name, command: Command) -> Reply {
 
   var club = @club()
   spec loaded = club
-  reply = commands.run(edit club, user, command)
+  reply = commands.run(edit club, user, command, token_owners)
   save_rows(edit @members, club.members)
   save_rows(edit @accounts, club.accounts)
   prove every was: Club {
     every now: Club {
-      if (old self).stores(was) and @stores(now) { follows_the_rules(was, now, user, command) }
+      if (old self).stores(was) and @stores(now) {
+        follows_the_rules(was, now, user, command, token_owners)
+      }
     }
   } by {
-    rules_ignore_order(loaded, club, was, now, user, command)
+    rules_ignore_order(loaded, club, was, now, user, command, token_owners)
   }
 
   reply

@@ -24,9 +24,14 @@ pub const options: listener.Options = listener.Options {
   memory_per_connection: 2 * max_line_size,
 }
 
-pub fn handle_connection(edit connection: listener.Connection, tokens: config.Tokens) {
+pub fn handle_connection(
+  edit connection: listener.Connection,
+  tokens: config.Tokens,
+  token_owners: Set<Name>,
+) {
   // Each request is made in the name of whoever signed in on this connection.
-  claim before respond(_, asker, _) { last sign_in returned owner and owner == asker }
+  claim before respond(_, asker, _, _) { last sign_in returned owner and owner == asker }
+  claim before respond(_, _, _, owners) { identical(owners, token_owners) }
 
   connection.send("ok Club Keys Before Graduation. Begin with: login TOKEN\n")
   user = sign_in(edit connection, tokens) catch Refusal(reason) {
@@ -41,7 +46,7 @@ pub fn handle_connection(edit connection: listener.Connection, tokens: config.To
     if line.is_blank() { continue }
     if line.trim().equals_no_case_ascii("quit") { return connection.send("ok goodbye\n") }
 
-    reply = respond(edit connection, user, line).to_wire() catch e {
+    reply = respond(edit connection, user, line, token_owners).to_wire() catch e {
       match e {
         Refusal(reason) => error_line(reason.explain())
         error.Error(failure) => report_unsaved(failure)
@@ -72,10 +77,17 @@ fn sign_in(edit connection: listener.Connection, tokens: config.Tokens) -> Name 
   user
 }
 
-fn respond(edit connection: listener.Connection, user: Name, line: Str) -> Reply {
+fn respond(
+  edit connection: listener.Connection,
+  user: Name,
+  line: Str,
+  token_owners: Set<Name>,
+) -> Reply {
   // A command is carried out as it was parsed, and has a reply only if the store has saved it.
-  claim before State.carry_out(_, by, command) {
-    by == user and any protocol.parse(_) returned parsed { parsed == :command(command) }
+  claim before State.carry_out(_, by, command, owners) {
+    by == user
+      and identical(owners, token_owners)
+      and any protocol.parse(_) returned parsed { parsed == :command(command) }
   }
 
   claim if succeeds {
@@ -100,7 +112,7 @@ fn respond(edit connection: listener.Connection, user: Name, line: Str) -> Reply
   match request {
     :query(query) => queries.run(database.state().club(), user, query)
     :command(command) =>
-      database.change(rules.no_caller(), (state, _) => state.carry_out(user, command))
+      database.change(rules.no_caller(), (state, _) => state.carry_out(user, command, token_owners))
   }
 }
 

@@ -23,10 +23,11 @@ proof fn rules_ignore_order(
   now: Club,
   user: Name,
   command: Command,
+  token_owners: Set<Name>,
 ) {
   require is_same_club(before, was), is_same_club(after, now)
-  require follows_the_rules(before, after, user, command)
-  claim follows_the_rules(was, now, user, command)
+  require follows_the_rules(before, after, user, command, token_owners)
+  claim follows_the_rules(was, now, user, command, token_owners)
 
   same_club_is_alike(before, was)
   same_club_is_alike(after, now)
