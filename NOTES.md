@@ -2,7 +2,6 @@
 
 ## Open questions
 - **Should the checklist pass over a member who has no token?** It goes by the rule below alone, so it may choose someone who can't sign in to confirm. The handover then waits until they get a token, or someone uses `successor`. The alternative is to prefer members who have one.
-- **Should a graduate's token come back with their name?** `member ana` revives the old Ana's token, even if it's meant for a new student, so the operator has to replace that token. It's also the only way to forget a graduate and free their place among the 500. The alternative is to refuse a graduate's name until their token has changed.
 - **Should a name be allowed to hold invisible characters?** A pasted `ben` with a zero-width space is a second member who looks like the first. Refusing them all would also refuse names in scripts that need joiners, such as Persian.
 
 ## Rules that must always hold
@@ -17,6 +16,7 @@
 9. The checklist never replaces a successor who has been chosen.
 10. A confirmation doesn't outlast its handover, and no account relies on someone who has left.
 11. The server never starts with a token that has no way to sign in, unless its owner has had their `farewell`.
+12. After a `farewell`, no command makes that person's token work again.
 
 ## Other rules
 - There's one club to a server, and each person signs in with their own token.
@@ -32,7 +32,7 @@
 - A successor has to confirm even if they were described as a holder. Confirming makes them a holder.
 - A confirmation ends when the successor is replaced, is marked as graduating or is forgotten as a holder, and when the account no longer relies on a graduate.
 - `remove` also drops each of the account's recoveries that names the graduate. An account that has no way in needs no confirmation for that.
-- `member` brings back someone who has graduated, and their token with them.
+- `member` brings back a name that has had its `farewell` only if the server has no token under it. That's also the only way to forget a graduate and free their place among the 500. If a line has another fault too, the graduate is the one that's reported.
 - A correction is accepted, with its warning, even if it leaves an account with no way in. It isn't a checklist step. To correct a graduate's holding, first unmark them with `forget graduating`.
 - `forget` refuses a member or an account that another account relies on, and an account that relies on a graduate.
 - A command whose connection was cut before its reply may still take effect a moment later. `show` has only what's been saved.

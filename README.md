@@ -64,6 +64,18 @@ Ben signs in with his own token to confirm, and the other steps then go through.
 
 A reply ends with its only unindented line, which begins with `ok` or `error`.
 
+## Using a graduate's name again
+While the server has any token under a name that has had its `farewell`, whatever its case, `member` refuses the whole line:
+
+    member cleo ana
+    error ana has graduated, so take their token off the server first
+
+1. Take every token under that name out of `TOKENS`, and restart the server.
+2. Type `member ana`.
+3. Make a new token for the new Ana, add it to `TOKENS`, and restart again.
+
+**Never put the old token back.** The server can't tell it from a new one, so the graduate could sign in and confirm accounts in the new member's place.
+
 ## What's proved
 These are about the club as it was described. The server can't see the real accounts, so it takes a successor's word.
 
@@ -78,6 +90,7 @@ These are about the club as it was described. The server can't see the real acco
 - While a member is marked as graduating, they come off an account only if a staying holder has confirmed it, whether they hold it or are only named in a recovery. The one exception is an account that has no way in.
 - Only the chosen successor's own `confirm` makes a confirmation. It lasts only while they're the successor, are staying and hold the account, and the account relies on a graduate.
 - Once a staying holder has confirmed, the graduates can be removed. A graduate can leave exactly when no account relies on them, and no account ever relies on someone who has left.
+- No command brings back someone who has had their `farewell` while they have a token, and every command that they send is refused. Finding who has a token is only tested.
 
 **The checklist**
 - It chooses a successor for each reachable account that relies on a graduate and has none. It's refused only if that's needed and nobody is staying, or if whoever asks has left.
@@ -105,7 +118,7 @@ Generated lines check that describing records what was typed, and that forgettin
 
 These are tested by examples and simulations:
 - The rest of the reports' wording, such as why an account is lost, and a correction's warnings.
-- The limits on a club's size, and what `forget` refuses.
+- The limits on a club's size, what `forget` refuses, and that `member` accepts a graduate's name once its token is gone.
 - Checking tokens, parsing and a connection's time limits.
 - Simultaneous commands, crashes, power losses and full disks.
 - The largest club, and clubs of many shapes with little memory, on the built server, by test/run.py and slow/largest.sh.

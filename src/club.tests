@@ -89,7 +89,7 @@ test "an account that has no way in needs no confirmation" {
   expect say(edit club, "remove ana from bank") == "ok bank no longer relies on ana"
 }
 
-test "a graduate leaves only once nothing relies on them, and can be brought back" {
+test "a graduate leaves only once nothing relies on them, and can be brought back without a token" {
   var club = graduating_club()
   expect say(edit club, "farewell ben") == "error ben isn't graduating"
   for account in ["domain", "mailbox"] {
@@ -107,7 +107,26 @@ test "a graduate leaves only once nothing relies on them, and can be brought bac
   }
 
   expect not say(edit club, "show", user: "ben").contains("ana")
-  expect say(edit club, "member ana", user: "ben") == "ok noted" and club.is_staying("ana")
+  expect say(edit club, "member ana", user: "ben", tokenless: ["ana"]) == "ok noted"
+  expect club.is_staying("ana")
+}
+
+test "of several graduates who still have tokens, the refusal names the first by name" {
+  var club = club_of(["member zoe eve abe ben", "graduating zoe eve abe"])
+  for name in ["zoe", "eve", "abe"] { _ = say(edit club, "farewell {name}") }
+  expect say(edit club, "member Zoe ben abe Eve", tokenless: ["abe"])
+    == "error eve has graduated, so take their token off the server first"
+}
+
+test "a graduate's name can't be freed by forgetting it, or by giving it to an account" {
+  var club = club_of(["member ana ben", "graduating ben"])
+  _ = say(edit club, "farewell ben")
+  (line, reason) = each(
+    ("forget member ben", "ben has graduated"),
+    ("forget graduating ben", "ben has graduated"),
+    ("account ben", "ben is already a member"),
+  )
+  expect say(edit club, line) == "error {reason}"
 }
 
 test "each kind of fact can be taken back" {

@@ -9,6 +9,7 @@ import ./club {
 }
 import ./names { Name }
 import ./protocol { Command, Reply }
+import ./refusal { Refusal }
 import ./reports
 
 // What a command has to keep to, even one that's made of several changes.
@@ -64,7 +65,7 @@ pub fn run(edit club: Club, user: Name, command: Command, token_owners: Set<Name
   // An open connection can outlast its user's graduation.
   club.check_maintainer(user)
   match command {
-    :describe(facts) => describe(edit club, facts)
+    :describe(facts) => describe(edit club, facts, token_owners)
     :forget(facts) => forget(edit club, facts)
     :checklist => {
       choose_successors(edit club, user)
@@ -78,10 +79,16 @@ pub fn run(edit club: Club, user: Name, command: Command, token_owners: Set<Name
   }
 }
 
-fn describe(edit club: Club, facts: [Fact]) -> Reply {
+fn describe(edit club: Club, facts: [Fact], token_owners: Set<Name>) -> Reply {
   claim if succeeds { takes_no_step(old club, club) }
 
+  // A token can't say whether it's the graduate's or their namesake's.
+  at_fault =
+    token_owners.keys().filter(name => club.has_graduated(name) and facts.has(:member(name)))
+  if at_fault.min() is some(name) { fail Refusal.still_has_a_token(name) }
+
   for fact in facts {
+    invariant graduates_stay_out(old club, club, token_owners)
     invariant (club.is_sound() or not (old club).is_sound()) and confirms_nothing(old club, club)
     invariant every member: Name { keeps_all_ties(old club, club, member) }
 
@@ -100,10 +107,17 @@ spec fn takes_no_step(before: Club, after: Club) -> Bool {
 // Warns of each account that the correction leaves with no way in.
 fn forget(edit club: Club, facts: [Fact]) -> Reply {
   claim if succeeds { takes_no_step(old club, club) }
+  claim every member: Name {
+    if succeeds and (old club).stands(member, :graduated) { club.stands(member, :graduated) }
+  }
 
   before = ways_in(club.accounts, club.present())
   for fact in facts {
     invariant (club.is_sound() or not (old club).is_sound()) and confirms_nothing(old club, club)
+    invariant every member: Name {
+      if (old club).stands(member, :graduated) { club.stands(member, :graduated) }
+    }
+
     invariant every member: Name {
       if club.stands(member, :graduating) or club.stands(member, :graduated) {
         club.members.get(member) == (old club).members.get(member)

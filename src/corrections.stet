@@ -13,6 +13,11 @@ pub fn Club.forget(edit self, fact: Fact) {
       or @members.get(member) == (old @members).get(member)
   }
 
+  // Nor does it undo a farewell.
+  claim every member: Name {
+    if (old self).stands(member, :graduated) { @stands(member, :graduated) }
+  }
+
   match fact {
     :member(name) => @forget_member(name)
     :graduating(name) => @forget_graduating(name)

@@ -10,6 +10,7 @@ pub type Refusal =
   | bad_name
   | not_a_member(Name)
   | graduated(Name)
+  | still_has_a_token(Name)
   | not_an_account(Name)
   | unknown_name(Name)
   | already_a_member(Name)
@@ -39,6 +40,7 @@ pub fn Refusal.explain(self) -> Text {
       "a name has at most {max_name_size} bytes of UTF-8, and no +, comma or control character"
     :not_a_member(name) => "{name} isn't a member"
     :graduated(name) => "{name} has graduated"
+    :still_has_a_token(name) => "{name} has graduated, so take their token off the server first"
     :not_an_account(name) => "{name} isn't an account"
     :unknown_name(name) => "{name} isn't a member or an account"
     :already_a_member(name) => "{name} is already a member"
