@@ -1,4 +1,5 @@
 import ./helpers { chess_club, club_of, graduating_club, say }
+import ./names { Name }
 
 test "the spec's club is handed over by its checklist, which shrinks as it's followed" {
   var club = graduating_club()
@@ -155,4 +156,28 @@ test "a graduate who follows their own checklist isn't signed out before its end
   }
 
   expect say(edit club, "show", user: "ben") == "  member ben\nok 1 member, 0 accounts"
+}
+
+test "those who need a token are named just before step 1, and only until they've confirmed" {
+  var club = club_of([
+    "member ana zoe ben cleo",
+    "account app bank card",
+    "holds ana app bank",
+    "graduating ana",
+  ])
+  tokenless: List<Name> = ["ana", "zoe", "ben"]
+  for line in ["successor app zoe", "successor bank ben"] {
+    expect say(edit club, line, user: "cleo", tokenless: tokenless).starts_with("ok")
+  }
+
+  expect say(edit club, "checklist", user: "cleo", tokenless: tokenless).lines()[..3] == [
+    "  No way in even now, so ask their providers before anyone leaves: card",
+    "  No token yet, so they can't confirm until they have one: ben, zoe",
+    "  1. zoe gets into app (ask ana), then types: confirm app",
+  ]
+
+  // Zoe has a token for just long enough to confirm.
+  expect say(edit club, "confirm app", user: "zoe").starts_with("ok")
+  expect say(edit club, "checklist", user: "cleo", tokenless: tokenless).lines()[1]
+    == "  No token yet, so they can't confirm until they have one: ben"
 }

@@ -456,3 +456,57 @@ test "a member line that races with the farewell can't keep the graduate's token
     expect send("ana", "show") == "error ana has graduated"
   })
 }
+
+// Abe is first by name, but has no token.
+const ana_leaves_the_domain: List<Text> = [
+  "member ana abe ben", "account domain", "holds ana domain", "graduating ana",
+]
+
+test "the checklist prefers a successor who has a token" {
+  with_club(ana_leaves_the_domain, () => {
+    expect send("op", "checklist") == """
+        1. ben gets into domain (ask ana), then types: confirm domain
+        2. Once ben has confirmed, take ana off domain, then type: remove ana from domain
+        3. Once nothing relies on ana, type: farewell ana
+      ok 3 steps left
+      """
+  })
+}
+
+test "a holder is preferred even without a token, and is named until they have one" {
+  with_club(ana_leaves_the_domain + ["holds abe domain"], () => {
+    steps = """
+        1. abe gets into domain (with their own sign-in), then types: confirm domain
+        2. Once abe has confirmed, take ana off domain, then type: remove ana from domain
+        3. Once nothing relies on ana, type: farewell ana
+      ok 3 steps left
+      """
+    expect send("op", "checklist")
+      == "  No token yet, so they can't confirm until they have one: abe\n{steps}"
+
+    restart_with_tokens(["ana", "ben", "op", "Abe"])
+    expect send("op", "checklist") == steps
+  })
+}
+
+test "successors without tokens are each named once, and aren't replaced by one who has a token" {
+  lines = [
+    "member ana abe eli",
+    "account bank chat domain",
+    "holds ana bank chat domain",
+    "graduating ana",
+  ]
+  with_club(lines, () => {
+    steps = send("op", "checklist")
+    expect steps.lines()[..4] == [
+      "  No token yet, so they can't confirm until they have one: abe, eli",
+      "  1. abe gets into bank (ask ana), then types: confirm bank",
+      "  2. eli gets into chat (ask ana), then types: confirm chat",
+      "  3. abe gets into domain (ask ana), then types: confirm domain",
+    ]
+    expect steps.ends_with("\nok 7 steps left")
+
+    expect send("op", "member ben") == "ok noted"
+    expect send("op", "checklist") == steps
+  })
+}
