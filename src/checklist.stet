@@ -19,12 +19,12 @@ pub type Item =
 
 // Chooses a successor for each account that needs one. It prefers a member who holds the account
 // already, then whoever has the fewest accounts, and then the first by name.
-pub fn choose_successors(edit club: Club, user: Name) {
+pub fn choose_successors(edit club: Club, user: Name, token_owners: Set<Name>) {
   // Each choice follows the rule, in the club as the earlier choices have left it.
   claim before Club.take_step(current, _, step) {
     step is :choose(name, successor)
       and current.accounts.get(name) is some(account)
-      and is_rightful_successor(current, account, successor)
+      and is_rightful_successor(current, account, successor, token_owners)
   }
 
   // A successor who has been chosen stays, and so does their confirmation.
@@ -61,7 +61,7 @@ pub fn choose_successors(edit club: Club, user: Name) {
     account = club.account(name)
     if account.successor is not none or not ways.has(name) { continue }
 
-    successor = best_successor(club, account, staying, loads) else fail Refusal.nobody_staying(name)
+    successor = best_successor(club, account, staying, loads, token_owners) else fail Refusal.nobody_staying(name)
     if not account.holders.has(successor) { loads.increment(successor) }
     club.take_step(user, :choose(name, successor))
   }
@@ -69,14 +69,14 @@ pub fn choose_successors(edit club: Club, user: Name) {
   proof reach_ignores_successors(old club, club)
 }
 
-fn best_successor(club: Club, account: Account, staying: [Name], loads: Map<Name, Int>) -> Name? {
+fn best_successor(club: Club, account: Account, staying: [Name], loads: Map<Name, Int>, token_owners: Set<Name>) -> Name? {
   proved require every member: Name { staying.has(member) == club.stands(member, :staying) }
   proved require every member in staying {
     loads.get(member) is some(load) and load == account_count(club, member)
   }
 
   claim if result is some(member) {
-    is_rightful_successor(club, account, member)
+    is_rightful_successor(club, account, member, token_owners)
   } else {
     staying.is_empty()
   }
@@ -88,7 +88,7 @@ fn best_successor(club: Club, account: Account, staying: [Name], loads: Map<Name
   // Each candidate's load is up to date, so the smallest pair is the one that the rule prefers.
   prove every other in candidates { staying.has(other) }
   prove every other in candidates {
-    if other != successor { is_preferred(club, account, successor, other) }
+    if other != successor { is_preferred(club, account, successor, other, token_owners) }
   }
 
   successor
@@ -109,16 +109,18 @@ pub spec fn is_stuck(club: Club) -> Bool {
 }
 
 // Whether the member is staying, and is preferred to everyone else who is.
-spec fn is_rightful_successor(club: Club, account: Account, member: Name) -> Bool {
+spec fn is_rightful_successor(club: Club, account: Account, member: Name, token_owners: Set<Name>) -> Bool {
   club.is_staying(member) and every other: Name {
-    if club.is_staying(other) and other != member { is_preferred(club, account, member, other) }
+    if club.is_staying(other) and other != member { is_preferred(club, account, member, other, token_owners) }
   }
 }
 
-spec fn is_preferred(club: Club, account: Account, member: Name, other: Name) -> Bool {
+spec fn is_preferred(club: Club, account: Account, member: Name, other: Name, token_owners: Set<Name>) -> Bool {
   if account.holders.has(member) != account.holders.has(other) {
     return account.holders.has(member)
   }
+
+  if token_owners.has(member) != token_owners.has(other) { return token_owners.has(member) }
 
   if account_count(club, member) != account_count(club, other) {
     return account_count(club, member) < account_count(club, other)

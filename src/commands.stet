@@ -62,13 +62,15 @@ pub fn run(edit club: Club, user: Name, command: Command, token_owners: Set<Name
     }
   }
 
+  claim before choose_successors(_, _, owners) { identical(owners, token_owners) }
+
   // An open connection can outlast its user's graduation.
   club.check_maintainer(user)
   match command {
     :describe(facts) => describe(edit club, facts, token_owners)
     :forget(facts) => forget(edit club, facts)
     :checklist => {
-      choose_successors(edit club, user)
+      choose_successors(edit club, user, token_owners)
       proof reach_ignores_successors(old club, club)
       reports.numbered_steps(club, remaining_steps(club, user))
     }

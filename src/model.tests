@@ -150,10 +150,18 @@ fn successors_of(edit club: Club) -> Map<Text, Text> {
 }
 
 // Narrows down those who are staying by each part of the rule in turn.
-fn Model.next_successor(self, account: Text, successors: Map<Text, Text>) -> Text {
+fn Model.next_successor(
+  self,
+  account: Text,
+  successors: Map<Text, Text>,
+  tokenless: [Name],
+) -> Text {
   var candidates = @staying()
   holders = candidates.filter(member => @holdings.has(Holding { member, account }))
   if not holders.is_empty() { candidates = holders }
+
+  with_tokens = candidates.filter(member => not tokenless.any(name => name == member))
+  if not with_tokens.is_empty() { candidates = with_tokens }
 
   counts = candidates.map(member => @accounts_of(member, successors).size)
   candidates.retain(member => @accounts_of(member, successors).size == counts.min())
@@ -256,8 +264,8 @@ fn follow(edit club: Club, item: Str, user: Name = "adviser") -> Text {
   say(edit club, command, user: item.words().list()[1])
 }
 
-fn checklist_of(edit club: Club, user: Name = "adviser") -> List<Text> {
-  say(edit club, "checklist", user)
+fn checklist_of(edit club: Club, user: Name = "adviser", tokenless: [Name] = []) -> List<Text> {
+  say(edit club, "checklist", user, tokenless)
     .lines()
     .filter(line => line.trim()[0].is_digit())
     .map(line => "{line}")
@@ -404,27 +412,62 @@ fn as_descriptions(holdings: [(Person, Thing)]) -> List<Description> {
   holdings.map(((person, thing)) => Description.holds(person, thing))
 }
 
+fn as_names(people: [Person]) -> List<Name> { people.map(person => Name(person.name)) }
+
 test "the checklist keeps the successors that were chosen, and chooses the rest by the rule" (
   first: List<Person>,
   holdings: List<(Person, Thing)>,
   descriptions: List<Description>,
   moves: List<Move>,
+  without_tokens: Few<Person>,
 ) {
   var club = described(as_descriptions(holdings) + descriptions, first)
   for move in moves { play(edit club, move) }
 
+  // Everyone had a token during the moves.
+  tokenless = as_names(without_tokens)
   model = model_of(edit club)
   var successors = successors_of(edit club)
-  for item in checklist_of(edit club) {
+  for item in checklist_of(edit club, tokenless: tokenless) {
     [_, member, "gets", "into", account, ..] = item.words().list() else continue
     if not successors.has(account) {
-      successors[account] = model.next_successor(account, successors)
+      successors[account] = model.next_successor(account, successors, tokenless)
     }
 
     expect member == successors[account]
   }
 
   expect successors_of(edit club) == successors
+}
+
+test "the checklist names just the people who need a token for it to be finished" (
+  holdings: List<(Person, Thing)>,
+  descriptions: Few<Description>,
+  moves: Few<Move>,
+  without_tokens: Few<Person>,
+) {
+  var club = described(as_descriptions(holdings) + descriptions)
+  for move in moves { play(edit club, move) }
+  if model_of(edit club).staying().is_empty() { return }
+
+  tokenless = as_names(without_tokens)
+  reply = say(edit club, "checklist", "adviser", tokenless)
+  var stalled_on = Set<Text>()
+  for item in checklist_of(edit club, tokenless: tokenless) {
+    typist = if item.contains("then types:") { item.words().list()[1] } else { "adviser" }
+    if tokenless.any(name => name == typist) { stalled_on.add(typist) }
+    expect follow(edit club, item).starts_with("ok")
+  }
+
+  expect ask(edit club, "checklist") == "ok nobody is graduating"
+  names = stalled_on.keys().sorted().join(", ")
+  if names.is_empty() {
+    expect not reply.contains("No token yet")
+  } else {
+    expect reply.contains(
+      "  No token yet, so they can't confirm until they have one: {names}\n  1. "
+    )
+  }
 }
 
 test "nobody gains or loses an account by the order in which members and holders were entered" (

@@ -4,7 +4,7 @@ part of checklist
 // **Finishing.** If we follow the checklist to its end, no step is refused, the graduates are gone,
 // and we can reach just what we could before. Each successor types their own confirmation, and
 // `user`, who asked for the checklist, types the rest.
-pub fn follow_checklist(edit club: Club, user: Name) {
+pub fn follow_checklist(edit club: Club, user: Name, token_owners: Set<Name>) {
   proved require club.is_sound() and not club.stands(user, :graduated)
   claim fails == is_stuck(old club)
   claim if succeeds {
@@ -22,7 +22,7 @@ pub fn follow_checklist(edit club: Club, user: Name) {
     every name: Name { club.can_reach(name) == (old club).can_reach(name) }
   }
 
-  choose_successors(edit club, user)
+  choose_successors(edit club, user, token_owners)
   proof reach_ignores_successors(old club, club)
   steps = remaining_steps(club, user)
   for at in 0..steps.size {
