@@ -1,7 +1,6 @@
 # Notes
 
 ## Open questions
-- **Should the checklist pass over a member who has no token?** It goes by the rule below alone, so it may choose someone who can't sign in to confirm. The handover then waits until they get a token, or someone uses `successor`. The alternative is to prefer members who have one.
 - **Should a name be allowed to hold invisible characters?** A pasted `ben` with a zero-width space is a second member who looks like the first. Refusing them all would also refuse names in scripts that need joiners, such as Persian.
 
 ## Rules that must always hold
@@ -13,19 +12,21 @@
 6. If we follow the checklist to its end, the graduates are gone and we can still reach all that we could before.
 7. What the server has answered with `ok` survives a crash.
 8. Each successor that the checklist chooses is the one that the rule below gives, in whatever order the members and holders were entered.
-9. The checklist never replaces a successor who has been chosen.
+9. The checklist never replaces a successor who has been chosen, even if the tokens change.
 10. A confirmation doesn't outlast its handover, and no account relies on someone who has left.
 11. The server never starts with a token that has no way to sign in, unless its owner has had their `farewell`.
 12. After a `farewell`, no command makes that person's token work again.
+13. The checklist names everyone who needs a token to finish it.
 
 ## Other rules
 - There's one club to a server, and each person signs in with their own token.
 - `login` takes the rest of its line as the token, less any ASCII whitespace at either end. The line has at most 17 KiB, which has room for the longest token that `TOKENS` allows.
 - If the server refuses a token's name, it doesn't say which, since that may be a token that was put in the name's place. A name is judged as a member's is, so a no-break space at its end is just dropped.
 - Members pool what they have, so a recovery works even if its needs are held by different people.
-- Anyone with a token may use the console, member or not, until their `farewell`. A token's name is matched to the member with that name, so a successor needs a token to confirm.
+- Anyone with a token may use the console, member or not, until their `farewell`. A token's name is matched to the member with that name, ignoring case, so a successor needs a token to confirm.
 - A `CIRCLE` line names lost accounts that each have a recovery which leads back to them through the others. It says that recovering them takes one of them only if all their recoveries do, and otherwise that no other works.
-- `checklist` prefers a successor who holds the account already, then whoever has the fewest accounts, then the first by name. A member's accounts are those that they hold or are the successor for, each counted once, including those given to them earlier in the same checklist. Names are compared byte by byte, as the console prints them.
+- `checklist` prefers a successor who holds the account already, then one who has a token, then whoever has the fewest accounts, then the first by name. A member's accounts are those that they hold or are the successor for, each counted once, including those given to them earlier in the same checklist. Names are compared byte by byte, as the console prints them.
+- `successor` accepts a member who has no token.
 - `checklist` is refused if an account needs a successor and nobody is staying.
 - The checklist lists all confirmations, then removals, then farewells, with each account after those that can recover it, circles aside. A circle's accounts come in an order in which they can be opened. Steps may be taken in any order that's safe.
 - A reachable account that relies on a graduate, as a holder or in a recovery, needs a confirmed successor, even if the others could regain it.

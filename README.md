@@ -45,6 +45,10 @@ The website depends on a domain, whose password reset goes to a mailbox on that 
 
 Ben signs in with his own token to confirm, and the other steps then go through. If a password was shared, the successor should be the one to change it.
 
+If a confirmation that's still to come falls to someone without a token, the checklist says so just before step 1. Give them a token, or choose someone else with `successor`.
+
+      No token yet, so they can't confirm until they have one: abe, eli
+
 | Command | Meaning |
 |-|-|
 | `member NAME...` | These people are in the club |
@@ -90,11 +94,12 @@ These are about the club as it was described. The server can't see the real acco
 - While a member is marked as graduating, they come off an account only if a staying holder has confirmed it, whether they hold it or are only named in a recovery. The one exception is an account that has no way in.
 - Only the chosen successor's own `confirm` makes a confirmation. It lasts only while they're the successor, are staying and hold the account, and the account relies on a graduate.
 - Once a staying holder has confirmed, the graduates can be removed. A graduate can leave exactly when no account relies on them, and no account ever relies on someone who has left.
-- No command brings back someone who has had their `farewell` while they have a token, and every command that they send is refused. Finding who has a token is only tested.
+- No command brings back someone who has had their `farewell` while they have a token, and every command that they send is refused.
 
 **The checklist**
 - It chooses a successor for each reachable account that relies on a graduate and has none. It's refused only if that's needed and nobody is staying, or if whoever asks has left.
-- Each successor that it chooses is the staying member that the rule prefers at that point: a holder of the account, then whoever has the fewest accounts, then the first by name. It never replaces a successor who has been chosen.
+- Each successor that it chooses is the staying member that the rule prefers at that point: a holder of the account, then someone who has a token, then whoever has the fewest accounts, then the first by name. It never replaces a successor who has been chosen.
+- The people that it names as having no token yet are just those who have a confirmation on it and no token.
 - It leaves out no step, and has the confirmations first, then the removals, then the farewells. If whoever asks is graduating, their own farewell is the last step.
 - If it's followed in order, with no other change meanwhile, each step is accepted. The graduates are then gone, and just the same accounts have a way in. This supposes that each successor has a token and types their own `confirm`, and that whoever asked for the checklist types the rest.
 
@@ -104,6 +109,7 @@ These are about the club as it was described. The server can't see the real acco
 
 ### Where the proofs stop
 - They begin after a line has been parsed and a token checked, and end before a reply is put into words.
+- They're given the names that have tokens. Reading those from `TOKENS`, and matching them as `login` does, is only tested.
 - They take the store's word for how it reads and writes rows, that a lookup returns, and that a change is saved whole and survives a crash.
 - They're about commands that finish, so they don't rule out a panic, or running out of memory or time. `Club.present`, which many of the claims call, is proved to return.
 - That no confirmation is stale and no account relies on someone who has left is proved of an empty club, and kept by every change. Nothing checks it when data is loaded, so it needn't hold of data that was edited by other means.
@@ -112,6 +118,7 @@ These are about the club as it was described. The server can't see the real acco
 Generated clubs are compared with a slow model for these:
 - That the checklist has no needless step, and has each account after those that can recover it. In a circle, a recovery that it names needs no account that's confirmed later.
 - The `CIRCLE` lines, and the holders and recoveries that a rehearsal's `kept` and `regain` lines print.
+- That the `No token yet` line has each person once, in order of name, and comes just before step 1.
 - That the checklist can be followed as it's printed, and that a club gets the same successors in whatever order its members and holders were entered.
 
 Generated lines check that describing records what was typed, and that forgetting takes back just that. Generated tokens check that the server starts exactly when a token could sign in.

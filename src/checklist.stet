@@ -18,7 +18,8 @@ pub type Item =
   | farewell(member: Name)
 
 // Chooses a successor for each account that needs one. It prefers a member who holds the account
-// already, then whoever has the fewest accounts, and then the first by name.
+// already, then one who has a token, then whoever has the fewest accounts, and then the first by
+// name.
 pub fn choose_successors(edit club: Club, user: Name, token_owners: Set<Name>) {
   // Each choice follows the rule, in the club as the earlier choices have left it.
   claim before Club.take_step(current, _, step) {
@@ -61,7 +62,8 @@ pub fn choose_successors(edit club: Club, user: Name, token_owners: Set<Name>) {
     account = club.account(name)
     if account.successor is not none or not ways.has(name) { continue }
 
-    successor = best_successor(club, account, staying, loads, token_owners) else fail Refusal.nobody_staying(name)
+    successor = best_successor(club, account, staying, loads, token_owners)
+      else fail Refusal.nobody_staying(name)
     if not account.holders.has(successor) { loads.increment(successor) }
     club.take_step(user, :choose(name, successor))
   }
@@ -69,7 +71,13 @@ pub fn choose_successors(edit club: Club, user: Name, token_owners: Set<Name>) {
   proof reach_ignores_successors(old club, club)
 }
 
-fn best_successor(club: Club, account: Account, staying: [Name], loads: Map<Name, Int>, token_owners: Set<Name>) -> Name? {
+fn best_successor(
+  club: Club,
+  account: Account,
+  staying: [Name],
+  loads: Map<Name, Int>,
+  token_owners: Set<Name>,
+) -> Name? {
   proved require every member: Name { staying.has(member) == club.stands(member, :staying) }
   proved require every member in staying {
     loads.get(member) is some(load) and load == account_count(club, member)
@@ -83,9 +91,9 @@ fn best_successor(club: Club, account: Account, staying: [Name], loads: Map<Name
 
   holders = account.holders.filter(holder => club.is_staying(holder))
   candidates = if holders.is_empty() { staying } else { holders }
-  successor = try candidates.min_by(member => (loads[member], member))
+  successor = try candidates.min_by(member => (not token_owners.has(member), loads[member], member))
 
-  // Each candidate's load is up to date, so the smallest pair is the one that the rule prefers.
+  // Each candidate's load is up to date, so the smallest key is the one that the rule prefers.
   prove every other in candidates { staying.has(other) }
   prove every other in candidates {
     if other != successor { is_preferred(club, account, successor, other, token_owners) }
@@ -109,13 +117,26 @@ pub spec fn is_stuck(club: Club) -> Bool {
 }
 
 // Whether the member is staying, and is preferred to everyone else who is.
-spec fn is_rightful_successor(club: Club, account: Account, member: Name, token_owners: Set<Name>) -> Bool {
+spec fn is_rightful_successor(
+  club: Club,
+  account: Account,
+  member: Name,
+  token_owners: Set<Name>,
+) -> Bool {
   club.is_staying(member) and every other: Name {
-    if club.is_staying(other) and other != member { is_preferred(club, account, member, other, token_owners) }
+    if club.is_staying(other) and other != member {
+      is_preferred(club, account, member, other, token_owners)
+    }
   }
 }
 
-spec fn is_preferred(club: Club, account: Account, member: Name, other: Name, token_owners: Set<Name>) -> Bool {
+spec fn is_preferred(
+  club: Club,
+  account: Account,
+  member: Name,
+  other: Name,
+  token_owners: Set<Name>,
+) -> Bool {
   if account.holders.has(member) != account.holders.has(other) {
     return account.holders.has(member)
   }
@@ -174,6 +195,35 @@ pub fn remaining_steps(club: Club, user: Name) -> List<Item> {
   var farewells = graduates.filter(member => member != user).map(member => Item.farewell(member))
   if club.is_graduating(user) { farewells.push(:farewell(user)) }
   confirmations + removals + farewells
+}
+
+// The successors who can't sign in to make their confirmations, in order of name.
+pub fn needing_tokens(club: Club, steps: [Item], token_owners: Set<Name>) -> List<Name> {
+  claim names_who_needs_tokens(result, club, steps, token_owners)
+
+  successors = steps.filter_map(step => {
+    :confirm(name) = step else return none
+    club.accounts[name].successor?.member
+  })
+
+  Set.of(successors).difference(token_owners).keys().sorted()
+}
+
+pub spec fn names_who_needs_tokens(
+  named: [Name],
+  club: Club,
+  steps: [Item],
+  token_owners: Set<Name>,
+) -> Bool {
+  every member: Name {
+    named.has(member) == (has_to_confirm(club, steps, member) and not token_owners.has(member))
+  }
+}
+
+spec fn has_to_confirm(club: Club, steps: [Item], member: Name) -> Bool {
+  any step in steps {
+    step is :confirm(name) and club.accounts.get(name)?.successor?.member == member
+  }
 }
 
 // A user can type nothing after their own farewell, so no step may follow it.

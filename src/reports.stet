@@ -90,7 +90,7 @@ table circle_wording(is_closed: Bool, is_alone: Bool) -> Str {
 // ## Checklists
 
 // Each step ends with the command that records it.
-pub fn numbered_steps(club: Club, steps: [Item]) -> Reply {
+pub fn numbered_steps(club: Club, steps: [Item], tokenless: [Name]) -> Reply {
   if steps.is_empty() { return Reply { summary: "nobody is graduating" } }
 
   ways = ways_in(club.accounts, club.present())
@@ -98,6 +98,10 @@ pub fn numbered_steps(club: Club, steps: [Item]) -> Reply {
   lost = club.accounts.keys().filter(name => not ways.has(name))
   if not lost.is_empty() {
     lines.push("No way in even now, so ask their providers before anyone leaves: {lost.join(", ")}")
+  }
+
+  if not tokenless.is_empty() {
+    lines.push("No token yet, so they can't confirm until they have one: {tokenless.join(", ")}")
   }
 
   for index, step in steps { lines.push("{index + 1}. {instruction(club, ways, step)}") }
