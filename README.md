@@ -128,6 +128,7 @@ These are tested by examples and simulations:
 - The limits on a club's size, what `forget` refuses, and that `member` accepts a graduate's name once its token is gone.
 - Checking tokens, parsing and a connection's time limits.
 - Simultaneous commands, crashes, power losses and full disks.
+- That a club saved by an earlier build loads, with its successors, its confirmations and names that have invisible characters.
 - The largest club, and clubs of many shapes with little memory, on the built server, by test/run.py and slow/largest.sh.
 
 ## What's checked at run time

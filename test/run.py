@@ -5,6 +5,7 @@ import random
 import secrets
 import socket
 import subprocess
+import tarfile
 import time
 
 PORT = int(os.environ["PORT"])
@@ -68,6 +69,36 @@ def a_handover_survives_a_kill():
         assert "  kept    domain: held by ben" in ben.ok("rehearse")
         server.process.terminate()
         assert server.process.wait(10) == 0
+
+
+def an_old_club_is_handed_over():
+    """The data was written by a build that allowed any invisible character, and ignored tokens."""
+    with tarfile.open(os.path.join(os.path.dirname(__file__), "old-club.tar.gz")) as archive:
+        archive.extractall()
+
+    twin, domain = "ben\u200b", "\ufeffdomain"
+    with Server("before-tokens"):
+        ben = Console("ben")
+        shown = [line.strip() for line in ben.ok("show")]
+        assert shown == [
+            "member abe", "member ana", "member ben", f"member {twin}", "member cleo",
+            "graduating ana", f"graduating {twin}", "account bank", f"account {domain}",
+            "holds ana bank", f"holds ana {domain}", f"holds {twin} {domain}",
+            f"holds cleo {domain}", "ok 5 members, 2 accounts",
+        ]
+        for line in shown[:-1]:
+            ben.ok(line)
+
+        # Abe is still the bank's successor, and Cleo's confirmation of the domain still counts.
+        steps = ben.ok("checklist")
+        assert steps[0] == "  No token yet, so they can't confirm until they have one: abe"
+        assert steps[1].startswith("  1. abe gets into bank") and steps[-1] == "ok 5 steps left"
+        ben.ok(f"remove ana {twin} from {domain}")
+        ben.ok(f"farewell {twin}")
+
+        for line in [f"member {twin}", f"forget member {twin}", f"forget account {domain}"]:
+            ben.ok(line)
+        assert ben.ok("show")[-1] == "ok 4 members, 1 account"
 
 
 def a_long_roster_fits_a_small_server():
@@ -151,6 +182,7 @@ def the_largest_club_is_handed_over():
 
 
 a_handover_survives_a_kill()
+an_old_club_is_handed_over()
 a_long_roster_fits_a_small_server()
 no_club_locks_its_maintainers_out()
 the_largest_club_is_handed_over()
