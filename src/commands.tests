@@ -75,3 +75,18 @@ test "accounts, recoveries and needs each stop at their limit" {
   expect say(edit club, "recover a1 with a10")
     == "error there's room for only 10 recoveries of an account"
 }
+
+test "a new name can't have an invisible character, wherever it is" {
+  var club = club_of(["member ben", "account domain"])
+  unseen = each("\u{ad}", "\u{200b}", "\u{2060}", "\u{feff}")
+  name = each("ben{unseen}", "{unseen}domain", "be{unseen}n", "{unseen}")
+  expect say(edit club, "{each("member", "account")} cleo {name}")
+    == "error the name {name} has an invisible character, so type it and don't paste it"
+  expect say(edit club, "show") == "  member ben\n  account domain\nok 1 member, 1 account"
+}
+
+test "a new name can have a joiner" {
+  var club = club_of([])
+  line = "{each("member", "account")} ی{each("\u{200c}", "\u{200d}")}ر"
+  expect say(edit club, line) == "ok noted" and say(edit club, "show").starts_with("  {line}\n")
+}
