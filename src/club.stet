@@ -53,6 +53,12 @@ pub type Club {
       if account.confirmed_by() is some(member) { (old self).has_confirmed(member, name) }
     }
   }
+  // No new name has an invisible character, though one that was saved earlier may.
+  claim every method {
+    every name: Name {
+      if @knows(name) and not (old self).knows(name) { is_all_visible(name) }
+    }
+  }
 
 pub fn Club.new(take members: Map<Name, Standing>, take accounts: Map<Name, Account>) -> Club {
   Club { members, accounts }

@@ -14,6 +14,13 @@ pub spec fn Club.awaits_handover(self, name: Name) -> Bool {
   @accounts.get(name) is some(account) and @is_tied_to_a_graduate(account)
 }
 
+spec fn Club.knows(self, name: Name) -> Bool { @members.has(name) or @accounts.has(name) }
+
+// The joiners can't be seen either, but some scripts need them.
+spec fn is_all_visible(name: Name) -> Bool {
+  every letter in name.char_list() { Int(letter) is not 0xad | 0x200b | 0x2060 | 0xfeff }
+}
+
 // ## What's true of a club between changes
 
 pub spec fn Club.is_sound(self) -> Bool {
