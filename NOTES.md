@@ -1,7 +1,7 @@
 # Notes
 
 ## Open questions
-- **Should a name be allowed to hold invisible characters?** A pasted `ben` with a zero-width space is a second member who looks like the first. Refusing them all would also refuse names in scripts that need joiners, such as Persian.
+None.
 
 ## Rules that must always hold
 1. A circle of accounts that recover only one another never counts as access.
@@ -17,6 +17,7 @@
 11. The server never starts with a token that has no way to sign in, unless its owner has had their `farewell`.
 12. After a `farewell`, no command makes that person's token work again.
 13. The checklist names everyone who needs a token to finish it.
+14. A club that an earlier build saved loads as it was, with its successors and confirmations.
 
 ## Other rules
 - There's one club to a server, and each person signs in with their own token.
@@ -40,6 +41,7 @@
 - A name that's repeated in a list counts once.
 - A refused command changes nothing. Repeating a description or a step changes nothing more.
 - Names ignore case, have at most 64 bytes of UTF-8, and hold no space, `+`, comma or control character. A member and an account can't share one.
+- A saved name that has an invisible character isn't new until it has been forgotten, even after its `farewell`. So `member` and `account` accept it again, and a token can have such a name.
 - There's room for 500 members, counting those who have graduated, 200 accounts, 10 recoveries of an account and 8 needs in a recovery. A line has at most 64 KiB.
 - `show`, `rehearse` and `checklist` wait for enough memory for the club as it is, and close the connection if there isn't enough. Other commands don't wait, so the club can still be corrected.
 - The connection closes if its first line isn't a valid `login`, after a minute's silence before signing in and an hour's after, or if a line is too long or takes over 30 s to arrive.

@@ -68,6 +68,8 @@ If a confirmation that's still to come falls to someone without a token, the che
 
 A reply ends with its only unindented line, which begins with `ok` or `error`.
 
+`member` and `account` refuse a new name that has one of the invisible characters U+00AD, U+200B, U+2060 or U+FEFF, which can come along when a name is pasted. The joiners U+200C and U+200D are allowed, and a name that's already saved can still be used. **Other lookalike names aren't caught,** such as `ben` with a joiner or with a Cyrillic `е`, so type names and don't paste them.
+
 ## Using a graduate's name again
 While the server has any token under a name that has had its `farewell`, whatever its case, `member` refuses the whole line:
 
@@ -82,6 +84,9 @@ While the server has any token under a name that has had its `farewell`, whateve
 
 ## What's proved
 These are about the club as it was described. The server can't see the real accounts, so it takes a successor's word.
+
+**Names**
+- No new member or account has U+00AD, U+200B, U+2060 or U+FEFF in its name.
 
 **Access**
 - The search finds an account exactly when someone holds it, or a chain of recoveries leads to it from held accounts.

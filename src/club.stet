@@ -154,11 +154,21 @@ pub fn Club.describe(edit self, fact: Fact) {
 fn Club.add_member(edit self, name: Name) {
   if @is_graduating(name) { return }
   if @accounts.has(name) { fail Refusal.already_an_account(name) }
-  if not @members.has(name) and @members.size >= max_members {
-    fail Refusal.too_many(max_members, "members")
+  if not @members.has(name) {
+    check_new_name(name)
+    if @members.size >= max_members { fail Refusal.too_many(max_members, "members") }
   }
 
   @members[name] = :staying
+}
+
+// This isn't part of parsing, since a saved club may have such a name, which has to stay usable.
+fn check_new_name(name: Name) {
+  claim succeeds == is_all_visible(name)
+
+  if name.chars.any(letter => letter is '\u{ad}' | '\u{200b}' | '\u{2060}' | '\u{feff}') {
+    fail Refusal.invisible_character(name)
+  }
 }
 
 fn Club.mark_graduating(edit self, name: Name) {
@@ -185,6 +195,7 @@ fn Club.release_successor(edit self, member: Name) {
 fn Club.add_account(edit self, name: Name) {
   if @accounts.has(name) { return }
   if @members.has(name) { fail Refusal.already_a_member(name) }
+  check_new_name(name)
   if @accounts.size >= max_accounts { fail Refusal.too_many(max_accounts, "accounts") }
   @accounts[name] = Account {}
 }

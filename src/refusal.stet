@@ -8,6 +8,7 @@ pub type Refusal =
   | unknown_command
   | usage(Text)
   | bad_name
+  | invisible_character(Name)
   | not_a_member(Name)
   | graduated(Name)
   | still_has_a_token(Name)
@@ -38,6 +39,8 @@ pub fn Refusal.explain(self) -> Text {
     :usage(form) => "write it as: {form}"
     :bad_name =>
       "a name has at most {max_name_size} bytes of UTF-8, and no +, comma or control character"
+    :invisible_character(name) =>
+      "the name {name} has an invisible character, so type it and don't paste it"
     :not_a_member(name) => "{name} isn't a member"
     :graduated(name) => "{name} has graduated"
     :still_has_a_token(name) => "{name} has graduated, so take their token off the server first"
