@@ -34,7 +34,8 @@ None.
 - A successor has to confirm even if they were described as a holder. Confirming makes them a holder.
 - A confirmation ends when the successor is replaced, is marked as graduating or is forgotten as a holder, and when the account no longer relies on a graduate.
 - `remove` also drops each of the account's recoveries that names the graduate. An account that has no way in needs no confirmation for that.
-- `member` brings back a name that has had its `farewell` only if the server has no token under it. That's also the only way to forget a graduate and free their place among the 500. If a line has another fault too, the graduate is the one that's reported.
+- To forget a graduate and free their place among the 500, take their token off the server and bring them back with `member` first.
+- If a `member` line names several graduates who still have tokens, its error gives the first by name. That comes before any other fault but a name that can't be parsed.
 - A correction is accepted, with its warning, even if it leaves an account with no way in. It isn't a checklist step. To correct a graduate's holding, first unmark them with `forget graduating`.
 - `forget` refuses a member or an account that another account relies on, and an account that relies on a graduate.
 - A command whose connection was cut before its reply may still take effect a moment later. `show` has only what's been saved.

@@ -23,7 +23,7 @@ class Server:
     def __enter__(self):
         command = [os.environ["PROGRAM"], "--listen", f"127.0.0.1:{PORT}", "--data", self.folder]
         tokens = ",".join(f"{name}:{token}" for name, token in TOKENS.items())
-        settings = {**os.environ, **self.settings, "TOKENS": tokens}
+        settings = {**os.environ, "TOKENS": tokens, **self.settings}
         self.process = subprocess.Popen(command, env=settings, stdout=subprocess.PIPE)
         assert self.process.stdout.readline().startswith(b"listening"), "it didn't start"
         return self
@@ -181,8 +181,31 @@ def the_largest_club_is_handed_over():
         assert ben.ok("checklist") == ["ok nobody is graduating"]
 
 
+def the_longest_roster_is_matched_to_its_tokens():
+    """Every graduate has a token, and each account goes to a different member who has none."""
+    names = [f"member-{i:03}".ljust(64, "x") for i in range(500)]
+    staying, graduates = names[:200], names[200:]
+    accounts = " ".join(f"a{i}" for i in range(200))
+    tokens = [f"ben:{TOKENS['ben']}"] + [f"{name}:{secrets.token_hex(16)}" for name in graduates]
+    with Server("tokens", TOKENS=",".join(tokens)):
+        ben = Console("ben")
+        timed(ben, f"member {' '.join(names)}")
+        ben.ok(f"account {accounts}")
+        ben.ok(f"holds {graduates[0]} {accounts}")
+        ben.ok(f"graduating {' '.join(graduates)}")
+        assert timed(ben, "checklist")[0].endswith(f"until they have one: {', '.join(staying)}")
+
+        for name in graduates[1:]:
+            ben.ok(f"farewell {name}")
+        ben.socket.sendall(f"member {' '.join(reversed(names))}\n".encode())
+        assert ben.read_reply() == [
+            f"error {graduates[1]} has graduated, so take their token off the server first"
+        ]
+
+
 a_handover_survives_a_kill()
 an_old_club_is_handed_over()
 a_long_roster_fits_a_small_server()
 no_club_locks_its_maintainers_out()
 the_largest_club_is_handed_over()
+the_longest_roster_is_matched_to_its_tokens()
