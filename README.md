@@ -55,6 +55,7 @@ If a confirmation that's still to come falls to someone without a token, the che
 | `account NAME...` | The club has these accounts or credentials, such as a security key or backup codes |
 | `holds MEMBER ACCOUNT...` | This member can get into these alone |
 | `recover ACCOUNT with NAME + NAME...` | These, all together, can recover it. Use a line for each alternative. Name a member for what can't be handed on, such as their phone or university mail |
+| `vital ACCOUNT...` | Two people have to take each of these over |
 | `graduating MEMBER...` | These members will be leaving |
 | `forget LINE` | Take back a line of any kind above, as in `forget holds ben domain` |
 | `show` | List all that has been described |

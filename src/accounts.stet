@@ -23,6 +23,7 @@ pub data Account {
   holders: List<Name> = [],
   recoveries: List<Recovery> = [],
   successor: Successor? = none,
+  is_vital: Bool = false,
 }
 
 // Whether the member holds the account, or is named in one of its recoveries. The rules use this,

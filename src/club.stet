@@ -137,6 +137,7 @@ pub type Fact =
   | account(Name)
   | holds(member: Name, account: Name)
   | recover(account: Name, needs: List<Name>)
+  | vital(Name)
 
 // Saying something twice does no harm, so a command whose reply was lost can be sent again.
 pub fn Club.describe(edit self, fact: Fact) {
@@ -148,6 +149,7 @@ pub fn Club.describe(edit self, fact: Fact) {
     :account(name) => @add_account(name)
     :holds(member, name) => @add_holder(member, name)
     :recover(name, needs) => @add_recovery(name, needs)
+    :vital(name) => @mark_vital(name)
   }
 }
 
@@ -198,6 +200,12 @@ fn Club.add_account(edit self, name: Name) {
   check_new_name(name)
   if @accounts.size >= max_accounts { fail Refusal.too_many(max_accounts, "accounts") }
   @accounts[name] = Account {}
+}
+
+fn Club.mark_vital(edit self, name: Name) {
+  var account = @account(name)
+  account.is_vital = true
+  @accounts[name] = account
 }
 
 fn Club.add_holder(edit self, member: Name, name: Name) {

@@ -1,4 +1,4 @@
-import ./helpers { chess_club, club_of, say }
+import ./helpers { chess_club, club_of, say, vital_club }
 
 test "show lists the commands that would describe the club again" {
   var club = chess_club()
@@ -22,6 +22,25 @@ test "show lists the commands that would describe the club again" {
 
   lines = shown.lines()
   expect club_of(lines[..lines.size - 1]) == club
+}
+
+test "show has each mark just after the accounts, until it or its account is forgotten" {
+  var club = vital_club()
+  expect say(edit club, "vital chat wiki") == "error wiki isn't an account"
+  expect say(edit club, "forget vital chat") == "error chat isn't marked as vital"
+  for line in ["account wiki", "vital wiki", "forget account wiki", "account wiki"] {
+    expect say(edit club, line).starts_with("ok")
+  }
+
+  expect say(edit club, "show").lines()[4..] == [
+    "  account bank",
+    "  account chat",
+    "  account wiki",
+    "  vital bank",
+    "  holds ana bank",
+    "  holds ana chat",
+    "ok 3 members, 3 accounts",
+  ]
 }
 
 test "saying something again changes nothing, whatever the order of a recovery's needs" {
@@ -50,6 +69,8 @@ test "a description is refused if it's unclear, or names something unknown" {
     ("holds eve domain", "eve isn't a member"),
     ("holds ana wiki", "wiki isn't an account"),
     ("holds ana", "write it as: holds MEMBER ACCOUNT..."),
+    ("vital", "write it as: vital ACCOUNT..."),
+    ("vital ana", "ana isn't an account"),
     ("forget holds ana", "write it as: forget LINE"),
     ("forget show", "write it as: forget LINE"),
     ("recover wiki with domain", "wiki isn't an account"),

@@ -24,6 +24,7 @@ pub fn Club.forget(edit self, fact: Fact) {
     :account(name) => @forget_account(name)
     :holds(member, name) => @forget_holder(member, name)
     :recover(name, needs) => @forget_recovery(name, needs)
+    :vital(name) => @forget_vital(name)
   }
 }
 
@@ -75,6 +76,14 @@ fn Club.forget_account(edit self, name: Name) {
   }
 
   @accounts.swap_remove(name)
+}
+
+fn Club.forget_vital(edit self, name: Name) {
+  var account = @account(name)
+  if not account.is_vital { fail Refusal.not_vital(name) }
+
+  account.is_vital = false
+  @accounts[name] = account
 }
 
 fn Club.forget_holder(edit self, member: Name, name: Name) {

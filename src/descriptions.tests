@@ -18,6 +18,7 @@ type Line =
   | graduating(Several<Person>)
   | holds(Person, Several<Thing>)
   | recover(Thing, Several<Need>)
+  | vital(Several<Thing>)
 
 fn Need.name(self) -> Text {
   match self {
@@ -33,6 +34,7 @@ fn Line.typed(self) -> Text {
     :graduating(people) => "graduating {people.map(person => person.name).join(" ")}"
     :holds(person, things) => "holds {person.name} {things.map(thing => thing.name).join(" ")}"
     :recover(thing, needs) => "recover {thing.name} with {needs.map(need => need.name()).join("+")}"
+    :vital(things) => "vital {things.map(thing => thing.name).join(" ")}"
   }
 }
 
@@ -43,6 +45,7 @@ fn Line.facts(self) -> List<Text> {
     :account(names) => names.map(newcomer => "account {newcomer.name}")
     :graduating(people) => people.map(person => "graduating {person.name}")
     :holds(person, things) => things.map(thing => "holds {person.name} {thing.name}")
+    :vital(things) => things.map(thing => "vital {thing.name}")
     :recover(thing, needs) => {
       in_order =
         Person.all.map(person => Need.person(person)) + Thing.all.map(other => Need.thing(other))
@@ -63,7 +66,7 @@ fn Line.ties_a_graduate(self, facts: [Text]) -> Bool {
     facts.has("graduating {person.name}") and match self {
       :holds(holder, _) => holder == person
       :recover(_, needs) => needs.has(:person(person))
-      :member(_) | :account(_) | :graduating(_) => false
+      :member(_) | :account(_) | :graduating(_) | :vital(_) => false
     }
   })
 }
@@ -73,7 +76,7 @@ fn Line.clashes(self, facts: [Text]) -> Bool {
   match self {
     :member(names) => names.any(newcomer => facts.has("account {newcomer.name}"))
     :account(names) => names.any(newcomer => facts.has("member {newcomer.name}"))
-    :graduating(_) | :holds(_, _) | :recover(_, _) => false
+    :graduating(_) | :holds(_, _) | :recover(_, _) | :vital(_) => false
   }
 }
 

@@ -40,6 +40,17 @@ pub fn chess_club() -> Club {
   ])
 }
 
+// Ana is graduating, and is the only holder of a vital bank and an ordinary chat.
+pub fn vital_club() -> Club {
+  club_of([
+    "member ana ben cleo",
+    "account bank chat",
+    "holds ana bank chat",
+    "vital bank",
+    "graduating ana",
+  ])
+}
+
 pub fn graduating_club() -> Club {
   var club = chess_club()
   expect say(edit club, "graduating ana") == "ok noted"

@@ -22,6 +22,7 @@ const usages: List<Usage> = [
     form: "recover ACCOUNT with NAME + NAME...",
     meaning: "these members and accounts, all together, can recover it",
   },
+  Usage { form: "vital ACCOUNT...", meaning: "two people have to take each of these over" },
   Usage { form: "graduating MEMBER...", meaning: "these members will be leaving" },
   Usage { form: "forget LINE", meaning: "take back a line of any kind above" },
   Usage { form: "show", meaning: "list all that has been described" },
@@ -80,6 +81,7 @@ fn parse_facts(words: [Str]) -> List<Fact> fails Refusal {
     ["member", _, ..] => names_of(words[1..]).map(name => Fact.member(name))
     ["graduating", _, ..] => names_of(words[1..]).map(name => Fact.graduating(name))
     ["account", _, ..] => names_of(words[1..]).map(name => Fact.account(name))
+    ["vital", _, ..] => names_of(words[1..]).map(name => Fact.vital(name))
     ["holds", member, _, ..] => names_of(words[2..]).map(name => Fact.holds(name_of(member), name))
     ["recover", account, "with", ..] => {
       // Without its plus signs, a list could be read as a choice.

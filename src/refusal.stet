@@ -16,6 +16,7 @@ pub type Refusal =
   | unknown_name(Name)
   | already_a_member(Name)
   | already_an_account(Name)
+  | not_vital(Name)
   | graduating_successor(Name)
   | no_handover(Name)
   | no_successor(Name)
@@ -48,6 +49,7 @@ pub fn Refusal.explain(self) -> Text {
     :unknown_name(name) => "{name} isn't a member or an account"
     :already_a_member(name) => "{name} is already a member"
     :already_an_account(name) => "{name} is already an account"
+    :not_vital(name) => "{name} isn't marked as vital"
     :graduating_successor(name) => "{name} is graduating, so can't be a successor"
     :no_handover(name) => "{name} has no graduate to take over from"
     :no_successor(name) => "{name} has no successor yet"

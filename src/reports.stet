@@ -17,6 +17,10 @@ pub fn description(club: Club) -> Reply {
 
   for name, _ in club.accounts { lines.push("account {name}") }
   for name, account in club.accounts {
+    if account.is_vital { lines.push("vital {name}") }
+  }
+
+  for name, account in club.accounts {
     for holder in account.holders { lines.push("holds {holder} {name}") }
     for recovery in account.recoveries { lines.push("recover {name} with {recovery.spelled()}") }
   }
