@@ -60,6 +60,7 @@ If a confirmation that's still to come falls to someone without a token, the che
 | `forget LINE` | Take back a line of any kind above, as in `forget holds ben domain` |
 | `show` | List all that has been described |
 | `rehearse [MEMBER...]` | See what's lost without the graduates, and without these too |
+| `risks` | See what would rest on one member, without the graduates |
 | `checklist` | Choose any missing successors, and list the steps left |
 | `successor ACCOUNT MEMBER` | Choose who takes it over |
 | `confirm ACCOUNT` | As its successor, say that you've got in yourself |

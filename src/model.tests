@@ -13,6 +13,7 @@ type Description =
   | recover_in_person(Thing, Person, Thing)
   | recover_by_people(Thing, Person, Person)
   | graduating(Person)
+  | vital(Thing)
 
 fn Description.line(self) -> Text {
   match self {
@@ -22,6 +23,7 @@ fn Description.line(self) -> Text {
     :recover_in_person(thing, a, b) => "recover {thing.name} with {a.name} + {b.name}"
     :recover_by_people(thing, a, b) => "recover {thing.name} with {a.name} + {b.name}"
     :graduating(person) => "graduating {person.name}"
+    :vital(thing) => "vital {thing.name}"
   }
 }
 
@@ -48,6 +50,7 @@ data Holding { member: Text, account: Text }
 data Model {
   members: List<Text> = [],
   graduating: List<Text> = [],
+  vital: List<Text> = [],
   holdings: List<Holding> = [],
   recoveries: List<Rule> = [],
   rules: List<Rule> = [],
@@ -60,6 +63,7 @@ fn model_of(edit club: Club) -> Model {
     match line.words().list() {
       ["member", name] => model.members.push(name)
       ["graduating", name] => model.graduating.push(name)
+      ["vital", account] => model.vital.push(account)
       ["holds", name, account] => {
         model.holdings.push(Holding { member: name, account })
         model.rules.push(Rule { account, needs: [name] })
@@ -255,6 +259,41 @@ test "a circle is said to need itself exactly when no help from outside would op
     stays_shut = not names_of(helped.reach(model.members)).any(account => circle.has(account))
     expect words.has("recovering") == stays_shut
   }
+}
+
+fn Model.with_marks(self, things: [Thing]) -> Text {
+  names_of(things)
+    .sorted()
+    .map(account => if @vital.has(account) { "{account} (vital)" } else { account })
+    .join(", ")
+}
+
+test "risks prints what the model loses without each member in turn, and changes nothing" (
+  first: List<Person>,
+  links: Few<(Thing, Thing)>,
+  holdings: Few<(Person, Thing)>,
+  descriptions: List<Description>,
+) {
+  var club = described(as_recoveries(links) + as_descriptions(holdings) + descriptions, first)
+  before = copy club
+  model = model_of(edit club)
+  safe = model.reach_afterward()
+  lost = Thing.all.filter(thing => not safe.has(thing))
+  var expected = if lost.is_empty() { "" } else { "  Lost anyway: {model.with_marks(lost)}\n" }
+
+  var at_risk = Set<Text>()
+  for length in reverse 1..=safe.size {
+    for member in model.staying().sorted() {
+      still_safe = model.reach(model.staying().filter(other => other != member))
+      resting = safe.filter(thing => not still_safe.has(thing))
+      if resting.size != length { continue }
+      expected.add("  Without {member}: {model.with_marks(resting)}\n")
+      at_risk.extend(names_of(resting))
+    }
+  }
+
+  expected.add("ok {at_risk.size} of 5 accounts would rest on one member")
+  expect ask(edit club, "risks") == expected and club == before
 }
 
 // Does what a line of the checklist says, as the person that it names, or else as `user`.

@@ -3,13 +3,13 @@ import ./club { Fact, Step }
 import ./names { Name }
 import ./refusal { Refusal }
 
-pub type Query = help | show | rehearse(without: List<Name>)
+pub type Query = help | show | rehearse(without: List<Name>) | risks
 pub type Command = describe(List<Fact>) | forget(List<Fact>) | checklist | step(Step)
 pub type Request = query(Query) | command(Command)
 
 // Whether the reply can be as large as the club.
 pub fn Request.is_for_a_report(self) -> Bool {
-  self is :query(:show) | :query(:rehearse(_)) | :command(:checklist)
+  self is :query(:show) | :query(:rehearse(_)) | :query(:risks) | :command(:checklist)
 }
 
 data Usage { form: Text, meaning: Text }
@@ -30,6 +30,7 @@ const usages: List<Usage> = [
     form: "rehearse [MEMBER...]",
     meaning: "see what's lost without the graduates, and these",
   },
+  Usage { form: "risks", meaning: "see what would rest on one member, without the graduates" },
   Usage { form: "checklist", meaning: "choose any missing successors, and list the steps left" },
   Usage { form: "successor ACCOUNT MEMBER", meaning: "choose who takes it over" },
   Usage { form: "confirm ACCOUNT", meaning: "as its successor, say that you've got in yourself" },
@@ -60,6 +61,7 @@ pub fn parse(line: Str) -> Request fails Refusal {
     ["help"] => :query(:help)
     ["show"] => :query(:show)
     ["rehearse", ..] => :query(:rehearse(names_of(words[1..])))
+    ["risks"] => :query(:risks)
     ["forget", ..] => {
       // The usage of the line itself would tell the user to assert what they want forgotten.
       facts = parse_facts(words[1..]) catch :usage(_) | :unknown_command { fail misuse_of(words) }

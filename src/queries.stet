@@ -4,6 +4,7 @@ import ./names { Name }
 import ./protocol { Query, Reply }
 import ./rehearsal { rehearse }
 import ./reports
+import ./risks { risks_of }
 
 pub fn run(club: Club, user: Name, query: Query) -> Reply {
   claim if succeeds { not club.stands(user, :graduated) }
@@ -27,5 +28,6 @@ pub fn run(club: Club, user: Name, query: Query) -> Reply {
       for name in others { club.check_member(name) }
       reports.outcome(club, rehearse(club, others))
     }
+    :risks => reports.risk_list(club, risks_of(club))
   }
 }

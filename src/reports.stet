@@ -6,6 +6,7 @@ import ./club { Club }
 import ./names { Name }
 import ./protocol { Reply }
 import ./rehearsal { Rehearsal }
+import ./risks { Risks }
 
 // Lists the club as the commands that would describe it again.
 pub fn description(club: Club) -> Reply {
@@ -89,6 +90,29 @@ table circle_wording(is_closed: Bool, is_alone: Bool) -> Str {
   true  | false => "recovering any of these takes another of them"
   false | true  => "it has a recovery that takes itself, and no other works"
   false | false => "each has a recovery that takes another of them, and no other works"
+}
+
+// ## Risks
+
+pub fn risk_list(club: Club, risks: Risks) -> Reply {
+  var lines = List<Text>(), at_risk = Set<Name>()
+  if not risks.lost_anyway.is_empty() {
+    lines.push("Lost anyway: {with_marks(club, risks.lost_anyway)}")
+  }
+
+  for risk in risks.by_member {
+    lines.push("Without {risk.member}: {with_marks(club, risk.accounts)}")
+    at_risk.extend(risk.accounts)
+  }
+
+  accounts = club.accounts.size.with_noun("account", "accounts")
+  Reply { lines, summary: "{at_risk.size} of {accounts} would rest on one member" }
+}
+
+fn with_marks(club: Club, names: [Name]) -> Text {
+  names
+    .map(name => if club.accounts[name].is_vital { "{name} (vital)" } else { "{name}" })
+    .join(", ")
 }
 
 // ## Checklists
