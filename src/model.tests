@@ -2,6 +2,7 @@
 import ./club { Club }
 import ./helpers { club_of, say }
 import ./names { Name }
+import ./risks { listing_count }
 
 type Person = ana | ben | cleo | dev
 type Thing = domain | mailbox | website | codes | bank
@@ -281,7 +282,7 @@ test "risks prints what the model loses without each member in turn, and changes
   lost = Thing.all.filter(thing => not safe.has(thing))
   var expected = if lost.is_empty() { "" } else { "  Lost anyway: {model.with_marks(lost)}\n" }
 
-  var at_risk = Set<Text>()
+  var at_risk = List<Text>()
   for length in reverse 1..=safe.size {
     for member in model.staying().sorted() {
       still_safe = model.reach(model.staying().filter(other => other != member))
@@ -292,7 +293,8 @@ test "risks prints what the model loses without each member in turn, and changes
     }
   }
 
-  expected.add("ok {at_risk.size} of 5 accounts would rest on one member")
+  expect listing_count(club) == at_risk.size
+  expected.add("ok {Set.of(at_risk).size} of 5 accounts would rest on one member")
   expect ask(edit club, "risks") == expected and club == before
 }
 

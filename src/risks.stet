@@ -26,6 +26,15 @@ pub fn risks_of(club: Club) -> Risks {
   Risks { lost_anyway: names.filter(name => not plain.fates[name].is_safe()), by_member }
 }
 
+// How many times an account would be listed under a member, which can be far more than the names
+// that the club holds. Counting them takes little memory.
+pub fn listing_count(club: Club) -> Int {
+  plain = rehearse(club, [])
+  people_needed(club.accounts, plain.remaining)
+    .map((name, needed) => if plain.fates[name].is_safe() { needed.count() } else { 0 })
+    .sum()
+}
+
 // Returns, for each account, the positions in `people` of those without whom the rest would have no
 // way in. A search without each person in turn would be too slow for the largest club, so this runs
 // them all at once, with a bit for each.

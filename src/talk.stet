@@ -10,6 +10,7 @@ import ./names { Name, max_name_size }
 import ./protocol { Reply, error_line }
 import ./queries
 import ./refusal { Refusal }
+import ./risks { listing_count }
 import ./state { State, database }
 
 const max_line_size = 64 << 10  // A line has room to name every member.
@@ -106,7 +107,8 @@ fn respond(
   // A report on the largest club takes tens of megabytes, so only so many are built at once. Other
   // requests don't wait for that, so a club that's too large to report on can still be corrected.
   if request.is_for_a_report() {
-    connection.reserve_memory(database.state().name_count() * memory_per_name)
+    listings = if request is :query(:risks) { listing_count(database.state().club()) } else { 0 }
+    connection.reserve_memory((database.state().name_count() + listings) * memory_per_name)
   }
 
   match request {

@@ -1,5 +1,6 @@
 #!/usr/bin/env python3
 """Drives the built server over real sockets. The runner sets PROGRAM and PORT."""
+import concurrent.futures
 import os
 import random
 import secrets
@@ -107,6 +108,7 @@ def a_long_roster_fits_a_small_server():
         ben.ok(f"member ben {' '.join(f'm{i}' for i in range(499))}")
         ben.ok(f"account {' '.join(f'a{i}' for i in range(200))}")
         assert ben.ok("show")[-1] == "ok 500 members, 200 accounts"
+        assert ben.ok("risks")[-1] == "ok 0 of 200 accounts would rest on one member"
         ben.ok("forget account a0")
 
 
@@ -130,7 +132,7 @@ def no_club_locks_its_maintainers_out():
             ben.ok("help")
             ben.ok("graduating m0")
             if holders * things <= 20_000:
-                for report in ["show", "rehearse", "checklist"]:
+                for report in ["show", "rehearse", "risks", "checklist"]:
                     ben.ok(report)
             ben.ok("forget graduating m0")
             ben.ok(f"forget account {accounts}")
@@ -160,11 +162,13 @@ def the_largest_club_is_handed_over():
         ben.ok(f"holds {graduates[0]} {' '.join(accounts)}")
         for member in graduates[1:]:
             ben.ok(f"holds {member} {' '.join(accounts[:CROWDED])}")
+        assert timed(ben, "risks")[-1].startswith("ok 0 of 200 ")
         timed(ben, f"graduating {' '.join(graduates)}")
 
         assert timed(ben, "rehearse")[-1].startswith("ok 200 of 200 ")
         timed(ben, f"holds ben {accounts[0]}")
         assert timed(ben, "rehearse")[-1].startswith("ok 0 of 200 ")
+        assert timed(ben, "risks")[-1].startswith("ok 200 of 200 ")
         holdings = 1 + 200 + 498 * CROWDED
         assert len(timed(ben, "show")[:-1]) == 500 + 499 + 200 + 2000 + holdings
 
@@ -179,6 +183,42 @@ def the_largest_club_is_handed_over():
             ben.ok(step.rpartition(":")[2])
         assert ben.ok("rehearse")[-1].startswith("ok 0 of 200 ")
         assert ben.ok("checklist") == ["ok nobody is graduating"]
+
+
+def nearly_everything_rests_on_everyone():
+    """Each account needs the next, and the last 72 need seven members each, which is all 500."""
+    members = [f"member-{i:03}".ljust(64, "x") for i in range(500)]
+    accounts = [f"account-{i:03}".ljust(64, "x") for i in range(200)]
+    chain = accounts[::-1]
+    with Server("risks"):
+        ben = Console("ben")
+        ben.ok(f"member {' '.join(members)}")
+        ben.ok(f"account {' '.join(accounts)}")
+        ben.ok(f"vital {' '.join(accounts)}")
+        for i, account in enumerate(chain):
+            people = members[7 * i:7 * i + 7]
+            ben.ok(f"recover {account} with {' + '.join(people + chain[:i][-1:])}")
+            for route in range(9):
+                # These are no help, since they need the account itself.
+                needs = [account] + members[route:route + 7]
+                ben.ok(f"recover {account} with {' + '.join(needs)}")
+
+        began = time.monotonic()
+        risks = timed(ben, "risks")
+        assert time.monotonic() - began < 5
+        assert risks.pop() == "ok 200 of 200 accounts would rest on one member"
+        marked = [f"{account} (vital)" for account in accounts]
+        assert risks == [
+            f"  Without {member}: {', '.join(marked[:200 - i // 7])}"
+            for i, member in enumerate(members)
+        ]
+
+    # The reply is far larger than the club, so those who ask at once have to take turns.
+    with Server("risks", STET_MEMORY="96M"):
+        consoles = [Console("cleo") for _ in range(8)]
+        with concurrent.futures.ThreadPoolExecutor(len(consoles)) as pool:
+            for reply in pool.map(lambda console: console.ok("risks"), consoles):
+                assert reply[:-1] == risks
 
 
 def the_longest_roster_is_matched_to_its_tokens():
@@ -208,4 +248,5 @@ an_old_club_is_handed_over()
 a_long_roster_fits_a_small_server()
 no_club_locks_its_maintainers_out()
 the_largest_club_is_handed_over()
+nearly_everything_rests_on_everyone()
 the_longest_roster_is_matched_to_its_tokens()
