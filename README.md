@@ -63,7 +63,8 @@ If a confirmation that's still to come falls to someone without a token, the che
 | `risks` | See what would rest on one member, without the graduates |
 | `checklist` | Choose any missing successors, and list the steps left |
 | `successor ACCOUNT MEMBER` | Choose who takes it over |
-| `confirm ACCOUNT` | As its successor, say that you've got in yourself |
+| `deputy ACCOUNT MEMBER` | Choose who else takes a vital account over |
+| `confirm ACCOUNT` | As its successor or deputy, say that you've got in yourself |
 | `remove MEMBER... from ACCOUNT` | Say that these graduates are off it |
 | `farewell MEMBER` | Let a graduate go, once nothing relies on them. Their token stops working |
 | `help`, `quit` | |

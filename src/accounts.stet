@@ -14,8 +14,15 @@ pub fn Recovery.needs_any_of(self, people: [Name]) -> Bool {
 
 pub fn Recovery.spelled(self) -> Text { @needs().join(" + ") }
 
-// The member who is to take an account over. There's one only while a handover is under way, so an
-// earlier year's confirmation can't be used for this year's.
+// A vital account is taken over by a deputy as well as a successor.
+pub type Role = successor | deputy
+
+pub fn Role.other(self) -> Role {
+  if self is :successor { :deputy } else { :successor }
+}
+
+// A member who is to take an account over, in either role. There's one only while a handover is
+// under way, so an earlier year's confirmation can't be used for this year's.
 pub data Successor { member: Name, has_confirmed: Bool }
 
 // Any one holder can get in alone, and so can any one recovery.
@@ -24,7 +31,8 @@ pub data Account {
   recoveries: List<Recovery> = [],
   successor: Successor? = none,
   is_vital: Bool = false,
-}
+  deputy: Successor? = none,
+} where deputy is none or (is_vital and deputy?.member != successor?.member)
 
 // Whether the member holds the account, or is named in one of its recoveries. The rules use this,
 // and the code uses `relies_on`.
@@ -43,10 +51,41 @@ pub fn Account.name_count(self) -> Int {
   @holders.size + @recoveries.sum(recovery => recovery.members.size + recovery.accounts.size)
 }
 
-pub fn Account.confirmed_by(self) -> Name? {
+// The rules use this, and the code uses `chosen`.
+pub spec fn in_role(account: Account, role: Role) -> Successor? {
+  if role is :successor { account.successor } else { account.deputy }
+}
+
+pub fn Account.chosen(self, role: Role) -> Successor? {
+  claim result == in_role(self, role)
+
+  match role {
+    :successor => @successor
+    :deputy => @deputy
+  }
+}
+
+pub fn Account.set_chosen(edit self, role: Role, take chosen: Successor?) {
+  match role {
+    :successor => @successor = chosen
+    :deputy => @deputy = chosen
+  }
+}
+
+pub fn Account.role_of(self, member: Name) -> Role? {
+  if @successor?.member == member { return :successor }
+  if @deputy?.member == member { :deputy } else { none }
+}
+
+pub fn Account.clear_roles(edit self) {
+  @deputy = none
+  @successor = none
+}
+
+pub fn Account.confirmed_by(self, role: Role) -> Name? {
   claim every member: Name {
-    (result == member) == (@successor == some(Successor { member, has_confirmed: true }))
+    (result == member) == (in_role(self, role) == some(Successor { member, has_confirmed: true }))
   }
 
-  if @successor is some(successor) and successor.has_confirmed { successor.member } else { none }
+  if @chosen(role) is some(chosen) and chosen.has_confirmed { chosen.member } else { none }
 }

@@ -4,8 +4,8 @@ import graph
 import ./access { Way, ways_in }
 import ./accounts { Account, is_tied_to }
 import ./club {
-  Club, differs_only_in_successors, is_confirmation, is_farewell, is_removal, keeps_access,
-  confirms_nothing, reach_ignores_successors,
+  Club, differs_only_in_roles, is_confirmation, is_farewell, is_removal, keeps_access,
+  confirms_nothing, reach_ignores_roles,
 }
 import ./names { Name }
 import ./refusal { Refusal }
@@ -23,7 +23,7 @@ pub type Item =
 pub fn choose_successors(edit club: Club, user: Name, token_owners: Set<Name>) {
   // Each choice follows the rule, in the club as the earlier choices have left it.
   claim before Club.take_step(current, _, step) {
-    step is :choose(name, successor)
+    step is :choose(name, :successor, successor)
       and current.accounts.get(name) is some(account)
       and is_rightful_successor(current, account, successor, token_owners)
   }
@@ -38,7 +38,7 @@ pub fn choose_successors(edit club: Club, user: Name, token_owners: Set<Name>) {
   claim fails == is_stuck(old club)
 
   // It changes nothing but successors.
-  claim differs_only_in_successors(old club, club)
+  claim differs_only_in_roles(old club, club)
   claim if (old club).is_sound() { club.is_sound() }
   claim confirms_nothing(old club, club)
 
@@ -47,7 +47,7 @@ pub fn choose_successors(edit club: Club, user: Name, token_owners: Set<Name>) {
   ways = ways_in(club.accounts, club.present())
   order = handover_order(club, ways)
   for done, name in order {
-    invariant differs_only_in_successors(old club, club)
+    invariant differs_only_in_roles(old club, club)
     invariant if (old club).is_sound() { club.is_sound() }
     invariant confirms_nothing(old club, club)
     invariant if staying.is_empty() { identical(club, old club) }
@@ -65,10 +65,10 @@ pub fn choose_successors(edit club: Club, user: Name, token_owners: Set<Name>) {
     successor = best_successor(club, account, staying, loads, token_owners)
       else fail Refusal.nobody_staying(name)
     if not account.holders.has(successor) { loads.increment(successor) }
-    club.take_step(user, :choose(name, successor))
+    club.take_step(user, :choose(name, :successor, successor))
   }
 
-  proof reach_ignores_successors(old club, club)
+  proof reach_ignores_roles(old club, club)
 }
 
 fn best_successor(

@@ -1,6 +1,6 @@
 // A club as its maintainers have described it. Only this module can change one.
 import ./access { has_way_in, keeps_each_account, ways_in }
-import ./accounts { Account, Recovery, Successor, is_tied_to }
+import ./accounts { Account, Recovery, Role, Successor, in_role, is_tied_to }
 import ./names { Name }
 import ./refusal { Refusal }
 
@@ -32,7 +32,7 @@ pub type Club {
         if (old self).is_graduating(holder) {
           @accounts.get(name) is some(now)
             and (now.holders.has(holder)
-              or (was.confirmed_by() is some(successor)
+              or (was.confirmed_by(:successor) is some(successor)
                 and @is_staying(successor)
                 and now.holders.has(successor)))
         }
@@ -47,12 +47,8 @@ pub type Club {
       }
     }
   }
-  // Nothing but a successor's own step counts as a confirmation.
-  claim every method except [take_step, confirm] {
-    every name, account in @accounts {
-      if account.confirmed_by() is some(member) { (old self).has_confirmed(member, name) }
-    }
-  }
+  // Nothing but a successor's or a deputy's own step counts as a confirmation.
+  claim every method except [take_step, confirm] { confirms_nothing(old self, self) }
   // No new name has an invisible character, though one that was saved earlier may.
   claim every method {
     every name: Name {
@@ -176,10 +172,10 @@ fn check_new_name(name: Name) {
 fn Club.mark_graduating(edit self, name: Name) {
   @check_member(name)
   @members[name] = :graduating
-  @release_successor(name)
+  @release_roles(name)
 }
 
-fn Club.release_successor(edit self, member: Name) {
+fn Club.release_roles(edit self, member: Name) {
   claim identical(@members, old @members)
   claim every name: Name { @accounts.has(name) == (old @accounts).has(name) }
   claim every name, now in @accounts {
@@ -187,10 +183,12 @@ fn Club.release_successor(edit self, member: Name) {
       and now.holders == was.holders
       and now.recoveries == was.recoveries
       and now.successor == if was.successor?.member == member { none } else { was.successor }
+      and now.is_vital == was.is_vital
+      and now.deputy == if was.deputy?.member == member { none } else { was.deputy }
   }
 
   for _, edit account in @accounts {
-    if account.successor?.member == member { account.successor = none }
+    if account.role_of(member) is some(role) { account.set_chosen(role, none) }
   }
 }
 

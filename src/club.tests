@@ -1,4 +1,4 @@
-import ./helpers { chess_club, club_of, graduating_club, say }
+import ./helpers { chess_club, club_of, graduating_club, say, vital_club }
 
 test "only the successor can confirm, and then holds the account" {
   var club = graduating_club()
@@ -33,7 +33,7 @@ test "a confirmation lasts until the successor is replaced, or turns out to be g
     ("graduating ben", none),
   )
   expect say(edit club, line).starts_with("ok")
-  expect club.account("domain").confirmed_by() == confirmed_by
+  expect club.account("domain").confirmed_by(:successor) == confirmed_by
 }
 
 fn hand_over(edit club: Club, account: Str, successor: Name) {
@@ -191,4 +191,63 @@ test "a line that repeats a name can be taken back" {
     each("member Dev eve dev", "account wiki wiki", "graduating ben ben", "holds ben domain domain")
   expect say(edit club, line) == "ok noted"
   expect say(edit club, "forget {line}") == "ok forgotten" and club == chess_club()
+}
+
+// ## Deputies
+
+test "a deputy is refused wherever a successor would be, and without a mark or a second member" {
+  var club = vital_club()
+  for line in ["account wiki", "vital wiki"] { expect say(edit club, line) == "ok noted" }
+  expect say(edit club, "successor bank cleo") == "ok cleo is the successor for bank"
+  for _ in 0..2 {
+    expect say(edit club, "deputy bank ben") == "ok ben is the deputy for bank"
+  }
+
+  (line, reason) = each(
+    ("deputy bank ana", "ana is graduating, so can't be a deputy"),
+    ("deputy bank eve", "eve isn't a member"),
+    ("deputy forum ben", "forum isn't an account"),
+    ("deputy wiki ben", "wiki has no graduate to take over from"),
+    ("deputy chat ben", "chat isn't marked as vital"),
+    ("deputy bank cleo", "cleo is already the successor for bank"),
+    ("successor bank ben", "ben is already the deputy for bank"),
+    ("deputy bank", "write it as: deputy ACCOUNT MEMBER"),
+    ("confirm bank", "only cleo, its successor, and ben, its deputy, can confirm bank"),
+  )
+  expect say(edit club, line) == "error {reason}"
+}
+
+test "a deputy can confirm even before there's a successor, and then holds the account" {
+  var club = vital_club()
+  _ = say(edit club, "deputy bank cleo")
+  expect say(edit club, "confirm bank", user: "ben") == "error bank has no successor yet"
+  expect say(edit club, "confirm bank", user: "cleo") == "ok cleo has confirmed access to bank"
+  expect club.account("bank").holders == ["ana", "cleo"]
+}
+
+fn waiting(member: Name) -> Successor? { Successor { member, has_confirmed: false } }
+fn confirmed(member: Name) -> Successor? { Successor { member, has_confirmed: true } }
+
+test "when one role ends or is replaced, the other stays as it was" {
+  var club = vital_club()
+  for line in ["member dev", "successor bank ben", "deputy bank cleo"] { _ = say(edit club, line) }
+  for user in ["ben", "cleo"] { _ = say(edit club, "confirm bank", user) }
+  (lines, successor, deputy) = each<(Str, Successor?, Successor?)>(
+    ("vital bank; deputy bank cleo; successor bank ben", confirmed("ben"), confirmed("cleo")),
+    ("deputy bank dev", confirmed("ben"), waiting("dev")),
+    ("deputy bank dev; deputy bank cleo", confirmed("ben"), waiting("cleo")),
+    ("deputy bank dev; forget member dev", confirmed("ben"), none),
+    ("graduating cleo", confirmed("ben"), none),
+    ("forget holds cleo bank", confirmed("ben"), waiting("cleo")),
+    ("forget vital bank; vital bank", confirmed("ben"), none),
+    ("successor bank dev", waiting("dev"), confirmed("cleo")),
+    ("graduating ben", none, confirmed("cleo")),
+    ("forget holds ben bank", waiting("ben"), confirmed("cleo")),
+    ("forget graduating ana; graduating ana", none, none),
+    ("remove ana from bank", none, none),
+  )
+  for line in lines.split(';') { expect say(edit club, line).starts_with("ok") }
+  bank = club.account("bank")
+  expect bank.successor == successor and bank.deputy == deputy
+  expect bank.holders.has("cleo") == (lines != "forget holds cleo bank")
 }

@@ -6,7 +6,7 @@ import ./checklist {
 }
 import ./club {
   Club, Fact, Step, confirms_nothing, graduates_stay_out, graduates_wait, is_newly_confirmed,
-  keeps_access, keeps_all_ties, reach_ignores_successors,
+  keeps_access, keeps_all_ties, reach_ignores_roles,
 }
 import ./names { Name }
 import ./protocol { Command, Reply }
@@ -29,9 +29,7 @@ pub spec fn follows_the_rules(
     and every name: Name {
       every member: Name {
         if is_newly_confirmed(before, after, member, name) {
-          member == user
-            and command == :step(:confirm(name))
-            and before.accounts.get(name)?.successor?.member == user
+          member == user and command == :step(:confirm(name)) and before.has_a_role(user, name)
         }
       }
     }
@@ -73,7 +71,7 @@ pub fn run(edit club: Club, user: Name, command: Command, token_owners: Set<Name
     :forget(facts) => forget(edit club, facts)
     :checklist => {
       choose_successors(edit club, user, token_owners)
-      proof reach_ignores_successors(old club, club)
+      proof reach_ignores_roles(old club, club)
       steps = remaining_steps(club, user)
       reports.numbered_steps(club, steps, needing_tokens(club, steps, token_owners))
     }
@@ -143,7 +141,7 @@ fn forget(edit club: Club, facts: [Fact]) -> Reply {
 
 fn what_was_done(user: Name, step: Step) -> Text {
   match step {
-    :choose(name, successor) => "{successor} is the successor for {name}"
+    :choose(name, role, member) => "{member} is the {role.name} for {name}"
     :confirm(name) => "{user} has confirmed access to {name}"
     :remove(members, name) => "{name} no longer relies on {members.join(", ")}"
     :farewell(member) => "{member} has graduated"

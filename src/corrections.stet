@@ -32,7 +32,7 @@ fn Club.forget_member(edit self, member: Name) {
   @check_member(member)
   if @is_graduating(member) { fail Refusal.use_the_checklist(member) }
   @check_nothing_relies_on(member)
-  @release_successor(member)
+  @release_roles(member)
   spec released = self
   prove every _, account in @accounts { not is_tied_to(account, member) }
   @members.swap_remove(member)
@@ -57,14 +57,15 @@ fn Club.forget_graduating(edit self, member: Name) {
         and now.holders == was.holders
         and now.recoveries == was.recoveries
         and (now.successor is none or now.successor == was.successor)
+        and (now.deputy is none or now.deputy == was.deputy)
     }
 
     invariant every earlier in unmarked.accounts.keys()[..done] {
-      @accounts[earlier].successor is none
+      (@accounts[earlier].successor is none and @accounts[earlier].deputy is none)
         or unmarked.is_tied_to_a_graduate(unmarked.accounts[earlier])
     }
 
-    if not @needs_handover(@accounts[name]) { @accounts[name].successor = none }
+    if not @needs_handover(@accounts[name]) { @accounts[name].clear_roles() }
   }
 }
 
@@ -82,6 +83,7 @@ fn Club.forget_vital(edit self, name: Name) {
   var account = @account(name)
   if not account.is_vital { fail Refusal.not_vital(name) }
 
+  account.deputy = none
   account.is_vital = false
   @accounts[name] = account
 }
@@ -92,8 +94,8 @@ fn Club.forget_holder(edit self, member: Name, name: Name) {
   if @is_graduating(member) { fail Refusal.use_the_checklist(member) }
 
   account.holders.retain(holder => holder != member)
-  if account.confirmed_by() == member {
-    account.successor = Successor { member, has_confirmed: false }
+  if account.role_of(member) is some(role) {
+    account.set_chosen(role, Successor { member, has_confirmed: false })
   }
 
   @accounts[name] = account

@@ -1,8 +1,9 @@
-// The steps that hand an account from graduating members to a successor.
+// The steps that hand an account from graduating members to a successor, and to a deputy if it's
+// vital.
 part of club
 
 pub type Step =
-  | choose(account: Name, successor: Name)
+  | choose(account: Name, role: Role, member: Name)
   | confirm(account: Name)
   | remove(members: List<Name>, account: Name)
   | farewell(member: Name)
@@ -17,23 +18,25 @@ pub fn Club.take_step(edit self, user: Name, step: Step) {
     }
   }
 
-  // **Confirmations.** Only the chosen successor can confirm, and only for themselves.
-  claim every name, account in @accounts {
-    if account.confirmed_by() is some(member) and not (old self).has_confirmed(member, name) {
-      member == user
-        and step == :confirm(name)
-        and (old @accounts).get(name)?.successor?.member == user
+  // **Confirmations.** Only the chosen successor or deputy can confirm, and only for themselves.
+  claim every name: Name {
+    every member: Name {
+      if is_newly_confirmed(old self, self, member, name) {
+        member == user and step == :confirm(name) and (old self).has_a_role(user, name)
+      }
     }
   }
 
-  // Choosing a successor changes that account's successor, and nothing else.
-  claim if succeeds and step is :choose(name, successor) {
+  // Choosing changes who has that role for that account, and nothing else.
+  claim if succeeds and step is :choose(name, role, member) {
     identical(@members, old @members)
       and (old @accounts).get(name) is some(was)
       and @accounts.get(name) is some(now)
       and now.holders == was.holders
       and now.recoveries == was.recoveries
-      and now.successor?.member == successor
+      and now.is_vital == was.is_vital
+      and in_role(now, role)?.member == member
+      and keeps_other_role(was, now, role)
       and identical(@accounts.entry_list(), map_with_entry((old @accounts).entry_list(), name, now))
   }
 
@@ -47,7 +50,7 @@ pub fn Club.take_step(edit self, user: Name, step: Step) {
 
   spec before = self
   match step {
-    :choose(name, successor) => @choose(name, successor)
+    :choose(name, role, member) => @choose(name, role, member)
     :confirm(name) => @confirm(user, name)
     :remove(members, name) => @remove(members, name)
     :farewell(member) => @farewell(member)
@@ -68,33 +71,43 @@ pub fn Club.needs_handover(self, account: Account) -> Bool {
 pub fn Club.is_secured(self, account: Account) -> Bool {
   claim result == @is_handed_over(account, account)
 
-  account.confirmed_by() is some(member) and @is_staying(member) and account.holders.has(member)
+  account.confirmed_by(:successor) is some(member)
+    and @is_staying(member)
+    and account.holders.has(member)
 }
 
 spec fn Club.has_confirmed(self, member: Name, name: Name) -> Bool {
-  @accounts.get(name) is some(account) and account.confirmed_by() == member
+  confirmation = some(Successor { member, has_confirmed: true })
+  @accounts.get(name) is some(account)
+    and (account.successor == confirmation or account.deputy == confirmation)
 }
 
-// A new successor has to confirm, even if the last one had.
-fn Club.choose(edit self, name: Name, member: Name) {
+// Someone who is new to the role has to confirm, even if the last one had.
+fn Club.choose(edit self, name: Name, role: Role, member: Name) {
   var account = @account(name)
   @check_member(member)
-  if @is_graduating(member) { fail Refusal.graduating_successor(member) }
+  if @is_graduating(member) { fail Refusal.graduating_successor(member, role) }
   if not @needs_handover(account) { fail Refusal.no_handover(name) }
-  if account.successor?.member == member { return }
+  if role is :deputy and not account.is_vital { fail Refusal.not_vital(name) }
+  if account.role_of(member) is some(current) {
+    if current == role { return }
+    fail Refusal.has_the_other_role(member, current, name)
+  }
 
-  account.successor = Successor { member, has_confirmed: false }
+  account.set_chosen(role, Successor { member, has_confirmed: false })
   @accounts[name] = account
 }
 
 fn Club.confirm(edit self, user: Name, name: Name) {
   var account = @account(name)
   if not @needs_handover(account) { fail Refusal.no_handover(name) }
-  successor = account.successor?.member else fail Refusal.no_successor(name)
-  if user != successor { fail Refusal.not_the_successor(name, successor) }
+  role = account.role_of(user) else {
+    successor = account.successor?.member else fail Refusal.no_successor(name)
+    fail Refusal.not_the_successor(name, successor, account.deputy?.member)
+  }
 
   account.holders.push_unique(user)
-  account.successor = Successor { member: user, has_confirmed: true }
+  account.set_chosen(role, Successor { member: user, has_confirmed: true })
   @accounts[name] = account
 }
 
@@ -132,10 +145,10 @@ fn Club.remove(edit self, members: [Name], name: Name) {
 
   account.holders.retain(holder => not members.has(holder))
   account.recoveries.retain(recovery => not recovery.needs_any_of(members))
-  if not @needs_handover(account) { account.successor = none }
+  if not @needs_handover(account) { account.clear_roles() }
   @accounts[name] = account
 
-  // The account has only lost graduates, so its successor still holds it.
+  // The account has only lost graduates, so whoever has confirmed still holds it.
   proof removal_keeps_soundness(old self, self, members, name)
 }
 

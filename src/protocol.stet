@@ -33,7 +33,11 @@ const usages: List<Usage> = [
   Usage { form: "risks", meaning: "see what would rest on one member, without the graduates" },
   Usage { form: "checklist", meaning: "choose any missing successors, and list the steps left" },
   Usage { form: "successor ACCOUNT MEMBER", meaning: "choose who takes it over" },
-  Usage { form: "confirm ACCOUNT", meaning: "as its successor, say that you've got in yourself" },
+  Usage { form: "deputy ACCOUNT MEMBER", meaning: "choose who else takes a vital account over" },
+  Usage {
+    form: "confirm ACCOUNT",
+    meaning: "as its successor or deputy, say that you've got in yourself",
+  },
   Usage { form: "remove MEMBER... from ACCOUNT", meaning: "say that these graduates are off it" },
   Usage { form: "farewell MEMBER", meaning: "let a graduate go, once nothing relies on them" },
   Usage { form: "help", meaning: "list these commands" },
@@ -68,7 +72,11 @@ pub fn parse(line: Str) -> Request fails Refusal {
       :command(:forget(facts))
     }
     ["checklist"] => :command(:checklist)
-    ["successor", account, member] => :command(:step(:choose(name_of(account), name_of(member))))
+    ["successor", account, member] => {
+      :command(:step(:choose(name_of(account), :successor, name_of(member))))
+    }
+    ["deputy", account, member] =>
+      :command(:step(:choose(name_of(account), :deputy, name_of(member))))
     ["confirm", account] => :command(:step(:confirm(name_of(account))))
     ["remove", _, .., "from", account] => {
       :command(:step(:remove(names_of(words[1..words.size - 2]), name_of(account))))

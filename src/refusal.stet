@@ -1,4 +1,5 @@
 // Why a command was refused. A refused command changes nothing.
+import ./accounts { Role }
 import ./names { Name, max_name_size }
 
 pub type Refusal =
@@ -17,10 +18,11 @@ pub type Refusal =
   | already_a_member(Name)
   | already_an_account(Name)
   | not_vital(Name)
-  | graduating_successor(Name)
+  | graduating_successor(member: Name, role: Role)
+  | has_the_other_role(member: Name, role: Role, account: Name)
   | no_handover(Name)
   | no_successor(Name)
-  | not_the_successor(account: Name, successor: Name)
+  | not_the_successor(account: Name, successor: Name, deputy: Name?)
   | not_graduating(Name)
   | unconfirmed(account: Name, successor: Name?)
   | still_relied_on(need: Name, account: Name)
@@ -50,10 +52,14 @@ pub fn Refusal.explain(self) -> Text {
     :already_a_member(name) => "{name} is already a member"
     :already_an_account(name) => "{name} is already an account"
     :not_vital(name) => "{name} isn't marked as vital"
-    :graduating_successor(name) => "{name} is graduating, so can't be a successor"
+    :graduating_successor(name, role) => "{name} is graduating, so can't be a {role.name}"
+    :has_the_other_role(member, role, name) => "{member} is already the {role.name} for {name}"
     :no_handover(name) => "{name} has no graduate to take over from"
     :no_successor(name) => "{name} has no successor yet"
-    :not_the_successor(name, successor) => "only {successor}, its successor, can confirm {name}"
+    :not_the_successor(name, successor, none) =>
+      "only {successor}, its successor, can confirm {name}"
+    :not_the_successor(name, successor, some(deputy)) =>
+      "only {successor}, its successor, and {deputy}, its deputy, can confirm {name}"
     :not_graduating(name) => "{name} isn't graduating"
     :unconfirmed(name, successor) => "{successor else "a successor"} has to confirm {name} first"
     :still_relied_on(need, name) => "{name} still relies on {need}"

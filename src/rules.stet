@@ -25,7 +25,9 @@ spec fn is_all_visible(name: Name) -> Bool {
 
 pub spec fn Club.is_sound(self) -> Bool {
   every _, account in @accounts {
-    @is_tied_only_to_members(account) and @has_live_successor(account)
+    @is_tied_only_to_members(account)
+      and @is_live(account, account.successor)
+      and @is_live(account, account.deputy)
   }
 }
 
@@ -36,10 +38,10 @@ pub spec fn Club.is_tied_only_to_members(self, account: Account) -> Bool {
   }
 }
 
-// A successor, and so a confirmation, lasts only while the successor is staying and the account
+// A successor or a deputy, and so a confirmation, lasts only while they're staying and the account
 // relies on a graduate. One who has confirmed holds the account.
-pub spec fn Club.has_live_successor(self, account: Account) -> Bool {
-  if account.successor is some(successor) {
+pub spec fn Club.is_live(self, account: Account, chosen: Successor?) -> Bool {
+  if chosen is some(successor) {
     @stands(successor.member, :staying)
       and @is_tied_to_a_graduate(account)
       and (account.holders.has(successor.member) or not successor.has_confirmed)
@@ -122,18 +124,20 @@ pub spec fn confirms_nothing(before: Club, after: Club) -> Bool {
   }
 }
 
-pub spec fn differs_only_in_successors(before: Club, after: Club) -> Bool {
+pub spec fn differs_only_in_roles(before: Club, after: Club) -> Bool {
   identical(after.members, before.members) and every name: Name {
     match (before.accounts.get(name), after.accounts.get(name)) {
-      (some(was), some(now)) => now.holders == was.holders and now.recoveries == was.recoveries
+      (some(was), some(now)) => now.holders == was.holders
+        and now.recoveries == was.recoveries
+        and now.is_vital == was.is_vital
       (none, none) => true
       else => false
     }
   }
 }
 
-pub proof fn reach_ignores_successors(before: Club, after: Club) {
-  require differs_only_in_successors(before, after)
+pub proof fn reach_ignores_roles(before: Club, after: Club) {
+  require differs_only_in_roles(before, after)
   claim every name: Name { after.can_reach(name) == before.can_reach(name) }
 
   access.access_is_kept(before.accounts, before.present(), after.accounts, after.present())
@@ -144,8 +148,11 @@ pub proof fn reach_ignores_successors(before: Club, after: Club) {
 
 pub spec fn Club.is_ready_for(self, user: Name, step: Step) -> Bool {
   match step {
-    :choose(name, successor) => @awaits_handover(name) and @stands(successor, :staying)
-    :confirm(name) => @awaits_handover(name) and @accounts.get(name)?.successor?.member == user
+    :choose(name, role, member) => @awaits_handover(name)
+      and @stands(member, :staying)
+      and @accounts.get(name) is some(account)
+      and is_open_to(account, role, member)
+    :confirm(name) => @awaits_handover(name) and @has_a_role(user, name)
     :remove(members, name) => @is_ready_to_remove(members, name)
     :farewell(member) => {
       @stands(member, :graduated)
@@ -153,6 +160,23 @@ pub spec fn Club.is_ready_for(self, user: Name, step: Step) -> Bool {
           and every _, account in @accounts { not is_tied_to(account, member) })
     }
   }
+}
+
+// Only a vital account has a deputy, and nobody has both roles.
+pub spec fn is_open_to(account: Account, role: Role, member: Name) -> Bool {
+  match role {
+    :successor => account.deputy?.member != member
+    :deputy => account.is_vital and account.successor?.member != member
+  }
+}
+
+pub spec fn Club.has_a_role(self, member: Name, name: Name) -> Bool {
+  @accounts.get(name) is some(account)
+    and (account.successor?.member == member or account.deputy?.member == member)
+}
+
+spec fn keeps_other_role(was: Account, now: Account, role: Role) -> Bool {
+  if role is :successor { now.deputy == was.deputy } else { now.successor == was.successor }
 }
 
 // A removal that finds nothing to remove is accepted too, so that it can be sent again.
@@ -175,17 +199,25 @@ pub spec fn is_confirmation(before: Club, after: Club, user: Name, name: Name) -
     and before.accounts.get(name) is some(was)
     and after.accounts.get(name) is some(now)
     and now.recoveries == was.recoveries
-    and now.successor == some(Successor { member: user, has_confirmed: true })
+    and now.is_vital == was.is_vital
+    and now.successor == confirmed_if_theirs(was.successor, user)
+    and now.deputy == confirmed_if_theirs(was.deputy, user)
     and every holder: Name {
       now.holders.has(holder) == (was.holders.has(holder) or holder == user)
     }
+}
+
+spec fn confirmed_if_theirs(chosen: Successor?, user: Name) -> Successor? {
+  if chosen?.member == user { Successor { member: user, has_confirmed: true } } else { chosen }
 }
 
 pub spec fn is_removal(before: Club, after: Club, members: [Name], name: Name) -> Bool {
   differs_only_at(before, after, name)
     and before.accounts.get(name) is some(was)
     and after.accounts.get(name) is some(now)
-    and (now.successor == was.successor or not after.is_tied_to_a_graduate(now))
+    and now.is_vital == was.is_vital
+    and ((now.successor == was.successor and now.deputy == was.deputy)
+      or not after.is_tied_to_a_graduate(now))
     and (every holder: Name {
       now.holders.has(holder) == (was.holders.has(holder) and not members.has(holder))
     })
@@ -199,7 +231,8 @@ pub spec fn is_removal(before: Club, after: Club, members: [Name], name: Name) -
 proof fn removal_keeps_soundness(before: Club, after: Club, members: [Name], name: Name) {
   require is_removal(before, after, members, name)
   require every member in members { before.stands(member, :graduating) }
-  require after.accounts[name].successor is none or after.awaits_handover(name)
+  require after.awaits_handover(name)
+    or (after.accounts[name].successor is none and after.accounts[name].deputy is none)
   claim if before.is_sound() { after.is_sound() }
 }
 

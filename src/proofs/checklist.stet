@@ -23,7 +23,7 @@ pub fn follow_checklist(edit club: Club, user: Name, token_owners: Set<Name>) {
   }
 
   choose_successors(edit club, user, token_owners)
-  proof reach_ignores_successors(old club, club)
+  proof reach_ignores_roles(old club, club)
   steps = remaining_steps(club, user)
   for at in 0..steps.size {
     // The steps that are left are still a plan.
