@@ -61,7 +61,7 @@ If a confirmation that's still to come falls to someone without a token, the che
 | `show` | List all that has been described |
 | `rehearse [MEMBER...]` | See what's lost without the graduates, and without these too |
 | `risks` | See what would rest on one member, without the graduates |
-| `checklist` | Choose any missing successors, and list the steps left |
+| `checklist` | Choose any missing successors and deputies, and list the steps left |
 | `successor ACCOUNT MEMBER` | Choose who takes it over |
 | `deputy ACCOUNT MEMBER` | Choose who else takes a vital account over |
 | `confirm ACCOUNT` | As its successor or deputy, say that you've got in yourself |

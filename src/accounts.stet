@@ -72,6 +72,11 @@ pub fn Account.set_chosen(edit self, role: Role, take chosen: Successor?) {
   }
 }
 
+// The roles that a handover has to fill.
+pub fn Account.roles(self) -> List<Role> {
+  if @is_vital { [:successor, :deputy] } else { [:successor] }
+}
+
 pub fn Account.role_of(self, member: Name) -> Role? {
   if @successor?.member == member { return :successor }
   if @deputy?.member == member { :deputy } else { none }

@@ -2,7 +2,7 @@
 // successors needn't wait for one another.
 import graph
 import ./access { Way, ways_in }
-import ./accounts { Account, is_tied_to }
+import ./accounts { Account, Role, in_role, is_tied_to }
 import ./club {
   Club, differs_only_in_roles, is_confirmation, is_farewell, is_removal, keeps_access,
   confirms_nothing, reach_ignores_roles,
@@ -13,31 +13,32 @@ import ./refusal { Refusal }
 part proofs/checklist
 
 pub type Item =
-  | confirm(account: Name)
+  | confirm(account: Name, role: Role)
   | remove(members: List<Name>, account: Name)
   | farewell(member: Name)
 
-// Chooses a successor for each account that needs one. It prefers a member who holds the account
-// already, then one who has a token, then whoever has the fewest accounts, and then the first by
-// name.
+// A role that has to be filled and confirmed.
+data Post { account: Name, role: Role }
+
+// Fills each empty role of an account that needs it, leaving out whoever has the other. It prefers
+// a member who holds the account already, then one who has a token, then whoever has the fewest
+// accounts, and then the first by name.
 pub fn choose_successors(edit club: Club, user: Name, token_owners: Set<Name>) {
   // Each choice follows the rule, in the club as the earlier choices have left it.
   claim before Club.take_step(current, _, step) {
-    step is :choose(name, :successor, successor)
+    step is :choose(name, role, member)
       and current.accounts.get(name) is some(account)
-      and is_rightful_successor(current, account, successor, token_owners)
+      and is_rightful_choice(current, account, role, member, token_owners)
   }
 
-  // A successor who has been chosen stays, and so does their confirmation.
-  claim every name, was in (old club).accounts {
-    if was.successor is not none { club.accounts.get(name) == some(was) }
-  }
+  // A successor or a deputy who has been chosen stays, and so does their confirmation.
+  claim keeps_choices(old club, club)
 
-  // Each account that needs a successor gets one, unless nobody is staying to be one.
+  // Each role that's needed is filled, unless too few are staying.
   claim if succeeds { has_successors(club) }
   claim fails == is_stuck(old club)
 
-  // It changes nothing but successors.
+  // It changes nothing but who has the roles.
   claim differs_only_in_roles(old club, club)
   claim if (old club).is_sound() { club.is_sound() }
   claim confirms_nothing(old club, club)
@@ -45,35 +46,52 @@ pub fn choose_successors(edit club: Club, user: Name, token_owners: Set<Name>) {
   staying = club.members.keys().filter(member => club.is_staying(member))
   var loads = Map.of(staying, member => (member, load_of(club, member)))
   ways = ways_in(club.accounts, club.present())
-  order = handover_order(club, ways)
-  for done, name in order {
-    invariant differs_only_in_roles(old club, club)
+  posts = posts_of(club, handover_order(club, ways), ways)
+  needing_two = posts.filter(post => post.role is :deputy).map(post => post.account)
+  if staying.size == 1 and needing_two.min() is some(name) { fail Refusal.only_one_staying(name) }
+
+  for done, post in posts {
+    invariant differs_only_in_roles(old club, club) and keeps_choices(old club, club)
     invariant if (old club).is_sound() { club.is_sound() }
     invariant confirms_nothing(old club, club)
     invariant if staying.is_empty() { identical(club, old club) }
-    invariant every earlier in order[..done] {
-      if ways.has(earlier) { club.accounts.get(earlier)?.successor is not none }
-    }
-
+    invariant every earlier in posts[..done] { is_filled(club, earlier.account, earlier.role) }
     invariant every member in staying {
       loads.get(member) is some(load) and load == account_count(club, member)
     }
 
-    account = club.account(name)
-    if account.successor is not none or not ways.has(name) { continue }
+    account = club.account(post.account)
+    if account.chosen(post.role) is not none { continue }
 
-    successor = best_successor(club, account, staying, loads, token_owners)
-      else fail Refusal.nobody_staying(name)
-    if not account.holders.has(successor) { loads.increment(successor) }
-    club.take_step(user, :choose(name, :successor, successor))
+    member = best_choice(club, account, post.role, staying, loads, token_owners)
+      else fail Refusal.nobody_staying(post.account)
+    if not account.holders.has(member) { loads.increment(member) }
+    club.take_step(user, :choose(post.account, post.role, member))
   }
 
   proof reach_ignores_roles(old club, club)
 }
 
-fn best_successor(
+// The posts of the accounts that have a way in, with each deputy straight after the successor.
+fn posts_of(club: Club, order: [Name], ways: Map<Name, Way>) -> List<Post> {
+  proved require every name: Name { order.has(name) == club.awaits_handover(name) }
+  proved require every name: Name { ways.has(name) == club.can_reach(name) }
+  claim every post in result { needs_role(club, post.account, post.role) }
+  claim every account: Name {
+    every role: Role {
+      if needs_role(club, account, role) { result.has(Post { account, role }) }
+    }
+  }
+
+  order
+    .filter(name => ways.has(name))
+    .flat_map(account => club.accounts[account].roles().map(role => Post { account, role }))
+}
+
+fn best_choice(
   club: Club,
   account: Account,
+  role: Role,
   staying: [Name],
   loads: Map<Name, Int>,
   token_owners: Set<Name>,
@@ -84,50 +102,86 @@ fn best_successor(
   }
 
   claim if result is some(member) {
-    is_rightful_successor(club, account, member, token_owners)
+    is_rightful_choice(club, account, role, member, token_owners)
   } else {
-    staying.is_empty()
+    every member in staying { not is_eligible(club, account, role, member) }
   }
 
-  holders = account.holders.filter(holder => club.is_staying(holder))
-  candidates = if holders.is_empty() { staying } else { holders }
-  successor = try candidates.min_by(member => (not token_owners.has(member), loads[member], member))
+  taken = account.chosen(role.other())?.member
+  holders = account.holders.filter(holder => club.is_staying(holder) and taken != holder)
+  candidates = if holders.is_empty() { staying.filter(member => taken != member) } else { holders }
+  best = try candidates.min_by(member => (not token_owners.has(member), loads[member], member))
 
   // Each candidate's load is up to date, so the smallest key is the one that the rule prefers.
   prove every other in candidates { staying.has(other) }
   prove every other in candidates {
-    if other != successor { is_preferred(club, account, successor, other, token_owners) }
+    if other != best { is_preferred(club, account, best, other, token_owners) }
   }
 
-  successor
+  best
 }
 
-// Whether there's a successor for each account that has a way in and relies on a graduate.
+// An account that has a way in and relies on a graduate needs a successor, and a deputy if it's
+// vital.
+spec fn needs_role(club: Club, name: Name, role: Role) -> Bool {
+  club.accounts.get(name) is some(account)
+    and club.is_tied_to_a_graduate(account)
+    and club.can_reach(name)
+    and (role is :successor or account.is_vital)
+}
+
+spec fn is_filled(club: Club, name: Name, role: Role) -> Bool {
+  club.accounts.get(name) is some(account) and in_role(account, role) is not none
+}
+
+// Whether each account has the successor and the deputy that it needs.
 pub spec fn has_successors(club: Club) -> Bool {
-  every name, account in club.accounts {
-    if club.is_tied_to_a_graduate(account) and club.can_reach(name) {
-      account.successor is not none
+  every name: Name {
+    every role: Role {
+      if needs_role(club, name, role) { is_filled(club, name, role) }
     }
   }
 }
 
-// Whether an account needs a successor, and nobody is staying.
-pub spec fn is_stuck(club: Club) -> Bool {
-  not has_successors(club) and every member: Name { not club.stands(member, :staying) }
+spec fn keeps_choices(before: Club, after: Club) -> Bool {
+  every name, was in before.accounts {
+    after.accounts.get(name) is some(now)
+      and (was.successor is none or now.successor == was.successor)
+      and (was.deputy is none or now.deputy == was.deputy)
+  }
 }
 
-// Whether the member is staying, and is preferred to everyone else who is.
-spec fn is_rightful_successor(
+// Whether an account lacks a role and nobody is staying, or needs both and just one member is.
+pub spec fn is_stuck(club: Club) -> Bool {
+  (not has_successors(club) and every member: Name { not club.stands(member, :staying) })
+    or (has_one_staying(club) and any name: Name { needs_role(club, name, :deputy) })
+}
+
+spec fn has_one_staying(club: Club) -> Bool {
+  any member: Name {
+    club.stands(member, :staying)
+      and every other: Name { other == member or not club.stands(other, :staying) }
+  }
+}
+
+// Whether the member could have the role, and is preferred to everyone else who could.
+spec fn is_rightful_choice(
   club: Club,
   account: Account,
+  role: Role,
   member: Name,
   token_owners: Set<Name>,
 ) -> Bool {
-  club.is_staying(member) and every other: Name {
-    if club.is_staying(other) and other != member {
+  is_eligible(club, account, role, member) and every other: Name {
+    if is_eligible(club, account, role, other) and other != member {
       is_preferred(club, account, member, other, token_owners)
     }
   }
+}
+
+spec fn is_eligible(club: Club, account: Account, role: Role, member: Name) -> Bool {
+  other_role = if role is :successor { account.deputy } else { account.successor }
+  club.stands(member, :staying) and other_role?.member != member
 }
 
 spec fn is_preferred(
@@ -159,8 +213,7 @@ spec fn account_count(club: Club, member: Name) -> Int {
 }
 
 spec fn is_new_to(account: Account, member: Name) -> Bool {
-  account.successor is some(successor)
-    and successor.member == member
+  (account.successor?.member == member or account.deputy?.member == member)
     and not account.holders.has(member)
 }
 
@@ -168,7 +221,7 @@ fn load_of(club: Club, member: Name) -> Int {
   claim result == account_count(club, member)
 
   club.accounts.count(
-    (_, account) => account.holders.has(member) or account.successor?.member == member
+    (_, account) => account.holders.has(member) or account.role_of(member) is not none
   )
 }
 
@@ -178,17 +231,17 @@ pub fn remaining_steps(club: Club, user: Name) -> List<Item> {
 
   ways = ways_in(club.accounts, club.present())
   graduates = club.members.keys().filter(member => club.is_graduating(member))
-  var confirmations = List<Item>(), removals = List<Item>()
   order = handover_order(club, ways)
+  confirmations = posts_of(club, order, ways)
+    .filter(post => not club.is_confirmed(club.accounts[post.account], post.role))
+    .map(post => Item.confirm(post.account, post.role))
+
+  var removals = List<Item>()
   for done, name in order {
-    invariant every step in confirmations { step is :confirm(_) and is_due(club, step) }
     invariant every step in removals { step is :remove(_, _) and is_due(club, step) }
-    invariant every earlier in order[..done] {
-      has_confirmation(club, confirmations, earlier) and has_removals(club, removals, earlier)
-    }
+    invariant every earlier in order[..done] { has_removals(club, removals, earlier) }
 
     account = club.accounts[name]
-    if ways.has(name) and not club.is_secured(account) { confirmations.push(:confirm(name)) }
     removals.push(:remove(graduates.filter(member => account.relies_on(member)), name))
   }
 
@@ -197,16 +250,16 @@ pub fn remaining_steps(club: Club, user: Name) -> List<Item> {
   confirmations + removals + farewells
 }
 
-// The successors who can't sign in to make their confirmations, in order of name.
+// The successors and deputies who can't sign in to make their confirmations, in order of name.
 pub fn needing_tokens(club: Club, steps: [Item], token_owners: Set<Name>) -> List<Name> {
   claim names_who_needs_tokens(result, club, steps, token_owners)
 
-  successors = steps.filter_map(step => {
-    :confirm(name) = step else return none
-    club.accounts[name].successor?.member
+  confirmers = steps.filter_map(step => {
+    :confirm(name, role) = step else return none
+    club.accounts[name].chosen(role)?.member
   })
 
-  Set.of(successors).difference(token_owners).keys().sorted()
+  Set.of(confirmers).difference(token_owners).keys().sorted()
 }
 
 pub spec fn names_who_needs_tokens(
@@ -222,7 +275,9 @@ pub spec fn names_who_needs_tokens(
 
 spec fn has_to_confirm(club: Club, steps: [Item], member: Name) -> Bool {
   any step in steps {
-    step is :confirm(name) and club.accounts.get(name)?.successor?.member == member
+    step is :confirm(name, role)
+      and club.accounts.get(name) is some(account)
+      and in_role(account, role)?.member == member
   }
 }
 
@@ -249,7 +304,7 @@ pub spec fn is_plan(club: Club, steps: [Item]) -> Bool {
 
 spec fn is_due(club: Club, step: Item) -> Bool {
   match step {
-    :confirm(name) => club.awaits_handover(name) and club.can_reach(name)
+    :confirm(name, role) => needs_role(club, name, role)
     :remove(members, name) => club.accounts.has(name)
       and every member in members { club.stands(member, :graduating) }
     :farewell(member) => club.stands(member, :graduating) or club.stands(member, :graduated)
@@ -257,10 +312,10 @@ spec fn is_due(club: Club, step: Item) -> Bool {
 }
 
 spec fn has_confirmation(club: Club, steps: [Item], name: Name) -> Bool {
-  if club.accounts.get(name) is some(account)
-      and club.is_tied_to_a_graduate(account)
-      and club.can_reach(name) {
-    club.is_handed_over(account, account) or steps.has(:confirm(name))
+  every role: Role {
+    if club.accounts.get(name) is some(account) and needs_role(club, name, role) {
+      club.has_taken_over(in_role(account, role), account) or steps.has(:confirm(name, role))
+    }
   }
 }
 
@@ -278,7 +333,7 @@ spec fn has_removals(club: Club, steps: [Item], name: Name) -> Bool {
 
 spec fn stage_of(step: Item) -> Int {
   match step {
-    :confirm(_) => 1
+    :confirm(_, _) => 1
     :remove(_, _) => 2
     :farewell(_) => 3
   }

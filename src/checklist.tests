@@ -1,4 +1,4 @@
-import ./helpers { chess_club, club_of, graduating_club, say }
+import ./helpers { chess_club, club_of, graduating_club, say, vital_club }
 import ./names { Name }
 
 test "the spec's club is handed over by its checklist, which shrinks as it's followed" {
@@ -180,4 +180,142 @@ test "those who need a token are named just before step 1, and only until they'v
   expect say(edit club, "confirm app", user: "zoe").starts_with("ok")
   expect say(edit club, "checklist", user: "cleo", tokenless: tokenless).lines()[1]
     == "  No token yet, so they can't confirm until they have one: ben"
+}
+
+// ## Vital accounts
+
+test "a vital account is handed to two members, and then rests on neither" {
+  var club = vital_club()
+  expect say(edit club, "checklist") == """
+      1. ben gets into bank (ask ana), then types: confirm bank
+      2. cleo gets into bank (ask ana), then types: confirm bank
+      3. ben gets into chat (ask ana), then types: confirm chat
+      4. Once ben and cleo have confirmed, take ana off bank, then type: remove ana from bank
+      5. Once ben has confirmed, take ana off chat, then type: remove ana from chat
+      6. Once nothing relies on ana, type: farewell ana
+    ok 6 steps left
+    """
+
+  for (user, line) in [
+    ("ben", "confirm bank"),
+    ("cleo", "confirm bank"),
+    ("ben", "confirm chat"),
+    ("op", "remove ana from bank"),
+    ("op", "remove ana from chat"),
+    ("op", "farewell ana"),
+  ] {
+    expect say(edit club, line, user).starts_with("ok")
+  }
+
+  expect say(edit club, "risks", user: "op")
+    == "  Without ben: chat\nok 1 of 2 accounts would rest on one member"
+}
+
+test "a deputy who was chosen first stays, and the successor is someone else" {
+  var club = vital_club()
+  expect say(edit club, "deputy bank ben") == "ok ben is the deputy for bank"
+  for line in ["successor bank ben", "deputy chat ben", "deputy bank ana"] {
+    expect say(edit club, line).starts_with("error")
+  }
+
+  expect say(edit club, "checklist").lines()[..4] == [
+    "  1. cleo gets into bank (ask ana), then types: confirm bank",
+    "  2. ben gets into bank (ask ana), then types: confirm bank",
+    "  3. ben gets into chat (ask ana), then types: confirm chat",
+    "  4. Once cleo and ben have confirmed, take ana off bank, then type: remove ana from bank",
+  ]
+
+  // The successor is still the one who's waited for, and named first.
+  expect say(edit club, "confirm bank", user: "ben").starts_with("ok")
+  expect say(edit club, "remove ana from bank") == "error cleo has to confirm bank first"
+  expect say(edit club, "checklist").contains("3. Once cleo and ben have confirmed, take ana")
+}
+
+test "a mark in mid-handover makes the graduate wait for a deputy, until it's forgotten" {
+  var club =
+    club_of(["member ana ben cleo", "account bank chat", "holds ana bank chat", "graduating ana"])
+  _ = say(edit club, "checklist")
+  expect say(edit club, "confirm bank", user: "ben").starts_with("ok")
+  expect say(edit club, "vital bank") == "ok noted"
+  expect say(edit club, "remove ana from bank") == "error a deputy has to confirm bank first"
+  steps = say(edit club, "checklist")
+  expect steps.starts_with("  1. cleo gets into bank (ask ana or ben), then types: confirm bank\n")
+  expect steps.ends_with("\nok 5 steps left")
+
+  expect say(edit club, "forget vital bank") == "ok forgotten"
+  expect say(edit club, "confirm bank", user: "cleo")
+    == "error only ben, its successor, can confirm bank"
+  expect say(edit club, "remove ana from bank") == "ok bank no longer relies on ana"
+}
+
+test "with one member staying the checklist chooses nobody, until there's a second" {
+  var club = vital_club()
+  _ = say(edit club, "graduating cleo")
+  expect say(edit club, "checklist")
+    == "error bank is vital, so it needs two members who are staying"
+  expect say(edit club, "confirm bank", user: "ben") == "error bank has no successor yet"
+
+  _ = say(edit club, "member abe")
+  steps = say(edit club, "checklist", tokenless: ["abe"])
+  expect steps.lines()[..4] == [
+    "  No token yet, so they can't confirm until they have one: abe",
+    "  1. ben gets into bank (ask ana), then types: confirm bank",
+    "  2. abe gets into bank (ask ana), then types: confirm bank",
+    "  3. ben gets into chat (ask ana), then types: confirm chat",
+  ]
+  expect steps.ends_with("\nok 7 steps left")
+}
+
+test "that refusal names the first account by name that needs both roles" {
+  var club = club_of([
+    "member ana ben",
+    "account zone bank app art",
+    "holds ana zone",
+    "holds ben art",
+    "recover bank with ana + zone",
+    "recover app with ana + app",
+    "vital zone bank app art",
+    "graduating ana",
+  ])
+  expect say(edit club, "checklist")
+    == "error bank is vital, so it needs two members who are staying"
+
+  // The marks that are left ask nothing, since one account has no way in and the other no graduate.
+  _ = say(edit club, "forget vital zone bank")
+  expect say(edit club, "checklist").ends_with("\nok 6 steps left")
+  expect say(edit club, "remove ana from app") == "ok app no longer relies on ana"
+}
+
+test "a deputy who turns out to be graduating is replaced, and comes off with the others" {
+  var club = vital_club()
+  _ = say(edit club, "checklist")
+  for user in ["ben", "cleo"] {
+    expect say(edit club, "confirm bank", user).starts_with("ok")
+  }
+
+  for line in ["member dev", "graduating cleo"] { expect say(edit club, line) == "ok noted" }
+  expect say(edit club, "remove ana from bank") == "error a deputy has to confirm bank first"
+  steps = say(edit club, "checklist").lines()
+  expect steps[0].starts_with("  1. dev gets into bank") and steps[6] == "ok 6 steps left"
+  expect steps[2]
+    == "  3. Once ben and dev have confirmed, take ana, cleo off bank, then type: remove ana cleo from bank"
+}
+
+test "a deputy is chosen straight after the successor, and that counts toward their accounts" {
+  expect successors_in([
+    "member ana ben cleo dev",
+    "account bank chat wiki",
+    "holds ana bank chat wiki",
+    "holds cleo bank",
+    "vital bank",
+  ]) == ["cleo for bank", "ben for bank", "dev for chat", "ben for wiki"]
+}
+
+test "only the one who holds the account is told to use their own sign-in" {
+  var club = vital_club()
+  for line in ["holds cleo bank", "successor bank ben"] { _ = say(edit club, line) }
+  expect say(edit club, "checklist").lines()[..2] == [
+    "  1. ben gets into bank (ask ana or cleo), then types: confirm bank",
+    "  2. cleo gets into bank (with their own sign-in), then types: confirm bank",
+  ]
 }

@@ -25,7 +25,7 @@ pub type Club {
     if (old self).is_sound() { @is_sound() }
   }
   // **Old holders.** A graduating holder comes off an account only once a member who is staying has
-  // confirmed access to it, and that member still holds it afterward.
+  // confirmed access to it, and that member still holds it afterward. A vital account takes two.
   claim every method {
     every name, was in old @accounts {
       every holder in was.holders {
@@ -34,7 +34,8 @@ pub type Club {
             and (now.holders.has(holder)
               or (was.confirmed_by(:successor) is some(successor)
                 and @is_staying(successor)
-                and now.holders.has(successor)))
+                and now.holders.has(successor)
+                and (not was.is_vital or @has_taken_over(was.deputy, now))))
         }
       }
     }

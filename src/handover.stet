@@ -67,13 +67,18 @@ pub fn Club.needs_handover(self, account: Account) -> Bool {
     or account.recoveries.any(recovery => recovery.members.any(member => @is_graduating(member)))
 }
 
-// Whether a member who is staying holds the account, and has confirmed it as its successor.
-pub fn Club.is_secured(self, account: Account) -> Bool {
-  claim result == @is_handed_over(account, account)
+// Whether a member who is staying holds the account, and has confirmed it in this role.
+pub fn Club.is_confirmed(self, account: Account, role: Role) -> Bool {
+  claim result == @has_taken_over(in_role(account, role), account)
 
-  account.confirmed_by(:successor) is some(member)
-    and @is_staying(member)
-    and account.holders.has(member)
+  account.confirmed_by(role) is some(member) and @is_staying(member) and account.holders.has(member)
+}
+
+// The first role whose confirmation the account's graduates still wait for.
+pub fn Club.awaited_role(self, account: Account) -> Role? {
+  claim (result is none) == @is_handed_over(account, account)
+
+  account.roles().first_where(role => not @is_confirmed(account, role))
 }
 
 spec fn Club.has_confirmed(self, member: Name, name: Name) -> Bool {
@@ -118,8 +123,8 @@ fn Club.remove(edit self, members: [Name], name: Name) {
   claim identical(@members, old @members)
   claim keeps_each_account(old @accounts, (old self).present(), @accounts, (old self).present())
 
-  // Once the successor has confirmed, the graduates can be removed, and they really are.
-  claim if old @accounts.get(name) is some(was) and (old self).is_secured(was) {
+  // Once the confirmations are in, the graduates can be removed, and they really are.
+  claim if old @accounts.get(name) is some(was) and (old self).is_handed_over(was, was) {
     succeeds == every member in members { (old self).is_graduating(member) }
   }
 
@@ -135,13 +140,14 @@ fn Club.remove(edit self, members: [Name], name: Name) {
   if not members.any(member => account.relies_on(member)) { return }
 
   // Nobody could confirm an account that has no way in, so that one doesn't hold a graduate back.
-  if not @is_secured(account) and ways_in(@accounts, @present()).has(name) {
-    fail Refusal.unconfirmed(name, account.successor?.member)
+  if @awaited_role(account) is some(role) and ways_in(@accounts, @present()).has(name) {
+    fail Refusal.unconfirmed(name, role, account.chosen(role)?.member)
   }
 
   // An account that a graduate holds has a way in, so that exception is only about recoveries.
   proof access.holding_is_enough(@accounts, @present(), name)
-  prove @is_secured(account) or every holder in account.holders { not @is_graduating(holder) }
+  prove @is_handed_over(account, account)
+    or every holder in account.holders { not @is_graduating(holder) }
 
   account.holders.retain(holder => not members.has(holder))
   account.recoveries.retain(recovery => not recovery.needs_any_of(members))

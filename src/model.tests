@@ -143,39 +143,84 @@ fn Model.holders_of(self, account: Text) -> List<Text> {
   @holdings.filter(holding => holding.account == account).map(holding => holding.member)
 }
 
-// Returns each account's successor, whom the console names when anyone else tries to confirm.
-fn successors_of(edit club: Club) -> Map<Text, Text> {
-  var successors = Map<Text, Text>()
-  for thing in Thing.all {
-    reply = ask(edit club, "confirm {thing.name}")
-    if reply.strip_prefix("error only ") is some(rest) { successors[thing.name] = rest.cut(',').0 }
+type Job = successor | deputy
+
+// Who has each job for each account.
+type Jobs = Map<(Text, Job), Text>
+
+// The console names the successor when anyone else tries to confirm. The deputy is whoever else
+// could confirm.
+fn jobs_of(edit club: Club) -> Jobs {
+  var jobs = Jobs()
+  for account in names_of(Thing.all) {
+    reply = ask(edit club, "confirm {account}")
+    if reply.strip_prefix("error only ") is some(rest) {
+      jobs[(account, :successor)] = rest.cut(',').0
+    }
+
+    for person in Person.all {
+      if jobs.get((account, :successor)) == person.name { continue }
+      var trial = copy club
+      if say(edit trial, "confirm {account}", user: person.name).starts_with("ok") {
+        expect not jobs.has((account, :deputy))
+        jobs[(account, :deputy)] = person.name
+      }
+    }
   }
 
-  successors
+  jobs
+}
+
+fn Model.jobs_for(self, account: Text) -> List<Job> {
+  if @vital.has(account) { [:successor, :deputy] } else { [:successor] }
+}
+
+fn Model.relies_on(self, account: Text, members: [Text]) -> Bool {
+  @rules.any(rule => rule.account == account and rule.needs.any(need => members.has(need)))
+}
+
+// The accounts that have a way in and rely on a graduate, in order of name.
+fn Model.to_confirm(self) -> List<Text> {
+  names_of(@reach_today()).filter(account => @relies_on(account, @graduating)).sorted()
+}
+
+// Whether too few are staying for there to be a checklist, in which case it has to say so.
+fn is_checklist_refused(edit club: Club) -> Bool {
+  model = model_of(edit club)
+  needing_two = model.to_confirm().filter(account => model.vital.has(account))
+  if model.staying().is_empty() and not model.to_confirm().is_empty() {
+    expect ask(edit club, "checklist").starts_with("error nobody is staying")
+  } else if model.staying().size == 1 and needing_two.first() is some(account) {
+    expect ask(edit club, "checklist")
+      == "error {account} is vital, so it needs two members who are staying"
+  } else {
+    return false
+  }
+
+  true
 }
 
 // Narrows down those who are staying by each part of the rule in turn.
-fn Model.next_successor(
-  self,
-  account: Text,
-  successors: Map<Text, Text>,
-  tokenless: [Name],
-) -> Text {
-  var candidates = @staying()
+fn Model.next_choice(self, account: Text, jobs: Jobs, tokenless: [Name]) -> Text {
+  var candidates = @staying().filter(member => not has_a_job(jobs, member, account))
   holders = candidates.filter(member => @holdings.has(Holding { member, account }))
   if not holders.is_empty() { candidates = holders }
 
   with_tokens = candidates.filter(member => not tokenless.any(name => name == member))
   if not with_tokens.is_empty() { candidates = with_tokens }
 
-  counts = candidates.map(member => @accounts_of(member, successors).size)
-  candidates.retain(member => @accounts_of(member, successors).size == counts.min())
+  counts = candidates.map(member => @accounts_of(member, jobs).size)
+  candidates.retain(member => @accounts_of(member, jobs).size == counts.min())
   candidates.sorted()[0]
 }
 
-fn Model.accounts_of(self, member: Text, successors: Map<Text, Text>) -> List<Thing> {
+fn has_a_job(jobs: Jobs, member: Text, account: Text) -> Bool {
+  Job.all.any(job => jobs.get((account, job)) == member)
+}
+
+fn Model.accounts_of(self, member: Text, jobs: Jobs) -> List<Thing> {
   Thing.all.filter(thing => {
-    @holdings.has(Holding { member, account: thing.name }) or successors.get(thing.name) == member
+    @holdings.has(Holding { member, account: thing.name }) or has_a_job(jobs, member, thing.name)
   })
 }
 
@@ -316,7 +361,7 @@ type Move =
   | describe(Description)
   | forget(Description)
   | follow_item(u8)
-  | choose(Thing, Person)
+  | choose(Job, Thing, Person)
   | confirm(Person, Thing)
   | remove(Person, Thing)
   | farewell(Person)
@@ -330,7 +375,7 @@ fn play(edit club: Club, move: Move) {
       if items.is_empty() { return }
       follow(edit club, items[Int(number) % items.size])
     }
-    :choose(thing, person) => ask(edit club, "successor {thing.name} {person.name}")
+    :choose(job, thing, person) => ask(edit club, "{job.name} {thing.name} {person.name}")
     :confirm(person, thing) => say(edit club, "confirm {thing.name}", user: person.name)
     :remove(person, thing) => ask(edit club, "remove {person.name} from {thing.name}")
     :farewell(person) => ask(edit club, "farewell {person.name}")
@@ -355,10 +400,7 @@ test "steps in any order lose nothing, and the checklist then finishes the hando
 
   start = model_of(edit club)
   staying = start.staying()
-  if staying.is_empty() and not start.reach_today().is_empty() {
-    expect ask(edit club, "checklist").starts_with("error nobody is staying")
-    return
-  }
+  if is_checklist_refused(edit club) { return }
 
   for item in checklist_of(edit club) {
     before = model_of(edit club)
@@ -379,7 +421,7 @@ test "whoever asks for the checklist can follow it to its end" (
   user: Person,
 ) {
   var club = described(graduates.map(person => Description.graduating(person)) + descriptions)
-  if model_of(edit club).staying().is_empty() { return }
+  if model_of(edit club).staying().is_empty() or is_checklist_refused(edit club) { return }
 
   for item in checklist_of(edit club, user.name) {
     expect follow(edit club, item, user.name).starts_with("ok")
@@ -417,7 +459,7 @@ test "the checklist lists just the steps that are needed, with each account afte
   holdings = held.map(thing => Description.holds(:ana, thing))
   var club = described(as_recoveries(links) + holdings + descriptions)
   model = model_of(edit club)
-  if model.staying().is_empty() { return }
+  if is_checklist_refused(edit club) { return }
 
   items = checklist_of(edit club)
   commands = items.map(item => words_of(item.cut_last(':').1 else ""))
@@ -427,14 +469,10 @@ test "the checklist lists just the steps that are needed, with each account afte
   expect commands.map(words => verbs.find(words[0]) else panic("an unknown step")).is_sorted()
   expect commands[confirmed.size + removed.size..].map(words => words[1]) == model.graduating
 
-  handed_over = names_of(Thing.all).filter(account => {
-    model.rules.any(
-      rule => rule.account == account and rule.needs.any(need => model.graduating.has(need))
-    )
-  })
-
+  handed_over = names_of(Thing.all).filter(account => model.relies_on(account, model.graduating))
   expect removed.sorted() == handed_over.sorted()
-  expect confirmed == removed.filter(account => names_of(model.reach_today()).has(account))
+  reachable = removed.filter(account => names_of(model.reach_today()).has(account))
+  expect confirmed == reachable.flat_map(account => model.jobs_for(account).map(_ => account))
   expect_needs_first(model, removed)
 
   // Even in a circle, a successor is never sent to an account that has yet to be confirmed.
@@ -453,43 +491,57 @@ fn as_descriptions(holdings: [(Person, Thing)]) -> List<Description> {
   holdings.map(((person, thing)) => Description.holds(person, thing))
 }
 
+fn as_marks(things: [Thing]) -> List<Description> { things.map(thing => Description.vital(thing)) }
+
 fn as_names(people: [Person]) -> List<Name> { people.map(person => Name(person.name)) }
 
-test "the checklist keeps the successors that were chosen, and chooses the rest by the rule" (
+test "the checklist keeps those who were chosen, and chooses the rest by the rule" (
   first: List<Person>,
+  marked: Few<Thing>,
   holdings: List<(Person, Thing)>,
   descriptions: List<Description>,
   moves: List<Move>,
   without_tokens: Few<Person>,
 ) {
-  var club = described(as_descriptions(holdings) + descriptions, first)
+  var club = described(as_marks(marked) + as_descriptions(holdings) + descriptions, first)
   for move in moves { play(edit club, move) }
 
   // Everyone had a token during the moves.
   tokenless = as_names(without_tokens)
   model = model_of(edit club)
-  var successors = successors_of(edit club)
-  for item in checklist_of(edit club, tokenless: tokenless) {
-    [_, member, "gets", "into", account, ..] = item.words().list() else continue
-    if not successors.has(account) {
-      successors[account] = model.next_successor(account, successors, tokenless)
+  var jobs = jobs_of(edit club)
+  steps = checklist_of(edit club, tokenless: tokenless).filter_map(item => {
+    [_, member, "gets", "into", account, ..] = item.words().list() else return none
+    Holding { member, account }
+  })
+
+  for group in steps.chunks_by(step => step.account) {
+    account = group[0].account
+    for job in model.jobs_for(account) {
+      if not jobs.has((account, job)) {
+        jobs[(account, job)] = model.next_choice(account, jobs, tokenless)
+      }
     }
 
-    expect member == successors[account]
+    // Anyone who has confirmed already has no step.
+    members = group.map(step => step.member)
+    chosen = model.jobs_for(account).map(job => jobs[(account, job)])
+    expect members == chosen.filter(member => members.has(member))
   }
 
-  expect successors_of(edit club) == successors
+  expect jobs_of(edit club) == jobs
 }
 
 test "the checklist names just the people who need a token for it to be finished" (
+  marked: Few<Thing>,
   holdings: List<(Person, Thing)>,
   descriptions: Few<Description>,
   moves: Few<Move>,
   without_tokens: Few<Person>,
 ) {
-  var club = described(as_descriptions(holdings) + descriptions)
+  var club = described(as_marks(marked) + as_descriptions(holdings) + descriptions)
   for move in moves { play(edit club, move) }
-  if model_of(edit club).staying().is_empty() { return }
+  if is_checklist_refused(edit club) { return }
 
   tokenless = as_names(without_tokens)
   reply = say(edit club, "checklist", "adviser", tokenless)
@@ -520,7 +572,7 @@ test "nobody gains or loses an account by the order in which members and holders
   var reordered = described(as_descriptions(holdings.reversed()) + descriptions, first)
   _ = ask(edit club, "checklist")
   _ = ask(edit reordered, "checklist")
-  expect successors_of(edit reordered) == successors_of(edit club)
+  expect jobs_of(edit reordered) == jobs_of(edit club)
 }
 
 test "any words at all get a reply" (words: List<Text>, verb: u8) {

@@ -31,7 +31,10 @@ const usages: List<Usage> = [
     meaning: "see what's lost without the graduates, and these",
   },
   Usage { form: "risks", meaning: "see what would rest on one member, without the graduates" },
-  Usage { form: "checklist", meaning: "choose any missing successors, and list the steps left" },
+  Usage {
+    form: "checklist",
+    meaning: "choose any missing successors and deputies, and list the steps left",
+  },
   Usage { form: "successor ACCOUNT MEMBER", meaning: "choose who takes it over" },
   Usage { form: "deputy ACCOUNT MEMBER", meaning: "choose who else takes a vital account over" },
   Usage {

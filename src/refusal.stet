@@ -24,9 +24,10 @@ pub type Refusal =
   | no_successor(Name)
   | not_the_successor(account: Name, successor: Name, deputy: Name?)
   | not_graduating(Name)
-  | unconfirmed(account: Name, successor: Name?)
+  | unconfirmed(account: Name, role: Role, member: Name?)
   | still_relied_on(need: Name, account: Name)
   | nobody_staying(account: Name)
+  | only_one_staying(account: Name)
   | use_the_checklist(member: Name)
   | being_handed_over(account: Name)
   | not_a_holder(member: Name, account: Name)
@@ -61,9 +62,11 @@ pub fn Refusal.explain(self) -> Text {
     :not_the_successor(name, successor, some(deputy)) =>
       "only {successor}, its successor, and {deputy}, its deputy, can confirm {name}"
     :not_graduating(name) => "{name} isn't graduating"
-    :unconfirmed(name, successor) => "{successor else "a successor"} has to confirm {name} first"
+    :unconfirmed(name, role, none) => "a {role.name} has to confirm {name} first"
+    :unconfirmed(name, _, some(member)) => "{member} has to confirm {name} first"
     :still_relied_on(need, name) => "{name} still relies on {need}"
     :nobody_staying(name) => "nobody is staying to take over {name}"
+    :only_one_staying(name) => "{name} is vital, so it needs two members who are staying"
     :use_the_checklist(member) =>
       "{member} is graduating, so follow the checklist, or first: forget graduating {member}"
     :being_handed_over(name) => "{name} relies on a graduate, so follow the checklist, or first forget that they're graduating"

@@ -1,6 +1,6 @@
 // Words what the console shows about a club.
 import ./access { Way, ways_in }
-import ./accounts { Account, Recovery }
+import ./accounts { Account, Recovery, Role }
 import ./checklist { Item }
 import ./club { Club }
 import ./names { Name }
@@ -138,10 +138,11 @@ pub fn numbered_steps(club: Club, steps: [Item], tokenless: [Name]) -> Reply {
 
 fn instruction(club: Club, ways: Map<Name, Way>, step: Item) -> Text {
   match step {
-    :confirm(name) => {
+    :confirm(name, role) => {
       account = club.accounts[name]
-      how = how_to_get_in(account, ways[name])
-      "{successor_of(account)} gets into {name} ({how}), then types: confirm {name}"
+      member = member_in(account, role)
+      how = how_to_get_in(account, member, ways[name])
+      "{member} gets into {name} ({how}), then types: confirm {name}"
     }
     :remove(members, name) => {
       command = "remove {members.join(" ")} from {name}"
@@ -155,9 +156,9 @@ fn instruction(club: Club, ways: Map<Name, Way>, step: Item) -> Text {
   }
 }
 
-fn how_to_get_in(account: Account, way: Way) -> Text {
+fn how_to_get_in(account: Account, member: Name, way: Way) -> Text {
   match way {
-    :held if account.holders.has(successor_of(account)) => "with their own sign-in"
+    :held if account.holders.has(member) => "with their own sign-in"
     :held => "ask {account.holders.join(" or ")}"
     :recovered(recovery) => "recover it with {recovery.spelled()}"
   }
@@ -165,17 +166,15 @@ fn how_to_get_in(account: Account, way: Way) -> Text {
 
 fn removal(club: Club, members: [Name], name: Name) -> Text {
   account = club.accounts[name]
-  condition = if club.is_secured(account) {
-    "{successor_of(account)} has confirmed, so"
-  } else {
-    "Once {successor_of(account)} has confirmed,"
-  }
+  takers = account.roles().map(role => member_in(account, role))
+  confirmed = "{takers.join(" and ")} {if takers.size == 1 { "has" } else { "have" }} confirmed,"
+  condition = if club.awaited_role(account) is none { "{confirmed} so" } else { "Once {confirmed}" }
 
   is_in_recovery = account.recoveries.any(recovery => recovery.needs_any_of(members))
   scope = if is_in_recovery { "{name} and its recoveries" } else { name }
   "{condition} take {members.join(", ")} off {scope}"
 }
 
-fn successor_of(account: Account) -> Name {
-  account.successor?.member else panic("successors are chosen before a checklist is shown")
+fn member_in(account: Account, role: Role) -> Name {
+  account.chosen(role)?.member else panic("each role is filled before a checklist is shown")
 }

@@ -71,9 +71,14 @@ pub spec fn keeps_ties(was: Account, now: Account, member: Name) -> Bool {
   }
 }
 
-// Whether the account's successor had confirmed, and is now a holder who stays.
+// A vital account waits for its deputy as well as its successor.
 pub spec fn Club.is_handed_over(self, was: Account, now: Account) -> Bool {
-  was.successor is some(successor)
+  @has_taken_over(was.successor, now) and (not was.is_vital or @has_taken_over(was.deputy, now))
+}
+
+// Whether the member who was chosen had confirmed, and is now a holder who stays.
+pub spec fn Club.has_taken_over(self, chosen: Successor?, now: Account) -> Bool {
+  chosen is some(successor)
     and successor.has_confirmed
     and @stands(successor.member, :staying)
     and now.holders.has(successor.member)

@@ -2,8 +2,8 @@
 part of checklist
 
 // **Finishing.** If we follow the checklist to its end, no step is refused, the graduates are gone,
-// and we can reach just what we could before. Each successor types their own confirmation, and
-// `user`, who asked for the checklist, types the rest.
+// and we can reach just what we could before. Each successor and deputy types their own
+// confirmation, and `user`, who asked for the checklist, types the rest.
 pub fn follow_checklist(edit club: Club, user: Name, token_owners: Set<Name>) {
   proved require club.is_sound() and not club.stands(user, :graduated)
   claim fails == is_stuck(old club)
@@ -65,11 +65,11 @@ fn follow_first(edit club: Club, user: Name, steps: [Item]) {
 
   spec before = club
   match steps[0] {
-    :confirm(name) => {
-      successor = club.account(name).successor?.member else fail Refusal.no_successor(name)
-      club.check_maintainer(successor)
-      club.take_step(successor, :confirm(name))
-      proof after_a_confirmation(before, club, steps, successor, name)
+    :confirm(name, role) => {
+      member = club.account(name).chosen(role)?.member else fail Refusal.no_successor(name)
+      club.check_maintainer(member)
+      club.take_step(member, :confirm(name))
+      proof after_a_confirmation(before, club, steps, member, name, role)
     }
     :remove(members, name) => {
       club.check_maintainer(user)
@@ -89,8 +89,16 @@ proof fn rest_has_the_others(steps: [Item]) {
   claim every step in steps { step == steps[0] or steps[1..].has(step) }
 }
 
-proof fn after_a_confirmation(before: Club, after: Club, steps: [Item], user: Name, name: Name) {
-  require not steps.is_empty() and steps[0] == :confirm(name)
+proof fn after_a_confirmation(
+  before: Club,
+  after: Club,
+  steps: [Item],
+  user: Name,
+  name: Name,
+  role: Role,
+) {
+  require not steps.is_empty() and steps[0] == :confirm(name, role)
+  require before.accounts.get(name) is some(was) and in_role(was, role)?.member == user
   require has_successors(before) and is_plan(before, steps) and before.stands(user, :staying)
   require is_confirmation(before, after, user, name) and keeps_access(before, after)
   claim is_on_track(before, after, steps[1..])
@@ -134,7 +142,7 @@ proof fn after_a_removal(
 
   prove has_successors(after)
   rest_has_the_others(steps)
-  prove every step in steps { step is not :confirm(_) }
+  prove every step in steps { step is not :confirm(_, _) }
   prove every step in steps[1..] { is_due(after, step) }
   prove every other, _ in after.accounts { has_confirmation(after, steps[1..], other) }
   prove every other, _ in after.accounts { has_removals(after, steps[1..], other) }
