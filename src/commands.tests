@@ -43,6 +43,13 @@ test "show has each mark just after the accounts, until it or its account is for
   ]
 }
 
+test "help lists the commands for vital accounts, with the mark among what can be forgotten" {
+  var club = club_of([])
+  verbs = say(edit club, "help").lines().map(line => "{line.words().list()[0]}")
+  expect verbs.filter(verb => verb is "vital" | "forget" | "risks" | "deputy")
+    == ["vital", "forget", "risks", "deputy"]
+}
+
 test "saying something again changes nothing, whatever the order of a recovery's needs" {
   var club = chess_club()
   _ = say(edit club, "recover website with ben + mailbox + domain")

@@ -510,3 +510,86 @@ test "successors without tokens are each named once, and aren't replaced by one 
     expect send("op", "checklist") == steps
   })
 }
+
+// ## Vital accounts
+
+// Leaves Ana graduating from a vital bank, with Ben as its successor and Cleo as its deputy.
+fn begin_vital_handover() {
+  for line in [
+    "member ana ben cleo",
+    "account bank chat",
+    "holds ana bank chat",
+    "vital bank",
+    "graduating ana",
+  ] {
+    expect send("eve", line) == "ok noted"
+  }
+
+  expect send("eve", "checklist").ends_with("\nok 6 steps left")
+}
+
+test "a vital account waits for both confirmations, which survive a power failure" {
+  with_server(() => {
+    begin_vital_handover()
+    expect send("eve", "remove ana from bank") == "error ben has to confirm bank first"
+    for _ in 0..2 {
+      expect send("ben", "confirm bank") == "ok ben has confirmed access to bank"
+    }
+
+    expect send("eve", "remove ana from bank") == "error cleo has to confirm bank first"
+    expect send("eve", "confirm bank")
+      == "error only ben, its successor, and cleo, its deputy, can confirm bank"
+    expect send("cleo", "confirm bank") == "ok cleo has confirmed access to bank"
+
+    power_loss()
+    start([])
+    reconnect("eve")
+    steps = send("eve", "checklist").lines().map(line => "{line}")
+    expect steps[1]
+      == "  2. ben and cleo have confirmed, so take ana off bank, then type: remove ana from bank"
+    expect steps[4] == "ok 4 steps left"
+    expect send("eve", "remove ana from bank") == "ok bank no longer relies on ana"
+  })
+}
+
+test "a removal that races with two confirmations succeeds only if it came after both" {
+  with_server(() => {
+    begin_vital_handover()
+    replies = simulate(
+      only: [],
+      () => tasks.map(
+        [("ana", "remove ana from bank"), ("ben", "confirm bank"), ("cleo", "confirm bank")],
+        ((person, line)) => send(person, line),
+      ),
+    )
+    expect replies[1..]
+      == ["ok ben has confirmed access to bank", "ok cleo has confirmed access to bank"]
+    if replies[0] == "ok bank no longer relies on ana" {
+      expect holders().sorted() == ["ana", "ben", "cleo"]  // Ana still has the chat.
+    } else {
+      expect replies[0] is "error ben has to confirm bank first"
+        | "error cleo has to confirm bank first"
+      expect holders().sorted() == ["ana", "ana", "ben", "cleo"]
+    }
+  })
+}
+
+test "a member who is given both roles at once gets just one" {
+  with_server(() => {
+    begin_vital_handover()
+    expect send("eve", "member dev") == "ok noted"
+    (successor, deputy) = simulate(
+      only: [],
+      () => tasks.all(
+        () => send("ana", "successor bank dev"),
+        () => send("eve", "deputy bank dev"),
+      ),
+    )
+    if successor == "ok dev is the successor for bank" {
+      expect deputy == "error dev is already the successor for bank"
+    } else {
+      expect successor == "error dev is already the deputy for bank"
+      expect deputy == "ok dev is the deputy for bank"
+    }
+  })
+}

@@ -563,6 +563,113 @@ test "the checklist names just the people who need a token for it to be finished
   }
 }
 
+// What the moves so far should have left of the jobs and their confirmations. It's worked out from
+// what was typed, and never read from the club.
+data Ledger { jobs: Jobs = Jobs(), confirmed: List<Holding> = [] }
+
+fn Ledger.waits_for(self, model: Model, account: Text) -> Text? {
+  for job in model.jobs_for(account) {
+    member = @jobs.get((account, job)) else return "a {job.name}"
+    if not @confirmed.has(Holding { member, account }) { return member }
+  }
+
+  none
+}
+
+fn Ledger.drop_what_has_ended(edit self, model: Model) {
+  @jobs.retain(((account, job), member) => {
+    model.staying().has(member)
+      and model.relies_on(account, model.graduating)
+      and model.jobs_for(account).has(job)
+  })
+
+  @confirmed.retain(holding => {
+    model.holdings.has(holding) and has_a_job(@jobs, holding.member, holding.account)
+  })
+}
+
+// These are all about the bank, so that they often follow on from one another.
+type BankMove =
+  | choose(Job, Person)
+  | confirm(Person)
+  | choose_and_confirm(Job, Person)
+  | remove(Person)
+  | say(BankFact)
+  | forget(BankFact)
+
+type BankFact = vital | holds(Person) | recovers(Person) | graduating(Person)
+
+fn BankFact.line(self) -> Text {
+  match self {
+    :vital => "vital bank"
+    :holds(person) => "holds {person.name} bank"
+    :recovers(person) => "recover bank with {person.name} + codes"
+    :graduating(person) => "graduating {person.name}"
+  }
+}
+
+fn Ledger.play(edit self, edit club: Club, move: BankMove) {
+  model = model_of(edit club)
+  match move {
+    :choose(job, person) => {
+      member = "{person.name}"
+      is_theirs = @jobs.get(("bank", job)) == member
+      is_allowed = model.staying().has(member)
+        and model.relies_on("bank", model.graduating)
+        and model.jobs_for("bank").has(job)
+        and (is_theirs or not has_a_job(@jobs, member, "bank"))
+      expect ask(edit club, "{job.name} bank {member}").starts_with("ok") == is_allowed
+      if is_allowed { @jobs[("bank", job)] = member }
+    }
+    :confirm(person) => {
+      is_allowed = has_a_job(@jobs, person.name, "bank")
+      expect say(edit club, "confirm bank", user: person.name).starts_with("ok") == is_allowed
+      if is_allowed {
+        @confirmed.push_unique(Holding { member: person.name, account: "bank" })
+      }
+    }
+    :choose_and_confirm(job, person) => {
+      @play(edit club, :choose(job, person))
+      @play(edit club, :confirm(person))
+    }
+    :remove(person) => {
+      member = "{person.name}"
+      if not model.graduating.has(member) or not model.relies_on("bank", [member]) { return }
+      reply = ask(edit club, "remove {member} from bank")
+      if model.reach_today().has(:bank) and @waits_for(model, "bank") is some(awaited) {
+        expect reply == "error {awaited} has to confirm bank first"
+      } else {
+        expect reply == "ok bank no longer relies on {member}"
+      }
+    }
+    :say(fact) => _ = ask(edit club, fact.line())
+    :forget(fact) => _ = ask(edit club, "forget {fact.line()}")
+  }
+
+  @drop_what_has_ended(model_of(edit club))
+}
+
+test "a graduate comes off an account exactly when those it waits for have each confirmed" (
+  is_held: Bool,
+  are_codes_held: Bool,
+  moves: List<BankMove>,
+) {
+  var club = described([:vital(:bank), :recover_in_person(:bank, :ana, :codes)])
+  if is_held { _ = ask(edit club, "holds ana bank") }
+  if are_codes_held { _ = ask(edit club, "holds dev codes") }
+  var ledger = Ledger {}
+  for move in moves {
+    ledger.play(edit club, move)
+    expect jobs_of(edit club) == ledger.jobs
+
+    // Try each removal on a copy, so that the handover can go on.
+    for person in Person.all {
+      var trial = copy club, trial_ledger = copy ledger
+      trial_ledger.play(edit trial, :remove(person))
+    }
+  }
+}
+
 test "nobody gains or loses an account by the order in which members and holders were entered" (
   first: List<Person>,
   holdings: List<(Person, Thing)>,
