@@ -32,7 +32,7 @@ None.
 - For each empty role, `checklist` leaves out whoever has the account's other role. It then prefers a member who holds the account already, then one who has a token, then whoever has the fewest accounts, then the first by name. It chooses an account's deputy straight after its successor. A member's accounts are those that they hold or are the successor or the deputy for, each counted once, including those given to them earlier in the same checklist. Names are compared byte by byte, as the console prints them.
 - `successor` and `deputy` accept a member who has no token. `deputy` is refused wherever `successor` would be, and if the account isn't vital. Neither accepts the member who has the other role, so the two can't swap in one command.
 - `checklist` is refused if an account needs a successor and nobody is staying, whether or not it's vital. If just one member is staying and an account needs both roles, it's refused and names the first such account by name.
-- The checklist lists all confirmations, then removals, then farewells, with each account after those that can recover it, circles aside. A circle's accounts come in an order in which they can be opened. A deputy's step comes just after the successor's. Steps may be taken in any order that's safe.
+- The checklist lists all confirmations, then removals, then farewells, with each account after those that can recover it, circles aside. A circle's accounts come in an order in which they can be opened. A deputy's step comes just after the successor's. Steps may be taken in any order that's safe. Their count has no comma, as in `ok 1098 steps left`.
 - A reachable account that relies on a graduate, as a holder or in a recovery, needs a confirmed successor, even if the others could regain it. If it's vital, it needs a confirmed deputy too, even if it was marked in mid-handover.
 - A deputy may confirm before the successor, and even before there is one. `remove` names the successor until they've confirmed, and then the deputy.
 - A successor or a deputy has to confirm even if they were described as a holder. Confirming makes them a holder.

@@ -22,6 +22,7 @@ test "the spec's club is handed over by its checklist, which shrinks as it's fol
     """
 
   _ = say(edit club, "remove ana from domain")
+  expect say(edit club, "checklist").ends_with("\nok 1 step left")
   _ = say(edit club, "farewell ana")
   expect say(edit club, "checklist", user: "ben") == "ok nobody is graduating"
 }

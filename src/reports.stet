@@ -133,7 +133,9 @@ pub fn numbered_steps(club: Club, steps: [Item], tokenless: [Name]) -> Reply {
   }
 
   for index, step in steps { lines.push("{index + 1}. {instruction(club, ways, step)}") }
-  Reply { lines, summary: "{steps.size.with_noun("step", "steps")} left" }
+
+  // There can be over a thousand, and `with_noun` would put a comma in that.
+  Reply { lines, summary: "{steps.size} {if steps.size == 1 { "step" } else { "steps" }} left" }
 }
 
 fn instruction(club: Club, ways: Map<Name, Way>, step: Item) -> Text {

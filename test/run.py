@@ -94,6 +94,12 @@ def an_old_club_is_handed_over():
         steps = ben.ok("checklist")
         assert steps[0] == "  No token yet, so they can't confirm until they have one: abe"
         assert steps[1].startswith("  1. abe gets into bank") and steps[-1] == "ok 5 steps left"
+
+        # The old confirmation stands under a new mark, and is enough again without it.
+        ben.ok(f"vital {domain}")
+        ben.socket.sendall(f"remove ana from {domain}\n".encode())
+        assert ben.read_reply() == [f"error a deputy has to confirm {domain} first"]
+        ben.ok(f"forget vital {domain}")
         ben.ok(f"remove ana {twin} from {domain}")
         ben.ok(f"farewell {twin}")
 
@@ -185,6 +191,35 @@ def the_largest_club_is_handed_over():
         assert ben.ok("checklist") == ["ok nobody is graduating"]
 
 
+def the_most_vital_accounts_are_handed_over():
+    """Every account is vital, two members stay, and the server is killed once they've confirmed."""
+    graduates = [f"member-{i:03}".ljust(64, "x") for i in range(498)]
+    accounts = [f"account-{i:03}".ljust(64, "x") for i in range(200)]
+    with Server("vital"):
+        ben = Console("ben")
+        ben.ok(f"member ben cleo {' '.join(graduates)}")
+        ben.ok(f"account {' '.join(accounts)}")
+        timed(ben, f"vital {' '.join(accounts)}")
+        ben.ok(f"holds {graduates[0]} {' '.join(accounts)}")
+        for member in graduates[1:]:
+            ben.ok(f"holds {member} {' '.join(accounts[:CROWDED])}")
+        assert timed(ben, "risks")[-1].startswith(f"ok {200 - CROWDED} of 200 ")
+        ben.ok(f"graduating {' '.join(graduates)}")
+        timed(ben, f"deputy {accounts[0]} ben")
+        steps = timed(ben, "checklist")
+        assert steps.pop() == f"ok {400 + 200 + 498} steps left"
+        consoles = {"ben": ben, "cleo": Console("cleo")}
+        for step in steps[:400]:
+            consoles[step.split()[1]].ok(step.rpartition(":")[2])
+
+    with Server("vital"):
+        ben = Console("ben")
+        for step in steps[400:]:
+            ben.ok(step.rpartition(":")[2])
+        assert ben.ok("risks") == ["ok 0 of 200 accounts would rest on one member"]
+        timed(ben, f"forget vital {' '.join(accounts)}")
+
+
 def nearly_everything_rests_on_everyone():
     """Each account needs the next, and the last 72 need seven members each, which is all 500."""
     members = [f"member-{i:03}".ljust(64, "x") for i in range(500)]
@@ -248,5 +283,6 @@ an_old_club_is_handed_over()
 a_long_roster_fits_a_small_server()
 no_club_locks_its_maintainers_out()
 the_largest_club_is_handed_over()
+the_most_vital_accounts_are_handed_over()
 nearly_everything_rests_on_everyone()
 the_longest_roster_is_matched_to_its_tokens()
