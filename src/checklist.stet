@@ -49,6 +49,16 @@ pub fn choose_successors(edit club: Club, user: Name, token_owners: Set<Name>) {
   posts = posts_of(club, handover_order(club, ways), ways)
   needing_two = posts.filter(post => post.role is :deputy).map(post => post.account)
   if staying.size == 1 and needing_two.min() is some(name) { fail Refusal.only_one_staying(name) }
+  prove if has_one_staying(club) {
+    every at in 0..staying.size { staying[at] == staying[0] }
+  }
+
+  prove if has_one_staying(club) { staying.size == 1 }
+  prove every name: Name {
+    if needs_role(club, name, :deputy) { needing_two.has(name) }
+  }
+
+  prove not (has_one_staying(club) and any name: Name { needs_role(club, name, :deputy) })
 
   for done, post in posts {
     invariant differs_only_in_roles(old club, club) and keeps_choices(old club, club)

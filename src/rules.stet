@@ -94,6 +94,26 @@ pub spec fn graduates_wait(before: Club, after: Club) -> Bool {
   }
 }
 
+// **Vital accounts.** While an account is vital and has a way in, no graduate comes off it until
+// two different members who are staying have each confirmed it. Every command keeps to
+// `graduates_wait`.
+pub proof fn a_vital_account_waits_for_two(before: Club, after: Club, graduate: Name, name: Name) {
+  require graduates_wait(before, after), before.stands(graduate, :graduating)
+  require after.stands(graduate, :graduating) or after.stands(graduate, :graduated)
+  require before.accounts.has(name), before.accounts[name].is_vital, before.can_reach(name)
+  require is_tied_to(before.accounts[name], graduate)
+  claim after.accounts.get(name) is some(now)
+    and (keeps_ties(before.accounts[name], now, graduate) or any first in now.holders {
+      any second in now.holders {
+        first != second
+          and after.stands(first, :staying)
+          and after.stands(second, :staying)
+          and before.has_confirmed(first, name)
+          and before.has_confirmed(second, name)
+      }
+    })
+}
+
 // Only the mark that their farewell left stops a graduate's token, so it lasts as long as the
 // token.
 pub spec fn graduates_stay_out(before: Club, after: Club, token_owners: Set<Name>) -> Bool {
