@@ -20,6 +20,15 @@ pub fn run(club: Club, user: Name, query: Query) -> Reply {
     }
   }
 
+  // The risks that are shown are this club's too.
+  claim if succeeds and query is :risks {
+    any risks_of(tried) returned found {
+      identical(tried, club) and any reports.risk_list(shown, listed) returned reply {
+        identical(shown, club) and identical(listed, found) and identical(reply, result)
+      }
+    }
+  }
+
   club.check_maintainer(user)
   match query {
     :help => protocol.help()

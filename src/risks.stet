@@ -1,9 +1,12 @@
 // Finds the accounts that would rest on one member once the graduates have gone.
 import bitset { BitSet }
+import ./access { has_its_people, has_way_in, is_held, is_settled, opens_within }
 import ./accounts { Account, Recovery }
 import ./club { Club }
 import ./names { Name }
-import ./rehearsal { rehearse }
+import ./rehearsal { Rehearsal, rehearse }
+
+part proofs/risks
 
 // What losing this member would lose, in order of name.
 pub data Risk { member: Name, accounts: List<Name> }
@@ -11,19 +14,75 @@ pub data Risk { member: Name, accounts: List<Name> }
 // The longest lists come first, and members who have none are left out.
 pub data Risks { lost_anyway: List<Name>, by_member: List<Risk> }
 
+spec fn is_listed(risks: [Risk], member: Name, name: Name) -> Bool {
+  any risk in risks { risk.member == member and risk.accounts.has(name) }
+}
+
+spec fn calls_safe(rehearsal: Rehearsal, name: Name) -> Bool {
+  rehearsal.fates.get(name) is some(:kept) | some(:regained(_))
+}
+
+spec fn loses(rehearsal: Rehearsal, name: Name) -> Bool {
+  rehearsal.fates.get(name) is some(:lost) | some(:lost_already)
+}
+
 pub fn risks_of(club: Club) -> Risks {
+  // **Risks.** It lists just what a maintainer would find by rehearsing each member in turn.
+  claim every member: Name {
+    if rehearse(club, [member]) returns without {
+      every name: Name {
+        is_listed(result.by_member, member, name)
+          == (calls_safe(rehearse(club, []), name) and loses(without, name))
+      }
+    }
+  }
+
+  claim every name: Name {
+    result.lost_anyway.has(name) == loses(rehearse(club, []), name)
+  }
+
   plain = rehearse(club, [])
   needed = people_needed(club.accounts, plain.remaining)
   names = club.accounts.keys().sorted()
   safe = names.filter(name => plain.fates[name].is_safe())
-  var by_member = List<Risk>()
-  for at, member in plain.remaining.keys() {
-    accounts = safe.filter(name => needed[name].has(at))
-    if not accounts.is_empty() { by_member.push(Risk { member, accounts }) }
+  lost_anyway = names.filter(name => not plain.fates[name].is_safe())
+  prove every name: Name { names.has(name) == club.accounts.has(name) }
+  prove every name: Name { safe.has(name) == calls_safe(plain, name) }
+  prove every name: Name { lost_anyway.has(name) == loses(plain, name) }
+
+  proof marks_are_rehearsals(club, plain, needed)
+  Risks { lost_anyway, by_member: group_by_member(safe, plain.remaining, needed) }
+}
+
+fn group_by_member(names: [Name], people: Set<Name>, needed: Map<Name, BitSet>) -> List<Risk> {
+  claim every member: Name {
+    every name: Name {
+      is_listed(result, member, name)
+        == (names.has(name) and is_marked(people, needed, member, name))
+    }
   }
 
-  by_member.sort_by(risk => (-risk.accounts.size, risk.member))
-  Risks { lost_anyway: names.filter(name => not plain.fates[name].is_safe()), by_member }
+  var risks = List<Risk>()
+  for at, member in people.keys() {
+    invariant every risk in risks {
+      every name in risk.accounts {
+        names.has(name) and is_marked(people, needed, risk.member, name)
+      }
+    }
+
+    invariant every earlier in people.keys()[..at] {
+      every name in names {
+        if is_marked(people, needed, earlier, name) { is_listed(risks, earlier, name) }
+      }
+    }
+
+    prove people.position(member) == at
+    accounts = names.filter(name => needed[name].has(at))
+    if not accounts.is_empty() { risks.push(Risk { member, accounts }) }
+  }
+
+  risks.sort_by(risk => (-risk.accounts.size, risk.member))
+  risks
 }
 
 // How many times an account would be listed under a member, which can be far more than the names
@@ -35,33 +94,53 @@ pub fn listing_count(club: Club) -> Int {
     .sum()
 }
 
+// ## The search
+
+// Whether `rest` is all of the people but the one at this position.
+spec fn is_all_but(rest: Set<Name>, people: Set<Name>, at: Int) -> Bool {
+  0 <= at < people.size and every member: Name {
+    rest.has(member) == (people.has(member) and people.position(member) != at)
+  }
+}
+
 // Returns, for each account, the positions in `people` of those without whom the rest would have no
 // way in. A search without each person in turn would be too slow for the largest club, so this runs
 // them all at once, with a bit for each.
 fn people_needed(accounts: Map<Name, Account>, people: Set<Name>) -> Map<Name, BitSet> {
+  claim every name: Name { result.has(name) == accounts.has(name) }
+  claim every rest: Set<Name> {
+    every at: Int {
+      if is_all_but(rest, people, at) {
+        every name, needed in result { needed.has(at) == not has_way_in(accounts, rest, name) }
+      }
+    }
+  }
+
   var needed = Map<Name, BitSet>()
   for name, account in accounts { needed[name] = needed_to_hold(account, people) }
+  proof holders_come_first(accounts, people, needed)
 
+  spec var depth = 0
   loop {
-    var next = Map<Name, BitSet>()
-    for name, account in accounts {
-      var still_needed = copy needed[name]
-      for recovery in account.recoveries {
-        if needed_to_recover(recovery, people, needed) is some(used) {
-          still_needed.retain_all(used)
-        }
-      }
+    // Each round allows chains that are one recovery longer.
+    invariant depth >= 0 and is_right_within(accounts, people, needed, depth)
 
-      next[name] = still_needed
+    next = recover_once(accounts, people, needed)
+    proof one_round_deeper(accounts, people, needed, next, depth)
+    if needed.all((name, was) => next[name].has_all(was)) {
+      proof search_is_over(accounts, people, needed, next, depth)
+      return needed
     }
 
-    if needed.all((name, was) => next[name].has_all(was)) { return needed }
     needed = next
+    spec depth += 1
   }
 }
 
 // Those without whom nobody would hold the account, which is everyone if nobody does now.
 fn needed_to_hold(account: Account, people: Set<Name>) -> BitSet {
+  claim every at in 0..people.size { result.has(at) == is_unheld_without(account, people, at) }
+
   var needed = BitSet.new().complement(people.size)
   for holder in account.holders {
     if people.position(holder) is some(at) { needed.retain_all(BitSet.of([at])) }
@@ -70,9 +149,41 @@ fn needed_to_hold(account: Account, people: Set<Name>) -> BitSet {
   needed
 }
 
+// Someone is still needed for an account only if each of its recoveries needs them too.
+fn recover_once(
+  accounts: Map<Name, Account>,
+  people: Set<Name>,
+  needed: Map<Name, BitSet>,
+) -> Map<Name, BitSet> {
+  claim is_next_round(accounts, people, needed, result)
+
+  var next = Map<Name, BitSet>()
+  for name, account in accounts {
+    var still_needed = copy needed[name]
+    for done, recovery in account.recoveries {
+      invariant every at: Int {
+        still_needed.has(at)
+          == (needed[name].has(at)
+            and all_fail_without(account.recoveries[..done], people, needed, at))
+      }
+
+      if needed_to_recover(recovery, people, needed) is some(used) { still_needed.retain_all(used) }
+    }
+
+    next[name] = still_needed
+  }
+
+  next
+}
+
 // The recovery's own people, and those that its accounts need. Returns none if it needs someone who
 // isn't there.
 fn needed_to_recover(recovery: Recovery, people: Set<Name>, needed: Map<Name, BitSet>) -> BitSet? {
+  claim every at: Int {
+    fails_without(recovery, people, needed, at)
+      == if result is some(used) { used.has(at) } else { true }
+  }
+
   var used = BitSet.new()
   for member in recovery.members { used.add(try people.position(member)) }
   for need in recovery.accounts { used.add_all(try needed.get(need)) }

@@ -1,7 +1,12 @@
 // The inductions behind access.stet's claims.
 part of access
 
-proof fn deeper_opens_more(accounts: Map<Name, Account>, people: Set<Name>, low: Int, high: Int) {
+pub proof fn deeper_opens_more(
+  accounts: Map<Name, Account>,
+  people: Set<Name>,
+  low: Int,
+  high: Int,
+) {
   require low <= high
   claim every name: Name {
     if opens_within(accounts, people, name, low) { opens_within(accounts, people, name, high) }
@@ -30,7 +35,7 @@ proof fn one_round_deeper(
   deeper_opens_more(accounts, people, depth, depth + 1)
 }
 
-spec fn is_settled(accounts: Map<Name, Account>, people: Set<Name>, depth: Int) -> Bool {
+pub spec fn is_settled(accounts: Map<Name, Account>, people: Set<Name>, depth: Int) -> Bool {
   every name: Name {
     if opens_within(accounts, people, name, depth + 1) {
       opens_within(accounts, people, name, depth)
@@ -50,7 +55,12 @@ proof fn stays_settled(accounts: Map<Name, Account>, people: Set<Name>, depth: I
   if other > 0 { stays_settled(accounts, people, depth, other - 1) }
 }
 
-proof fn search_is_over(accounts: Map<Name, Account>, people: Set<Name>, name: Name, depth: Int) {
+pub proof fn search_is_over(
+  accounts: Map<Name, Account>,
+  people: Set<Name>,
+  name: Name,
+  depth: Int,
+) {
   require depth >= 0, is_settled(accounts, people, depth)
   claim has_way_in(accounts, people, name) == opens_within(accounts, people, name, depth)
 

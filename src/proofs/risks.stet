@@ -1,0 +1,163 @@
+// Shows that each bit of risks.stet's search follows access.stet's chains, without one person.
+part of risks
+
+spec fn is_unheld_without(account: Account, people: Set<Name>, at: Int) -> Bool {
+  every holder in account.holders { not people.has(holder) or people.position(holder) == at }
+}
+
+spec fn fails_without(
+  recovery: Recovery,
+  people: Set<Name>,
+  needed: Map<Name, BitSet>,
+  at: Int,
+) -> Bool {
+  (any member in recovery.members { not people.has(member) or people.position(member) == at })
+    or any need in recovery.accounts { not needed.has(need) or needed[need].has(at) }
+}
+
+spec fn all_fail_without(
+  recoveries: [Recovery],
+  people: Set<Name>,
+  needed: Map<Name, BitSet>,
+  at: Int,
+) -> Bool {
+  every recovery in recoveries { fails_without(recovery, people, needed, at) }
+}
+
+spec fn is_next_round(
+  accounts: Map<Name, Account>,
+  people: Set<Name>,
+  needed: Map<Name, BitSet>,
+  next: Map<Name, BitSet>,
+) -> Bool {
+  (every name: Name { next.has(name) == accounts.has(name) }) and every name, account in accounts {
+    needed.get(name) is some(was) and next.get(name) is some(now) and every at: Int {
+      now.has(at) == (was.has(at) and all_fail_without(account.recoveries, people, needed, at))
+    }
+  }
+}
+
+// Whether each bit says if the account would stay shut to chains of at most `depth` recoveries.
+spec fn is_right_within(
+  accounts: Map<Name, Account>,
+  people: Set<Name>,
+  needed: Map<Name, BitSet>,
+  depth: Int,
+) -> Bool {
+  (every name: Name { needed.has(name) == accounts.has(name) }) and every rest: Set<Name> {
+    every at: Int {
+      if is_all_but(rest, people, at) {
+        every name, bits in needed {
+          bits.has(at) == not opens_within(accounts, rest, name, depth)
+        }
+      }
+    }
+  }
+}
+
+proof fn one_round_deeper(
+  accounts: Map<Name, Account>,
+  people: Set<Name>,
+  needed: Map<Name, BitSet>,
+  next: Map<Name, BitSet>,
+  depth: Int,
+) {
+  require depth >= 0, is_right_within(accounts, people, needed, depth)
+  require is_next_round(accounts, people, needed, next)
+  claim is_right_within(accounts, people, next, depth + 1)
+
+  prove every rest: Set<Name> {
+    every at: Int {
+      if is_all_but(rest, people, at) {
+        every name, bits in next {
+          bits.has(at) == not opens_within(accounts, rest, name, depth + 1)
+        }
+      }
+    }
+  } by {
+    access.deeper_opens_more(accounts, rest, depth, depth + 1)
+    prove every recovery: Recovery {
+      fails_without(recovery, people, needed, at)
+        == not (has_its_people(recovery, rest)
+          and every need in recovery.accounts { opens_within(accounts, rest, need, depth) })
+    }
+  }
+}
+
+proof fn search_is_over(
+  accounts: Map<Name, Account>,
+  people: Set<Name>,
+  needed: Map<Name, BitSet>,
+  next: Map<Name, BitSet>,
+  depth: Int,
+) {
+  require depth >= 0, is_right_within(accounts, people, needed, depth)
+  require is_right_within(accounts, people, next, depth + 1)
+  require every name, was in needed {
+    every at: Int {
+      if was.has(at) { next[name].has(at) }
+    }
+  }
+
+  claim every rest: Set<Name> {
+    every at: Int {
+      if is_all_but(rest, people, at) {
+        every name, bits in needed { bits.has(at) == not has_way_in(accounts, rest, name) }
+      }
+    }
+  } by {
+    prove is_settled(accounts, rest, depth)
+    prove every name: Name {
+      has_way_in(accounts, rest, name) == opens_within(accounts, rest, name, depth)
+    } by {
+      access.search_is_over(accounts, rest, name, depth)
+    }
+  }
+}
+
+proof fn holders_come_first(
+  accounts: Map<Name, Account>,
+  people: Set<Name>,
+  needed: Map<Name, BitSet>,
+) {
+  require every name: Name { needed.has(name) == accounts.has(name) }
+  require every name, account in accounts {
+    every at in 0..people.size {
+      needed[name].has(at) == is_unheld_without(account, people, at)
+    }
+  }
+
+  claim is_right_within(accounts, people, needed, 0)
+}
+
+spec fn is_marked(people: Set<Name>, needed: Map<Name, BitSet>, member: Name, name: Name) -> Bool {
+  people.position(member) is some(at) and needed.get(name) is some(bits) and bits.has(at)
+}
+
+// A rehearsal without a member is of all the people but the one at that member's position.
+proof fn marks_are_rehearsals(club: Club, plain: Rehearsal, needed: Map<Name, BitSet>) {
+  require identical(plain, rehearse(club, []))
+  require every name: Name { needed.has(name) == club.accounts.has(name) }
+  require every rest: Set<Name> {
+    every at: Int {
+      if is_all_but(rest, plain.remaining, at) {
+        every name, bits in needed { bits.has(at) == not has_way_in(club.accounts, rest, name) }
+      }
+    }
+  }
+
+  claim every member: Name {
+    every name: Name {
+      if calls_safe(plain, name) {
+        is_marked(plain.remaining, needed, member, name) == loses(rehearse(club, [member]), name)
+      }
+    }
+  } by {
+    spec rest = rehearse(club, [member]).remaining
+    if plain.remaining.position(member) is some(at) {
+      prove is_all_but(rest, plain.remaining, at)
+    } else {
+      access.access_is_kept(club.accounts, plain.remaining, club.accounts, rest)
+    }
+  }
+}
