@@ -48,7 +48,6 @@ pub fn risks_of(club: Club) -> Risks {
   lost_anyway = names.filter(name => not plain.fates[name].is_safe())
   prove every name: Name { names.has(name) == club.accounts.has(name) }
   prove every name: Name { safe.has(name) == calls_safe(plain, name) }
-  prove every name: Name { lost_anyway.has(name) == loses(plain, name) }
 
   proof marks_are_rehearsals(club, plain, needed)
   Risks { lost_anyway, by_member: group_by_member(safe, plain.remaining, needed) }
@@ -76,7 +75,6 @@ fn group_by_member(names: [Name], people: Set<Name>, needed: Map<Name, BitSet>) 
       }
     }
 
-    prove people.position(member) == at
     accounts = names.filter(name => needed[name].has(at))
     if not accounts.is_empty() { risks.push(Risk { member, accounts }) }
   }

@@ -29,6 +29,8 @@ pub fn follow_checklist(edit club: Club, user: Name, token_owners: Set<Name>) {
     // The steps that are left are still a plan.
     invariant club.is_sound() and has_successors(club) and is_plan(club, steps[at..])
     invariant only_graduates_left(old club, club)
+
+    // Whoever asked can still type, since their own farewell comes last.
     invariant at == steps.size or not club.stands(user, :graduated)
 
     // Nothing is lost. Nor does a lost account open, which would hold up its removal.
