@@ -61,6 +61,12 @@ pub fn State.name_count(self) -> Int {
   @members.size() + @accounts.all().map(row => row.read(account => 1 + account.name_count())).sum()
 }
 
+pub fn State.vital_holding_count(self) -> Int {
+  @accounts.all()
+    .map(row => row.read(account => if account.is_vital { account.holders.size } else { 0 }))
+    .sum()
+}
+
 pub fn State.carry_out(edit self, user: Name, command: Command, token_owners: Set<Name>) -> Reply {
   // A refused command saves nothing, even if part of it had been carried out.
   claim if fails { identical(self, old self) }

@@ -7,7 +7,7 @@ import server/listener
 import server/rules
 import server/saved_state
 import ./names { Name, max_name_size }
-import ./protocol { Reply, error_line }
+import ./protocol { Reply, Request, error_line }
 import ./queries
 import ./refusal { Refusal }
 import ./risks { listing_count }
@@ -16,6 +16,7 @@ import ./state { State, database }
 const max_line_size = 64 << 10  // A line has room to name every member.
 const max_login_size = 17 << 10  // TOKENS allows a token of 16 KiB.
 const memory_per_name = 10 * max_name_size  // A report repeats names, and is copied to be sent.
+const memory_per_vital_holding = 5 * max_name_size  // A deputy's step names each holder again.
 const signed_in_idle_timeout = 1h  // People leave the console open while they try an account.
 
 pub const options: listener.Options = listener.Options {
@@ -107,8 +108,7 @@ fn respond(
   // A report on the largest club takes tens of megabytes, so only so many are built at once. Other
   // requests don't wait for that, so a club that's too large to report on can still be corrected.
   if request.is_for_a_report() {
-    listings = if request is :query(:risks) { listing_count(database.state().club()) } else { 0 }
-    connection.reserve_memory((database.state().name_count() + listings) * memory_per_name)
+    connection.reserve_memory(memory_for(request, database.state()))
   }
 
   match request {
@@ -116,6 +116,16 @@ fn respond(
     :command(command) =>
       database.change(rules.no_caller(), (state, _) => state.carry_out(user, command, token_owners))
   }
+}
+
+fn memory_for(report: Request, state: State) -> Int {
+  further = match report {
+    :query(:risks) => listing_count(state.club()) * memory_per_name
+    :command(:checklist) => state.vital_holding_count() * memory_per_vital_holding
+    else => 0
+  }
+
+  state.name_count() * memory_per_name + further
 }
 
 fn report_unsaved(failure: error.Error) -> Text {

@@ -152,6 +152,12 @@ def timed(console, line):
     return reply
 
 
+def asked_at_once(line):
+    consoles = [Console("cleo") for _ in range(8)]
+    with concurrent.futures.ThreadPoolExecutor(len(consoles)) as pool:
+        return list(pool.map(lambda console: console.ok(line), consoles))
+
+
 def the_largest_club_is_handed_over():
     """Each limit is reached, and the search has to follow one chain through all the accounts."""
     graduates = [f"member-{i:03}".ljust(64, "x") for i in range(499)]
@@ -250,10 +256,27 @@ def nearly_everything_rests_on_everyone():
 
     # The reply is far larger than the club, so those who ask at once have to take turns.
     with Server("risks", STET_MEMORY="96M"):
-        consoles = [Console("cleo") for _ in range(8)]
-        with concurrent.futures.ThreadPoolExecutor(len(consoles)) as pool:
-            for reply in pool.map(lambda console: console.ok("risks"), consoles):
-                assert reply[:-1] == risks
+        for reply in asked_at_once("risks"):
+            assert reply[:-1] == risks
+
+
+def a_small_server_lists_the_steps_for_deputies():
+    """Each of 20,000 holdings is named twice in the confirmations, and twice in the removals."""
+    graduates = [f"member-{i:03}".ljust(64, "x") for i in range(100)]
+    accounts = " ".join(f"account-{i:03}".ljust(64, "x") for i in range(200))
+    with Server("deputies"):
+        ben = Console("ben")
+        for line in [f"member ben cleo {' '.join(graduates)}", f"account {accounts}"]:
+            ben.ok(line)
+        for member in graduates:
+            ben.ok(f"holds {member} {accounts}")
+        for line in [f"vital {accounts}", f"graduating {' '.join(graduates)}"]:
+            ben.ok(line)
+        steps = ben.ok("checklist")
+
+    with Server("deputies", STET_MEMORY="48M"):
+        for reply in asked_at_once("checklist"):
+            assert reply == steps
 
 
 def the_longest_roster_is_matched_to_its_tokens():
@@ -285,4 +308,5 @@ no_club_locks_its_maintainers_out()
 the_largest_club_is_handed_over()
 the_most_vital_accounts_are_handed_over()
 nearly_everything_rests_on_everyone()
+a_small_server_lists_the_steps_for_deputies()
 the_longest_roster_is_matched_to_its_tokens()
