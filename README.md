@@ -73,6 +73,40 @@ A reply ends with its only unindented line, which begins with `ok` or `error`.
 
 `member` and `account` refuse a new name that has one of the invisible characters U+00AD, U+200B, U+2060 or U+FEFF, which can come along when a name is pasted. The joiners U+200C and U+200D are allowed, and a name that's already saved can still be used. **Other lookalike names aren't caught,** such as `ben` with a joiner or with a Cyrillic `е`, so type names and don't paste them.
 
+## What rests on one member
+A finished handover can still leave an account with just one person. `risks` leaves out the graduates, and lists what losing each staying member would lose as well:
+
+    risks
+      Lost anyway: forum
+      Without dev: discord, instagram (vital)
+      Without cleo: bank (vital)
+    ok 3 of 10 accounts would rest on one member
+
+The longest lists come first, and then they go by name. An account may come under several members, and counts once. `Lost anyway` has what a plain `rehearse` loses, and isn't counted.
+
+## Vital accounts
+Wherever an account that's marked `vital` needs a successor, it needs a deputy too, who is a different staying member. Each types their own `confirm`, in either order, and `remove` waits for both.
+
+    member ana ben cleo
+    account bank
+    holds ana bank
+    vital bank
+    graduating ana
+    checklist
+      1. ben gets into bank (ask ana), then types: confirm bank
+      2. cleo gets into bank (ask ana), then types: confirm bank
+      3. Once ben and cleo have confirmed, take ana off bank, then type: remove ana from bank
+      4. Once nothing relies on ana, type: farewell ana
+    ok 4 steps left
+
+To choose the deputy yourself, use `deputy`. If an account needs both roles and just one member is staying, the checklist is refused. An account that has no way in still needs no confirmation.
+
+- **A mark asks nothing of an account that relies on no graduate, nor of the accounts that recover it.** So a vital account can still rest on one member, and `risks` shows when it does.
+- **`forget vital` lifts the wait** for a deputy, and anyone with a token can type it. The deputy's role and confirmation end, and they keep what they hold.
+- If an account is marked in mid-handover, its successor's confirmation stands, but any graduates still on it wait for a deputy.
+
+A club that an earlier build saved loads with no marks. Once a mark has been saved, an earlier build may refuse the data.
+
 ## Using a graduate's name again
 While the server has any token under a name that has had its `farewell`, whatever its case, `member` refuses the whole line:
 
@@ -86,7 +120,7 @@ While the server has any token under a name that has had its `farewell`, whateve
 **Never put the old token back.** The server can't tell it from a new one, so the graduate could sign in and confirm accounts in the new member's place.
 
 ## What's proved
-These are about the club as it was described. The server can't see the real accounts, so it takes a successor's word.
+These are about the club as it was described. The server can't see the real accounts, so it takes a successor's or a deputy's word.
 
 **Names**
 - No new member or account has U+00AD, U+200B, U+2060 or U+FEFF in its name.
@@ -95,21 +129,24 @@ These are about the club as it was described. The server can't see the real acco
 - The search finds an account exactly when someone holds it, or a chain of recoveries leads to it from held accounts.
 - A circle of accounts that recover only one another never counts as access, and nor does a recovery that lacks even one of its needs. One that has them all does.
 - A rehearsal counts an account as safe exactly when the remaining members could get into it, and tells a new loss from an old one. The recovery that it picks is one that they could use, and never leads round a circle.
-- The rehearsal that's shown is of the saved club, and leaves out just the graduates and any members who were named. Someone who has had their `farewell` is refused both `rehearse` and `show`.
+- The rehearsal that's shown is of the saved club, and leaves out just the graduates and any members who were named. Someone who has had their `farewell` is refused `rehearse`, `risks` and `show`.
+- `risks` lists an account under a member exactly when a plain `rehearse` calls it safe, and rehearsing without that member loses it. `Lost anyway` has just what a plain `rehearse` loses. Both are of the saved club.
 
 **Handovers**
-- No handover step (`successor`, `confirm`, `remove` or `farewell`), in any order, leaves a reachable account without a way in.
+- No handover step (`successor`, `deputy`, `confirm`, `remove` or `farewell`), in any order, leaves a reachable account without a way in.
 - While a member is marked as graduating, they come off an account only if a staying holder has confirmed it, whether they hold it or are only named in a recovery. The one exception is an account that has no way in.
-- Only the chosen successor's own `confirm` makes a confirmation. It lasts only while they're the successor, are staying and hold the account, and the account relies on a graduate.
-- Once a staying holder has confirmed, the graduates can be removed. A graduate can leave exactly when no account relies on them, and no account ever relies on someone who has left.
+- If the account is vital, that takes two staying holders, its successor and its deputy, who have each confirmed it. That they're different people is checked whenever an account is changed or loaded.
+- Only the chosen successor's or deputy's own `confirm` makes a confirmation. It lasts only while they have a role, are staying and hold the account, and the account relies on a graduate.
+- `successor` and `deputy` are accepted exactly when the account relies on a graduate, the member is staying and doesn't have the other role, and for `deputy`, the account is vital. Neither changes the other role.
+- Once a staying holder has confirmed as successor, and another as deputy if the account is vital, the graduates can be removed. A graduate can leave exactly when no account relies on them, and no account ever relies on someone who has left.
 - No command brings back someone who has had their `farewell` while they have a token, and every command that they send is refused.
 
 **The checklist**
-- It chooses a successor for each reachable account that relies on a graduate and has none. It's refused only if that's needed and nobody is staying, or if whoever asks has left.
-- Each successor that it chooses is the staying member that the rule prefers at that point: a holder of the account, then someone who has a token, then whoever has the fewest accounts, then the first by name. It never replaces a successor who has been chosen.
+- It chooses a successor for each reachable account that relies on a graduate and has none, and likewise a deputy if the account is vital. It's refused only if that's needed and nobody is staying, if an account needs both roles and just one member is staying, or if whoever asks has left.
+- Each one that it chooses is the staying member that the rule prefers at that point, leaving out whoever has the other role: a holder of the account, then someone who has a token, then whoever has the fewest accounts, then the first by name. It never replaces a successor or a deputy who has been chosen.
 - The people that it names as having no token yet are just those who have a confirmation on it and no token.
 - It leaves out no step, and has the confirmations first, then the removals, then the farewells. If whoever asks is graduating, their own farewell is the last step.
-- If it's followed in order, with no other change meanwhile, each step is accepted. The graduates are then gone, and just the same accounts have a way in. This supposes that each successor has a token and types their own `confirm`, and that whoever asked for the checklist types the rest.
+- If it's followed in order, with no other change meanwhile, each step is accepted. The graduates are then gone, and just the same accounts have a way in. This supposes that each successor and deputy has a token and types their own `confirm`, and that whoever asked for the checklist types the rest.
 
 **Saving**
 - A command runs once on the saved club, in the name of whoever signed in, and the rows then hold just the club that it left. So the rules above are true of what's saved.
@@ -125,9 +162,12 @@ These are about the club as it was described. The server can't see the real acco
 ## What's only tested
 Generated clubs are compared with a slow model for these:
 - That the checklist has no needless step, and has each account after those that can recover it. In a circle, a recovery that it names needs no account that's confirmed later.
+- That an account's deputy is chosen, and has their step, straight after its successor, and which account is named when just one member is staying.
+- That a role or a confirmation ends only when it should, so that a description or a correction leaves the other role alone, and whom `remove` says it's waiting for.
+- The order of what `risks` prints, its `(vital)` marks and its count.
 - The `CIRCLE` lines, and the holders and recoveries that a rehearsal's `kept` and `regain` lines print.
 - That the `No token yet` line has each person once, in order of name, and comes just before step 1.
-- That the checklist can be followed as it's printed, and that a club gets the same successors in whatever order its members and holders were entered.
+- That the checklist can be followed as it's printed, and that a club gets the same successors and deputies in whatever order its members and holders were entered.
 
 Generated lines check that describing records what was typed, and that forgetting takes back just that. Generated tokens check that the server starts exactly when a token could sign in.
 
@@ -137,7 +177,7 @@ These are tested by examples and simulations:
 - Checking tokens, parsing and a connection's time limits.
 - Simultaneous commands, crashes, power losses and full disks.
 - That a club saved by an earlier build loads, with its successors, its confirmations and names that have invisible characters.
-- The largest club, and clubs of many shapes with little memory, on the built server, by test/run.py and slow/largest.sh.
+- The largest club, the time that `risks` takes on it, and clubs of many shapes with little memory, on the built server, by test/run.py and slow/largest.sh.
 
 ## What's checked at run time
-The size of each name, and that each recovery needs something, are checked as they're made or loaded. The rules in `State.rules` are only proved, and don't run.
+The size of each name, and that each recovery needs something, are checked as they're made or loaded. That only a vital account has a deputy, and that the deputy isn't its successor, are checked whenever an account is changed or loaded. The rules in `State.rules` are only proved, and don't run.
