@@ -1,7 +1,8 @@
 # Notes
 
 ## Open questions
-None.
+- **Should a rename be able to move a member from one token to another?** Today it can, since tokens are matched by name and confirmations carry over. So rules 5, 12 and 15 are about whoever has the member's name at the time. Someone who renames a successor to their own token's name can confirm as that successor, and then do the same for the deputy. The server can't tell that from `rename bne to ben`, and tying members to tokens would take a new rule.
+- **May a member be renamed to the name of someone who has had their `farewell`?** The ticket doesn't say. Today they may once that name has no token, as with `member`.
 
 ## Rules that must always hold
 1. A circle of accounts that recover only one another never counts as access.
@@ -21,6 +22,9 @@ None.
 15. While an account is vital and has a way in, no graduate comes off it until two different staying members have each confirmed it themselves.
 16. `risks` lists an account under a member exactly when a plain `rehearse` calls it safe, and rehearsing without that member loses it. It changes nothing.
 17. A club with no vital accounts, even one that an earlier build saved, is handed over with successors alone.
+18. A rename changes no account's fate: `rehearse` and `risks` find what they found before, under the new name.
+19. After a rename, `show` has the old name nowhere, and has as many lines as before.
+20. A rename never merges two members or two accounts, and a handover goes on from where it was.
 
 ## Other rules
 - There's one club to a server, and each person signs in with their own token.
@@ -46,11 +50,14 @@ None.
 - If a `member` line names several graduates who still have tokens, its error gives the first by name. That comes before any other fault but a name that can't be parsed.
 - A correction is accepted, with its warning, even if it leaves an account with no way in. It isn't a checklist step. To correct a graduate's holding, first unmark them with `forget graduating`.
 - `forget` refuses a member or an account that another account relies on, and an account that relies on a graduate.
+- `rename` gives the first of these refusals that applies: the line's form, a name that can't be parsed, an old name that's unknown, a new name that's taken, even by the one being renamed, and an invisible character in the new name. It works in a full club.
+- Someone who has had their `farewell` can't be renamed, and the error is `ana has graduated`. `rename` refuses their name as `member` and `account` do: to a member while it has a token, and to an account always. A member who takes it frees the graduate's place among the 500.
+- A renamed holder keeps their place among an account's holders, and a recovery's needs are put in order again. A successor or a deputy who has been chosen stays, even if the new name would have lost the tie.
 - A command whose connection was cut before its reply may still take effect a moment later. `show` has only what's been saved.
 - A name that's repeated in a list counts once.
-- A refused command changes nothing. Repeating a description or a step changes nothing more.
+- A refused command changes nothing. Repeating a description or a step changes nothing more, and a repeated `rename` is refused.
 - Names ignore case, have at most 64 bytes of UTF-8, and hold no space, `+`, comma or control character. A member and an account can't share one.
-- A saved name that has an invisible character isn't new until it has been forgotten, even after its `farewell`. So `member` and `account` accept it again, and a token can have such a name.
+- A saved name that has an invisible character isn't new until it has been forgotten, even after its `farewell`. So `member` and `account` accept it again, and a token can have such a name. `rename` accepts one only as the old name, which is then forgotten.
 - There's room for 500 members, counting those who have graduated, 200 accounts, 10 recoveries of an account and 8 needs in a recovery. A line has at most 64 KiB.
 - `show`, `rehearse`, `risks` and `checklist` wait for enough memory for the club as it is, and close the connection if there isn't enough. Other commands don't wait, so the club can still be corrected.
 - The connection closes if its first line isn't a valid `login`, after a minute's silence before signing in and an hour's after, or if a line is too long or takes over 30 s to arrive.
