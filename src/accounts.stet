@@ -94,3 +94,28 @@ pub fn Account.confirmed_by(self, role: Role) -> Name? {
 
   if @chosen(role) is some(chosen) and chosen.has_confirmed { chosen.member } else { none }
 }
+
+// Replaces a member's or an account's name wherever this account has it.
+pub fn Account.rename(edit self, old_name: Name, new_name: Name) {
+  replace_name(edit @holders, old_name, new_name)
+  for edit recovery in @recoveries { recovery.rename(old_name, new_name) }
+  if @role_of(old_name) is some(role) {
+    @set_chosen(role, Successor {
+      member: new_name,
+      has_confirmed: @confirmed_by(role) is not none,
+    })
+  }
+}
+
+fn Recovery.rename(edit self, old_name: Name, new_name: Name) {
+  replace_name(edit @members, old_name, new_name)
+  replace_name(edit @accounts, old_name, new_name)
+  @members.sort()
+  @accounts.sort()
+}
+
+fn replace_name(edit names: [Name], old_name: Name, new_name: Name) {
+  for edit name in names {
+    if name == old_name { name = new_name }
+  }
+}

@@ -4,7 +4,7 @@ import ./accounts { Account, Recovery, Role, Successor, in_role, is_tied_to }
 import ./names { Name }
 import ./refusal { Refusal }
 
-part corrections, handover, rules
+part corrections, handover, renaming, rules
 
 const max_members = 500
 const max_accounts = 200

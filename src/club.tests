@@ -1,4 +1,4 @@
-import ./helpers { chess_club, club_of, graduating_club, say, vital_club }
+import ./helpers { chess_club, club_of, graduating_club, mistyped_lines, say, vital_club }
 
 test "only the successor can confirm, and then holds the account" {
   var club = graduating_club()
@@ -250,4 +250,120 @@ test "when one role ends or is replaced, the other stays as it was" {
   bank = club.account("bank")
   expect bank.successor == successor and bank.deputy == deputy
   expect bank.holders.has("cleo") == (lines != "forget holds cleo bank")
+}
+
+// ## Renaming
+
+fn mistyped_club() -> Club { club_of(mistyped_lines.map(line => line[..])) }
+
+fn shows(edit club: Club, line: Str) -> Bool { say(edit club, "show").contains("  {line}\n") }
+
+test "an account is renamed in its holdings and in the recoveries that need it" {
+  var club = mistyped_club()
+  expect say(edit club, "rename Domian to DOMAIN") == "ok domian is now domain"
+  for line in ["holds ana domain", "recover domain with mailbox", "recover mailbox with domain"] {
+    expect shows(edit club, line)
+  }
+
+  expect say(edit club, "show").ends_with("\nok 3 members, 3 accounts")
+  rehearsal = say(edit club, "rehearse")
+  expect rehearsal.contains("\n  CIRCLE  domain, mailbox:")
+  expect rehearsal.ends_with("\nok 2 of 3 accounts would have no way in")
+  expect say(edit club, "rename Domian to DOMAIN") == "error domian isn't a member or an account"
+}
+
+test "a new name takes its own place in order, and the old one is free" {
+  var club = mistyped_club()
+  expect say(edit club, "rename bne to zed") == "ok bne is now zed"
+  expect shows(edit club, "recover bank with cleo + zed")
+  expect say(edit club, "risks") == """
+      Lost anyway: domian, mailbox
+      Without cleo: bank (vital)
+      Without zed: bank (vital)
+    ok 1 of 3 accounts would rest on one member
+    """
+
+  shown = say(edit club, "show")
+  expect say(edit club, "recover bank with zed + cleo") == "ok noted"
+  expect say(edit club, "show") == shown
+  expect say(edit club, "forget recover bank with zed + cleo") == "ok forgotten"
+  expect say(edit club, "show") == shown.replace("  recover bank with cleo + zed\n", "")
+  expect say(edit club, "account bne") == "ok noted"
+}
+
+test "a graduating member is still graduating, and still relied on, under a new name" {
+  var club = mistyped_club()
+  for line in ["member dve", "holds dve mailbox", "graduating dve", "rename dve to dev"] {
+    expect say(edit club, line).starts_with("ok")
+  }
+
+  expect shows(edit club, "graduating dev") and shows(edit club, "holds dev mailbox")
+  expect say(edit club, "farewell dev") == "error mailbox still relies on dev"
+}
+
+test "a role is carried over to a new name, with its confirmation or without one" {
+  var club = vital_club()
+  for line in ["successor bank ben", "deputy bank cleo"] { _ = say(edit club, line) }
+  user = each<Name>("ben", "cleo")
+  _ = say(edit club, "confirm bank", user)
+  for line in ["rename ben to zed", "rename cleo to abe", "rename bank to treasury"] {
+    expect say(edit club, line).starts_with("ok")
+  }
+
+  treasury = club.account("treasury")
+  expect treasury.successor == if user == "ben" { confirmed("zed") } else { waiting("zed") }
+  expect treasury.deputy == if user == "cleo" { confirmed("abe") } else { waiting("abe") }
+}
+
+test "a rename is refused for the first fault that it has" {
+  var club = mistyped_club()
+  shown = say(edit club, "show")
+  usage = "write it as: rename OLD to NEW"
+  bad_name = "a name has at most 64 bytes of UTF-8, and no +, comma or control character"
+  (line, reason) = each(
+    ("rename bne ben", usage),
+    ("rename", usage),
+    ("rename a+b to ben cleo", usage),
+    ("forget rename bne to ben", "write it as: forget LINE"),
+    ("rename bne to a+b", bad_name),
+    ("rename a,b to cleo", bad_name),
+    ("rename wiki to {"a".repeat(65)}", bad_name),
+    ("rename wiki to cleo", "wiki isn't a member or an account"),
+    ("rename wiki to ben\u{200b}", "wiki isn't a member or an account"),
+    ("rename bne to cleo", "cleo is already a member"),
+    ("rename bank to cleo", "cleo is already a member"),
+    ("rename bne to ana", "ana is already a member"),
+    ("rename bne to BNE", "bne is already a member"),
+    ("rename bne to bank", "bank is already an account"),
+    ("rename bank to bank", "bank is already an account"),
+  )
+  expect say(edit club, line) == "error {reason}" and say(edit club, "show") == shown
+}
+
+test "a rename can take an invisible character out of a name, but can't put one in" {
+  name = Name("ben{each("\u{ad}", "\u{200b}", "\u{2060}", "\u{feff}")}")
+  var club = mistyped_club()
+  shown = say(edit club, "show")
+  expect say(edit club, "rename {each("bne", "bank")} to {name}")
+    == "error the name {name} has an invisible character, so type it and don't paste it"
+  expect say(edit club, "show") == shown
+
+  club.members[name] = :staying  // An earlier build allowed this.
+  expect say(edit club, "rename bne to {name}") == "error {name} is already a member"
+  expect say(edit club, "rename {name} to ben") == "ok {name} is now ben"
+}
+
+test "a graduate can't be renamed, and only a member can take their name, once it has no token" {
+  var club = club_of(["member ana bne ben", "account bank", "holds bne bank", "graduating ben"])
+  _ = say(edit club, "farewell ben")
+  expect say(edit club, "rename bne to ben")
+    == "error ben has graduated, so take their token off the server first"
+
+  tokenless = each<List<Name>>([], ["ben"])
+  expect say(edit club, "rename ben to zed", tokenless: tokenless) == "error ben has graduated"
+  expect say(edit club, "rename bank to ben", tokenless: tokenless)
+    == "error ben is already a member"
+
+  expect say(edit club, "rename bne to ben", tokenless: ["ben"]) == "ok bne is now ben"
+  expect club == club_of(["member ana ben", "account bank", "holds ben bank"])
 }

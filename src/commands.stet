@@ -69,6 +69,10 @@ pub fn run(edit club: Club, user: Name, command: Command, token_owners: Set<Name
   match command {
     :describe(facts) => describe(edit club, facts, token_owners)
     :forget(facts) => forget(edit club, facts)
+    :rename(old_name, new_name) => {
+      club.rename(old_name, new_name, token_owners)
+      Reply { summary: "{old_name} is now {new_name}" }
+    }
     :checklist => {
       choose_successors(edit club, user, token_owners)
       proof reach_ignores_roles(old club, club)

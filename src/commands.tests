@@ -50,6 +50,11 @@ test "help lists the commands for vital accounts, with the mark among what can b
     == ["vital", "forget", "risks", "deputy"]
 }
 
+test "help lists rename just after forget" {
+  var club = club_of([])
+  expect say(edit club, "help").contains("any kind above\n  rename OLD to NEW  ")
+}
+
 test "saying something again changes nothing, whatever the order of a recovery's needs" {
   var club = chess_club()
   _ = say(edit club, "recover website with ben + mailbox + domain")

@@ -56,3 +56,15 @@ pub fn graduating_club() -> Club {
   expect say(edit club, "graduating ana") == "ok noted"
   club
 }
+
+// Whoever typed this meant ben and domain.
+pub const mistyped_lines: List<Text> = [
+  "member ana bne cleo",
+  "account bank domian mailbox",
+  "holds ana bank domian",
+  "recover mailbox with domian",
+  "recover domian with mailbox",
+  "recover bank with bne + cleo",
+  "vital bank",
+  "graduating ana",
+]

@@ -4,7 +4,14 @@ import ./names { Name }
 import ./refusal { Refusal }
 
 pub type Query = help | show | rehearse(without: List<Name>) | risks
-pub type Command = describe(List<Fact>) | forget(List<Fact>) | checklist | step(Step)
+
+pub type Command =
+  | describe(List<Fact>)
+  | forget(List<Fact>)
+  | rename(old_name: Name, new_name: Name)
+  | checklist
+  | step(Step)
+
 pub type Request = query(Query) | command(Command)
 
 // Whether the reply can be as large as the club.
@@ -25,6 +32,10 @@ const usages: List<Usage> = [
   Usage { form: "vital ACCOUNT...", meaning: "two people have to take each of these over" },
   Usage { form: "graduating MEMBER...", meaning: "these members will be leaving" },
   Usage { form: "forget LINE", meaning: "take back a line of any kind above" },
+  Usage {
+    form: "rename OLD to NEW",
+    meaning: "correct a member's or an account's name everywhere",
+  },
   Usage { form: "show", meaning: "list all that has been described" },
   Usage {
     form: "rehearse [MEMBER...]",
@@ -74,6 +85,7 @@ pub fn parse(line: Str) -> Request fails Refusal {
       facts = parse_facts(words[1..]) catch :usage(_) | :unknown_command { fail misuse_of(words) }
       :command(:forget(facts))
     }
+    ["rename", old_name, "to", new_name] => :command(:rename(name_of(old_name), name_of(new_name)))
     ["checklist"] => :command(:checklist)
     ["successor", account, member] => {
       :command(:step(:choose(name_of(account), :successor, name_of(member))))

@@ -1,0 +1,26 @@
+// Gives a member or an account another name, and carries everything else over.
+part of club
+
+pub fn Club.rename(edit self, old_name: Name, new_name: Name, token_owners: Set<Name>) {
+  @check_rename(old_name, new_name, token_owners)
+  if @members.swap_remove(old_name) is some(standing) { @members[new_name] = standing }
+  if @accounts.swap_remove(old_name) is some(account) { @accounts[new_name] = account }
+  for _, edit account in @accounts { account.rename(old_name, new_name) }
+}
+
+// Only the mark that a farewell leaves on a name stops its token. So a graduate can't be renamed,
+// and their name can be taken only as `member` would take it.
+fn Club.check_rename(self, old_name: Name, new_name: Name, token_owners: Set<Name>) {
+  is_member = @members.has(old_name)
+  if not is_member and not @accounts.has(old_name) { fail Refusal.unknown_name(old_name) }
+  if @has_graduated(old_name) { fail Refusal.graduated(old_name) }
+
+  if @accounts.has(new_name) { fail Refusal.already_an_account(new_name) }
+  if is_member and @has_graduated(new_name) {
+    if token_owners.has(new_name) { fail Refusal.still_has_a_token(new_name) }
+  } else if @members.has(new_name) {
+    fail Refusal.already_a_member(new_name)
+  }
+
+  check_new_name(new_name)
+}
