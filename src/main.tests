@@ -2,6 +2,7 @@
 import json
 import tasks
 import server/scenarios { checkpoint, close, power_loss, set_disk_fault, start, wait, write_bytes }
+import ./helpers { mistyped_lines }
 
 with scenarios
 
@@ -590,6 +591,139 @@ test "a member who is given both roles at once gets just one" {
     } else {
       expect successor == "error dev is already the deputy for bank"
       expect deputy == "ok dev is the deputy for bank"
+    }
+  })
+}
+
+// ## Renaming
+
+// Ana, Ben, Cleo and the operator are signed in, and the operator has typed bne for Ben.
+fn with_mistyped_club(scenario: fn()) {
+  with_machine(() => {
+    names: List<Text> = ["ana", "ben", "cleo", "op"]
+    start_with_tokens(names)
+    for name in names { sign_in(name) }
+    for line in mistyped_lines { expect send("op", line) == "ok noted" }
+    scenario()
+  })
+}
+
+test "a deputy whose name is mended has a token, and the checklist can be followed to its end" {
+  with_mistyped_club(() => {
+    expect send("op", "checklist")
+      .starts_with("  No token yet, so they can't confirm until they have one: bne\n")
+    expect send("op", "rename bne to ben") == "ok bne is now ben"
+    steps = send("op", "checklist")
+    expect steps == """
+        1. cleo gets into bank (ask ana), then types: confirm bank
+        2. ben gets into bank (ask ana), then types: confirm bank
+        3. cleo gets into domian (ask ana), then types: confirm domian
+        4. Once cleo and ben have confirmed, take ana off bank, then type: remove ana from bank
+        5. Once cleo has confirmed, take ana off domian, then type: remove ana from domian
+        6. Once nothing relies on ana, type: farewell ana
+      ok 6 steps left
+      """
+
+    for at, person in ["cleo", "ben", "cleo", "op", "op", "op"] {
+      command = steps.lines()[at].cut_last(':').1 else panic("a step ends with its command")
+      expect send(person, command).starts_with("ok")
+    }
+
+    expect send("op", "checklist") == "ok nobody is graduating"
+  })
+}
+
+test "a handover goes on under an account's new name, even after a power failure" {
+  with_mistyped_club(() => {
+    _ = send("op", "checklist")
+    expect send("op", "rename bne to ben") == "ok bne is now ben"
+    expect send("cleo", "confirm bank") == "ok cleo has confirmed access to bank"
+    expect send("op", "rename bank to treasury") == "ok bank is now treasury"
+
+    power_loss()
+    start([])
+    for person in ["ben", "op"] { reconnect(person) }
+    expect send("op", "show").contains("\n  vital treasury\n")
+    expect send("op", "remove ana from treasury") == "error ben has to confirm treasury first"
+    expect send("ben", "confirm bank") == "error bank isn't an account"
+    expect send("ben", "confirm treasury") == "ok ben has confirmed access to treasury"
+    expect send("op", "remove ana from treasury") == "ok treasury no longer relies on ana"
+  })
+}
+
+test "a token stays with its name when a member is renamed, even on an open connection" {
+  with_mistyped_club(() => {
+    _ = send("op", "checklist")
+    expect send("cleo", "rename cleo to clio") == "ok cleo is now clio"
+    expect send("cleo", "confirm domian") == "error only clio, its successor, can confirm domian"
+    expect send("op", "checklist")
+      .starts_with("  No token yet, so they can't confirm until they have one: bne, clio\n")
+
+    restart_with_tokens(["clio", "op"])
+    sign_in("clio")
+    expect send("clio", "confirm domian") == "ok clio has confirmed access to domian"
+  })
+}
+
+test "no rename makes a graduate's token work again, even one that races with their farewell" {
+  with_club(["member ana bne", "graduating ana"], () => {
+    sign_in("ben")
+    (farewell, renaming) = simulate(
+      only: [],
+      () => tasks.all(() => send("op", "farewell ana"), () => send("ben", "rename bne to ana")),
+    )
+    expect farewell == "ok ana has graduated"
+    expect renaming is "error ana is already a member"
+      | "error ana has graduated, so take their token off the server first"
+    expect send("ben", "rename ana to zed") == "error ana has graduated"
+    expect reply_to_first_line("login {token_of("ana")}") == "error ana has graduated"
+  })
+}
+
+test "of two renames to one name, just one is accepted, and a confirmation meanwhile is kept" {
+  with_mistyped_club(() => {
+    _ = send("op", "checklist")
+    replies = simulate(
+      only: [],
+      () => tasks.map(
+        [
+          ("op", "rename domian to domain"),
+          ("ana", "rename mailbox to domain"),
+          ("cleo", "confirm domian"),
+        ],
+        ((person, line)) => send(person, line),
+      ),
+    )
+    taken = "error domain is already an account"
+    is_mended = replies[0] == "ok domian is now domain"
+    expect replies[..2]
+      == if is_mended { [replies[0], taken] } else { [taken, "ok mailbox is now domain"] }
+
+    name = if is_mended { "domain" } else { "domian" }
+    removal = send("op", "remove ana from {name}")
+    if replies[2] == "ok cleo has confirmed access to domian" {
+      expect removal == "ok {name} no longer relies on ana"
+    } else {
+      expect is_mended and replies[2] == "error domian isn't an account"
+      expect removal == "error cleo has to confirm domain first"
+    }
+  })
+}
+
+// Each of these removes one row, adds one and changes another, and keeps the order of `show`.
+test "whatever fails, a name changes everywhere or nowhere, and a rename that got ok is kept" {
+  with_mistyped_club(() => {
+    (old_name, new_name) = each(("bne", "ben"), ("domian", "domain"))
+    before = send("op", "show")
+    reply = simulate(() => send("ana", "rename {old_name} to {new_name}"))
+
+    reconnect("op")
+    after = send("op", "show")
+    if after == before {
+      expect not reply.starts_with("ok")
+    } else {
+      expect after == before.replace(old_name, new_name)
+      expect reply != "error that wasn't saved, so try again later"
     }
   })
 }
