@@ -365,6 +365,20 @@ type Move =
   | confirm(Person, Thing)
   | remove(Person, Thing)
   | farewell(Person)
+  | swap_people(Person, Person)
+  | swap_things(Thing, Thing)
+
+// Three renames leave only names that the model knows, but in another order.
+fn swap_names(edit club: Club, first: Str, second: Str) {
+  if first == second or [first, second].any(name => is_gone(edit club, name)) { return }
+  for (old_name, new_name) in [(first, "spare"), (second, first), ("spare", second)] {
+    expect ask(edit club, "rename {old_name} to {new_name}") == "ok {old_name} is now {new_name}"
+  }
+}
+
+fn is_gone(edit club: Club, name: Str) -> Bool {
+  not words_of(ask(edit club, "show")).any(word => word == name)
+}
 
 fn play(edit club: Club, move: Move) {
   _ = match move {
@@ -379,6 +393,8 @@ fn play(edit club: Club, move: Move) {
     :confirm(person, thing) => say(edit club, "confirm {thing.name}", user: person.name)
     :remove(person, thing) => ask(edit club, "remove {person.name} from {thing.name}")
     :farewell(person) => ask(edit club, "farewell {person.name}")
+    :swap_people(first, second) => return swap_names(edit club, first.name, second.name)
+    :swap_things(first, second) => return swap_names(edit club, first.name, second.name)
   }
 }
 
@@ -395,7 +411,11 @@ test "steps in any order lose nothing, and the checklist then finishes the hando
   for move in moves {
     before = model_of(edit club)
     play(edit club, move)
-    if move is not :describe(_) | :forget(_) { expect_nothing_lost(before, model_of(edit club)) }
+    match move {
+      :describe(_) | :forget(_) => {}
+      :swap_things(_, _) => {}  // The tests of renaming follow each account to its new name.
+      else => expect_nothing_lost(before, model_of(edit club))
+    }
   }
 
   start = model_of(edit club)
@@ -680,6 +700,61 @@ test "nobody gains or loses an account by the order in which members and holders
   _ = ask(edit club, "checklist")
   _ = ask(edit reordered, "checklist")
   expect jobs_of(edit reordered) == jobs_of(edit club)
+}
+
+// One sorts before all the model's names, one among them and one after.
+type Newcomer = abe | cal | zed
+
+type Named = person(Person) | thing(Thing)
+
+fn Named.name(self) -> Text {
+  match self {
+    :person(person) => person.name
+    :thing(thing) => thing.name
+  }
+}
+
+// A reply's words, with no regard for the order of its lines or of the names within one.
+fn gist(reply: Str) -> List<List<Text>> {
+  reply.lines().map(line => words_of(line).sorted()).sorted()
+}
+
+test "a rename changes a name and nothing else, and renaming it back restores the club" (
+  links: Few<(Thing, Thing)>,
+  descriptions: List<Description>,
+  moves: List<Move>,
+  named: Named,
+  newcomer: Newcomer,
+) {
+  var club = described(as_recoveries(links) + descriptions)
+  for move in moves { play(edit club, move) }
+  (old_name, new_name) = (named.name(), newcomer.name)
+  var renamed = copy club
+  reply = ask(edit renamed, "rename {old_name} to {new_name}")
+  if is_gone(edit club, old_name) {
+    expect reply == "error {old_name} has graduated"
+    return
+  }
+
+  expect reply == "ok {old_name} is now {new_name}" and is_gone(edit renamed, old_name)
+
+  // The refusals of `confirm` and `remove` show who has each role, and who has yet to confirm.
+  probes = names_of(Thing.all).flat_map(thing => ["confirm {thing}", "remove ana from {thing}"])
+  for line in probes
+      + ["show", "risks", "rehearse"]
+      + Person.all.map(one => "rehearse {one.name}") {
+    var before = copy club, after = copy renamed
+    expect gist(ask(edit after, line.replace(old_name, new_name)))
+      == gist(ask(edit before, line).replace(old_name, new_name))
+  }
+
+  // Each line of `show` is as it would be if it had been typed with the new name.
+  shown = ask(edit renamed, "show").lines()
+  var retyped = club_of(shown[..shown.size - 1])
+  expect ask(edit retyped, "show").lines() == shown
+
+  _ = ask(edit renamed, "rename {new_name} to {old_name}")
+  expect renamed == club
 }
 
 test "any words at all get a reply" (words: List<Text>, verb: u8) {
