@@ -10,7 +10,7 @@ import tarfile
 import time
 
 PORT = int(os.environ["PORT"])
-TOKENS = {name: secrets.token_hex(16) for name in ["ana", "ben", "cleo", "dev"]}
+TOKENS = {name: secrets.token_hex(16) for name in ["ana", "ben", "cleo", "dev", "eve"]}
 
 # How many accounts every graduate holds. slow/largest.sh sets all 200, which writes gigabytes.
 CROWDED = int(os.environ.get("CROWDED", 5))
@@ -108,6 +108,30 @@ def an_old_club_is_handed_over():
         assert ben.ok("show")[-1] == "ok 4 members, 1 account"
 
 
+def an_old_club_has_its_names_mended():
+    with tarfile.open(os.path.join(os.path.dirname(__file__), "old-club.tar.gz")) as archive:
+        archive.extractall("mended")
+
+    with Server("mended/before-tokens"):
+        ben = Console("ben")
+        for line in ["ben\u200b to benny", "\ufeffdomain to domain", "abe to eve"]:
+            ben.ok(f"rename {line}")
+
+        # Dev's farewell was saved too.
+        ben.socket.sendall(b"rename eve to dev\n")
+        assert ben.read_reply() == [
+            "error dev has graduated, so take their token off the server first"
+        ]
+
+    # The bank's successor now has a token, and Cleo's confirmation of the domain still counts.
+    with Server("mended/before-tokens"):
+        ben = Console("ben")
+        assert all(line.isascii() for line in ben.ok("show"))
+        Console("eve").ok("confirm bank")
+        for line in ["remove ana from bank", "remove ana benny from domain", "farewell benny"]:
+            ben.ok(line)
+
+
 def a_long_roster_fits_a_small_server():
     with Server("roster", STET_MEMORY="64M"):
         ben = Console("ben")
@@ -140,6 +164,8 @@ def no_club_locks_its_maintainers_out():
             if holders * things <= 20_000:
                 for report in ["show", "rehearse", "risks", "checklist"]:
                     ben.ok(report)
+            for line in ["m0 to m", "m to m0", "a0 to a", "a to a0"]:
+                ben.ok(f"rename {line}")
             ben.ok("forget graduating m0")
             ben.ok(f"forget account {accounts}")
             assert ben.ok("show")[-1] == f"ok {people} members, 0 accounts"
@@ -226,6 +252,35 @@ def the_most_vital_accounts_are_handed_over():
         timed(ben, f"forget vital {' '.join(accounts)}")
 
 
+def a_full_club_has_its_names_mended():
+    """One member holds all 200 accounts, and one account is in each recovery of all the others."""
+    members = [f"member-{i:03}".ljust(64, "x") for i in range(500)]
+    accounts = [f"account-{i:03}".ljust(64, "x") for i in range(200)]
+    member, account = "member-".ljust(64, "z"), "account-".ljust(64, "z")
+    with Server("full"):
+        ben = Console("ben")
+        ben.ok(f"member {' '.join(members)}")
+        ben.ok(f"account {' '.join(accounts)}")
+        for other in accounts[1:]:
+            for route in range(10):
+                needs = [members[0], accounts[0]] + members[route + 1:route + 7]
+                ben.ok(f"recover {other} with {' + '.join(needs)}")
+        ben.ok(f"holds {members[0]} {' '.join(accounts)}")
+        for holder in members[1:]:
+            ben.ok(f"holds {holder} {' '.join(accounts[:CROWDED])}")
+        before = ben.ok("show")
+        timed(ben, f"rename {members[0]} to {member}")
+        timed(ben, f"rename {accounts[0]} to {account}")
+
+    with Server("full"):
+        after = Console("ben").ok("show")
+    assert after[-1] == "ok 500 members, 200 accounts"
+    expected = [line.replace(members[0], member).replace(accounts[0], account) for line in before]
+    assert sorted(sorted(line.split()) for line in after) == sorted(
+        sorted(line.split()) for line in expected
+    )
+
+
 def nearly_everything_rests_on_everyone():
     """Each account needs the next, and the last 72 need seven members each, which is all 500."""
     members = [f"member-{i:03}".ljust(64, "x") for i in range(500)]
@@ -303,10 +358,12 @@ def the_longest_roster_is_matched_to_its_tokens():
 
 a_handover_survives_a_kill()
 an_old_club_is_handed_over()
+an_old_club_has_its_names_mended()
 a_long_roster_fits_a_small_server()
 no_club_locks_its_maintainers_out()
 the_largest_club_is_handed_over()
 the_most_vital_accounts_are_handed_over()
+a_full_club_has_its_names_mended()
 nearly_everything_rests_on_everyone()
 a_small_server_lists_the_steps_for_deputies()
 the_longest_roster_is_matched_to_its_tokens()
