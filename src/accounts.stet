@@ -95,8 +95,12 @@ pub fn Account.confirmed_by(self, role: Role) -> Name? {
   if @chosen(role) is some(chosen) and chosen.has_confirmed { chosen.member } else { none }
 }
 
+// ## Renaming
+
 // Replaces a member's or an account's name wherever this account has it.
 pub fn Account.rename(edit self, old_name: Name, new_name: Name) {
+  claim is_carried_over(old self, self, old_name, new_name)
+
   replace_name(edit @holders, old_name, new_name)
   for edit recovery in @recoveries { recovery.rename(old_name, new_name) }
   if @role_of(old_name) is some(role) {
@@ -108,6 +112,8 @@ pub fn Account.rename(edit self, old_name: Name, new_name: Name) {
 }
 
 fn Recovery.rename(edit self, old_name: Name, new_name: Name) {
+  claim has_renamed_needs(old self, self, old_name, new_name)
+
   replace_name(edit @members, old_name, new_name)
   replace_name(edit @accounts, old_name, new_name)
   @members.sort()
@@ -115,7 +121,47 @@ fn Recovery.rename(edit self, old_name: Name, new_name: Name) {
 }
 
 fn replace_name(edit names: [Name], old_name: Name, new_name: Name) {
+  claim is_renamed_list(old names, names, old_name, new_name)
+
   for edit name in names {
     if name == old_name { name = new_name }
+  }
+}
+
+pub spec fn renamed(name: Name, old_name: Name, new_name: Name) -> Name {
+  if name == old_name { new_name } else { name }
+}
+
+// Whether `now` is the same account as `was`, but for the name.
+pub spec fn is_carried_over(was: Account, now: Account, old_name: Name, new_name: Name) -> Bool {
+  is_renamed_list(was.holders, now.holders, old_name, new_name)
+    and now.is_vital == was.is_vital
+    and now.successor == renamed_role(was.successor, old_name, new_name)
+    and now.deputy == renamed_role(was.deputy, old_name, new_name)
+    and now.recoveries.size == was.recoveries.size
+    and every at in 0..was.recoveries.size {
+      has_renamed_needs(was.recoveries[at], now.recoveries[at], old_name, new_name)
+    }
+}
+
+spec fn renamed_role(chosen: Successor?, old_name: Name, new_name: Name) -> Successor? {
+  was = try chosen
+  Successor { ..was, member: renamed(was.member, old_name, new_name) }
+}
+
+pub spec fn has_renamed_needs(
+  was: Recovery,
+  now: Recovery,
+  old_name: Name,
+  new_name: Name,
+) -> Bool {
+  is_renamed_list(was.members, now.members, old_name, new_name)
+    and is_renamed_list(was.accounts, now.accounts, old_name, new_name)
+}
+
+spec fn is_renamed_list(was: [Name], now: [Name], old_name: Name, new_name: Name) -> Bool {
+  now.size == was.size and every name: Name {
+    now.has(name)
+      == ((name != old_name and was.has(name)) or (name == new_name and was.has(old_name)))
   }
 }

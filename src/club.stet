@@ -1,10 +1,12 @@
 // A club as its maintainers have described it. Only this module can change one.
 import ./access { has_way_in, keeps_each_account, ways_in }
-import ./accounts { Account, Recovery, Role, Successor, in_role, is_tied_to }
+import ./accounts {
+  Account, Recovery, Role, Successor, in_role, is_carried_over, is_tied_to, renamed,
+}
 import ./names { Name }
 import ./refusal { Refusal }
 
-part corrections, handover, renaming, rules
+part corrections, handover, renaming, rules, proofs/renaming
 
 const max_members = 500
 const max_accounts = 200
@@ -20,13 +22,14 @@ pub type Club {
   pub readonly accounts: Map<Name, Account>,
 }
   // **Soundness.** No confirmation outlasts its handover, and nothing relies on someone who has
-  // left.
+  // left or on an account that's gone.
   claim every method {
     if (old self).is_sound() { @is_sound() }
   }
   // **Old holders.** A graduating holder comes off an account only once a member who is staying has
   // confirmed access to it, and that member still holds it afterward. A vital account takes two.
-  claim every method {
+  // This and the next two claims go by name, so `rename` claims instead that it carries all over.
+  claim every method except [rename] {
     every name, was in old @accounts {
       every holder in was.holders {
         if (old self).is_graduating(holder) {
@@ -41,7 +44,7 @@ pub type Club {
     }
   }
   // **Recoveries.** A graduate who is only named in a recovery waits for that confirmation too.
-  claim every method {
+  claim every method except [rename] {
     every graduate: Name {
       if (old self).stands(graduate, :graduating) {
         waits_for_confirmation(old self, self, graduate)
@@ -49,7 +52,7 @@ pub type Club {
     }
   }
   // Nothing but a successor's or a deputy's own step counts as a confirmation.
-  claim every method except [take_step, confirm] { confirms_nothing(old self, self) }
+  claim every method except [take_step, confirm, rename] { confirms_nothing(old self, self) }
   // No new name has an invisible character, though one that was saved earlier may.
   claim every method {
     every name: Name {

@@ -6,7 +6,7 @@ import ./checklist {
 }
 import ./club {
   Club, Fact, Step, confirms_nothing, graduates_stay_out, graduates_wait, is_newly_confirmed,
-  keeps_access, keeps_all_ties, reach_ignores_roles,
+  is_renaming, keeps_access, keeps_all_ties, reach_ignores_roles,
 }
 import ./names { Name }
 import ./protocol { Command, Reply }
@@ -22,10 +22,23 @@ pub spec fn follows_the_rules(
   token_owners: Set<Name>,
 ) -> Bool {
   (after.is_sound() or not before.is_sound())
-    and graduates_wait(before, after)
-    and (keeps_access(before, after) or command is :describe(_) | :forget(_))
     and not before.stands(user, :graduated)
     and graduates_stay_out(before, after, token_owners)
+    and match command {
+      :rename(old_name, new_name) => is_renaming(before, after, old_name, new_name)
+      else => follows_the_handover_rules(before, after, user, command)
+    }
+}
+
+// These go by name, so they're for the commands that rename nothing.
+spec fn follows_the_handover_rules(
+  before: Club,
+  after: Club,
+  user: Name,
+  command: Command,
+) -> Bool {
+  graduates_wait(before, after)
+    and (keeps_access(before, after) or command is :describe(_) | :forget(_))
     and every name: Name {
       every member: Name {
         if is_newly_confirmed(before, after, member, name) {
@@ -41,10 +54,14 @@ pub fn run(edit club: Club, user: Name, command: Command, token_owners: Set<Name
     follows_the_rules(old club, club, user, command, token_owners)
   }
 
-  // The handover's commands are refused only for a reason.
+  // A rename and the handover's commands are refused only for a reason.
   spec may_ask = not (old club).stands(user, :graduated)
   claim if command is :step(step) {
     succeeds == (may_ask and (old club).is_ready_for(user, step))
+  }
+
+  claim if command is :rename(old_name, new_name) {
+    succeeds == (may_ask and (old club).may_rename(old_name, new_name, token_owners))
   }
 
   claim if command is :checklist { succeeds == (may_ask and not is_stuck(old club)) }

@@ -2,10 +2,22 @@
 part of club
 
 pub fn Club.rename(edit self, old_name: Name, new_name: Name, token_owners: Set<Name>) {
+  claim succeeds == (old self).may_rename(old_name, new_name, token_owners)
+  claim if succeeds {
+    is_renaming(old self, self, old_name, new_name)
+  } else {
+    identical(self, old self)
+  }
+
+  // The old name is left nowhere, and no graduate's token works again.
+  claim if succeeds { not @mentions(old_name) }
+  claim graduates_stay_out(old self, self, token_owners)
+
   @check_rename(old_name, new_name, token_owners)
   if @members.swap_remove(old_name) is some(standing) { @members[new_name] = standing }
   if @accounts.swap_remove(old_name) is some(account) { @accounts[new_name] = account }
   for _, edit account in @accounts { account.rename(old_name, new_name) }
+  proof renaming_keeps_soundness(old self, self, old_name, new_name)
 }
 
 // Only the mark that a farewell leaves on a name stops its token. So a graduate can't be renamed,

@@ -26,6 +26,7 @@ spec fn is_all_visible(name: Name) -> Bool {
 pub spec fn Club.is_sound(self) -> Bool {
   every _, account in @accounts {
     @is_tied_only_to_members(account)
+      and @knows_its_needs(account)
       and @is_live(account, account.successor)
       and @is_live(account, account.deputy)
   }
@@ -35,6 +36,13 @@ pub spec fn Club.is_sound(self) -> Bool {
 pub spec fn Club.is_tied_only_to_members(self, account: Account) -> Bool {
   every member: Name {
     if is_tied_to(account, member) { @stands(member, :staying) or @stands(member, :graduating) }
+  }
+}
+
+// No recovery needs an account that has been forgotten, so a name that's free is nowhere.
+spec fn Club.knows_its_needs(self, account: Account) -> Bool {
+  every recovery in account.recoveries {
+    every need in recovery.accounts { @accounts.has(need) }
   }
 }
 
@@ -267,4 +275,49 @@ pub spec fn is_farewell(before: Club, after: Club, member: Name) -> Bool {
     and every other: Name {
       other == member or after.members.get(other) == before.members.get(other)
     }
+}
+
+// ## What a rename does
+
+// A member may take a graduate's name, if that has no token.
+pub spec fn Club.may_rename(self, old_name: Name, new_name: Name, token_owners: Set<Name>) -> Bool {
+  @knows(old_name)
+    and not @stands(old_name, :graduated)
+    and not @is_in_use(new_name)
+    and not (@stands(new_name, :graduated)
+      and (token_owners.has(new_name) or not @members.has(old_name)))
+    and is_all_visible(new_name)
+}
+
+spec fn Club.is_in_use(self, name: Name) -> Bool {
+  @accounts.has(name) or @stands(name, :staying) or @stands(name, :graduating)
+}
+
+// Whether the club is just as it was, but with a name that wasn't in use in place of another.
+pub spec fn is_renaming(before: Club, after: Club, old_name: Name, new_name: Name) -> Bool {
+  old_name != new_name
+    and not before.is_in_use(new_name)
+    and not before.stands(old_name, :graduated)
+    and not after.knows(old_name)
+    and after.members.get(new_name) == before.members.get(old_name)
+    and after.accounts.has(new_name) == before.accounts.has(old_name)
+    and (every name: Name {
+      if name != old_name and name != new_name {
+        after.members.get(name) == before.members.get(name)
+          and after.accounts.has(name) == before.accounts.has(name)
+      }
+    })
+    and every name, was in before.accounts {
+      after.accounts.get(renamed(name, old_name, new_name)) is some(now)
+        and is_carried_over(was, now, old_name, new_name)
+    }
+}
+
+spec fn Club.mentions(self, name: Name) -> Bool {
+  @knows(name) or any _, account in @accounts {
+    is_tied_to(account, name)
+      or account.successor?.member == name
+      or account.deputy?.member == name
+      or any recovery in account.recoveries { recovery.accounts.has(name) }
+  }
 }

@@ -3,7 +3,7 @@ import server/saved_state
 import server/store
 import ./access
 import ./accounts { Account }
-import ./club { Club, Standing, graduates_wait }
+import ./club { Club, Standing, graduates_wait, is_renaming }
 import ./commands { follows_the_rules }
 import ./names { Name }
 import ./protocol { Command, Reply }
@@ -43,8 +43,16 @@ pub proof fn a_new_club_is_sound() { claim State {}.is_sound() }
 spec fn saved_graduates_wait(before: State, after: State) -> Bool {
   every was: Club {
     every now: Club {
-      if before.stores(was) and after.stores(now) { graduates_wait(was, now) }
+      if before.stores(was) and after.stores(now) {
+        graduates_wait(was, now) or differs_by_a_name(was, now)
+      }
     }
+  }
+}
+
+spec fn differs_by_a_name(before: Club, after: Club) -> Bool {
+  any old_name: Name {
+    any new_name: Name { is_renaming(before, after, old_name, new_name) }
   }
 }
 
