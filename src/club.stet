@@ -1,5 +1,7 @@
 // A club as its maintainers have described it. Only this module can change one.
-import ./access { has_way_in, keeps_each_account, ways_in }
+import ./access {
+  Chain, has_its_people, has_way_in, is_held, keeps_each_account, opens_within, ways_in,
+}
 import ./accounts {
   Account, Recovery, Role, Successor, in_role, is_carried_over, is_tied_to, renamed,
 }

@@ -1,8 +1,8 @@
 // Tries out a graduation without changing the club.
 import graph
 import ./access { has_way_in, ways_in, works }
-import ./accounts { Recovery }
-import ./club { Club }
+import ./accounts { Recovery, renamed }
+import ./club { Club, a_rename_changes_no_access, is_renaming }
 import ./names { Name }
 
 pub type Fate =
@@ -63,6 +63,37 @@ pub fn rehearse(club: Club, others: [Name]) -> Rehearsal {
   }
 
   Rehearsal { remaining, fates }
+}
+
+// **Renames.** A rehearsal finds the same fate for each account as it did before, whoever is left
+// out.
+pub proof fn a_rename_changes_no_fate(
+  before: Club,
+  after: Club,
+  old_name: Name,
+  new_name: Name,
+  others: [Name],
+  renamed_others: [Name],
+) {
+  require before.is_sound(), is_renaming(before, after, old_name, new_name)
+  require every member: Name {
+    member == new_name
+      or renamed_others.has(renamed(member, old_name, new_name)) == others.has(member)
+  }
+
+  claim every name, was in rehearse(before, others).fates {
+    rehearse(after, renamed_others).fates.get(renamed(name, old_name, new_name)) is some(now)
+      and is_same_fate(was, now)
+  }
+
+  spec remaining = rehearse(before, others).remaining
+  spec renamed_remaining = rehearse(after, renamed_others).remaining
+  a_rename_changes_no_access(before, after, old_name, new_name, remaining, renamed_remaining)
+  a_rename_changes_no_access(before, after, old_name, new_name, before.present(), after.present())
+}
+
+spec fn is_same_fate(was: Fate, now: Fate) -> Bool {
+  if was is :regained(_) { now is :regained(_) } else { now == was }
 }
 
 // Whether a recovery could still call on this member or account.

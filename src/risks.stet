@@ -1,10 +1,10 @@
 // Finds the accounts that would rest on one member once the graduates have gone.
 import bitset { BitSet }
 import ./access { has_its_people, has_way_in, is_held, is_settled, opens_within }
-import ./accounts { Account, Recovery }
-import ./club { Club }
+import ./accounts { Account, Recovery, renamed }
+import ./club { Club, is_renaming }
 import ./names { Name }
-import ./rehearsal { Rehearsal, rehearse }
+import ./rehearsal { Rehearsal, a_rename_changes_no_fate, rehearse }
 
 part proofs/risks
 
@@ -51,6 +51,35 @@ pub fn risks_of(club: Club) -> Risks {
 
   proof marks_are_rehearsals(club, plain, needed)
   Risks { lost_anyway, by_member: group_by_member(safe, plain.remaining, needed) }
+}
+
+// **Renames.** Each account is listed just where it was before, under the new name.
+pub proof fn a_rename_changes_no_risk(
+  before: Club,
+  after: Club,
+  old_name: Name,
+  new_name: Name,
+  member: Name,
+  name: Name,
+) {
+  require before.is_sound(), is_renaming(before, after, old_name, new_name)
+  require member != new_name, before.accounts.has(name)
+  require risks_of(before) returns _, risks_of(after) returns _
+  require rehearse(before, [member]) returns _,
+    rehearse(after, [renamed(member, old_name, new_name)]) returns _
+
+  spec renamed_member = renamed(member, old_name, new_name)
+  spec renamed_name = renamed(name, old_name, new_name)
+  claim risks_of(after).lost_anyway.has(renamed_name) == risks_of(before).lost_anyway.has(name)
+  claim is_listed(risks_of(after).by_member, renamed_member, renamed_name)
+    == is_listed(risks_of(before).by_member, member, name)
+
+  a_rename_changes_no_fate(before, after, old_name, new_name, [], [])
+  a_rename_changes_no_fate(before, after, old_name, new_name, [member], [renamed_member])
+  prove loses(rehearse(after, []), renamed_name) == loses(rehearse(before, []), name)
+  prove calls_safe(rehearse(after, []), renamed_name) == calls_safe(rehearse(before, []), name)
+  prove loses(rehearse(after, [renamed_member]), renamed_name)
+    == loses(rehearse(before, [member]), name)
 }
 
 fn group_by_member(names: [Name], people: Set<Name>, needed: Map<Name, BitSet>) -> List<Risk> {

@@ -321,3 +321,46 @@ spec fn Club.mentions(self, name: Name) -> Bool {
       or any recovery in account.recoveries { recovery.accounts.has(name) }
   }
 }
+
+pub spec fn are_same_people(
+  people: Set<Name>,
+  renamed_people: Set<Name>,
+  old_name: Name,
+  new_name: Name,
+) -> Bool {
+  every member: Name {
+    member == new_name
+      or renamed_people.has(renamed(member, old_name, new_name)) == people.has(member)
+  }
+}
+
+// Whoever could get into an account still can, by the new name, and nobody else.
+pub proof fn a_rename_changes_no_access(
+  before: Club,
+  after: Club,
+  old_name: Name,
+  new_name: Name,
+  people: Set<Name>,
+  renamed_people: Set<Name>,
+) {
+  require before.is_sound(), is_renaming(before, after, old_name, new_name)
+  require are_same_people(people, renamed_people, old_name, new_name)
+  claim every name, _ in before.accounts {
+    has_way_in(after.accounts, renamed_people, renamed(name, old_name, new_name))
+      == has_way_in(before.accounts, people, name)
+  }
+
+  claim every name, was in before.accounts {
+    is_held(after.accounts[renamed(name, old_name, new_name)], renamed_people)
+      == is_held(was, people)
+  }
+
+  prove every name, _ in before.accounts {
+    every chain: Chain {
+      opens_within(after.accounts, renamed_people, renamed(name, old_name, new_name), chain.depth)
+        == opens_within(before.accounts, people, name, chain.depth)
+    }
+  } by {
+    chains_are_renamed(before, after, old_name, new_name, people, renamed_people, name, chain.depth)
+  }
+}
