@@ -76,7 +76,6 @@ pub proof fn a_rename_changes_no_risk(
 
   a_rename_changes_no_fate(before, after, old_name, new_name, [], [])
   a_rename_changes_no_fate(before, after, old_name, new_name, [member], [renamed_member])
-  prove loses(rehearse(after, []), renamed_name) == loses(rehearse(before, []), name)
   prove calls_safe(rehearse(after, []), renamed_name) == calls_safe(rehearse(before, []), name)
   prove loses(rehearse(after, [renamed_member]), renamed_name)
     == loses(rehearse(before, [member]), name)

@@ -13,7 +13,6 @@ proof fn renaming_keeps_soundness(before: Club, after: Club, old_name: Name, new
       and after.is_live(now, now.deputy)
   } by {
     spec was = before.accounts[renamed(name, new_name, old_name)]
-    prove is_carried_over(was, now, old_name, new_name)
     ties_are_carried_over(was, now, old_name, new_name)
     prove after.is_tied_only_to_members(now)
     prove after.knows_its_needs(now)
