@@ -58,6 +58,7 @@ If a confirmation that's still to come falls to someone without a token, the che
 | `vital ACCOUNT...` | Two people have to take each of these over |
 | `graduating MEMBER...` | These members will be leaving |
 | `forget LINE` | Take back a line of any kind above, as in `forget holds ben domain` |
+| `rename OLD to NEW` | Correct a member's or an account's name everywhere |
 | `show` | List all that has been described |
 | `rehearse [MEMBER...]` | See what's lost without the graduates, and without these too |
 | `risks` | See what would rest on one member, without the graduates |
@@ -71,7 +72,19 @@ If a confirmation that's still to come falls to someone without a token, the che
 
 A reply ends with its only unindented line, which begins with `ok` or `error`.
 
-`member` and `account` refuse a new name that has one of the invisible characters U+00AD, U+200B, U+2060 or U+FEFF, which can come along when a name is pasted. The joiners U+200C and U+200D are allowed, and a name that's already saved can still be used. **Other lookalike names aren't caught,** such as `ben` with a joiner or with a Cyrillic `е`, so type names and don't paste them.
+`member`, `account` and `rename` refuse a new name that has one of the invisible characters U+00AD, U+200B, U+2060 or U+FEFF, which can come along when a name is pasted. The joiners U+200C and U+200D are allowed, and a name that's already saved can still be used, or mended with `rename`. **Other lookalike names aren't caught,** such as `ben` with a joiner or with a Cyrillic `е`, so type names and don't paste them.
+
+## Correcting a name
+    rename bne to ben
+    ok bne is now ben
+
+The name changes everywhere at once, even in a full club or in mid-handover. Holdings, recoveries, a `vital` mark, `graduating`, successors, deputies and confirmations all carry over. From then on the new name is the one that's put in order or breaks a tie, and the old one is free. A rename never merges two, so it's refused if the new name is an account's or a member's.
+
+`rename` doesn't change the tokens, which are matched to members by name.
+
+- **If the old name has a token, change its name in `TOKENS` too,** and restart. Until then that token can't confirm for the member, their `farewell` doesn't stop it, and it belongs to whoever is next given the old name.
+- **Whoever has the new name's token becomes that member.** The server takes your word that it's the same person. So anyone with a token could give a successor or a deputy their own name and confirm in their place, even for both roles of a vital account.
+- Someone who has had their `farewell` can't be renamed. A member can take their name once it has no token, as with `member`, and an account can't.
 
 ## What rests on one member
 A finished handover can still leave an account with just one person. `risks` leaves out the graduates, and lists what losing each staying member would lose as well:
@@ -108,22 +121,25 @@ To choose the deputy yourself, use `deputy`. If an account needs both roles and 
 A club that an earlier build saved loads with no marks. Once a mark has been saved, an earlier build may refuse the data.
 
 ## Using a graduate's name again
-While the server has any token under a name that has had its `farewell`, whatever its case, `member` refuses the whole line:
+While the server has any token under a name that has had its `farewell`, whatever its case, `rename` won't give a member that name, and `member` refuses the whole line:
 
     member cleo ana
     error ana has graduated, so take their token off the server first
 
 1. Take every token under that name out of `TOKENS`, and restart the server.
-2. Type `member ana`.
+2. Type `member ana`, or the `rename`.
 3. Make a new token for the new Ana, add it to `TOKENS`, and restart again.
 
 **Never put the old token back.** The server can't tell it from a new one, so the graduate could sign in and confirm accounts in the new member's place.
 
 ## What's proved
-These are about the club as it was described. The server can't see the real accounts, so it takes a successor's or a deputy's word.
+These are about the club as it was described. The server can't see the real accounts, so it takes a successor's or a deputy's word. A member's own `confirm` is one from a token that has their name at the time, and a renamed member counts as the same person.
 
 **Names**
 - No new member or account has U+00AD, U+200B, U+2060 or U+FEFF in its name.
+- `rename` is accepted exactly when the old name is an account's or a current member's, and the new one is free and has none of those characters. A name that has had its `farewell` is free only to a member, and only if it has no token.
+- After a rename, the old name is nowhere in the club. All else is as it was under the new name: who is staying or graduating, and each account's holders, recoveries, mark, successor, deputy and confirmations.
+- A rename changes no account's fate. A rehearsal, whoever it leaves out, finds each account kept, regained, lost or lost already as it did before, and `risks` lists each where it did before.
 
 **Access**
 - The search finds an account exactly when someone holds it, or a chain of recoveries leads to it from held accounts.
@@ -157,7 +173,7 @@ These are about the club as it was described. The server can't see the real acco
 - They're given the names that have tokens. Reading those from `TOKENS`, and matching them as `login` does, is only tested.
 - They take the store's word for how it reads and writes rows, that a lookup returns, and that a change is saved whole and survives a crash.
 - They're about commands that finish, so they don't rule out a panic, or running out of memory or time. `Club.present`, which many of the claims call, is proved to return.
-- That no confirmation is stale and no account relies on someone who has left is proved of an empty club, and kept by every change. Nothing checks it when data is loaded, so it needn't hold of data that was edited by other means.
+- That no confirmation is stale and no account relies on someone who has left, or on an account that's gone, is proved of an empty club, and kept by every change. Nothing checks it when data is loaded, so it needn't hold of data that was edited by other means. The proof that a rename changes no fate relies on it.
 
 ## What's only tested
 Generated clubs are compared with a slow model for these:
@@ -169,11 +185,13 @@ Generated clubs are compared with a slow model for these:
 - That the `No token yet` line has each person once, in order of name, and comes just before step 1.
 - That the checklist can be followed as it's printed, and that a club gets the same successors and deputies in whatever order its members and holders were entered.
 
+Generated clubs are also renamed, to check that `show` has the old name nowhere and as many lines as before, that a recovery's needs stay in order, and that the reports differ only by the name and the order.
+
 Generated lines check that describing records what was typed, and that forgetting takes back just that. Generated tokens check that the server starts exactly when a token could sign in.
 
 These are tested by examples and simulations:
 - The rest of the reports' wording, such as why an account is lost, and a correction's warnings.
-- The limits on a club's size, what `forget` refuses, and that `member` accepts a graduate's name once its token is gone.
+- The limits on a club's size, what `forget` refuses, which error a refused `rename` gives, and that `member` accepts a graduate's name once its token is gone.
 - Checking tokens, parsing and a connection's time limits.
 - Simultaneous commands, crashes, power losses and full disks.
 - That a club saved by an earlier build loads, with its successors, its confirmations and names that have invisible characters.

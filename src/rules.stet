@@ -104,7 +104,7 @@ pub spec fn graduates_wait(before: Club, after: Club) -> Bool {
 
 // **Vital accounts.** While an account is vital and has a way in, no graduate comes off it until
 // two different members who are staying have each confirmed it. Every command keeps to
-// `graduates_wait`.
+// `graduates_wait` but a rename, which takes nobody off an account.
 pub proof fn a_vital_account_waits_for_two(before: Club, after: Club, graduate: Name, name: Name) {
   require graduates_wait(before, after), before.stands(graduate, :graduating)
   require after.stands(graduate, :graduating) or after.stands(graduate, :graduated)
