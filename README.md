@@ -133,35 +133,39 @@ While the server has any token under a name that has had its `farewell`, whateve
 **Never put the old token back.** The server can't tell it from a new one, so the graduate could sign in and confirm accounts in the new member's place.
 
 ## What's proved
-These are about the club as it was described. The server can't see the real accounts, so it takes a successor's or a deputy's word. A member's own `confirm` is one from a token that has their name at the time, and a renamed member counts as the same person.
+These rules have three limits in common:
+- **They're about the club as it was described.** The server can't see the real accounts, so it takes a successor's or a deputy's word. That a description records just what you typed, and that a `vital` or `graduating` mark stays until you take it back, is only tested.
+- **They're about names, not people.** A token acts for whichever member has its name at the time. So with `rename`, one person can confirm as both successor and deputy, and a graduate who was renamed keeps a working token. See [Correcting a name](#correcting-a-name).
+- **`forget` isn't a handover step,** and anyone with a token can type it. It can leave an account with no way in, with a warning. `forget graduating` ends a graduate's wait for confirmations, and `forget vital` ends the wait for a deputy.
 
 **Names**
 - No new member or account has U+00AD, U+200B, U+2060 or U+FEFF in its name.
-- `rename` is accepted exactly when the old name is an account's or a current member's, and the new one is free and has none of those characters. A name that has had its `farewell` is free only to a member, and only if it has no token.
+- `rename` is accepted exactly when the old name is an account's or a current member's, and the new one is free and has none of those characters. A graduate's name is free again only for a member, after their `farewell` and once it has no token.
 - After a rename, the old name is nowhere in the club. All else is as it was under the new name: who is staying or graduating, and each account's holders, recoveries, mark, successor, deputy and confirmations.
 - A rename changes no account's fate. A rehearsal, whoever it leaves out, finds each account kept, regained, lost or lost already as it did before, and `risks` lists each where it did before.
 
 **Access**
-- The search finds an account exactly when someone holds it, or a chain of recoveries leads to it from held accounts.
+- An account counts as reachable, or having a way in, exactly when someone holds it, or a chain of recoveries leads to it from held accounts.
 - A circle of accounts that recover only one another never counts as access, and nor does a recovery that lacks even one of its needs. One that has them all does.
-- A rehearsal counts an account as safe exactly when the remaining members could get into it, and tells a new loss from an old one. The recovery that it picks is one that they could use, and never leads round a circle.
-- The rehearsal that's shown is of the saved club, and leaves out just the graduates and any members who were named. Someone who has had their `farewell` is refused `rehearse`, `risks` and `show`.
+- A rehearsal counts an account as safe exactly when the remaining members could get into it. It marks a lost account `(already)` exactly when it has no way in even now. The recovery that it picks is one that they could use, and never leads round a circle.
+- The rehearsal that's shown is of the saved club, and leaves out just the graduates and any members who were named.
 - `risks` lists an account under a member exactly when a plain `rehearse` calls it safe, and rehearsing without that member loses it. `Lost anyway` has just what a plain `rehearse` loses. Both are of the saved club.
 
 **Handovers**
 - No handover step (`successor`, `deputy`, `confirm`, `remove` or `farewell`), in any order, leaves a reachable account without a way in.
 - While a member is marked as graduating, they come off an account only if a staying holder has confirmed it, whether they hold it or are only named in a recovery. The one exception is an account that has no way in.
-- If the account is vital, that takes two staying holders, its successor and its deputy, who have each confirmed it. That they're different people is checked whenever an account is changed or loaded.
+- If the account is vital, that takes two staying holders, its successor and its deputy, who have each confirmed it. That they're two different members is checked whenever an account is changed or loaded.
 - Only the chosen successor's or deputy's own `confirm` makes a confirmation. It lasts only while they have a role, are staying and hold the account, and the account relies on a graduate.
 - `successor` and `deputy` are accepted exactly when the account relies on a graduate, the member is staying and doesn't have the other role, and for `deputy`, the account is vital. Neither changes the other role.
 - Once a staying holder has confirmed as successor, and another as deputy if the account is vital, the graduates can be removed. A graduate can leave exactly when no account relies on them, and no account ever relies on someone who has left.
-- No command brings back someone who has had their `farewell` while they have a token, and every command that they send is refused.
+- After a `farewell`, a token with that name is refused every change and every report. No command brings the name back while it has a token.
 
 **The checklist**
-- It chooses a successor for each reachable account that relies on a graduate and has none, and likewise a deputy if the account is vital. It's refused only if that's needed and nobody is staying, if an account needs both roles and just one member is staying, or if whoever asks has left.
-- Each one that it chooses is the staying member that the rule prefers at that point, leaving out whoever has the other role: a holder of the account, then someone who has a token, then whoever has the fewest accounts, then the first by name. It never replaces a successor or a deputy who has been chosen.
+- It chooses a successor for each reachable account that relies on a graduate and has none, and likewise a deputy if the account is vital.
+- It's refused only if an account needs a successor and nobody is staying, if one needs both roles and just one member is staying, or if whoever asks has had their `farewell`.
+- It chooses among the staying members, leaving out whoever has the account's other role. It prefers a holder of the account, then someone who has a token, then whoever has the fewest accounts so far, then the first by name. It never replaces a successor or a deputy who has been chosen.
 - The people that it names as having no token yet are just those who have a confirmation on it and no token.
-- It leaves out no step, and has the confirmations first, then the removals, then the farewells. If whoever asks is graduating, their own farewell is the last step.
+- It leaves out no step, and has the confirmations first, then the removals, then the farewells. If whoever asks is graduating, their own farewell is the last step. That each account comes after those that can recover it is only tested.
 - If it's followed in order, with no other change meanwhile, each step is accepted. The graduates are then gone, and just the same accounts have a way in. This supposes that each successor and deputy has a token and types their own `confirm`, and that whoever asked for the checklist types the rest.
 
 **Saving**
@@ -172,8 +176,8 @@ These are about the club as it was described. The server can't see the real acco
 - They begin after a line has been parsed and a token checked, and end before a reply is put into words.
 - They're given the names that have tokens. Reading those from `TOKENS`, and matching them as `login` does, is only tested.
 - They take the store's word for how it reads and writes rows, that a lookup returns, and that a change is saved whole and survives a crash.
-- They're about commands that finish, so they don't rule out a panic, or running out of memory or time. `Club.present`, which many of the claims call, is proved to return.
-- That no confirmation is stale and no account relies on someone who has left, or on an account that's gone, is proved of an empty club, and kept by every change. Nothing checks it when data is loaded, so it needn't hold of data that was edited by other means. The proof that a rename changes no fate relies on it.
+- They're about commands that finish, so they don't rule out a panic, or running out of memory or time.
+- They suppose that only this server has changed the data. Loading it doesn't check for a stale confirmation, or for an account that relies on a member or an account that's gone. No command can leave such a fault, but in data that has one, a checklist might not finish and a rename might change an account's fate.
 
 ## What's only tested
 Generated clubs are compared with a slow model for these:
