@@ -727,3 +727,74 @@ test "whatever fails, a name changes everywhere or nowhere, and a rename that go
     }
   })
 }
+
+// ## Renaming a member who has a token
+
+// Ana is graduating from a vital bank. Ben becomes its successor, and Cleo its deputy.
+fn with_bank_handover(scenario: fn()) {
+  lines = ["member ana ben cleo", "account bank", "holds ana bank", "vital bank", "graduating ana"]
+  with_club(lines, () => {
+    restart_with_tokens(["ana", "ben", "cleo", "op"])
+    expect send("op", "checklist").ends_with("\nok 4 steps left")
+    scenario()
+  })
+}
+
+fn token_refusal(name: Str) -> Text {
+  "error {name} has a token, so change its name in TOKENS and restart first"
+}
+
+test "a deputy can't take the successor's place by renaming, whatever the case of her token's name" {
+  with_bank_handover(() => {
+    cleo = each("cleo", "CLEO")
+    restart_with_tokens(["ana", "ben", cleo, "op"])
+    expect send("cleo", "login {token_of(cleo)}").contains("\nok hello cleo.")
+    expect send("cleo", "confirm bank") == "ok cleo has confirmed access to bank"
+    expect send("cleo", "rename cleo to x") == token_refusal("cleo")
+    expect send("cleo", "rename ben to cleo") == "error cleo is already a member"
+    expect send("cleo", "confirm bank") == "ok cleo has confirmed access to bank"
+    expect send("cleo", "remove ana from bank") == "error ben has to confirm bank first"
+  })
+}
+
+test "a graduate can't confirm for her successor by renaming" {
+  with_bank_handover(() => {
+    sign_in("ana")
+    expect send("ana", "rename ana to x") == token_refusal("ana")
+    expect send("ana", "rename ben to ana") == "error ana is already a member"
+    expect send("ana", "confirm bank")
+      == "error only ben, its successor, and cleo, its deputy, can confirm bank"
+  })
+}
+
+test "a graduate is renamed only after her token, so her farewell stops it" {
+  with_bank_handover(() => {
+    shown = send("op", "show")
+    expect send("op", "rename ana to anna") == token_refusal("ana")
+    expect send("op", "show") == shown
+
+    others = ["ben", "cleo", "op"].map(name => "{name}:{token_of(name)}").join(",")
+    start(["TOKENS=anna:{token_of("ana")},{others}"])
+    reconnect("op")
+    expect send("ana", "login {token_of("ana")}").contains("\nok hello anna.")
+    expect send("op", "rename ana to anna") == "ok ana is now anna"
+    for person in ["ben", "cleo"] {
+      sign_in(person)
+      expect send(person, "confirm bank") == "ok {person} has confirmed access to bank"
+    }
+
+    expect send("op", "remove anna from bank") == "ok bank no longer relies on anna"
+    expect send("op", "farewell anna") == "ok anna has graduated"
+    expect send("ana", "show") == "error anna has graduated"
+    expect reply_to_first_line("login {token_of("ana")}") == "error anna has graduated"
+  })
+}
+
+test "a member can be renamed onto a token but not off it, and an account either way" {
+  with_club(["member bne", "account op"], () => {
+    expect send("op", "rename bne to ben") == "ok bne is now ben"
+    expect send("op", "rename ben to bne") == token_refusal("ben")
+    expect send("op", "rename op to ops") == "ok op is now ops"
+    expect send("op", "rename ops to op") == "ok ops is now op"
+  })
+}
