@@ -144,6 +144,7 @@ pub type Fact =
 // Saying something twice does no harm, so a command whose reply was lost can be sent again.
 pub fn Club.describe(edit self, fact: Fact) {
   claim every member: Name { keeps_all_ties(old self, self, member) }
+  claim keeps_members(old self, self, [])
 
   match fact {
     :member(name) => @add_member(name)

@@ -5,8 +5,8 @@ import ./checklist {
   needing_tokens, remaining_steps,
 }
 import ./club {
-  Club, Fact, Step, confirms_nothing, graduates_stay_out, graduates_wait, is_newly_confirmed,
-  is_renaming, keeps_access, keeps_all_ties, reach_ignores_roles,
+  Club, Fact, Step, confirms_nothing, graduates_stay_out, graduates_wait, is_renaming, keeps_access,
+  keeps_all_ties, keeps_members, reach_ignores_roles,
 }
 import ./names { Name }
 import ./protocol { Command, Reply }
@@ -24,28 +24,59 @@ pub spec fn follows_the_rules(
   (after.is_sound() or not before.is_sound())
     and not before.stands(user, :graduated)
     and graduates_stay_out(before, after, token_owners)
+    and members_keep_their_tokens(before, after, command, token_owners)
+    and confirms_in_person(before, after, user, command, token_owners)
     and match command {
       :rename(old_name, new_name) => is_renaming(before, after, old_name, new_name)
-      else => follows_the_handover_rules(before, after, user, command)
+      :describe(_) | :forget(_) => graduates_wait(before, after)
+      else => graduates_wait(before, after) and keeps_access(before, after)
     }
 }
 
-// These go by name, so they're for the commands that rename nothing.
-spec fn follows_the_handover_rules(
+// **Tokens.** A token acts for the member who has its name, and only their farewell stops it. So
+// that name stays theirs until they're forgotten.
+spec fn members_keep_their_tokens(
+  before: Club,
+  after: Club,
+  command: Command,
+  token_owners: Set<Name>,
+) -> Bool {
+  every member: Name {
+    if before.has_a_token(member, token_owners) {
+      after.members.has(member) or takes_back(command, :member(member))
+    }
+  }
+}
+
+spec fn takes_back(command: Command, fact: Fact) -> Bool {
+  command is :forget(facts) and facts.has(fact)
+}
+
+// **Confirmations.** Each one was there before, or has just been typed by the member whose it is.
+// One that a token made never passes to another name.
+spec fn confirms_in_person(
   before: Club,
   after: Club,
   user: Name,
   command: Command,
+  token_owners: Set<Name>,
 ) -> Bool {
-  graduates_wait(before, after)
-    and (keeps_access(before, after) or command is :describe(_) | :forget(_))
-    and every name: Name {
-      every member: Name {
-        if is_newly_confirmed(before, after, member, name) {
-          member == user and command == :step(:confirm(name)) and before.has_a_role(user, name)
-        }
+  every name: Name {
+    every member: Name {
+      if after.has_confirmed(member, name) {
+        account = name_before(command, name)
+        confirmer = name_before(command, member)
+        before.has_confirmed(member, account)
+          or (before.has_confirmed(confirmer, account)
+            and not before.has_a_token(confirmer, token_owners))
+          or (member == user and command == :step(:confirm(name)) and before.has_a_role(user, name))
       }
     }
+  }
+}
+
+spec fn name_before(command: Command, name: Name) -> Name {
+  if command is :rename(old_name, new_name) and name == new_name { old_name } else { name }
 }
 
 // If this fails, discard the club, since part of the command may have been carried out.
@@ -104,7 +135,9 @@ pub fn run(edit club: Club, user: Name, command: Command, token_owners: Set<Name
 }
 
 fn describe(edit club: Club, facts: [Fact], token_owners: Set<Name>) -> Reply {
-  claim if succeeds { takes_no_step(old club, club) }
+  claim if succeeds {
+    takes_no_step(old club, club) and keeps_members(old club, club, [])
+  }
 
   // A token can't say whether it's the graduate's or their namesake's.
   at_fault =
@@ -112,7 +145,7 @@ fn describe(edit club: Club, facts: [Fact], token_owners: Set<Name>) -> Reply {
   if at_fault.min() is some(name) { fail Refusal.still_has_a_token(name) }
 
   for fact in facts {
-    invariant graduates_stay_out(old club, club, token_owners)
+    invariant graduates_stay_out(old club, club, token_owners) and keeps_members(old club, club, [])
     invariant (club.is_sound() or not (old club).is_sound()) and confirms_nothing(old club, club)
     invariant every member: Name { keeps_all_ties(old club, club, member) }
 
@@ -130,13 +163,17 @@ spec fn takes_no_step(before: Club, after: Club) -> Bool {
 
 // Warns of each account that the correction leaves with no way in.
 fn forget(edit club: Club, facts: [Fact]) -> Reply {
-  claim if succeeds { takes_no_step(old club, club) }
+  claim if succeeds {
+    takes_no_step(old club, club) and keeps_members(old club, club, facts)
+  }
+
   claim every member: Name {
     if succeeds and (old club).stands(member, :graduated) { club.stands(member, :graduated) }
   }
 
   before = ways_in(club.accounts, club.present())
   for fact in facts {
+    invariant keeps_members(old club, club, facts)
     invariant (club.is_sound() or not (old club).is_sound()) and confirms_nothing(old club, club)
     invariant every member: Name {
       if (old club).stands(member, :graduated) { club.stands(member, :graduated) }

@@ -18,6 +18,8 @@ pub fn Club.forget(edit self, fact: Fact) {
     if (old self).stands(member, :graduated) { @stands(member, :graduated) }
   }
 
+  claim keeps_members(old self, self, [fact])
+
   match fact {
     :member(name) => @forget_member(name)
     :graduating(name) => @forget_graduating(name)

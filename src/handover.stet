@@ -81,7 +81,7 @@ pub fn Club.awaited_role(self, account: Account) -> Role? {
   account.roles().first_where(role => not @is_confirmed(account, role))
 }
 
-spec fn Club.has_confirmed(self, member: Name, name: Name) -> Bool {
+pub spec fn Club.has_confirmed(self, member: Name, name: Name) -> Bool {
   confirmation = some(Successor { member, has_confirmed: true })
   @accounts.get(name) is some(account)
     and (account.successor == confirmation or account.deputy == confirmation)

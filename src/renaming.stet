@@ -13,6 +13,13 @@ pub fn Club.rename(edit self, old_name: Name, new_name: Name, token_owners: Set<
   claim if succeeds { not @mentions(old_name) }
   claim graduates_stay_out(old self, self, token_owners)
 
+  // Whoever has a token stays under its name, and so do their roles and confirmations.
+  claim every member: Name {
+    if (old self).has_a_token(member, token_owners) {
+      @members.get(member) == (old @members).get(member)
+    }
+  }
+
   @check_rename(old_name, new_name, token_owners)
   if @members.swap_remove(old_name) is some(standing) { @members[new_name] = standing }
   if @accounts.swap_remove(old_name) is some(account) { @accounts[new_name] = account }

@@ -16,6 +16,10 @@ pub spec fn Club.awaits_handover(self, name: Name) -> Bool {
 
 spec fn Club.knows(self, name: Name) -> Bool { @members.has(name) or @accounts.has(name) }
 
+pub spec fn Club.has_a_token(self, member: Name, token_owners: Set<Name>) -> Bool {
+  @members.has(member) and token_owners.has(member)
+}
+
 // The joiners can't be seen either, but some scripts need them.
 spec fn is_all_visible(name: Name) -> Bool {
   every letter in name.char_list() { Int(letter) is not 0xad | 0x200b | 0x2060 | 0xfeff }
@@ -129,6 +133,13 @@ pub spec fn graduates_stay_out(before: Club, after: Club, token_owners: Set<Name
     if before.stands(member, :graduated) and token_owners.has(member) {
       after.stands(member, :graduated)
     }
+  }
+}
+
+// Whether each member still has their name, unless they're among what was forgotten.
+pub spec fn keeps_members(before: Club, after: Club, forgotten: [Fact]) -> Bool {
+  every member: Name {
+    if before.members.has(member) { after.members.has(member) or forgotten.has(:member(member)) }
   }
 }
 
