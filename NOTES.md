@@ -1,7 +1,6 @@
 # Notes
 
 ## Open questions
-- **Should a rename be able to move a member from one token to another?** Today it can, since tokens are matched by name and confirmations carry over. So rules 5, 12 and 15 are about whoever has the member's name at the time. Someone who renames a successor to their own token's name can confirm as that successor, and then do the same for the deputy. The server can't tell that from `rename bne to ben`, and tying members to tokens would take a new rule.
 - **May a member be renamed to the name of someone who has had their `farewell`?** The ticket doesn't say. Today they may once that name has no token, as with `member`.
 
 ## Rules that must always hold
@@ -25,6 +24,7 @@
 18. A rename changes no account's fate: `rehearse` and `risks` find what they found before, under the new name.
 19. After a rename, `show` has the old name nowhere, and has as many lines as before.
 20. A rename never merges two members or two accounts, and a handover goes on from where it was.
+21. While the tokens stay the same, no commands let one token confirm both roles of an account, or move a member off their token, so their `farewell` always stops it.
 
 ## Other rules
 - There's one club to a server, and each person signs in with their own token.
@@ -50,7 +50,7 @@
 - If a `member` line names several graduates who still have tokens, its error gives the first by name. That comes before any other fault but a name that can't be parsed.
 - A correction is accepted, with its warning, even if it leaves an account with no way in. It isn't a checklist step. To correct a graduate's holding, first unmark them with `forget graduating`.
 - `forget` refuses a member or an account that another account relies on, and an account that relies on a graduate.
-- `rename` gives the first of these refusals that applies: the line's form, a name that can't be parsed, an old name that's unknown, a new name that's taken, even by the one being renamed, and an invisible character in the new name. It works in a full club.
+- `rename` gives the first of these refusals that applies: the line's form, a name that can't be parsed, an old name that's unknown, a new name that's taken, even by the one being renamed, an invisible character in the new name, and a member whose old name has a token. It works in a full club.
 - Someone who has had their `farewell` can't be renamed, and the error is `ana has graduated`. `rename` refuses their name as `member` and `account` do: to a member while it has a token, and to an account always. A member who takes it frees the graduate's place among the 500.
 - A renamed holder keeps their place among an account's holders, and a recovery's needs are put in order again. A successor or a deputy who has been chosen stays, even if the new name would have lost the tie.
 - A command whose connection was cut before its reply may still take effect a moment later. `show` has only what's been saved.

@@ -80,11 +80,18 @@ A reply ends with its only unindented line, which begins with `ok` or `error`.
 
 The name changes everywhere at once, even in a full club or in mid-handover. Holdings, recoveries, a `vital` mark, `graduating`, successors, deputies and confirmations all carry over. From then on the new name is the one that's put in order or breaks a tie, and the old one is free. A rename never merges two, so it's refused if the new name is an account's or a member's.
 
-`rename` doesn't change the tokens, which are matched to members by name.
+Tokens are matched to members by name, ignoring case, so a member whose name has a token can't be renamed. An account can.
 
-- **If the old name has a token, change its name in `TOKENS` too,** and restart. Until then that token can't confirm for the member, their `farewell` doesn't stop it, and it belongs to whoever is next given the old name.
-- **Whoever has the new name's token becomes that member.** The server takes your word that it's the same person. So anyone with a token could give a successor or a deputy their own name and confirm in their place, even for both roles of a vital account.
-- Someone who has had their `farewell` can't be renamed. A member can take their name once it has no token, as with `member`, and an account can't.
+    rename ana to anna
+    error ana has a token, so change its name in TOKENS and restart first
+
+1. In `TOKENS`, change the name of each of Ana's tokens to `anna`. The tokens themselves stay the same.
+2. Restart the server.
+3. Type `rename ana to anna` straight away. Until then her token doesn't act for her, and her `farewell` wouldn't stop it.
+
+- **A member who has no token can be renamed to a name that has one,** as `bne` is to `ben`, and the server takes your word that it's the same person. So someone who has a token, and isn't a member or has been forgotten as one, could give such a successor or deputy their own name and confirm in their place. One token still can't supply both confirmations.
+- Someone who has had their `farewell` can't be renamed. A member can take their name once it has no token, as with `member`, and an account can't. So to give a graduate's name to a member who has a token, take that token off in step 1, and put it back under the new name after step 3.
+- An earlier build let a member be renamed away from their token. If one was, change that token's name in `TOKENS` to match.
 
 ## What rests on one member
 A finished handover can still leave an account with just one person. `risks` leaves out the graduates, and lists what losing each staying member would lose as well:
@@ -135,12 +142,13 @@ While the server has any token under a name that has had its `farewell`, whateve
 ## What's proved
 These rules have three limits in common:
 - **They're about the club as it was described.** The server can't see the real accounts, so it takes a successor's or a deputy's word. That a description records just what you typed, and that a `vital` or `graduating` mark stays until you take it back, is only tested.
-- **They're about names, not people.** A token acts for whichever member has its name at the time. So with `rename`, one person can confirm as both successor and deputy, and a graduate who was renamed keeps a working token. See [Correcting a name](#correcting-a-name).
+- **They know a person by their token's name.** They don't cover a change to `TOKENS`, or one person who has tokens under two names. And a member who has no token can be renamed to any free name that has one. See [Correcting a name](#correcting-a-name).
 - **`forget` isn't a handover step,** and anyone with a token can type it. It can leave an account with no way in, with a warning. `forget graduating` ends a graduate's wait for confirmations, and `forget vital` ends the wait for a deputy.
 
 **Names**
 - No new member or account has U+00AD, U+200B, U+2060 or U+FEFF in its name.
-- `rename` is accepted exactly when the old name is an account's or a current member's, and the new one is free and has none of those characters. A graduate's name is free again only for a member, after their `farewell` and once it has no token.
+- `rename` is accepted exactly when the old name is an account's, or a current member's who has no token, and the new one is free and has none of those characters. A graduate's name is free again only for a member, after their `farewell` and once it has no token.
+- No command takes a member off a name that has a token, so their `farewell` stops that token. Only `forget member` frees the name, and they're then no longer in the club.
 - After a rename, the old name is nowhere in the club. All else is as it was under the new name: who is staying or graduating, and each account's holders, recoveries, mark, successor, deputy and confirmations.
 - A rename changes no account's fate. A rehearsal, whoever it leaves out, finds each account kept, regained, lost or lost already as it did before, and `risks` lists each where it did before.
 
@@ -155,7 +163,7 @@ These rules have three limits in common:
 - No handover step (`successor`, `deputy`, `confirm`, `remove` or `farewell`), in any order, leaves a reachable account without a way in.
 - While a member is marked as graduating, they come off an account only if a staying holder has confirmed it, whether they hold it or are only named in a recovery. The one exception is an account that has no way in.
 - If the account is vital, that takes two staying holders, its successor and its deputy, who have each confirmed it. That they're two different members is checked whenever an account is changed or loaded.
-- Only the chosen successor's or deputy's own `confirm` makes a confirmation. It lasts only while they have a role, are staying and hold the account, and the account relies on a graduate.
+- Only the chosen successor's or deputy's own `confirm` makes a confirmation. A rename makes none, and moves one only from a name that has no token. It lasts only while they have a role, are staying and hold the account, and the account relies on a graduate.
 - `successor` and `deputy` are accepted exactly when the account relies on a graduate, the member is staying and doesn't have the other role, and for `deputy`, the account is vital. Neither changes the other role.
 - Once a staying holder has confirmed as successor, and another as deputy if the account is vital, the graduates can be removed. A graduate can leave exactly when no account relies on them, and no account ever relies on someone who has left.
 - After a `farewell`, a token with that name is refused every change and every report. No command brings the name back while it has a token.

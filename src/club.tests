@@ -1,4 +1,4 @@
-import ./helpers { chess_club, club_of, graduating_club, mistyped_lines, say, vital_club }
+import ./helpers { chess_club, club_of, graduating_club, mistyped_lines, rename, say, vital_club }
 
 test "only the successor can confirm, and then holds the account" {
   var club = graduating_club()
@@ -274,7 +274,7 @@ test "an account is renamed in its holdings and in the recoveries that need it" 
 
 test "a new name takes its own place in order, and the old one is free" {
   var club = mistyped_club()
-  expect say(edit club, "rename bne to zed") == "ok bne is now zed"
+  expect rename(edit club, "bne", "zed") == "ok bne is now zed"
   expect shows(edit club, "recover bank with cleo + zed")
   expect say(edit club, "risks") == """
       Lost anyway: domian, mailbox
@@ -293,10 +293,11 @@ test "a new name takes its own place in order, and the old one is free" {
 
 test "a graduating member is still graduating, and still relied on, under a new name" {
   var club = mistyped_club()
-  for line in ["member dve", "holds dve mailbox", "graduating dve", "rename dve to dev"] {
+  for line in ["member dve", "holds dve mailbox", "graduating dve"] {
     expect say(edit club, line).starts_with("ok")
   }
 
+  expect rename(edit club, "dve", "dev") == "ok dve is now dev"
   expect shows(edit club, "graduating dev") and shows(edit club, "holds dev mailbox")
   expect say(edit club, "farewell dev") == "error mailbox still relies on dev"
 }
@@ -306,8 +307,8 @@ test "a role is carried over to a new name, with its confirmation or without one
   for line in ["successor bank ben", "deputy bank cleo"] { _ = say(edit club, line) }
   user = each<Name>("ben", "cleo")
   _ = say(edit club, "confirm bank", user)
-  for line in ["rename ben to zed", "rename cleo to abe", "rename bank to treasury"] {
-    expect say(edit club, line).starts_with("ok")
+  for (old_name, new_name) in [("ben", "zed"), ("cleo", "abe"), ("bank", "treasury")] {
+    expect rename(edit club, old_name, new_name).starts_with("ok")
   }
 
   treasury = club.account("treasury")
@@ -336,6 +337,7 @@ test "a rename is refused for the first fault that it has" {
     ("rename bne to BNE", "bne is already a member"),
     ("rename bne to bank", "bank is already an account"),
     ("rename bank to bank", "bank is already an account"),
+    ("rename bne to ben", "bne has a token, so change its name in TOKENS and restart first"),
   )
   expect say(edit club, line) == "error {reason}" and say(edit club, "show") == shown
 }
@@ -350,7 +352,7 @@ test "a rename can take an invisible character out of a name, but can't put one 
 
   club.members[name] = :staying  // An earlier build allowed this.
   expect say(edit club, "rename bne to {name}") == "error {name} is already a member"
-  expect say(edit club, "rename {name} to ben") == "ok {name} is now ben"
+  expect rename(edit club, name, "ben") == "ok {name} is now ben"
 }
 
 test "a graduate can't be renamed, and only a member can take their name, once it has no token" {
@@ -364,6 +366,8 @@ test "a graduate can't be renamed, and only a member can take their name, once i
   expect say(edit club, "rename bank to ben", tokenless: tokenless)
     == "error ben is already a member"
 
-  expect say(edit club, "rename bne to ben", tokenless: ["ben"]) == "ok bne is now ben"
+  expect say(edit club, "rename bne to ben", tokenless: ["ben"])
+    == "error bne has a token, so change its name in TOKENS and restart first"
+  expect say(edit club, "rename bne to ben", tokenless: ["bne", "ben"]) == "ok bne is now ben"
   expect club == club_of(["member ana ben", "account bank", "holds ben bank"])
 }

@@ -21,6 +21,11 @@ pub fn say(edit club: Club, line: Str, user: Name = "ana", tokenless: [Name] = [
   reply.to_wire().trim_end()
 }
 
+// Renames a member or an account whose name has no token.
+pub fn rename(edit club: Club, old_name: Str, new_name: Str) -> Text {
+  say(edit club, "rename {old_name} to {new_name}", user: "adviser", tokenless: [Name(old_name)])
+}
+
 pub fn club_of(lines: [Str]) -> Club {
   var club = Club(Map(), Map())
   for line in lines { expect say(edit club, line) == "ok noted" }

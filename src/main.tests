@@ -651,16 +651,16 @@ test "a handover goes on under an account's new name, even after a power failure
   })
 }
 
-test "a token stays with its name when a member is renamed, even on an open connection" {
+test "a token whose name was changed acts for its member once they're renamed too" {
   with_mistyped_club(() => {
     _ = send("op", "checklist")
-    expect send("cleo", "rename cleo to clio") == "ok cleo is now clio"
-    expect send("cleo", "confirm domian") == "error only clio, its successor, can confirm domian"
-    expect send("op", "checklist")
-      .starts_with("  No token yet, so they can't confirm until they have one: bne, clio\n")
-
     restart_with_tokens(["clio", "op"])
     sign_in("clio")
+    expect send("clio", "confirm domian") == "error only cleo, its successor, can confirm domian"
+    expect send("op", "checklist")
+      .starts_with("  No token yet, so they can't confirm until they have one: bne, cleo\n")
+
+    expect send("clio", "rename cleo to clio") == "ok cleo is now clio"
     expect send("clio", "confirm domian") == "ok clio has confirmed access to domian"
   })
 }
@@ -796,5 +796,30 @@ test "a member can be renamed onto a token but not off it, and an account either
     expect send("op", "rename ben to bne") == token_refusal("ben")
     expect send("op", "rename op to ops") == "ok op is now ops"
     expect send("op", "rename ops to op") == "ok ops is now op"
+  })
+}
+
+test "of two members without tokens, just one can be renamed onto a token, even at once" {
+  lines = ["member ana abe eli", "account bank", "holds ana bank", "vital bank", "graduating ana"]
+  with_club(lines + ["successor bank abe", "deputy bank eli"], () => {
+    for person in ["ana", "ben"] { sign_in(person) }
+    (first, second, confirmation) = simulate(
+      only: [],
+      () => tasks.all(
+        () => send("op", "rename abe to ben"),
+        () => send("ana", "rename eli to ben"),
+        () => send("ben", "confirm bank"),
+      ),
+    )
+    taken = "error ben is already a member"
+    is_successor = first == "ok abe is now ben"
+    expect (first, second)
+      == if is_successor { (first, taken) } else { (taken, "ok eli is now ben") }
+    expect confirmation.starts_with("ok") == send("op", "show").contains("holds ben bank")
+
+    expect send("ben", "confirm bank") == "ok ben has confirmed access to bank"
+    expect send("ben", "rename ben to x") == token_refusal("ben")
+    expect send("op", "remove ana from bank")
+      == "error {if is_successor { "eli" } else { "abe" }} has to confirm bank first"
   })
 }

@@ -1,6 +1,6 @@
 // Generated clubs and sessions, judged by a slow model that reads only what the console prints.
 import ./club { Club }
-import ./helpers { club_of, say }
+import ./helpers { club_of, rename, say }
 import ./names { Name }
 import ./risks { listing_count }
 
@@ -372,7 +372,7 @@ type Move =
 fn swap_names(edit club: Club, first: Str, second: Str) {
   if first == second or [first, second].any(name => is_gone(edit club, name)) { return }
   for (old_name, new_name) in [(first, "spare"), (second, first), ("spare", second)] {
-    expect ask(edit club, "rename {old_name} to {new_name}") == "ok {old_name} is now {new_name}"
+    expect rename(edit club, old_name, new_name) == "ok {old_name} is now {new_name}"
   }
 }
 
@@ -730,7 +730,7 @@ test "a rename changes a name and nothing else, and renaming it back restores th
   for move in moves { play(edit club, move) }
   (old_name, new_name) = (named.name(), newcomer.name)
   var renamed = copy club
-  reply = ask(edit renamed, "rename {old_name} to {new_name}")
+  reply = rename(edit renamed, old_name, new_name)
   if is_gone(edit club, old_name) {
     expect reply == "error {old_name} has graduated"
     return
@@ -753,7 +753,7 @@ test "a rename changes a name and nothing else, and renaming it back restores th
   var retyped = club_of(shown[..shown.size - 1])
   expect ask(edit retyped, "show").lines() == shown
 
-  _ = ask(edit renamed, "rename {new_name} to {old_name}")
+  _ = rename(edit renamed, new_name, old_name)
   expect renamed == club
 }
 

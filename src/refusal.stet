@@ -13,6 +13,7 @@ pub type Refusal =
   | not_a_member(Name)
   | graduated(Name)
   | still_has_a_token(Name)
+  | has_a_token(Name)
   | not_an_account(Name)
   | unknown_name(Name)
   | already_a_member(Name)
@@ -48,6 +49,7 @@ pub fn Refusal.explain(self) -> Text {
     :not_a_member(name) => "{name} isn't a member"
     :graduated(name) => "{name} has graduated"
     :still_has_a_token(name) => "{name} has graduated, so take their token off the server first"
+    :has_a_token(name) => "{name} has a token, so change its name in TOKENS and restart first"
     :not_an_account(name) => "{name} isn't an account"
     :unknown_name(name) => "{name} isn't a member or an account"
     :already_a_member(name) => "{name} is already a member"

@@ -294,6 +294,7 @@ pub spec fn is_farewell(before: Club, after: Club, member: Name) -> Bool {
 pub spec fn Club.may_rename(self, old_name: Name, new_name: Name, token_owners: Set<Name>) -> Bool {
   @knows(old_name)
     and not @stands(old_name, :graduated)
+    and not @has_a_token(old_name, token_owners)
     and not @is_in_use(new_name)
     and not (@stands(new_name, :graduated)
       and (token_owners.has(new_name) or not @members.has(old_name)))
