@@ -164,6 +164,7 @@ These rules have three limits in common:
 - While a member is marked as graduating, they come off an account only if a staying holder has confirmed it, whether they hold it or are only named in a recovery. The one exception is an account that has no way in.
 - If the account is vital, that takes two staying holders, its successor and its deputy, who have each confirmed it. That they're two different members is checked whenever an account is changed or loaded.
 - Only the chosen successor's or deputy's own `confirm` makes a confirmation. A rename makes none, and moves one only from a name that has no token. It lasts only while they have a role, are staying and hold the account, and the account relies on a graduate.
+- While the tokens stay the same, no series of commands, renames included, lets one token make both of an account's confirmations.
 - `successor` and `deputy` are accepted exactly when the account relies on a graduate, the member is staying and doesn't have the other role, and for `deputy`, the account is vital. Neither changes the other role.
 - Once a staying holder has confirmed as successor, and another as deputy if the account is vital, the graduates can be removed. A graduate can leave exactly when no account relies on them, and no account ever relies on someone who has left.
 - After a `farewell`, a token with that name is refused every change and every report. No command brings the name back while it has a token.

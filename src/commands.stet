@@ -13,6 +13,8 @@ import ./protocol { Command, Reply }
 import ./refusal { Refusal }
 import ./reports
 
+part proofs/commands
+
 // What a command has to keep to, even one that's made of several changes.
 pub spec fn follows_the_rules(
   before: Club,
