@@ -320,3 +320,70 @@ test "only the one who holds the account is told to use their own sign-in" {
     "  2. cleo gets into bank (with their own sign-in), then types: confirm bank",
   ]
 }
+
+// ## Vital accounts that the steps leave with one member
+
+const exposed_heading = "  Vital, but would still rest on one member after these steps:"
+
+test "the checklist names a vital account that only a mailbox opens, until that's vital too" {
+  var club = club_of([
+    "member ana ben cleo",
+    "account bank mail",
+    "holds ana mail",
+    "recover bank with mail",
+    "vital bank",
+    "graduating ana",
+  ])
+  expect say(edit club, "checklist") == """
+      1. ben gets into mail (ask ana), then types: confirm mail
+      2. Once ben has confirmed, take ana off mail, then type: remove ana from mail
+      3. Once nothing relies on ana, type: farewell ana
+      Vital, but would still rest on one member after these steps: bank
+    ok 3 steps left
+    """
+
+  expect say(edit club, "vital mail") == "ok noted"
+  expect say(edit club, "checklist") == """
+      1. ben gets into mail (ask ana), then types: confirm mail
+      2. cleo gets into mail (ask ana), then types: confirm mail
+      3. Once ben and cleo have confirmed, take ana off mail, then type: remove ana from mail
+      4. Once nothing relies on ana, type: farewell ana
+    ok 4 steps left
+    """
+}
+
+test "it names them in order, if they have a way in and someone is graduating, and takes no step" {
+  var club = club_of([
+    "member ana ben cleo",
+    "account wiki bank old chat",
+    "holds ben wiki bank",
+    "holds ana chat",
+    "vital wiki bank old",
+  ])
+  expect say(edit club, "checklist") == "ok nobody is graduating"
+
+  expect say(edit club, "graduating ana") == "ok noted"
+  shown = say(edit club, "show")
+  expect say(edit club, "checklist").ends_with("\n{exposed_heading} bank, wiki\nok 3 steps left")
+  expect say(edit club, "show") == shown
+
+  expect say(edit club, "holds cleo wiki") == "ok noted"
+  expect say(edit club, "checklist").ends_with("\n{exposed_heading} bank\nok 3 steps left")
+}
+
+test "a successor who has no step isn't counted on, and an account that needs two is named once" {
+  var club = club_of([
+    "member ana ben cleo",
+    "account bank card safe lost",
+    "holds ben bank",
+    "recover card with ana + lost",
+    "recover bank with card",
+    "recover safe with ben + cleo",
+    "vital bank safe",
+    "graduating ana",
+  ])
+
+  // The card has no way in, so the checklist gives it up.
+  expect say(edit club, "successor card cleo").starts_with("ok")
+  expect say(edit club, "checklist").ends_with("\n{exposed_heading} bank, safe\nok 2 steps left")
+}
