@@ -583,6 +583,39 @@ test "the checklist names just the people who need a token for it to be finished
   }
 }
 
+// The vital accounts that losing one of those who are staying would lose, in order of name.
+fn Model.vital_on_one_member(self) -> List<Text> {
+  without_each = @staying().map(member => @reach(@staying().filter(other => other != member)))
+  resting = @reach_afterward().filter(thing => without_each.any(reach => not reach.has(thing)))
+  names_of(resting).filter(account => @vital.has(account)).sorted()
+}
+
+test "the checklist ends by naming just the vital accounts that following it leaves with one member" (
+  marked: Few<Thing>,
+  links: Few<(Thing, Thing)>,
+  holdings: Few<(Person, Thing)>,
+  descriptions: Few<Description>,
+  moves: Few<Move>,
+) {
+  var club =
+    described(as_marks(marked) + as_recoveries(links) + as_descriptions(holdings) + descriptions)
+  for move in moves { play(edit club, move) }
+  if is_checklist_refused(edit club) { return }
+
+  lines = ask(edit club, "checklist").lines().map(line => "{line}")
+  items = checklist_of(edit club)
+  for item in items { expect follow(edit club, item).starts_with("ok") }
+
+  names = model_of(edit club).vital_on_one_member().join(", ")
+  ending = lines[..lines.size - 1].filter(line => not line.starts_with("  No "))
+  if items.is_empty() or names.is_empty() {
+    expect ending == items
+  } else {
+    expect ending
+      == items + ["  Vital, but would still rest on one member after these steps: {names}"]
+  }
+}
+
 // What the moves so far should have left of the jobs and their confirmations. It's worked out from
 // what was typed, and never read from the club.
 data Ledger { jobs: Jobs = Jobs(), confirmed: List<Holding> = [] }
