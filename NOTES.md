@@ -25,6 +25,7 @@
 19. After a rename, `show` has the old name nowhere, and has as many lines as before.
 20. A rename never merges two members or two accounts, and a handover goes on from where it was.
 21. While the tokens stay the same, no commands let one token confirm both roles of an account, or move a member off their token, so their `farewell` always stops it.
+22. While anyone is graduating, the checklist warns of a vital account exactly when following it would leave that account resting on one member.
 
 ## Other rules
 - There's one club to a server, and each person signs in with their own token.
@@ -44,7 +45,7 @@
 - When one role ends or is replaced, the other stays as it was. So a deputy is never promoted to successor.
 - `forget vital` is refused if the account isn't marked. Forgetting an account forgets its mark.
 - `Lost anyway` includes the accounts that have no way in even now. The last line of `risks` counts out of all the accounts, and says `of 1 account` if there's just one, as `rehearse` does.
-- `risks` takes a few seconds at most on the largest club.
+- `risks` and `checklist` take a few seconds at most on the largest club.
 - `remove` also drops each of the account's recoveries that names the graduate. An account that has no way in needs no confirmation for that.
 - To forget a graduate and free their place among the 500, take their token off the server and bring them back with `member` first.
 - If a `member` line names several graduates who still have tokens, its error gives the first by name. That comes before any other fault but a name that can't be parsed.

@@ -119,9 +119,13 @@ Wherever an account that's marked `vital` needs a successor, it needs a deputy t
       4. Once nothing relies on ana, type: farewell ana
     ok 4 steps left
 
+If following the checklist would leave a vital account resting on one member, it says so just after its last step. The line has each vital account that `risks` would then list under a member, in order of name, and isn't a step.
+
+      Vital, but would still rest on one member after these steps: bank, website
+
 To choose the deputy yourself, use `deputy`. If an account needs both roles and just one member is staying, the checklist is refused. An account that has no way in still needs no confirmation.
 
-- **A mark asks nothing of an account that relies on no graduate, nor of the accounts that recover it.** So a vital account can still rest on one member, and `risks` shows when it does.
+- **A mark asks nothing of an account that relies on no graduate, nor of the accounts that recover it.** So a vital account can still rest on one member, as the checklist and `risks` show. Give it another holder, or mark the accounts that recover it.
 - **`forget vital` lifts the wait** for a deputy, and anyone with a token can type it. The deputy's role and confirmation end, and they keep what they hold.
 - If an account is marked in mid-handover, its successor's confirmation stands, but any graduates still on it wait for a deputy.
 

@@ -9,6 +9,7 @@ import ./club {
 }
 import ./names { Name }
 import ./refusal { Refusal }
+import ./risks { vital_risks }
 
 part proofs/checklist
 
@@ -289,6 +290,25 @@ spec fn has_to_confirm(club: Club, steps: [Item], member: Name) -> Bool {
       and club.accounts.get(name) is some(account)
       and in_role(account, role)?.member == member
   }
+}
+
+// The vital accounts that would rest on one member once the steps had been taken, in order of name.
+pub fn left_exposed(club: Club, steps: [Item]) -> List<Name> {
+  if not club.accounts.any((_, account) => account.is_vital) { return [] }
+  vital_risks(with_confirmations(club, steps))
+}
+
+// Makes a holder of each member who is to confirm. The other steps only take graduates away, and
+// `risks` leaves those out already.
+fn with_confirmations(club: Club, steps: [Item]) -> Club {
+  var accounts = copy club.accounts
+  for step in steps {
+    if step is :confirm(name, role) and club.accounts[name].chosen(role) is some(chosen) {
+      accounts[name].holders.push_unique(chosen.member)
+    }
+  }
+
+  Club(club.members, accounts)
 }
 
 // A user can type nothing after their own farewell, so no step may follow it.

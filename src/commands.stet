@@ -1,8 +1,8 @@
 // Carries out the requests that change the club.
 import ./access { ways_in }
 import ./checklist {
-  choose_successors, has_successors, is_plan, is_stuck, leaves_last, names_who_needs_tokens,
-  needing_tokens, remaining_steps,
+  choose_successors, has_successors, is_plan, is_stuck, leaves_last, left_exposed,
+  names_who_needs_tokens, needing_tokens, remaining_steps,
 }
 import ./club {
   Club, Fact, Step, confirms_nothing, graduates_stay_out, graduates_wait, is_renaming, keeps_access,
@@ -102,7 +102,7 @@ pub fn run(edit club: Club, user: Name, command: Command, token_owners: Set<Name
   // The step that's taken is the one asked for, and the checklist that's shown is a whole plan.
   claim if succeeds and command is :step(step) { Club.take_step(_, user, step) returned _ }
   claim if succeeds and command is :checklist {
-    any reports.numbered_steps(shown, steps, tokenless) returned reply {
+    any reports.numbered_steps(shown, steps, tokenless, _) returned reply {
       identical(reply, result)
         and identical(shown, club)
         and has_successors(shown)
@@ -127,7 +127,8 @@ pub fn run(edit club: Club, user: Name, command: Command, token_owners: Set<Name
       choose_successors(edit club, user, token_owners)
       proof reach_ignores_roles(old club, club)
       steps = remaining_steps(club, user)
-      reports.numbered_steps(club, steps, needing_tokens(club, steps, token_owners))
+      tokenless = needing_tokens(club, steps, token_owners)
+      reports.numbered_steps(club, steps, tokenless, left_exposed(club, steps))
     }
     :step(step) => {
       club.take_step(user, step)

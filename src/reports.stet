@@ -118,7 +118,7 @@ fn with_marks(club: Club, names: [Name]) -> Text {
 // ## Checklists
 
 // Each step ends with the command that records it.
-pub fn numbered_steps(club: Club, steps: [Item], tokenless: [Name]) -> Reply {
+pub fn numbered_steps(club: Club, steps: [Item], tokenless: [Name], exposed: [Name]) -> Reply {
   if steps.is_empty() { return Reply { summary: "nobody is graduating" } }
 
   ways = ways_in(club.accounts, club.present())
@@ -133,6 +133,10 @@ pub fn numbered_steps(club: Club, steps: [Item], tokenless: [Name]) -> Reply {
   }
 
   for index, step in steps { lines.push("{index + 1}. {instruction(club, ways, step)}") }
+
+  if not exposed.is_empty() {
+    lines.push("Vital, but would still rest on one member after these steps: {exposed.join(", ")}")
+  }
 
   // There can be over a thousand, and `with_noun` would put a comma in that.
   Reply { lines, summary: "{steps.size} {if steps.size == 1 { "step" } else { "steps" }} left" }

@@ -120,6 +120,17 @@ pub fn listing_count(club: Club) -> Int {
     .sum()
 }
 
+// The vital accounts that `risks_of` lists under a member, in order of name. This doesn't build
+// those lists, which can be far larger than the club.
+pub fn vital_risks(club: Club) -> List<Name> {
+  plain = rehearse(club, [])
+  needed = people_needed(club.accounts, plain.remaining)
+  club.accounts.keys()
+    .filter(name => club.accounts[name].is_vital and plain.fates[name].is_safe())
+    .filter(name => not needed[name].is_empty())
+    .sorted()
+}
+
 // ## The search
 
 // Whether `rest` is all of the people but the one at this position.
