@@ -212,7 +212,7 @@ These are tested by examples and simulations:
 - Checking tokens, parsing and a connection's time limits.
 - Simultaneous commands, crashes, power losses and full disks.
 - That a club saved by an earlier build loads, with its successors, its confirmations and names that have invisible characters.
-- The largest club, the time that `risks` takes on it, and clubs of many shapes with little memory, on the built server, by test/run.py and slow/largest.sh.
+- The largest club, the time that `risks` and `checklist` take on it, and clubs of many shapes with little memory, on the built server, by test/run.py and slow/largest.sh.
 
 ## What's checked at run time
 The size of each name, and that each recovery needs something, are checked as they're made or loaded. That only a vital account has a deputy, and that the deputy isn't its successor, are checked whenever an account is changed or loaded. The rules in `State.rules` are only proved, and don't run.

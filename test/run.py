@@ -238,7 +238,9 @@ def the_most_vital_accounts_are_handed_over():
         assert timed(ben, "risks")[-1].startswith(f"ok {200 - CROWDED} of 200 ")
         ben.ok(f"graduating {' '.join(graduates)}")
         timed(ben, f"deputy {accounts[0]} ben")
+        began = time.monotonic()
         steps = timed(ben, "checklist")
+        assert time.monotonic() - began < 5
         assert steps.pop() == f"ok {400 + 200 + 498} steps left"
         consoles = {"ben": ben, "cleo": Console("cleo")}
         for step in steps[:400]:
@@ -313,6 +315,21 @@ def nearly_everything_rests_on_everyone():
     with Server("risks", STET_MEMORY="96M"):
         for reply in asked_at_once("risks"):
             assert reply[:-1] == risks
+
+        # The last member is in just one recovery. All the accounts above it rest on its successor.
+        ben = Console("ben")
+        ben.ok(f"forget vital {chain[71]}")
+        ben.ok(f"graduating {members[-1]}")
+        began = time.monotonic()
+        steps = timed(ben, "checklist")
+        assert time.monotonic() - began < 5
+        exposed = ", ".join(account for account in accounts if account != chain[71])
+        assert steps[-2:] == [
+            f"  Vital, but would still rest on one member after these steps: {exposed}",
+            "ok 3 steps left",
+        ]
+        for reply in asked_at_once("checklist"):
+            assert reply == steps
 
 
 def a_small_server_lists_the_steps_for_deputies():
