@@ -180,6 +180,7 @@ These rules have three limits in common:
 - The people that it names as having no token yet are just those who have a confirmation on it and no token.
 - It leaves out no step, and has the confirmations first, then the removals, then the farewells. If whoever asks is graduating, their own farewell is the last step. That each account comes after those that can recover it is only tested.
 - If it's followed in order, with no other change meanwhile, each step is accepted. The graduates are then gone, and just the same accounts have a way in. This supposes that each successor and deputy has a token and types their own `confirm`, and that whoever asked for the checklist types the rest.
+- The accounts that it names as still resting on one member are just the vital ones that `risks` would list under a member once it had been followed in that way.
 
 **Saving**
 - A command runs once on the saved club, in the name of whoever signed in, and the rows then hold just the club that it left. So the rules above are true of what's saved.
@@ -200,6 +201,7 @@ Generated clubs are compared with a slow model for these:
 - The order of what `risks` prints, its `(vital)` marks and its count.
 - The `CIRCLE` lines, and the holders and recoveries that a rehearsal's `kept` and `regain` lines print.
 - That the `No token yet` line has each person once, in order of name, and comes just before step 1.
+- That the `Vital, but would still rest` line has each account once, in order of name, comes just after the last step, and is left out if it would be empty or nobody is graduating.
 - That the checklist can be followed as it's printed, and that a club gets the same successors and deputies in whatever order its members and holders were entered.
 
 Generated clubs are also renamed, to check that `show` has the old name nowhere and as many lines as before, that a recovery's needs stay in order, and that the reports differ only by the name and the order.

@@ -1,15 +1,15 @@
 // Plans the rest of the handover. The plan only advises: Club.take_step decides what's safe, so
 // successors needn't wait for one another.
 import graph
-import ./access { Way, ways_in }
-import ./accounts { Account, Role, in_role, is_tied_to }
+import ./access { Way, has_way_in, ways_in }
+import ./accounts { Account, Recovery, Role, in_role, is_tied_to }
 import ./club {
   Club, differs_only_in_roles, is_confirmation, is_farewell, is_removal, keeps_access,
   confirms_nothing, reach_ignores_roles,
 }
 import ./names { Name }
 import ./refusal { Refusal }
-import ./risks { vital_risks }
+import ./risks { are_staying, could_open, is_exposed, rests_on, vital_risks }
 
 part proofs/checklist
 
@@ -294,21 +294,73 @@ spec fn has_to_confirm(club: Club, steps: [Item], member: Name) -> Bool {
 
 // The vital accounts that would rest on one member once the steps had been taken, in order of name.
 pub fn left_exposed(club: Club, steps: [Item]) -> List<Name> {
+  claim names_what_is_exposed(result, club, steps)
+
   if not club.accounts.any((_, account) => account.is_vital) { return [] }
-  vital_risks(with_confirmations(club, steps))
+  foreseen = with_confirmations(club, steps)
+  proof outcomes_are_alike(club, steps, foreseen)
+  vital_risks(foreseen)
 }
 
 // Makes a holder of each member who is to confirm. The other steps only take graduates away, and
 // `risks` leaves those out already.
 fn with_confirmations(club: Club, steps: [Item]) -> Club {
+  claim leads_to(club, steps, result)
+
   var accounts = copy club.accounts
-  for step in steps {
+  for done, step in steps {
+    invariant every name: Name { accounts.has(name) == club.accounts.has(name) }
+    invariant every name, was in club.accounts {
+      accounts[name].is_vital == was.is_vital
+        and accounts[name].recoveries == was.recoveries
+        and every member: Name {
+          accounts[name].holders.has(member) == will_hold(was, name, steps[..done], member)
+        }
+    }
+
     if step is :confirm(name, role) and club.accounts[name].chosen(role) is some(chosen) {
       accounts[name].holders.push_unique(chosen.member)
     }
   }
 
   Club(club.members, accounts)
+}
+
+pub spec fn names_what_is_exposed(named: [Name], club: Club, steps: [Item]) -> Bool {
+  every end: Club {
+    if leads_to(club, steps, end) {
+      every name: Name { named.has(name) == is_exposed(end, name) }
+    }
+  }
+}
+
+// Whether `end` gives the members who are staying just what they'd have after these steps.
+// `follow_checklist` proves that taking the steps does end in such a club.
+spec fn leads_to(club: Club, steps: [Item], end: Club) -> Bool {
+  (every member: Name {
+    end.stands(member, :staying) == club.stands(member, :staying)
+  })
+    and (every name: Name { end.accounts.has(name) == club.accounts.has(name) })
+    and every name, was in club.accounts {
+      end.accounts.get(name) is some(now)
+        and now.is_vital == was.is_vital
+        and (every member: Name {
+          if club.stands(member, :staying) {
+            now.holders.has(member) == will_hold(was, name, steps, member)
+          }
+        })
+        and every recovery: Recovery {
+          if every member in recovery.members { club.stands(member, :staying) } {
+            now.recoveries.has(recovery) == was.recoveries.has(recovery)
+          }
+        }
+    }
+}
+
+spec fn will_hold(account: Account, name: Name, steps: [Item], member: Name) -> Bool {
+  account.holders.has(member)
+    or (account.successor?.member == member and steps.has(:confirm(name, :successor)))
+    or (account.deputy?.member == member and steps.has(:confirm(name, :deputy)))
 }
 
 // A user can type nothing after their own farewell, so no step may follow it.

@@ -2,7 +2,7 @@
 import ./access { ways_in }
 import ./checklist {
   choose_successors, has_successors, is_plan, is_stuck, leaves_last, left_exposed,
-  names_who_needs_tokens, needing_tokens, remaining_steps,
+  names_what_is_exposed, names_who_needs_tokens, needing_tokens, remaining_steps,
 }
 import ./club {
   Club, Fact, Step, confirms_nothing, graduates_stay_out, graduates_wait, is_renaming, keeps_access,
@@ -102,13 +102,14 @@ pub fn run(edit club: Club, user: Name, command: Command, token_owners: Set<Name
   // The step that's taken is the one asked for, and the checklist that's shown is a whole plan.
   claim if succeeds and command is :step(step) { Club.take_step(_, user, step) returned _ }
   claim if succeeds and command is :checklist {
-    any reports.numbered_steps(shown, steps, tokenless, _) returned reply {
+    any reports.numbered_steps(shown, steps, tokenless, exposed) returned reply {
       identical(reply, result)
         and identical(shown, club)
         and has_successors(shown)
         and is_plan(shown, steps)
         and leaves_last(user, steps)
         and names_who_needs_tokens(tokenless, shown, steps, token_owners)
+        and names_what_is_exposed(exposed, shown, steps)
     }
   }
 

@@ -26,6 +26,27 @@ spec fn loses(rehearsal: Rehearsal, name: Name) -> Bool {
   rehearsal.fates.get(name) is some(:lost) | some(:lost_already)
 }
 
+// Whether those who are staying could get into the account, but no group of them without this one.
+pub spec fn rests_on(club: Club, member: Name, name: Name) -> Bool {
+  (any group: Set<Name> { could_open(club, group, name) }) and every group: Set<Name> {
+    if could_open(club, group, name) { group.has(member) }
+  }
+}
+
+pub spec fn could_open(club: Club, group: Set<Name>, name: Name) -> Bool {
+  are_staying(club, group) and has_way_in(club.accounts, group, name)
+}
+
+pub spec fn are_staying(club: Club, group: Set<Name>) -> Bool {
+  every member in group { club.stands(member, :staying) }
+}
+
+pub spec fn is_exposed(club: Club, name: Name) -> Bool {
+  club.accounts.get(name) is some(account)
+    and account.is_vital
+    and any member: Name { rests_on(club, member, name) }
+}
+
 pub fn risks_of(club: Club) -> Risks {
   // **Risks.** It lists just what a maintainer would find by rehearsing each member in turn.
   claim every member: Name {
@@ -41,6 +62,13 @@ pub fn risks_of(club: Club) -> Risks {
     result.lost_anyway.has(name) == loses(rehearse(club, []), name)
   }
 
+  // The checklist's warning is claimed in these terms too, so the two agree.
+  claim every member: Name {
+    every name: Name {
+      is_listed(result.by_member, member, name) == rests_on(club, member, name)
+    }
+  }
+
   plain = rehearse(club, [])
   needed = people_needed(club.accounts, plain.remaining)
   names = club.accounts.keys().sorted()
@@ -50,6 +78,7 @@ pub fn risks_of(club: Club) -> Risks {
   prove every name: Name { safe.has(name) == calls_safe(plain, name) }
 
   proof marks_are_rehearsals(club, plain, needed)
+  proof marks_are_risks(club, plain.remaining, needed)
   Risks { lost_anyway, by_member: group_by_member(safe, plain.remaining, needed) }
 }
 
@@ -123,8 +152,12 @@ pub fn listing_count(club: Club) -> Int {
 // The vital accounts that `risks_of` lists under a member, in order of name. This doesn't build
 // those lists, which can be far larger than the club.
 pub fn vital_risks(club: Club) -> List<Name> {
+  claim every name: Name { result.has(name) == is_exposed(club, name) }
+
   plain = rehearse(club, [])
   needed = people_needed(club.accounts, plain.remaining)
+  proof marks_are_risks(club, plain.remaining, needed)
+  proof a_bit_is_a_mark(plain.remaining, needed)
   club.accounts.keys()
     .filter(name => club.accounts[name].is_vital and plain.fates[name].is_safe())
     .filter(name => not needed[name].is_empty())
@@ -153,6 +186,8 @@ fn people_needed(accounts: Map<Name, Account>, people: Set<Name>) -> Map<Name, B
     }
   }
 
+  claim has_only_positions(result, people)
+
   var needed = Map<Name, BitSet>()
   for name, account in accounts { needed[name] = needed_to_hold(account, people) }
   proof holders_come_first(accounts, people, needed)
@@ -161,6 +196,7 @@ fn people_needed(accounts: Map<Name, Account>, people: Set<Name>) -> Map<Name, B
   loop {
     // Each round allows chains that are one recovery longer.
     invariant depth >= 0 and is_right_within(accounts, people, needed, depth)
+    invariant has_only_positions(needed, people)
 
     next = recover_once(accounts, people, needed)
     proof one_round_deeper(accounts, people, needed, next, depth)
@@ -176,7 +212,9 @@ fn people_needed(accounts: Map<Name, Account>, people: Set<Name>) -> Map<Name, B
 
 // Those without whom nobody would hold the account, which is everyone if nobody does now.
 fn needed_to_hold(account: Account, people: Set<Name>) -> BitSet {
-  claim every at in 0..people.size { result.has(at) == is_unheld_without(account, people, at) }
+  claim every at: Int {
+    result.has(at) == (0 <= at < people.size and is_unheld_without(account, people, at))
+  }
 
   var needed = BitSet.new().complement(people.size)
   for holder in account.holders {

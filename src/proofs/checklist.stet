@@ -3,8 +3,9 @@ part of checklist
 
 // **Finishing.** If we follow the checklist to its end, no step is refused, the graduates are gone,
 // and we can reach just what we could before. Each successor and deputy types their own
-// confirmation, and `user`, who asked for the checklist, types the rest.
-pub fn follow_checklist(edit club: Club, user: Name, token_owners: Set<Name>) {
+// confirmation, and `user`, who asked for the checklist, types the rest. Returns the accounts that
+// the checklist warned of.
+pub fn follow_checklist(edit club: Club, user: Name, token_owners: Set<Name>) -> List<Name> {
   proved require club.is_sound() and not club.stands(user, :graduated)
   claim fails == is_stuck(old club)
   claim if succeeds {
@@ -22,9 +23,15 @@ pub fn follow_checklist(edit club: Club, user: Name, token_owners: Set<Name>) {
     every name: Name { club.can_reach(name) == (old club).can_reach(name) }
   }
 
+  // **The warning.** It named just the vital accounts that now rest on one member.
+  claim if succeeds {
+    every name: Name { result.has(name) == is_exposed(club, name) }
+  }
+
   choose_successors(edit club, user, token_owners)
   proof reach_ignores_roles(old club, club)
   steps = remaining_steps(club, user)
+  exposed = left_exposed(club, steps)
   for at in 0..steps.size {
     // The steps that are left are still a plan.
     invariant club.is_sound() and has_successors(club) and is_plan(club, steps[at..])
@@ -36,8 +43,14 @@ pub fn follow_checklist(edit club: Club, user: Name, token_owners: Set<Name>) {
     // Nothing is lost. Nor does a lost account open, which would hold up its removal.
     invariant every name: Name { club.can_reach(name) == (old club).can_reach(name) }
 
+    // The warning is still right for the steps that are left.
+    invariant names_what_is_exposed(exposed, club, steps[at..])
+
     follow_first(edit club, user, steps[at..])
   }
+
+  prove leads_to(club, steps[steps.size..], club)
+  exposed
 }
 
 spec fn only_graduates_left(before: Club, after: Club) -> Bool {
@@ -62,7 +75,7 @@ fn follow_first(edit club: Club, user: Name, steps: [Item]) {
   proved require club.is_sound() and has_successors(club) and is_plan(club, steps)
   claim succeeds
   claim club.is_sound() and only_graduates_left(old club, club)
-  claim is_on_track(old club, club, steps[1..])
+  claim is_on_track(old club, club, steps[1..]) and keeps_the_outcome(old club, club, steps)
   claim if club.stands(user, :graduated) { steps[0] == :farewell(user) }
 
   spec before = club
@@ -72,16 +85,19 @@ fn follow_first(edit club: Club, user: Name, steps: [Item]) {
       club.check_maintainer(member)
       club.take_step(member, :confirm(name))
       proof after_a_confirmation(before, club, steps, member, name, role)
+      proof a_confirmation_was_foreseen(before, club, steps, member, name, role)
     }
     :remove(members, name) => {
       club.check_maintainer(user)
       club.take_step(user, :remove(members, name))
       proof after_a_removal(before, club, steps, members, name)
+      proof a_removal_was_foreseen(before, club, steps, members, name)
     }
     :farewell(member) => {
       club.check_maintainer(user)
       club.take_step(user, :farewell(member))
       proof after_a_farewell(before, club, steps, member)
+      proof a_farewell_was_foreseen(before, club, steps, member)
     }
   }
 }
@@ -162,4 +178,94 @@ proof fn after_a_farewell(before: Club, after: Club, steps: [Item], member: Name
   prove every name: Name { not before.awaits_handover(name) }
   prove every name: Name { not after.awaits_handover(name) }
   rest_has_the_others(steps)
+}
+
+// ## What the steps leave with those who are staying
+
+// Whether the steps after the first still lead where all of them did.
+spec fn keeps_the_outcome(before: Club, after: Club, steps: [Item]) -> Bool {
+  every end: Club {
+    if leads_to(after, steps[1..], end) { leads_to(before, steps, end) }
+  }
+}
+
+proof fn a_confirmation_was_foreseen(
+  before: Club,
+  after: Club,
+  steps: [Item],
+  user: Name,
+  name: Name,
+  role: Role,
+) {
+  require not steps.is_empty() and steps[0] == :confirm(name, role)
+  require before.accounts.get(name) is some(was) and in_role(was, role)?.member == user
+  require is_confirmation(before, after, user, name)
+  claim keeps_the_outcome(before, after, steps)
+
+  rest_has_the_others(steps)
+  prove every other, was in before.accounts {
+    every member: Name {
+      will_hold(after.accounts[other], other, steps[1..], member)
+        == will_hold(was, other, steps, member)
+    }
+  }
+}
+
+proof fn a_removal_was_foreseen(
+  before: Club,
+  after: Club,
+  steps: [Item],
+  members: List<Name>,
+  name: Name,
+) {
+  require not steps.is_empty() and steps[0] == :remove(members, name)
+  require is_plan(before, steps) and is_removal(before, after, members, name)
+  claim keeps_the_outcome(before, after, steps)
+
+  prove every step in steps { step is not :confirm(_, _) }
+  prove every member in members { before.stands(member, :graduating) }
+}
+
+proof fn a_farewell_was_foreseen(before: Club, after: Club, steps: [Item], member: Name) {
+  require not steps.is_empty() and steps[0] == :farewell(member)
+  require is_plan(before, steps) and is_farewell(before, after, member)
+  claim keeps_the_outcome(before, after, steps)
+
+  prove not before.stands(member, :staying)
+
+  rest_has_the_others(steps)
+}
+
+// In any two clubs that the steps lead to, a group of those who are staying opens the same
+// accounts.
+proof fn outcomes_are_alike(club: Club, steps: [Item], foreseen: Club) {
+  require leads_to(club, steps, foreseen)
+  claim every end: Club {
+    if leads_to(club, steps, end) {
+      every name: Name { is_exposed(end, name) == is_exposed(foreseen, name) }
+    }
+  } by {
+    prove every group: Set<Name> {
+      every name: Name {
+        if are_staying(club, group) {
+          has_way_in(end.accounts, group, name) == has_way_in(foreseen.accounts, group, name)
+        }
+      }
+    } by {
+      access.access_is_kept(end.accounts, group, foreseen.accounts, group)
+      access.access_is_kept(foreseen.accounts, group, end.accounts, group)
+    }
+
+    prove every group: Set<Name> {
+      every name: Name {
+        could_open(end, group, name) == could_open(foreseen, group, name)
+      }
+    }
+
+    prove every member: Name {
+      every name: Name {
+        rests_on(end, member, name) == rests_on(foreseen, member, name)
+      }
+    }
+  }
 }

@@ -161,3 +161,67 @@ proof fn marks_are_rehearsals(club: Club, plain: Rehearsal, needed: Map<Name, Bi
     }
   }
 }
+
+spec fn has_only_positions(needed: Map<Name, BitSet>, people: Set<Name>) -> Bool {
+  every _, bits in needed {
+    every at: Int {
+      if bits.has(at) { 0 <= at < people.size }
+    }
+  }
+}
+
+proof fn a_bit_is_a_mark(people: Set<Name>, needed: Map<Name, BitSet>) {
+  require has_only_positions(needed, people)
+  claim every name, bits in needed {
+    bits.is_empty() == not any member: Name { is_marked(people, needed, member, name) }
+  } by {
+    if bits.first_from(0) is some(at) { prove is_marked(people, needed, people.keys()[at], name) }
+  }
+}
+
+// A smaller group opens no more, so it's enough to try everyone but the member.
+proof fn marks_are_risks(club: Club, people: Set<Name>, needed: Map<Name, BitSet>) {
+  require every member: Name { people.has(member) == club.stands(member, :staying) }
+  require every name: Name { needed.has(name) == club.accounts.has(name) }
+  require every rest: Set<Name> {
+    every at: Int {
+      if is_all_but(rest, people, at) {
+        every name, bits in needed { bits.has(at) == not has_way_in(club.accounts, rest, name) }
+      }
+    }
+  }
+
+  claim every member: Name {
+    every name: Name {
+      rests_on(club, member, name)
+        == (has_way_in(club.accounts, people, name) and is_marked(people, needed, member, name))
+    }
+  } by {
+    spec rest = all_but(people, member)
+    prove are_staying(club, people) and are_staying(club, rest)
+    prove every group: Set<Name> {
+      if could_open(club, group, name) { could_open(club, people, name) }
+    } by {
+      access.access_is_kept(club.accounts, group, club.accounts, people)
+    }
+
+    prove every group: Set<Name> {
+      if could_open(club, group, name) and not group.has(member) { could_open(club, rest, name) }
+    } by {
+      access.access_is_kept(club.accounts, group, club.accounts, rest)
+    }
+
+    if people.position(member) is some(at) { prove is_all_but(rest, people, at) }
+  }
+}
+
+// Only the lemma above calls this, which has to know that it returns.
+fn all_but(people: Set<Name>, member: Name) -> Set<Name> {
+  claim every other: Name { result.has(other) == (people.has(other) and other != member) }
+  claim never panics
+  claim terminates
+
+  var rest = copy people
+  rest.swap_remove(member)
+  rest
+}
