@@ -193,6 +193,38 @@ test "a line that repeats a name can be taken back" {
   expect say(edit club, "forget {line}") == "ok forgotten" and club == chess_club()
 }
 
+test "a vital account can't be forgotten, nor the rest of its line, until its mark has been" {
+  var club = club_of(["member ben", "account wiki bank", "holds ben wiki bank", "vital bank"])
+  shown = say(edit club, "show")
+  expect say(edit club, "forget account wiki bank")
+    == "error bank is vital, so first: forget vital bank"
+  expect say(edit club, "show") == shown and shown.ends_with("\nok 1 member, 2 accounts")
+
+  for line in ["forget vital bank", "forget account wiki bank"] {
+    expect say(edit club, line) == "ok forgotten"
+  }
+
+  expect say(edit club, "show") == "  member ben\nok 1 member, 0 accounts"
+}
+
+test "an account's other refusals come before its mark's, and the first account at fault is named" {
+  var club = vital_club()
+  for line in ["account codes safe", "vital codes safe", "recover chat with codes"] {
+    expect say(edit club, line) == "ok noted"
+  }
+
+  (names, reason) = each(
+    (
+      "bank safe",
+      "bank relies on a graduate, so follow the checklist, or first forget that they're graduating",
+    ),
+    ("codes safe", "chat still relies on codes"),
+    ("wiki safe", "wiki isn't an account"),
+    ("safe bank", "safe is vital, so first: forget vital safe"),
+  )
+  expect say(edit club, "forget account {names}") == "error {reason}"
+}
+
 // ## Deputies
 
 test "a deputy is refused wherever a successor would be, and without a mark or a second member" {
