@@ -55,6 +55,8 @@ pub type Club {
   }
   // Nothing but a successor's or a deputy's own step counts as a confirmation.
   claim every method except [take_step, confirm, rename] { confirms_nothing(old self, self) }
+  // **Marks.** A vital account stays, and stays vital, until its mark is taken back.
+  claim every method except [forget, forget_vital, rename] { keeps_marks(old self, self, []) }
   // No new name has an invisible character, though one that was saved earlier may.
   claim every method {
     every name: Name {

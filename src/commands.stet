@@ -6,7 +6,7 @@ import ./checklist {
 }
 import ./club {
   Club, Fact, Step, confirms_nothing, graduates_stay_out, graduates_wait, is_renaming, keeps_access,
-  keeps_all_ties, keeps_members, reach_ignores_roles,
+  keeps_all_ties, keeps_marks, keeps_members, reach_ignores_roles,
 }
 import ./names { Name }
 import ./protocol { Command, Reply }
@@ -30,8 +30,11 @@ pub spec fn follows_the_rules(
     and confirms_in_person(before, after, user, command, token_owners)
     and match command {
       :rename(old_name, new_name) => is_renaming(before, after, old_name, new_name)
-      :describe(_) | :forget(_) => graduates_wait(before, after)
-      else => graduates_wait(before, after) and keeps_access(before, after)
+      :describe(_) => graduates_wait(before, after) and keeps_marks(before, after, [])
+      :forget(facts) => graduates_wait(before, after) and keeps_marks(before, after, facts)
+      :checklist | :step(_) => graduates_wait(before, after)
+        and keeps_marks(before, after, [])
+        and keeps_access(before, after)
     }
 }
 
@@ -140,7 +143,7 @@ pub fn run(edit club: Club, user: Name, command: Command, token_owners: Set<Name
 
 fn describe(edit club: Club, facts: [Fact], token_owners: Set<Name>) -> Reply {
   claim if succeeds {
-    takes_no_step(old club, club) and keeps_members(old club, club, [])
+    takes_no_step(old club, club) and forgets_only(old club, club, [])
   }
 
   // A token can't say whether it's the graduate's or their namesake's.
@@ -149,7 +152,7 @@ fn describe(edit club: Club, facts: [Fact], token_owners: Set<Name>) -> Reply {
   if at_fault.min() is some(name) { fail Refusal.still_has_a_token(name) }
 
   for fact in facts {
-    invariant graduates_stay_out(old club, club, token_owners) and keeps_members(old club, club, [])
+    invariant graduates_stay_out(old club, club, token_owners) and forgets_only(old club, club, [])
     invariant (club.is_sound() or not (old club).is_sound()) and confirms_nothing(old club, club)
     invariant every member: Name { keeps_all_ties(old club, club, member) }
 
@@ -165,10 +168,14 @@ spec fn takes_no_step(before: Club, after: Club) -> Bool {
     and confirms_nothing(before, after)
 }
 
+spec fn forgets_only(before: Club, after: Club, facts: [Fact]) -> Bool {
+  keeps_members(before, after, facts) and keeps_marks(before, after, facts)
+}
+
 // Warns of each account that the correction leaves with no way in.
 fn forget(edit club: Club, facts: [Fact]) -> Reply {
   claim if succeeds {
-    takes_no_step(old club, club) and keeps_members(old club, club, facts)
+    takes_no_step(old club, club) and forgets_only(old club, club, facts)
   }
 
   claim every member: Name {
@@ -177,7 +184,7 @@ fn forget(edit club: Club, facts: [Fact]) -> Reply {
 
   before = ways_in(club.accounts, club.present())
   for fact in facts {
-    invariant keeps_members(old club, club, facts)
+    invariant forgets_only(old club, club, facts)
     invariant (club.is_sound() or not (old club).is_sound()) and confirms_nothing(old club, club)
     invariant every member: Name {
       if (old club).stands(member, :graduated) { club.stands(member, :graduated) }

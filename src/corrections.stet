@@ -18,7 +18,7 @@ pub fn Club.forget(edit self, fact: Fact) {
     if (old self).stands(member, :graduated) { @stands(member, :graduated) }
   }
 
-  claim keeps_members(old self, self, [fact])
+  claim keeps_members(old self, self, [fact]) and keeps_marks(old self, self, [fact])
 
   match fact {
     :member(name) => @forget_member(name)

@@ -143,6 +143,15 @@ pub spec fn keeps_members(before: Club, after: Club, forgotten: [Fact]) -> Bool 
   }
 }
 
+// Whether each vital account is still there and still vital, unless its mark was forgotten.
+pub spec fn keeps_marks(before: Club, after: Club, forgotten: [Fact]) -> Bool {
+  every name, was in before.accounts {
+    if was.is_vital and not forgotten.has(:vital(name)) {
+      after.accounts.get(name) is some(now) and now.is_vital
+    }
+  }
+}
+
 // Whether the member has kept all their ties, to accounts that have a way in or not.
 pub spec fn keeps_all_ties(before: Club, after: Club, member: Name) -> Bool {
   every name, was in before.accounts {
