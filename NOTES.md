@@ -26,6 +26,7 @@
 20. A rename never merges two members or two accounts, and a handover goes on from where it was.
 21. While the tokens stay the same, no commands let one token confirm both roles of an account, or move a member off their token, so their `farewell` always stops it.
 22. While anyone is graduating, the checklist warns of a vital account exactly when following it would leave that account resting on one member.
+23. A vital account stays, and stays vital, until `forget vital` takes its mark back.
 
 ## Other rules
 - There's one club to a server, and each person signs in with their own token.
@@ -43,14 +44,14 @@
 - A successor or a deputy has to confirm even if they were described as a holder. Confirming makes them a holder.
 - A confirmation ends when whoever made it is replaced, is marked as graduating or is forgotten as a holder, and when the account no longer relies on a graduate. A deputy's role and confirmation also end with `forget vital`, and they keep what they hold.
 - When one role ends or is replaced, the other stays as it was. So a deputy is never promoted to successor.
-- `forget vital` is refused if the account isn't marked. Forgetting an account forgets its mark.
+- `forget vital` is refused if the account isn't marked.
 - `Lost anyway` includes the accounts that have no way in even now. The last line of `risks` counts out of all the accounts, and says `of 1 account` if there's just one, as `rehearse` does.
 - `risks` and `checklist` take a few seconds at most on the largest club.
 - `remove` also drops each of the account's recoveries that names the graduate. An account that has no way in needs no confirmation for that.
 - To forget a graduate and free their place among the 500, take their token off the server and bring them back with `member` first.
 - If a `member` line names several graduates who still have tokens, its error gives the first by name. That comes before any other fault but a name that can't be parsed.
 - A correction is accepted, with its warning, even if it leaves an account with no way in. It isn't a checklist step. To correct a graduate's holding, first unmark them with `forget graduating`.
-- `forget` refuses a member or an account that another account relies on, and an account that relies on a graduate.
+- `forget` refuses a member or an account that another account relies on, and an account that relies on a graduate. For each account in turn, those refusals come before the one for a vital mark.
 - `rename` gives the first of these refusals that applies: the line's form, a name that can't be parsed, an old name that's unknown, a new name that's taken, even by the one being renamed, an invisible character in the new name, and a member whose old name has a token. It works in a full club.
 - Someone who has had their `farewell` can't be renamed, and the error is `ana has graduated`. `rename` refuses their name as `member` and `account` do: to a member while it has a token, and to an account always. A member who takes it frees the graduate's place among the 500.
 - A renamed holder keeps their place among an account's holders, and a recovery's needs are put in order again. A successor or a deputy who has been chosen stays, even if the new name would have lost the tie.

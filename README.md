@@ -127,6 +127,7 @@ To choose the deputy yourself, use `deputy`. If an account needs both roles and 
 
 - **A mark asks nothing of an account that relies on no graduate, nor of the accounts that recover it.** So a vital account can still rest on one member, as the checklist and `risks` show. Give it another holder, or mark the accounts that recover it.
 - **`forget vital` lifts the wait** for a deputy, and anyone with a token can type it. The deputy's role and confirmation end, and they keep what they hold.
+- `forget account` refuses a vital account, and with it the whole line, so take the mark back first. An account that has no mark is erased with no undo.
 - If an account is marked in mid-handover, its successor's confirmation stands, but any graduates still on it wait for a deputy.
 
 A club that an earlier build saved loads with no marks. Once a mark has been saved, an earlier build may refuse the data.
@@ -145,7 +146,7 @@ While the server has any token under a name that has had its `farewell`, whateve
 
 ## What's proved
 These rules have three limits in common:
-- **They're about the club as it was described.** The server can't see the real accounts, so it takes a successor's or a deputy's word. That a description records just what you typed, and that a `vital` or `graduating` mark stays until you take it back, is only tested.
+- **They're about the club as it was described.** The server can't see the real accounts, so it takes a successor's or a deputy's word. That a description records just what you typed, and that a `graduating` mark stays until you take it back, is only tested.
 - **They know a person by their token's name.** They don't cover a change to `TOKENS`, or one person who has tokens under two names. And a member who has no token can be renamed to any free name that has one. See [Correcting a name](#correcting-a-name).
 - **`forget` isn't a handover step,** and anyone with a token can type it. It can leave an account with no way in, with a warning. `forget graduating` ends a graduate's wait for confirmations, and `forget vital` ends the wait for a deputy.
 
@@ -167,6 +168,7 @@ These rules have three limits in common:
 - No handover step (`successor`, `deputy`, `confirm`, `remove` or `farewell`), in any order, leaves a reachable account without a way in.
 - While a member is marked as graduating, they come off an account only if a staying holder has confirmed it, whether they hold it or are only named in a recovery. The one exception is an account that has no way in.
 - If the account is vital, that takes two staying holders, its successor and its deputy, who have each confirmed it. That they're two different members is checked whenever an account is changed or loaded.
+- A vital account stays in the club, and stays vital, until `forget vital` names it.
 - Only the chosen successor's or deputy's own `confirm` makes a confirmation. A rename makes none, and moves one only from a name that has no token. It lasts only while they have a role, are staying and hold the account, and the account relies on a graduate.
 - While the tokens stay the same, no series of commands, renames included, lets one token make both of an account's confirmations.
 - `successor` and `deputy` are accepted exactly when the account relies on a graduate, the member is staying and doesn't have the other role, and for `deputy`, the account is vital. Neither changes the other role.
@@ -210,7 +212,7 @@ Generated lines check that describing records what was typed, and that forgettin
 
 These are tested by examples and simulations:
 - The rest of the reports' wording, such as why an account is lost, and a correction's warnings.
-- The limits on a club's size, what `forget` refuses, which error a refused `rename` gives, and that `member` accepts a graduate's name once its token is gone.
+- The limits on a club's size, what else `forget` refuses, which error a refused `rename` gives, and that `member` accepts a graduate's name once its token is gone.
 - Checking tokens, parsing and a connection's time limits.
 - Simultaneous commands, crashes, power losses and full disks.
 - That a club saved by an earlier build loads, with its successors, its confirmations and names that have invisible characters.

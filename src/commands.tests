@@ -24,11 +24,11 @@ test "show lists the commands that would describe the club again" {
   expect club_of(lines[..lines.size - 1]) == club
 }
 
-test "show has each mark just after the accounts, until it or its account is forgotten" {
+test "show has each mark just after the accounts, until it's forgotten" {
   var club = vital_club()
   expect say(edit club, "vital chat wiki") == "error wiki isn't an account"
   expect say(edit club, "forget vital chat") == "error chat isn't marked as vital"
-  for line in ["account wiki", "vital wiki", "forget account wiki", "account wiki"] {
+  for line in ["account wiki", "vital wiki", "forget vital wiki"] {
     expect say(edit club, line).starts_with("ok")
   }
 

@@ -78,6 +78,7 @@ fn Club.forget_account(edit self, name: Name) {
     if is_needed and other != name { fail Refusal.still_relied_on(name, other) }
   }
 
+  if @accounts[name].is_vital { fail Refusal.still_vital(name) }
   @accounts.swap_remove(name)
 }
 

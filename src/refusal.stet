@@ -19,6 +19,7 @@ pub type Refusal =
   | already_a_member(Name)
   | already_an_account(Name)
   | not_vital(Name)
+  | still_vital(Name)
   | graduating_successor(member: Name, role: Role)
   | has_the_other_role(member: Name, role: Role, account: Name)
   | no_handover(Name)
@@ -55,6 +56,7 @@ pub fn Refusal.explain(self) -> Text {
     :already_a_member(name) => "{name} is already a member"
     :already_an_account(name) => "{name} is already an account"
     :not_vital(name) => "{name} isn't marked as vital"
+    :still_vital(name) => "{name} is vital, so first: forget vital {name}"
     :graduating_successor(name, role) => "{name} is graduating, so can't be a {role.name}"
     :has_the_other_role(member, role, name) => "{member} is already the {role.name} for {name}"
     :no_handover(name) => "{name} has no graduate to take over from"
