@@ -438,6 +438,15 @@ test "a graduate's name can't be a member again until their token is off the ser
   })
 }
 
+test "an account can't have a graduate's name, with or without their token, and is told why" {
+  with_club(["member ana ben", "account bank", "graduating ana", "farewell ana"], () => {
+    if each(false, true) { restart_with_tokens(["ben", "op"]) }
+    expect send("op", each("account ana", "rename bank to ana"))
+      == "error ana has graduated, so an account can't have their name"
+    expect send("op", "account ben") == "error ben is already a member"
+  })
+}
+
 test "a graduate who never had a token can be a member again" {
   with_club(["member abe ben", "graduating abe", "farewell abe"], () => {
     expect send("op", "member abe") == "ok noted"
