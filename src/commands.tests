@@ -123,3 +123,48 @@ test "a new name can have a joiner" {
   line = "{each("member", "account")} ی{each("\u{200c}", "\u{200d}")}ر"
   expect say(edit club, line) == "ok noted" and say(edit club, "show").starts_with("  {line}\n")
 }
+
+// Ben is staying, Ana is graduating, Dev has graduated, bank is an account and zed is free.
+const every_kind_of_name: List<Name> = ["ben", "ana", "dev", "bank", "zed"]
+
+test "what any refusal says of a name is true, whatever kind of name it was given" {
+  var club = club_of(["member ana ben dev", "account bank", "holds ana bank", "graduating ana dev"])
+  expect say(edit club, "farewell dev") == "ok dev has graduated"
+  shown = say(edit club, "show")
+
+  // Each command that `help` lists is tried with any name for its first blank, and any for the
+  // rest.
+  forms = say(edit club, "help").lines().map(line => "{line.trim().cut_text("  ").0}")
+  tokenless = each<List<Name>>([], every_kind_of_name)
+  for form in forms + forms.map(form => "forget {form}") {
+    for first in every_kind_of_name {
+      for rest in every_kind_of_name {
+        var trial = copy club
+        reply = say(edit trial, filled_in(form, first, rest), "op", tokenless)
+        said = reply.strip_prefix("error ") else continue
+        name = said.cut(' ').0
+        is_member = shown.contains("  member {name}\n")
+        is_account = shown.contains("  account {name}\n")
+        if said.contains(" is already a member") { expect is_member }
+        if said.contains(" isn't a member") { expect not is_member }
+        if said.contains(" is already an account") { expect is_account }
+        if said.contains(" isn't an account") { expect not is_account }
+        if said.contains(" has graduated") { expect name == "dev" }
+      }
+    }
+  }
+}
+
+fn filled_in(form: Str, first: Name, rest: Name) -> Text {
+  var words = List<Text>(), name = first
+  for word in form.words() {
+    if word == word.lower_ascii() {
+      words.push(word)
+    } else {
+      words.push(name)
+      name = rest
+    }
+  }
+
+  words.join(" ")
+}
