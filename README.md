@@ -144,6 +144,11 @@ While the server has any token under a name that has had its `farewell`, whateve
 
 **Never put the old token back.** The server can't tell it from a new one, so the graduate could sign in and confirm accounts in the new member's place.
 
+An account can't have a graduate's name, whether or not it has a token:
+
+    account ana
+    error ana has graduated, so an account can't have their name
+
 ## What's proved
 These rules have three limits in common:
 - **They're about the club as it was described.** The server can't see the real accounts, so it takes a successor's or a deputy's word. That a description records just what you typed, and that a `graduating` mark stays until you take it back, is only tested.
@@ -213,6 +218,7 @@ Generated lines check that describing records what was typed, and that forgettin
 These are tested by examples and simulations:
 - The rest of the reports' wording, such as why an account is lost, and a correction's warnings.
 - The limits on a club's size, what else `forget` refuses, which error a refused `rename` gives, and that `member` accepts a graduate's name once its token is gone.
+- That a refusal calls a name a member's, an account's or a graduate's only if it is.
 - Checking tokens, parsing and a connection's time limits.
 - Simultaneous commands, crashes, power losses and full disks.
 - That a club saved by an earlier build loads, with its successors, its confirmations and names that have invisible characters.

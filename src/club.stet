@@ -203,6 +203,7 @@ fn Club.release_roles(edit self, member: Name) {
 
 fn Club.add_account(edit self, name: Name) {
   if @accounts.has(name) { return }
+  if @has_graduated(name) { fail Refusal.a_graduates_name(name) }
   if @members.has(name) { fail Refusal.already_a_member(name) }
   check_new_name(name)
   if @accounts.size >= max_accounts { fail Refusal.too_many(max_accounts, "accounts") }

@@ -124,7 +124,7 @@ test "a graduate's name can't be freed by forgetting it, or by giving it to an a
   (line, reason) = each(
     ("forget member ben", "ben has graduated"),
     ("forget graduating ben", "ben has graduated"),
-    ("account ben", "ben is already a member"),
+    ("account ben", "ben has graduated, so an account can't have their name"),
   )
   expect say(edit club, line) == "error {reason}"
 }
@@ -396,7 +396,7 @@ test "a graduate can't be renamed, and only a member can take their name, once i
   tokenless = each<List<Name>>([], ["ben"])
   expect say(edit club, "rename ben to zed", tokenless: tokenless) == "error ben has graduated"
   expect say(edit club, "rename bank to ben", tokenless: tokenless)
-    == "error ben is already a member"
+    == "error ben has graduated, so an account can't have their name"
 
   expect say(edit club, "rename bne to ben", tokenless: ["ben"])
     == "error bne has a token, so change its name in TOKENS and restart first"

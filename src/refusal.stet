@@ -18,6 +18,7 @@ pub type Refusal =
   | unknown_name(Name)
   | already_a_member(Name)
   | already_an_account(Name)
+  | a_graduates_name(Name)
   | not_vital(Name)
   | still_vital(Name)
   | graduating_successor(member: Name, role: Role)
@@ -55,6 +56,7 @@ pub fn Refusal.explain(self) -> Text {
     :unknown_name(name) => "{name} isn't a member or an account"
     :already_a_member(name) => "{name} is already a member"
     :already_an_account(name) => "{name} is already an account"
+    :a_graduates_name(name) => "{name} has graduated, so an account can't have their name"
     :not_vital(name) => "{name} isn't marked as vital"
     :still_vital(name) => "{name} is vital, so first: forget vital {name}"
     :graduating_successor(name, role) => "{name} is graduating, so can't be a {role.name}"

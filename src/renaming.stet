@@ -36,7 +36,8 @@ fn Club.check_rename(self, old_name: Name, new_name: Name, token_owners: Set<Nam
   if @has_graduated(old_name) { fail Refusal.graduated(old_name) }
 
   if @accounts.has(new_name) { fail Refusal.already_an_account(new_name) }
-  if is_member and @has_graduated(new_name) {
+  if @has_graduated(new_name) {
+    if not is_member { fail Refusal.a_graduates_name(new_name) }
     if token_owners.has(new_name) { fail Refusal.still_has_a_token(new_name) }
   } else if @members.has(new_name) {
     fail Refusal.already_a_member(new_name)
