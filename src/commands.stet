@@ -143,7 +143,9 @@ pub fn run(edit club: Club, user: Name, command: Command, token_owners: Set<Name
 
 fn describe(edit club: Club, facts: [Fact], token_owners: Set<Name>) -> Reply {
   claim if succeeds {
-    takes_no_step(old club, club) and forgets_only(old club, club, [])
+    takes_no_step(old club, club)
+      and forgets_only(old club, club, [])
+      and graduates_stay_out(old club, club, token_owners)
   }
 
   // A token can't say whether it's the graduate's or their namesake's.
