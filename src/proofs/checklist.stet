@@ -232,8 +232,6 @@ proof fn a_farewell_was_foreseen(before: Club, after: Club, steps: [Item], membe
   claim keeps_the_outcome(before, after, steps)
 
   prove not before.stands(member, :staying)
-
-  rest_has_the_others(steps)
 }
 
 // In any two clubs that the steps lead to, a group of those who are staying opens the same
