@@ -17,7 +17,7 @@
 11. The server never starts with a token that has no way to sign in, unless its owner has had their `farewell`.
 12. After a `farewell`, no command makes that person's token work again.
 13. The checklist names everyone who needs a token to finish it.
-14. A club that an earlier build saved loads as it was, with its successors and confirmations.
+14. A club that an earlier build saved loads as it was, with its names, marks, roles and confirmations.
 15. While an account is vital and has a way in, no graduate comes off it until two different staying members have each confirmed it themselves.
 16. `risks` lists an account under a member exactly when a plain `rehearse` calls it safe, and rehearsing without that member loses it. It changes nothing.
 17. A club with no vital accounts, even one that an earlier build saved, is handed over with successors alone.

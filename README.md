@@ -221,7 +221,7 @@ These are tested by examples and simulations:
 - That a refusal calls a name a member's, an account's or a graduate's only if it is.
 - Checking tokens, parsing and a connection's time limits.
 - Simultaneous commands, crashes, power losses and full disks.
-- That a club saved by an earlier build loads, with its successors, its confirmations and names that have invisible characters.
+- That a club saved by an earlier build loads, with its marks, its roles, its confirmations and names that have invisible characters.
 - The largest club, the time that `risks` and `checklist` take on it, and clubs of many shapes with little memory, on the built server, by test/run.py and slow/largest.sh.
 
 ## What's checked at run time

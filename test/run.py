@@ -132,6 +132,26 @@ def an_old_club_has_its_names_mended():
             ben.ok(line)
 
 
+def a_club_that_was_renamed_past_a_token_loads():
+    """The data was written in mid-handover, by a build that let Ana be renamed off her token."""
+    with tarfile.open(os.path.join(os.path.dirname(__file__), "renamed-club.tar.gz")) as archive:
+        archive.extractall()
+
+    tokens = f"anna:{TOKENS['ana']},ben:{TOKENS['ben']}"
+    with Server("before-token-checks", TOKENS=tokens):
+        ana, ben = Console("ana"), Console("ben")
+        assert [line.strip() for line in ben.ok("show")] == [
+            "member anna", "member ben", "member cleo", "graduating anna", "account bank",
+            "vital bank", "holds anna bank", "holds cleo bank", "ok 3 members, 1 account",
+        ]
+
+        # Ben is still the successor, and Cleo's confirmation as deputy still counts.
+        for line in ["confirm bank", "remove anna from bank", "farewell anna"]:
+            ben.ok(line)
+        ana.socket.sendall(b"show\n")
+        assert ana.read_reply() == ["error anna has graduated"]
+
+
 def a_long_roster_fits_a_small_server():
     with Server("roster", STET_MEMORY="64M"):
         ben = Console("ben")
@@ -376,6 +396,7 @@ def the_longest_roster_is_matched_to_its_tokens():
 a_handover_survives_a_kill()
 an_old_club_is_handed_over()
 an_old_club_has_its_names_mended()
+a_club_that_was_renamed_past_a_token_loads()
 a_long_roster_fits_a_small_server()
 no_club_locks_its_maintainers_out()
 the_largest_club_is_handed_over()
