@@ -48,6 +48,7 @@
 - `Lost anyway` includes the accounts that have no way in even now. The last line of `risks` counts out of all the accounts, and says `of 1 account` if there's just one, as `rehearse` does.
 - `risks` and `checklist` take a few seconds at most on the largest club.
 - `remove` also drops each of the account's recoveries that names the graduate. An account that has no way in needs no confirmation for that.
+- `forget member` accepts a member who has a token. That token goes on working, as a non-member's does.
 - To forget a graduate and free their place among the 500, take their token off the server and bring them back with `member` first.
 - If a `member` line names several graduates who still have tokens, its error gives the first by name. That comes before any other fault but a name that can't be parsed.
 - A correction is accepted, with its warning, even if it leaves an account with no way in. It isn't a checklist step. To correct a graduate's holding, first unmark them with `forget graduating`.

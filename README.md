@@ -90,7 +90,7 @@ Tokens are matched to members by name, ignoring case, so a member whose name has
 3. Type `rename ana to anna` straight away. Until then her token doesn't act for her, and her `farewell` wouldn't stop it.
 
 - **A member who has no token can be renamed to a name that has one,** as `bne` is to `ben`, and the server takes your word that it's the same person. So someone who has a token, and isn't a member or has been forgotten as one, could give such a successor or deputy their own name and confirm in their place. One token still can't supply both confirmations.
-- Someone who has had their `farewell` can't be renamed. A member can take their name once it has no token, as with `member`, and an account can't. So to give a graduate's name to a member who has a token, take that token off in step 1, and put it back under the new name after step 3.
+- Someone who has had their `farewell` can't be renamed. A member can take their name once it has no token, as with `member`, and an account can't. So to give a graduate's name to a member who has a token, take that token off in step 1, and after step 3 put it back under the new name and restart again.
 - An earlier build let a member be renamed away from their token. If one was, change that token's name in `TOKENS` to match.
 
 ## What rests on one member
@@ -130,7 +130,7 @@ To choose the deputy yourself, use `deputy`. If an account needs both roles and 
 - `forget account` refuses a vital account, and with it the whole line, so take the mark back first. An account that has no mark is erased with no undo.
 - If an account is marked in mid-handover, its successor's confirmation stands, but any graduates still on it wait for a deputy.
 
-A club that an earlier build saved loads with no marks. Once a mark has been saved, an earlier build may refuse the data.
+A club that was saved before there were marks loads with none. Once a mark has been saved, a build from before them may refuse the data.
 
 ## Using a graduate's name again
 While the server has any token under a name that has had its `farewell`, whatever its case, `rename` won't give a member that name, and `member` refuses the whole line:
@@ -174,7 +174,7 @@ These rules have three limits in common:
 - While a member is marked as graduating, they come off an account only if a staying holder has confirmed it, whether they hold it or are only named in a recovery. The one exception is an account that has no way in.
 - If the account is vital, that takes two staying holders, its successor and its deputy, who have each confirmed it. That they're two different members is checked whenever an account is changed or loaded.
 - A vital account stays in the club, and stays vital, until `forget vital` names it.
-- Only the chosen successor's or deputy's own `confirm` makes a confirmation. A rename makes none, and moves one only from a name that has no token. It lasts only while they have a role, are staying and hold the account, and the account relies on a graduate.
+- Only the chosen successor's or deputy's own `confirm` makes a confirmation. A rename makes none, and gives one to another name only if the member's old name has no token. A confirmation lasts only while they have a role, are staying and hold the account, and the account relies on a graduate.
 - While the tokens stay the same, no series of commands, renames included, lets one token make both of an account's confirmations.
 - `successor` and `deputy` are accepted exactly when the account relies on a graduate, the member is staying and doesn't have the other role, and for `deputy`, the account is vital. Neither changes the other role.
 - Once a staying holder has confirmed as successor, and another as deputy if the account is vital, the graduates can be removed. A graduate can leave exactly when no account relies on them, and no account ever relies on someone who has left.

@@ -30,7 +30,8 @@ pub type Club {
   }
   // **Old holders.** A graduating holder comes off an account only once a member who is staying has
   // confirmed access to it, and that member still holds it afterward. A vital account takes two.
-  // This and the next two claims go by name, so `rename` claims instead that it carries all over.
+  // This and the next three claims go by name, so `rename` claims instead that it carries all over,
+  // and moves nobody off their token.
   claim every method except [rename] {
     every name, was in old @accounts {
       every holder in was.holders {

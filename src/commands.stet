@@ -188,7 +188,6 @@ fn forget(edit club: Club, facts: [Fact]) -> Reply {
   for fact in facts {
     invariant forgets_only(old club, club, facts)
     invariant (club.is_sound() or not (old club).is_sound()) and confirms_nothing(old club, club)
-
     invariant every member: Name {
       if club.stands(member, :graduating) or club.stands(member, :graduated) {
         club.members.get(member) == (old club).members.get(member)

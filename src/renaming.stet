@@ -28,8 +28,8 @@ pub fn Club.rename(edit self, old_name: Name, new_name: Name, token_owners: Set<
 }
 
 // Only the mark that a farewell leaves on a name stops its token. So a graduate can't be renamed,
-// and their name can be taken only as `member` would take it. Nor can a member who has a token,
-// which would stay behind and act for whoever had the old name next.
+// and their name can be taken only as `member` would take it. A member who has a token can't be
+// renamed either, since it would stay behind and act for whoever had the old name next.
 fn Club.check_rename(self, old_name: Name, new_name: Name, token_owners: Set<Name>) {
   is_member = @members.has(old_name)
   if not is_member and not @accounts.has(old_name) { fail Refusal.unknown_name(old_name) }
