@@ -1,8 +1,5 @@
 # Notes
 
-## Open questions
-- **May a member be renamed to the name of someone who has had their `farewell`?** The ticket doesn't say. Today they may once that name has no token, as with `member`.
-
 ## Rules that must always hold
 1. A circle of accounts that recover only one another never counts as access.
 2. A recovery that needs two things is possible only when both are available.
@@ -54,7 +51,7 @@
 - A correction is accepted, with its warning, even if it leaves an account with no way in. It isn't a checklist step. To correct a graduate's holding, first unmark them with `forget graduating`.
 - `forget` refuses a member or an account that another account relies on, and an account that relies on a graduate. For each account in turn, those refusals come before the one for a vital mark.
 - `rename` gives the first of these refusals that applies: the line's form, a name that can't be parsed, an old name that's unknown, a new name that's taken, even by the one being renamed, an invisible character in the new name, and a member whose old name has a token. It works in a full club.
-- Someone who has had their `farewell` can't be renamed, and the error is `ana has graduated`. `rename` refuses their name as `member` and `account` do: to a member while it has a token, and to an account always. A member who takes it frees the graduate's place among the 500.
+- Someone who has had their `farewell` can't be renamed, and the error is `ana has graduated`. A member may be renamed to their name once it has no token, as with `member`, and an account never may. A member who takes it frees the graduate's place among the 500.
 - A renamed holder keeps their place among an account's holders, and a recovery's needs are put in order again. A successor or a deputy who has been chosen stays, even if the new name would have lost the tie.
 - A command whose connection was cut before its reply may still take effect a moment later. `show` has only what's been saved.
 - A name that's repeated in a list counts once.
