@@ -1,5 +1,4 @@
-import ./helpers { chess_club, club_of, graduating_club, say, vital_club }
-import ./names { Name }
+import ./helpers { chess_club, club_of, graduating_club, say, usual_tokens, vital_club }
 
 test "the spec's club is handed over by its checklist, which shrinks as it's followed" {
   var club = graduating_club()
@@ -58,12 +57,13 @@ test "a choice that was made stands, and otherwise someone who holds the account
   ]
 }
 
-// Ana graduates from the club that the lines describe. Returns who takes over what, in the
-// checklist's order.
+// Ana graduates from the club that the lines describe, whose members all have tokens. Returns who
+// takes over what, in the checklist's order.
 fn successors_in(lines: [Str]) -> List<Text> {
   var club = club_of([])
   for line in lines + ["graduating ana"] { expect say(edit club, line).starts_with("ok") }
-  say(edit club, "checklist").lines().filter_map(line => {
+  tokens = club.members.keys()
+  say(edit club, "checklist", tokens: tokens).lines().filter_map(line => {
     [_, member, "gets", "into", account, ..] = line.words().list() else return none
     "{member} for {account}"
   })
@@ -166,20 +166,19 @@ test "those who need a token are named just before step 1, and only until they'v
     "holds ana app bank",
     "graduating ana",
   ])
-  tokenless: List<Name> = ["ana", "zoe", "ben"]
   for line in ["successor app zoe", "successor bank ben"] {
-    expect say(edit club, line, user: "cleo", tokenless: tokenless).starts_with("ok")
+    expect say(edit club, line, user: "cleo", tokens: ["cleo"]).starts_with("ok")
   }
 
-  expect say(edit club, "checklist", user: "cleo", tokenless: tokenless).lines()[..3] == [
+  expect say(edit club, "checklist", user: "cleo", tokens: ["cleo"]).lines()[..3] == [
     "  No way in even now, so ask their providers before anyone leaves: card",
     "  No token yet, so they can't confirm until they have one: ben, zoe",
     "  1. zoe gets into app (ask ana), then types: confirm app",
   ]
 
   // Zoe has a token for just long enough to confirm.
-  expect say(edit club, "confirm app", user: "zoe").starts_with("ok")
-  expect say(edit club, "checklist", user: "cleo", tokenless: tokenless).lines()[1]
+  expect say(edit club, "confirm app", user: "zoe", tokens: ["cleo", "zoe"]).starts_with("ok")
+  expect say(edit club, "checklist", user: "cleo", tokens: ["cleo"]).lines()[1]
     == "  No token yet, so they can't confirm until they have one: ben"
 }
 
@@ -257,7 +256,7 @@ test "with one member staying the checklist chooses nobody, until there's a seco
   expect say(edit club, "confirm bank", user: "ben") == "error bank has no successor yet"
 
   _ = say(edit club, "member abe")
-  steps = say(edit club, "checklist", tokenless: ["abe"])
+  steps = say(edit club, "checklist")
   expect steps.lines()[..4] == [
     "  No token yet, so they can't confirm until they have one: abe",
     "  1. ben gets into bank (ask ana), then types: confirm bank",
@@ -296,7 +295,7 @@ test "a deputy who turns out to be graduating is replaced, and comes off with th
 
   for line in ["member dev", "graduating cleo"] { expect say(edit club, line) == "ok noted" }
   expect say(edit club, "remove ana from bank") == "error a deputy has to confirm bank first"
-  steps = say(edit club, "checklist").lines()
+  steps = say(edit club, "checklist", tokens: usual_tokens + ["dev"]).lines()
   expect steps[0].starts_with("  1. dev gets into bank") and steps[6] == "ok 6 steps left"
   expect steps[2]
     == "  3. Once ben and dev have confirmed, take ana, cleo off bank, then type: remove ana cleo from bank"

@@ -1,10 +1,12 @@
-import ./helpers { chess_club, club_of, graduating_club, mistyped_lines, rename, say, vital_club }
+import ./helpers {
+  chess_club, club_of, graduating_club, mistyped_lines, say, usual_tokens, vital_club,
+}
 
 test "only the successor can confirm, and then holds the account" {
   var club = graduating_club()
   expect say(edit club, "confirm domain", user: "ben") == "error domain has no successor yet"
   expect say(edit club, "successor domain ben") == "ok ben is the successor for domain"
-  expect say(edit club, "confirm domain", user: each("ana", "cleo", "adviser"))
+  expect say(edit club, "confirm domain", user: each("ana", "cleo", "op"))
     == "error only ben, its successor, can confirm domain"
   expect club.account("domain").holders == ["ana"]
 
@@ -107,14 +109,14 @@ test "a graduate leaves only once nothing relies on them, and can be brought bac
   }
 
   expect not say(edit club, "show", user: "ben").contains("ana")
-  expect say(edit club, "member ana", user: "ben", tokenless: ["ana"]) == "ok noted"
+  expect say(edit club, "member ana", user: "ben", tokens: ["ben", "cleo"]) == "ok noted"
   expect club.is_staying("ana")
 }
 
 test "of several graduates who still have tokens, the refusal names the first by name" {
   var club = club_of(["member zoe eve abe ben", "graduating zoe eve abe"])
   for name in ["zoe", "eve", "abe"] { _ = say(edit club, "farewell {name}") }
-  expect say(edit club, "member Zoe ben abe Eve", tokenless: ["abe"])
+  expect say(edit club, "member Zoe ben abe Eve", tokens: ["ana", "zoe", "eve", "ben"])
     == "error eve has graduated, so take their token off the server first"
 }
 
@@ -306,7 +308,7 @@ test "an account is renamed in its holdings and in the recoveries that need it" 
 
 test "a new name takes its own place in order, and the old one is free" {
   var club = mistyped_club()
-  expect rename(edit club, "bne", "zed") == "ok bne is now zed"
+  expect say(edit club, "rename bne to zed") == "ok bne is now zed"
   expect shows(edit club, "recover bank with cleo + zed")
   expect say(edit club, "risks") == """
       Lost anyway: domian, mailbox
@@ -329,7 +331,7 @@ test "a graduating member is still graduating, and still relied on, under a new 
     expect say(edit club, line).starts_with("ok")
   }
 
-  expect rename(edit club, "dve", "dev") == "ok dve is now dev"
+  expect say(edit club, "rename dve to dev") == "ok dve is now dev"
   expect shows(edit club, "graduating dev") and shows(edit club, "holds dev mailbox")
   expect say(edit club, "farewell dev") == "error mailbox still relies on dev"
 }
@@ -340,7 +342,7 @@ test "a role is carried over to a new name, with its confirmation or without one
   user = each<Name>("ben", "cleo")
   _ = say(edit club, "confirm bank", user)
   for (old_name, new_name) in [("ben", "zed"), ("cleo", "abe"), ("bank", "treasury")] {
-    expect rename(edit club, old_name, new_name).starts_with("ok")
+    expect say(edit club, "rename {old_name} to {new_name}", tokens: ["ana"]).starts_with("ok")
   }
 
   treasury = club.account("treasury")
@@ -371,35 +373,38 @@ test "a rename is refused for the first fault that it has" {
     ("rename bank to bank", "bank is already an account"),
     ("rename bne to ben", "bne has a token, so change its name in TOKENS and restart first"),
   )
-  expect say(edit club, line) == "error {reason}" and say(edit club, "show") == shown
+  expect say(edit club, line, tokens: usual_tokens + ["bne"]) == "error {reason}"
+  expect say(edit club, "show") == shown
 }
 
 test "a rename can take an invisible character out of a name, but can't put one in" {
   name = Name("ben{each("\u{ad}", "\u{200b}", "\u{2060}", "\u{feff}")}")
   var club = mistyped_club()
   shown = say(edit club, "show")
-  expect say(edit club, "rename {each("bne", "bank")} to {name}")
+  tokens = usual_tokens + ["bne"]
+  expect say(edit club, "rename {each("bne", "bank")} to {name}", tokens: tokens)
     == "error the name {name} has an invisible character, so type it and don't paste it"
   expect say(edit club, "show") == shown
 
   club.members[name] = :staying  // An earlier build allowed this.
-  expect say(edit club, "rename bne to {name}") == "error {name} is already a member"
-  expect rename(edit club, name, "ben") == "ok {name} is now ben"
+  expect say(edit club, "rename bne to {name}", tokens: tokens)
+    == "error {name} is already a member"
+  expect say(edit club, "rename {name} to ben") == "ok {name} is now ben"
 }
 
 test "a graduate can't be renamed, and only a member can take their name, once it has no token" {
   var club = club_of(["member ana bne ben", "account bank", "holds bne bank", "graduating ben"])
   _ = say(edit club, "farewell ben")
-  expect say(edit club, "rename bne to ben")
+  expect say(edit club, "rename bne to ben", tokens: ["ana", "bne", "ben"])
     == "error ben has graduated, so take their token off the server first"
 
-  tokenless = each<List<Name>>([], ["ben"])
-  expect say(edit club, "rename ben to zed", tokenless: tokenless) == "error ben has graduated"
-  expect say(edit club, "rename bank to ben", tokenless: tokenless)
+  tokens = each<List<Name>>(["ana", "bne", "ben"], ["ana", "bne"])
+  expect say(edit club, "rename ben to zed", tokens: tokens) == "error ben has graduated"
+  expect say(edit club, "rename bank to ben", tokens: tokens)
     == "error ben has graduated, so an account can't have their name"
 
-  expect say(edit club, "rename bne to ben", tokenless: ["ben"])
+  expect say(edit club, "rename bne to ben", tokens: ["ana", "bne"])
     == "error bne has a token, so change its name in TOKENS and restart first"
-  expect say(edit club, "rename bne to ben", tokenless: ["bne", "ben"]) == "ok bne is now ben"
+  expect say(edit club, "rename bne to ben", tokens: ["ana"]) == "ok bne is now ben"
   expect club == club_of(["member ana ben", "account bank", "holds ben bank"])
 }

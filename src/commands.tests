@@ -135,12 +135,12 @@ test "what any refusal says of a name is true, whatever kind of name it was give
   // Each command that `help` lists is tried with any name for its first blank, and any for the
   // rest.
   forms = say(edit club, "help").lines().map(line => "{line.trim().cut_text("  ").0}")
-  tokenless = each<List<Name>>([], every_kind_of_name)
+  tokens = each<List<Name>>(["op"], ["op", "ben", "ana", "dev"], every_kind_of_name + ["op"])
   for form in forms + forms.map(form => "forget {form}") {
     for first in every_kind_of_name {
       for rest in every_kind_of_name {
         var trial = copy club
-        reply = say(edit trial, filled_in(form, first, rest), "op", tokenless)
+        reply = say(edit trial, filled_in(form, first, rest), "op", tokens)
         said = reply.strip_prefix("error ") else continue
         name = said.cut(' ').0
         is_member = shown.contains("  member {name}\n")

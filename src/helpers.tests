@@ -5,25 +5,23 @@ import ./names { Name }
 import ./protocol
 import ./queries
 
-// Returns the reply as it would be sent, without its last newline. Each member has a token, unless
-// they're in `tokenless`.
-pub fn say(edit club: Club, line: Str, user: Name = "ana", tokenless: [Name] = []) -> Text {
-  token_owners = Set.of(club.members.keys().filter(member => not tokenless.has(member)))
+// Op has a token but isn't a member, and so never graduates.
+pub const usual_tokens: List<Name> = ["ana", "ben", "cleo", "op"]
+
+// Returns the reply as it would be sent, without its last newline. `tokens` has the names that have
+// one, as TOKENS would.
+pub fn say(edit club: Club, line: Str, user: Name = "ana", tokens: [Name] = usual_tokens) -> Text {
+  expect tokens.has(user)
   var draft = copy club
   reply = match protocol.parse(line) {
     :query(query) => queries.run(club, user, query)
-    :command(command) => commands.run(edit draft, user, command, token_owners)
+    :command(command) => commands.run(edit draft, user, command, Set.of(tokens))
   } catch refusal {
     return "error {refusal.explain()}"
   }
 
   club = draft
   reply.to_wire().trim_end()
-}
-
-// Renames a member or an account whose name has no token.
-pub fn rename(edit club: Club, old_name: Str, new_name: Str) -> Text {
-  say(edit club, "rename {old_name} to {new_name}", user: "adviser", tokenless: [Name(old_name)])
 }
 
 pub fn club_of(lines: [Str]) -> Club {

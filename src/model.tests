@@ -1,6 +1,6 @@
 // Generated clubs and sessions, judged by a slow model that reads only what the console prints.
 import ./club { Club }
-import ./helpers { club_of, rename, say }
+import ./helpers { club_of, say }
 import ./names { Name }
 import ./risks { listing_count }
 
@@ -28,8 +28,13 @@ fn Description.line(self) -> Text {
   }
 }
 
-// The adviser has a token but isn't a member, and so never graduates.
-fn ask(edit club: Club, line: Str) -> Text { say(edit club, line, user: "adviser") }
+// Each person has a token, unless they're in `tokenless`. So does op, who isn't a member.
+fn ask(edit club: Club, line: Str, user: Name = "op", tokenless: [Name] = []) -> Text {
+  tokens = as_names(Person.all).filter(name => not tokenless.has(name))
+  say(edit club, line, user, tokens + ["op"])
+}
+
+fn as_names(people: [Person]) -> List<Name> { people.map(person => Name(person.name)) }
 
 // Everyone is a member, and those in `first` are entered before the rest.
 fn described(descriptions: [Description], first: [Person] = []) -> Club {
@@ -161,7 +166,7 @@ fn jobs_of(edit club: Club) -> Jobs {
     for person in Person.all {
       if jobs.get((account, :successor)) == person.name { continue }
       var trial = copy club
-      if say(edit trial, "confirm {account}", user: person.name).starts_with("ok") {
+      if ask(edit trial, "confirm {account}", user: person.name).starts_with("ok") {
         expect not jobs.has((account, :deputy))
         jobs[(account, :deputy)] = person.name
       }
@@ -344,14 +349,14 @@ test "risks prints what the model loses without each member in turn, and changes
 }
 
 // Does what a line of the checklist says, as the person that it names, or else as `user`.
-fn follow(edit club: Club, item: Str, user: Name = "adviser") -> Text {
+fn follow(edit club: Club, item: Str, user: Name = "op") -> Text {
   command = item.cut_last(':').1 else panic("a step ends with its command")
-  if not command.starts_with(" confirm") { return say(edit club, command, user) }
-  say(edit club, command, user: item.words().list()[1])
+  if not command.starts_with(" confirm") { return ask(edit club, command, user) }
+  ask(edit club, command, user: item.words().list()[1])
 }
 
-fn checklist_of(edit club: Club, user: Name = "adviser", tokenless: [Name] = []) -> List<Text> {
-  say(edit club, "checklist", user, tokenless)
+fn checklist_of(edit club: Club, user: Name = "op", tokenless: [Name] = []) -> List<Text> {
+  ask(edit club, "checklist", user, tokenless)
     .lines()
     .filter(line => line.trim()[0].is_digit())
     .map(line => "{line}")
@@ -372,7 +377,8 @@ type Move =
 fn swap_names(edit club: Club, first: Str, second: Str) {
   if first == second or [first, second].any(name => is_gone(edit club, name)) { return }
   for (old_name, new_name) in [(first, "spare"), (second, first), ("spare", second)] {
-    expect rename(edit club, old_name, new_name) == "ok {old_name} is now {new_name}"
+    expect ask(edit club, "rename {old_name} to {new_name}", tokenless: [Name(old_name)])
+      == "ok {old_name} is now {new_name}"
   }
 }
 
@@ -390,7 +396,7 @@ fn play(edit club: Club, move: Move) {
       follow(edit club, items[Int(number) % items.size])
     }
     :choose(job, thing, person) => ask(edit club, "{job.name} {thing.name} {person.name}")
-    :confirm(person, thing) => say(edit club, "confirm {thing.name}", user: person.name)
+    :confirm(person, thing) => ask(edit club, "confirm {thing.name}", user: person.name)
     :remove(person, thing) => ask(edit club, "remove {person.name} from {thing.name}")
     :farewell(person) => ask(edit club, "farewell {person.name}")
     :swap_people(first, second) => return swap_names(edit club, first.name, second.name)
@@ -513,8 +519,6 @@ fn as_descriptions(holdings: [(Person, Thing)]) -> List<Description> {
 
 fn as_marks(things: [Thing]) -> List<Description> { things.map(thing => Description.vital(thing)) }
 
-fn as_names(people: [Person]) -> List<Name> { people.map(person => Name(person.name)) }
-
 test "the checklist keeps those who were chosen, and chooses the rest by the rule" (
   first: List<Person>,
   marked: Few<Thing>,
@@ -564,10 +568,10 @@ test "the checklist names just the people who need a token for it to be finished
   if is_checklist_refused(edit club) { return }
 
   tokenless = as_names(without_tokens)
-  reply = say(edit club, "checklist", "adviser", tokenless)
+  reply = ask(edit club, "checklist", tokenless: tokenless)
   var stalled_on = Set<Text>()
   for item in checklist_of(edit club, tokenless: tokenless) {
-    typist = if item.contains("then types:") { item.words().list()[1] } else { "adviser" }
+    typist = if item.contains("then types:") { item.words().list()[1] } else { "op" }
     if tokenless.any(name => name == typist) { stalled_on.add(typist) }
     expect follow(edit club, item).starts_with("ok")
   }
@@ -676,7 +680,7 @@ fn Ledger.play(edit self, edit club: Club, move: BankMove) {
     }
     :confirm(person) => {
       is_allowed = has_a_job(@jobs, person.name, "bank")
-      expect say(edit club, "confirm bank", user: person.name).starts_with("ok") == is_allowed
+      expect ask(edit club, "confirm bank", user: person.name).starts_with("ok") == is_allowed
       if is_allowed {
         @confirmed.push_unique(Holding { member: person.name, account: "bank" })
       }
@@ -763,7 +767,7 @@ test "a rename changes a name and nothing else, and renaming it back restores th
   for move in moves { play(edit club, move) }
   (old_name, new_name) = (named.name(), newcomer.name)
   var renamed = copy club
-  reply = rename(edit renamed, old_name, new_name)
+  reply = ask(edit renamed, "rename {old_name} to {new_name}", tokenless: [Name(old_name)])
   if is_gone(edit club, old_name) {
     expect reply == "error {old_name} has graduated"
     return
@@ -786,7 +790,7 @@ test "a rename changes a name and nothing else, and renaming it back restores th
   var retyped = club_of(shown[..shown.size - 1])
   expect ask(edit retyped, "show").lines() == shown
 
-  _ = rename(edit renamed, new_name, old_name)
+  _ = ask(edit renamed, "rename {new_name} to {old_name}")
   expect renamed == club
 }
 
