@@ -1,4 +1,4 @@
-import ./helpers { chess_club, club_of, graduating_club, say, usual_tokens, vital_club }
+import ./helpers { chess_club, club_of, command_in, graduating_club, say, usual_tokens, vital_club }
 
 test "the spec's club is handed over by its checklist, which shrinks as it's followed" {
   var club = graduating_club()
@@ -152,8 +152,7 @@ test "a graduate who follows their own checklist isn't signed out before its end
   var club = club_of(["member ana ben dev", "graduating ana dev"])
   steps = say(edit club, "checklist", user: "ana").lines().map(line => "{line}")
   for step in steps[..2] {
-    command = step.cut_last(':').1 else panic("a step ends with its command")
-    expect say(edit club, command, user: "ana").starts_with("ok")
+    expect say(edit club, command_in(step), user: "ana").starts_with("ok")
   }
 
   expect say(edit club, "show", user: "ben") == "  member ben\nok 1 member, 0 accounts"

@@ -24,6 +24,12 @@ pub fn say(edit club: Club, line: Str, user: Name = "ana", tokens: [Name] = usua
   reply.to_wire().trim_end()
 }
 
+// Returns the command that a numbered line of the checklist says to type.
+pub fn command_in(line: Str) -> Text {
+  command = line.cut_last(':').1 else panic("each numbered line ends with its command")
+  command.trim()
+}
+
 pub fn club_of(lines: [Str]) -> Club {
   var club = Club(Map(), Map())
   for line in lines { expect say(edit club, line) == "ok noted" }

@@ -2,7 +2,7 @@
 import json
 import tasks
 import server/scenarios { checkpoint, close, power_loss, set_disk_fault, start, wait, write_bytes }
-import ./helpers { mistyped_lines }
+import ./helpers { command_in, mistyped_lines }
 
 with scenarios
 
@@ -634,8 +634,7 @@ test "a deputy whose name is mended has a token, and the checklist can be follow
       """
 
     for at, person in ["cleo", "ben", "cleo", "op", "op", "op"] {
-      command = steps.lines()[at].cut_last(':').1 else panic("a step ends with its command")
-      expect send(person, command).starts_with("ok")
+      expect send(person, command_in(steps.lines()[at])).starts_with("ok")
     }
 
     expect send("op", "checklist") == "ok nobody is graduating"

@@ -1,6 +1,6 @@
 // Generated clubs and sessions, judged by a slow model that reads only what the console prints.
 import ./club { Club }
-import ./helpers { club_of, say }
+import ./helpers { club_of, command_in, say }
 import ./names { Name }
 import ./risks { listing_count }
 
@@ -350,8 +350,8 @@ test "risks prints what the model loses without each member in turn, and changes
 
 // Does what a line of the checklist says, as the person that it names, or else as `user`.
 fn follow(edit club: Club, item: Str, user: Name = "op") -> Text {
-  command = item.cut_last(':').1 else panic("a step ends with its command")
-  if not command.starts_with(" confirm") { return ask(edit club, command, user) }
+  command = command_in(item)
+  if not command.starts_with("confirm") { return ask(edit club, command, user) }
   ask(edit club, command, user: item.words().list()[1])
 }
 
@@ -488,7 +488,7 @@ test "the checklist lists just the steps that are needed, with each account afte
   if is_checklist_refused(edit club) { return }
 
   items = checklist_of(edit club)
-  commands = items.map(item => words_of(item.cut_last(':').1 else ""))
+  commands = items.map(item => words_of(command_in(item)))
   confirmed = commands.filter(words => words[0] == "confirm").map(words => words[1])
   removed = commands.filter(words => words[0] == "remove").map(words => words[words.size - 1])
   verbs: List<Text> = ["confirm", "remove", "farewell"]
