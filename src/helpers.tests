@@ -49,16 +49,19 @@ pub fn chess_club() -> Club {
   ])
 }
 
-// Ana is graduating, and is the only holder of a vital bank and an ordinary chat.
-pub fn vital_club() -> Club {
-  club_of([
-    "member ana ben cleo",
-    "account bank chat",
-    "holds ana bank chat",
-    "vital bank",
-    "graduating ana",
-  ])
-}
+// Ana is graduating, and is the only holder of a vital bank.
+pub const bank_lines: List<Text> = [
+  "member ana ben cleo",
+  "account bank",
+  "holds ana bank",
+  "vital bank",
+  "graduating ana",
+]
+
+// She alone holds an ordinary chat too.
+pub const vital_lines: List<Text> = bank_lines + ["account chat", "holds ana chat"]
+
+pub fn vital_club() -> Club { club_of(vital_lines.map(line => line[..])) }
 
 pub fn graduating_club() -> Club {
   var club = chess_club()

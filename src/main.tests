@@ -2,11 +2,10 @@
 import json
 import tasks
 import server/scenarios { checkpoint, close, power_loss, set_disk_fault, start, wait, write_bytes }
-import ./helpers { command_in, mistyped_lines }
+import ./helpers { bank_lines, command_in, mistyped_lines, usual_tokens, vital_lines }
+import ./names { Name }
 
 with scenarios
-
-const people: List<Text> = ["ana", "ben", "cleo", "dev", "eve"]
 
 fn token_of(person: Str) -> Text { "token-for-tests-{person}" }
 
@@ -15,18 +14,25 @@ fn with_machine(scenario: fn()) {
   scenarios.run(main, autostart: false, settings: ["--listen", "127.0.0.1:8090"], scenario)
 }
 
-// Starts or restarts the server, with tokens under these names alone.
-fn start_with_tokens(names: [Text]) {
-  start(["TOKENS={names.map(name => "{name}:{token_of(name)}").join(",")}"])
-}
-
-// Each person starts out signed in, on a connection that has their name.
-fn with_server(scenario: fn()) {
+// Starts the server with these tokens, and has op describe the club. Each token's owner is signed
+// in, on a connection that has their name.
+fn with_club(lines: [Text], scenario: fn(), tokens: [Name] = usual_tokens) {
   with_machine(() => {
-    start_with_tokens(people)
-    for person in people { sign_in(person) }
+    start([setting_for(tokens)])
+    for name in tokens { sign_in(name) }
+    for line in lines { expect send("op", line) == "ok noted" }
     scenario()
   })
+}
+
+fn setting_for(tokens: [Name]) -> Text {
+  "TOKENS={tokens.map(name => "{name}:{token_of(name)}").join(",")}"
+}
+
+// Only op is signed in afterward.
+fn restart_with_tokens(tokens: [Name]) {
+  start([setting_for(tokens)])
+  reconnect("op")
 }
 
 fn sign_in(person: Str) {
@@ -44,8 +50,37 @@ fn send(connection: Str, line: Str) -> Text {
   write_bytes(connection, "{line}\n", 10s).bytes().utf8_lossy().trim_end()
 }
 
+// Returns what the server sends on the connection within this time.
+fn hear(connection: Str, time: Duration) -> Text {
+  write_bytes(connection, "", time).bytes().utf8_lossy().trim_end()
+}
+
+// Returns the reply to a new connection's first line, without the greeting.
+fn reply_to_first_line(line: Str) -> Text {
+  replies = send("newcomer", line)
+  close("newcomer")
+  replies.cut('\n').1 else ""
+}
+
+// Asks for the checklist, which makes Ben the account's successor. If it's vital, Cleo is its
+// deputy.
+fn begin_handover(account: Str, steps: Int) {
+  checklist = send("op", "checklist")
+  expect checklist.starts_with("  1. ben gets into {account} ")
+  expect checklist.ends_with("\nok {steps} steps left")
+}
+
+fn holders(account: Str) -> List<Text> {
+  send("op", "show").lines().filter_map(line => {
+    ["holds", member, held] = line.words().list() else return none
+    if held == account { "{member}" } else { none }
+  })
+}
+
+// ## Connections and saving
+
 test "what was noted survives a power failure" {
-  with_server(() => {
+  with_club([], () => {
     expect send("ana", "member Ben ana ben") == "ok noted"
     for line in ["account wiki", "holds ben wiki", "recover wiki with ben + ana"] {
       expect send("ana", line) == "ok noted"
@@ -71,7 +106,7 @@ test "what was noted survives a power failure" {
 }
 
 test "a change that can't be saved says so, and isn't seen by later reads" {
-  with_server(() => {
+  with_club([], () => {
     set_disk_fault(:full)
     expect send("ana", "member ana") == "error that wasn't saved, so try again later"
     expect send("ana", "show") == "ok 0 members, 0 accounts"
@@ -79,7 +114,7 @@ test "a change that can't be saved says so, and isn't seen by later reads" {
 }
 
 test "a command that's refused partway changes nothing" {
-  with_server(() => {
+  with_club([], () => {
     crowd = List.filled_by(501, i => "m{i}").join(" ")
     expect send("ana", "member {crowd}") == "error there's room for only 500 members"
     expect send("ana", "show") == "ok 0 members, 0 accounts"
@@ -87,7 +122,7 @@ test "a command that's refused partway changes nothing" {
 }
 
 test "without the right token the connection is closed, and no later line runs" {
-  with_server(() => {
+  with_club([], () => {
     (line, reason) = each(
       ("show", "the first line has to be: login TOKEN"),
       ("member eve", "the first line has to be: login TOKEN"),
@@ -101,7 +136,7 @@ test "without the right token the connection is closed, and no later line runs" 
 }
 
 test "a maintainer can mistype, pause, ask for help and leave" {
-  with_server(() => {
+  with_club([], () => {
     expect send("ana", "\r\nshwo\r") == "error that isn't a command, but help lists them"
     wait(5m)
     expect send("ana", "HELP").ends_with("\nok give names only, and never a password or a code")
@@ -110,9 +145,21 @@ test "a maintainer can mistype, pause, ask for help and leave" {
   })
 }
 
+test "a client has a minute to sign in, an hour between lines and 30 s to finish one" {
+  with_club([], () => {
+    goodbye = "error you were silent for too long"
+    expect hear("stranger", 1s).starts_with("ok Club Keys")
+    expect hear("stranger", 55s) == "" and hear("stranger", 10s) == goodbye
+
+    expect write_bytes("ben", "sho", 25s).bytes().is_empty() and hear("ben", 10s) == goodbye
+
+    expect send("ana", "show") == "ok 0 members, 0 accounts"
+    expect hear("ana", 59m) == "" and hear("ana", 2m) == goodbye
+  })
+}
+
 test "a graduate's token stops working, even on a connection that's already open" {
-  with_server(() => {
-    for line in ["member ana ben", "graduating ana"] { expect send("ben", line) == "ok noted" }
+  with_club(["member ana ben", "graduating ana"], () => {
     expect send("ben", "farewell ana") == "ok ana has graduated"
     for line in ["show", "member ana"] { expect send("ana", line) == "error ana has graduated" }
 
@@ -121,23 +168,27 @@ test "a graduate's token stops working, even on a connection that's already open
   })
 }
 
-// Leaves Ana graduating from a domain that Eve and Ben hold too.
-fn share_the_domain() {
-  for line in [
-    "member ana ben eve",
-    "account domain",
-    "holds ana domain",
-    "holds eve domain",
-    "holds ben domain",
-    "graduating ana",
-  ] {
-    expect send("ana", line) == "ok noted"
-  }
-}
+// ## Handovers
+
+// Ana is graduating from a domain that Eve and Ben hold too.
+const shared_domain_lines: List<Text> = [
+  "member ana ben eve",
+  "account domain",
+  "holds ana domain",
+  "holds eve domain",
+  "holds ben domain",
+  "graduating ana",
+]
+
+const domain_lines: List<Text> = [
+  "member ana ben cleo",
+  "account domain",
+  "holds ana domain",
+  "graduating ana",
+]
 
 test "of two holders who tie, the first by name is the successor, and can confirm" {
-  with_server(() => {
-    share_the_domain()
+  with_club(shared_domain_lines, tokens: usual_tokens + ["eve"], () => {
     expect send("ana", "checklist").lines()[0]
       == "  1. ben gets into domain (with their own sign-in), then types: confirm domain"
     expect send("eve", "confirm domain") == "error only ben, its successor, can confirm domain"
@@ -146,8 +197,7 @@ test "of two holders who tie, the first by name is the successor, and can confir
 }
 
 test "a successor who was chosen stays after a restart, though the rule prefers another" {
-  with_server(() => {
-    share_the_domain()
+  with_club(shared_domain_lines, tokens: usual_tokens + ["eve"], () => {
     expect send("ana", "successor domain eve") == "ok eve is the successor for domain"
     steps = send("ana", "checklist")
     expect steps.starts_with("  1. eve gets into domain")
@@ -160,38 +210,24 @@ test "a successor who was chosen stays after a restart, though the rule prefers 
 }
 
 test "if nobody who stays holds the account, a tie goes to the first by name too" {
-  with_server(() => {
-    lines = ["member ana eve ben", "account domain", "holds ana domain", "graduating ana"]
-    for line in lines { expect send("ana", line) == "ok noted" }
+  lines: List<Text> = ["member ana eve ben", "account domain", "holds ana domain", "graduating ana"]
+  with_club(lines, tokens: usual_tokens + ["eve"], () => {
     expect send("ana", "checklist").lines()[0]
       == "  1. ben gets into domain (ask ana), then types: confirm domain"
   })
 }
 
-// Leaves Ana graduating, and Ben as the domain's successor.
-fn begin_handover() {
-  lines = ["member ana ben cleo", "account domain", "holds ana domain", "graduating ana"]
-  for line in lines { expect send("ana", line) == "ok noted" }
-  expect send("ana", "checklist").starts_with("  1. ben gets into domain")
-}
-
-fn holders() -> List<Text> {
-  lines =
-    send("cleo", "show").lines().filter(line => line.starts_with("  holds")).map(line => "{line}")
-  lines.map(line => "{line.words().list()[1]}")
-}
-
 test "a confirmation counts only on the successor's own connection" {
-  with_server(() => {
-    begin_handover()
+  with_club(domain_lines, () => {
+    begin_handover("domain", steps: 3)
     expect send("ana", "confirm domain") == "error only ben, its successor, can confirm domain"
     expect send("ben", "confirm domain") == "ok ben has confirmed access to domain"
   })
 }
 
 test "a removal that races with the confirmation succeeds only if it came second" {
-  with_server(() => {
-    begin_handover()
+  with_club(domain_lines, () => {
+    begin_handover("domain", steps: 3)
     (removal, confirmation) = simulate(
       only: [],
       () => tasks.all(
@@ -201,16 +237,17 @@ test "a removal that races with the confirmation succeeds only if it came second
     )
     expect confirmation == "ok ben has confirmed access to domain"
     if removal == "ok domain no longer relies on ana" {
-      expect holders() == ["ben"]
+      expect holders("domain") == ["ben"]
     } else {
-      expect removal == "error ben has to confirm domain first" and holders() == ["ana", "ben"]
+      expect removal == "error ben has to confirm domain first"
+        and holders("domain") == ["ana", "ben"]
     }
   })
 }
 
 test "holders who remove each other while the successor starts graduating can't empty an account" {
-  with_server(() => {
-    begin_handover()
+  with_club(domain_lines, () => {
+    begin_handover("domain", steps: 3)
     expect send("ben", "confirm domain").starts_with("ok")
     replies = simulate(
       only: [],
@@ -224,23 +261,23 @@ test "holders who remove each other while the successor starts graduating can't 
       ),
     )
     expect replies[0].starts_with("error") and replies[2] == "ok noted"
-    expect holders() == if replies[1].starts_with("ok") { ["ben"] } else { ["ana", "ben"] }
+    expect holders("domain") == if replies[1].starts_with("ok") { ["ben"] } else { ["ana", "ben"] }
   })
 }
 
 // This runs many times, with a crash, a power loss, a full disk or a failed sync at each write.
 test "whatever fails, a confirmation is saved whole or not at all, and one that got ok is kept" {
-  with_server(() => {
-    begin_handover()
+  with_club(domain_lines, () => {
+    begin_handover("domain", steps: 3)
     reply = simulate(() => send("ben", "confirm domain"))
 
-    for person in ["ana", "cleo"] { reconnect(person) }
+    for person in ["ana", "op"] { reconnect(person) }
     removal = send("ana", "remove ana from domain")
     if removal.starts_with("ok") {
-      expect holders() == ["ben"]
+      expect holders("domain") == ["ben"]
       expect reply != "error that wasn't saved, so try again later"
     } else {
-      expect removal == "error ben has to confirm domain first" and holders() == ["ana"]
+      expect removal == "error ben has to confirm domain first" and holders("domain") == ["ana"]
       expect not reply.starts_with("ok")
     }
   })
@@ -249,8 +286,8 @@ test "whatever fails, a confirmation is saved whole or not at all, and one that 
 // Marking Ben changes his row and the domain's. If only his were saved, his confirmation would
 // count again once he was unmarked.
 test "whatever fails, a change to a member and to an account is saved for both or for neither" {
-  with_server(() => {
-    begin_handover()
+  with_club(domain_lines, () => {
+    begin_handover("domain", steps: 3)
     expect send("ben", "confirm domain").starts_with("ok")
     reply = simulate(() => send("ben", "graduating ben"))
 
@@ -270,27 +307,9 @@ test "whatever fails, a change to a member and to an account is saved for both o
   })
 }
 
-// Returns what the server sends on the connection within this time.
-fn hear(connection: Str, time: Duration) -> Text {
-  write_bytes(connection, "", time).bytes().utf8_lossy().trim_end()
-}
-
-test "a client has a minute to sign in, an hour between lines and 30 s to finish one" {
-  with_server(() => {
-    goodbye = "error you were silent for too long"
-    expect hear("stranger", 1s).starts_with("ok Club Keys")
-    expect hear("stranger", 55s) == "" and hear("stranger", 10s) == goodbye
-
-    expect write_bytes("ben", "sho", 25s).bytes().is_empty() and hear("ben", 10s) == goodbye
-
-    expect send("ana", "show") == "ok 0 members, 0 accounts"
-    expect hear("ana", 59m) == "" and hear("ana", 2m) == goodbye
-  })
-}
-
 test "a checklist whose successors have been chosen can still be read when the disk is full" {
-  with_server(() => {
-    begin_handover()
+  with_club(domain_lines, () => {
+    begin_handover("domain", steps: 3)
     set_disk_fault(:full)
     expect send("ben", "confirm domain") == "error that wasn't saved, so try again later"
     expect send("ana", "checklist").ends_with("\nok 3 steps left")
@@ -298,13 +317,6 @@ test "a checklist whose successors have been chosen can still be read when the d
 }
 
 // ## Tokens
-
-// Returns the reply to a new connection's first line, without the greeting.
-fn reply_to_first_line(line: Str) -> Text {
-  replies = send("newcomer", line)
-  close("newcomer")
-  replies.cut('\n').1 else ""
-}
 
 test "a token may have spaces inside it" {
   with_machine(() => {
@@ -404,23 +416,9 @@ test "the server starts exactly when its token could sign in, and then it does" 
   })
 }
 
-// Starts with tokens for Ana, Ben and an operator alone, and the operator types the lines.
-fn with_club(lines: [Str], scenario: fn()) {
-  with_machine(() => {
-    start_with_tokens(["ana", "ben", "op"])
-    sign_in("op")
-    for line in lines { expect send("op", line).starts_with("ok") }
-    scenario()
-  })
-}
-
-fn restart_with_tokens(names: [Text]) {
-  start_with_tokens(names)
-  reconnect("op")
-}
-
 test "a graduate's name can't be a member again until their token is off the server" {
-  with_club(["member ana ben", "graduating ana", "farewell ana"], () => {
+  with_club(["member ana ben", "graduating ana"], () => {
+    expect send("op", "farewell ana") == "ok ana has graduated"
     for ana in ["ana", "ANA"] {
       if ana == "ANA" { restart_with_tokens([ana, "ben", "op"]) }
       expect send("op", "member cleo ana")
@@ -439,7 +437,8 @@ test "a graduate's name can't be a member again until their token is off the ser
 }
 
 test "an account can't have a graduate's name, with or without their token, and is told why" {
-  with_club(["member ana ben", "account bank", "graduating ana", "farewell ana"], () => {
+  with_club(["member ana ben", "account bank", "graduating ana"], () => {
+    expect send("op", "farewell ana") == "ok ana has graduated"
     if each(false, true) { restart_with_tokens(["ben", "op"]) }
     expect send("op", each("account ana", "rename bank to ana"))
       == "error ana has graduated, so an account can't have their name"
@@ -448,14 +447,14 @@ test "an account can't have a graduate's name, with or without their token, and 
 }
 
 test "a graduate who never had a token can be a member again" {
-  with_club(["member abe ben", "graduating abe", "farewell abe"], () => {
+  with_club(["member abe ben", "graduating abe"], () => {
+    expect send("op", "farewell abe") == "ok abe has graduated"
     expect send("op", "member abe") == "ok noted"
   })
 }
 
 test "a member line that races with the farewell can't keep the graduate's token working" {
   with_club(["member ana ben", "graduating ana"], () => {
-    for person in ["ana", "ben"] { sign_in(person) }
     (farewell, naming) = simulate(
       only: [],
       () => tasks.all(() => send("op", "farewell ana"), () => send("ben", "member ana")),
@@ -468,12 +467,12 @@ test "a member line that races with the farewell can't keep the graduate's token
 }
 
 // Abe is first by name, but has no token.
-const ana_leaves_the_domain: List<Text> = [
+const abe_and_ben_lines: List<Text> = [
   "member ana abe ben", "account domain", "holds ana domain", "graduating ana",
 ]
 
 test "the checklist prefers a successor who has a token" {
-  with_club(ana_leaves_the_domain, () => {
+  with_club(abe_and_ben_lines, () => {
     expect send("op", "checklist") == """
         1. ben gets into domain (ask ana), then types: confirm domain
         2. Once ben has confirmed, take ana off domain, then type: remove ana from domain
@@ -484,7 +483,7 @@ test "the checklist prefers a successor who has a token" {
 }
 
 test "a holder is preferred even without a token, and is named until they have one" {
-  with_club(ana_leaves_the_domain + ["holds abe domain"], () => {
+  with_club(abe_and_ben_lines + ["holds abe domain"], () => {
     steps = """
         1. abe gets into domain (with their own sign-in), then types: confirm domain
         2. Once abe has confirmed, take ana off domain, then type: remove ana from domain
@@ -500,7 +499,7 @@ test "a holder is preferred even without a token, and is named until they have o
 }
 
 test "successors without tokens are each named once, and aren't replaced by one who has a token" {
-  lines = [
+  lines: List<Text> = [
     "member ana abe eli",
     "account bank chat domain",
     "holds ana bank chat domain",
@@ -523,48 +522,33 @@ test "successors without tokens are each named once, and aren't replaced by one 
 
 // ## Vital accounts
 
-// Leaves Ana graduating from a vital bank, with Ben as its successor and Cleo as its deputy.
-fn begin_vital_handover() {
-  for line in [
-    "member ana ben cleo",
-    "account bank chat",
-    "holds ana bank chat",
-    "vital bank",
-    "graduating ana",
-  ] {
-    expect send("eve", line) == "ok noted"
-  }
-
-  expect send("eve", "checklist").ends_with("\nok 6 steps left")
-}
-
 test "a vital account waits for both confirmations, which survive a power failure" {
-  with_server(() => {
-    begin_vital_handover()
-    expect send("eve", "remove ana from bank") == "error ben has to confirm bank first"
+  with_club(vital_lines, () => {
+    begin_handover("bank", steps: 6)
+    expect send("op", "remove ana from bank") == "error ben has to confirm bank first"
     for _ in 0..2 {
       expect send("ben", "confirm bank") == "ok ben has confirmed access to bank"
     }
 
-    expect send("eve", "remove ana from bank") == "error cleo has to confirm bank first"
-    expect send("eve", "confirm bank")
+    expect send("op", "remove ana from bank") == "error cleo has to confirm bank first"
+    expect send("op", "confirm bank")
       == "error only ben, its successor, and cleo, its deputy, can confirm bank"
     expect send("cleo", "confirm bank") == "ok cleo has confirmed access to bank"
 
     power_loss()
     start([])
-    reconnect("eve")
-    steps = send("eve", "checklist").lines().map(line => "{line}")
+    reconnect("op")
+    steps = send("op", "checklist").lines().map(line => "{line}")
     expect steps[1]
       == "  2. ben and cleo have confirmed, so take ana off bank, then type: remove ana from bank"
     expect steps[4] == "ok 4 steps left"
-    expect send("eve", "remove ana from bank") == "ok bank no longer relies on ana"
+    expect send("op", "remove ana from bank") == "ok bank no longer relies on ana"
   })
 }
 
 test "a removal that races with two confirmations succeeds only if it came after both" {
-  with_server(() => {
-    begin_vital_handover()
+  with_club(vital_lines, () => {
+    begin_handover("bank", steps: 6)
     replies = simulate(
       only: [],
       () => tasks.map(
@@ -575,25 +559,24 @@ test "a removal that races with two confirmations succeeds only if it came after
     expect replies[1..]
       == ["ok ben has confirmed access to bank", "ok cleo has confirmed access to bank"]
     if replies[0] == "ok bank no longer relies on ana" {
-      expect holders().sorted() == ["ana", "ben", "cleo"]  // Ana still has the chat.
+      expect holders("bank").sorted() == ["ben", "cleo"]
     } else {
       expect replies[0] is "error ben has to confirm bank first"
         | "error cleo has to confirm bank first"
-      expect holders().sorted() == ["ana", "ana", "ben", "cleo"]
+      expect holders("bank").sorted() == ["ana", "ben", "cleo"]
     }
+
+    expect holders("chat") == ["ana"]
   })
 }
 
 test "a member who is given both roles at once gets just one" {
-  with_server(() => {
-    begin_vital_handover()
-    expect send("eve", "member dev") == "ok noted"
+  with_club(vital_lines, () => {
+    begin_handover("bank", steps: 6)
+    expect send("op", "member dev") == "ok noted"
     (successor, deputy) = simulate(
       only: [],
-      () => tasks.all(
-        () => send("ana", "successor bank dev"),
-        () => send("eve", "deputy bank dev"),
-      ),
+      () => tasks.all(() => send("ana", "successor bank dev"), () => send("op", "deputy bank dev")),
     )
     if successor == "ok dev is the successor for bank" {
       expect deputy == "error dev is already the successor for bank"
@@ -606,19 +589,8 @@ test "a member who is given both roles at once gets just one" {
 
 // ## Renaming
 
-// Ana, Ben, Cleo and the operator are signed in, and the operator has typed bne for Ben.
-fn with_mistyped_club(scenario: fn()) {
-  with_machine(() => {
-    names: List<Text> = ["ana", "ben", "cleo", "op"]
-    start_with_tokens(names)
-    for name in names { sign_in(name) }
-    for line in mistyped_lines { expect send("op", line) == "ok noted" }
-    scenario()
-  })
-}
-
 test "a deputy whose name is mended has a token, and the checklist can be followed to its end" {
-  with_mistyped_club(() => {
+  with_club(mistyped_lines, () => {
     expect send("op", "checklist")
       .starts_with("  No token yet, so they can't confirm until they have one: bne\n")
     expect send("op", "rename bne to ben") == "ok bne is now ben"
@@ -642,7 +614,7 @@ test "a deputy whose name is mended has a token, and the checklist can be follow
 }
 
 test "a handover goes on under an account's new name, even after a power failure" {
-  with_mistyped_club(() => {
+  with_club(mistyped_lines, () => {
     _ = send("op", "checklist")
     expect send("op", "rename bne to ben") == "ok bne is now ben"
     expect send("cleo", "confirm bank") == "ok cleo has confirmed access to bank"
@@ -660,7 +632,7 @@ test "a handover goes on under an account's new name, even after a power failure
 }
 
 test "a token whose name was changed acts for its member once they're renamed too" {
-  with_mistyped_club(() => {
+  with_club(mistyped_lines, () => {
     _ = send("op", "checklist")
     restart_with_tokens(["clio", "op"])
     sign_in("clio")
@@ -675,7 +647,6 @@ test "a token whose name was changed acts for its member once they're renamed to
 
 test "no rename makes a graduate's token work again, even one that races with their farewell" {
   with_club(["member ana bne", "graduating ana"], () => {
-    sign_in("ben")
     (farewell, renaming) = simulate(
       only: [],
       () => tasks.all(() => send("op", "farewell ana"), () => send("ben", "rename bne to ana")),
@@ -689,7 +660,7 @@ test "no rename makes a graduate's token work again, even one that races with th
 }
 
 test "of two renames to one name, just one is accepted, and a confirmation meanwhile is kept" {
-  with_mistyped_club(() => {
+  with_club(mistyped_lines, () => {
     _ = send("op", "checklist")
     replies = simulate(
       only: [],
@@ -720,7 +691,7 @@ test "of two renames to one name, just one is accepted, and a confirmation meanw
 
 // Each of these removes one row, adds one and changes another, and keeps the order of `show`.
 test "whatever fails, a name changes everywhere or nowhere, and a rename that got ok is kept" {
-  with_mistyped_club(() => {
+  with_club(mistyped_lines, () => {
     (old_name, new_name) = each(("bne", "ben"), ("domian", "domain"))
     before = send("op", "show")
     reply = simulate(() => send("ana", "rename {old_name} to {new_name}"))
@@ -736,26 +707,16 @@ test "whatever fails, a name changes everywhere or nowhere, and a rename that go
   })
 }
 
-// ## Renaming a member who has a token
-
-// Ana is graduating from a vital bank. Ben becomes its successor, and Cleo its deputy.
-fn with_bank_handover(scenario: fn()) {
-  lines = ["member ana ben cleo", "account bank", "holds ana bank", "vital bank", "graduating ana"]
-  with_club(lines, () => {
-    restart_with_tokens(["ana", "ben", "cleo", "op"])
-    expect send("op", "checklist").ends_with("\nok 4 steps left")
-    scenario()
-  })
-}
-
 fn token_refusal(name: Str) -> Text {
   "error {name} has a token, so change its name in TOKENS and restart first"
 }
 
 test "a deputy can't take the successor's place by renaming, whatever the case of her token's name" {
-  with_bank_handover(() => {
+  with_club(bank_lines, () => {
+    begin_handover("bank", steps: 4)
     cleo = each("cleo", "CLEO")
     restart_with_tokens(["ana", "ben", cleo, "op"])
+    close("cleo")
     expect send("cleo", "login {token_of(cleo)}").contains("\nok hello cleo.")
     expect send("cleo", "confirm bank") == "ok cleo has confirmed access to bank"
     expect send("cleo", "rename cleo to x") == token_refusal("cleo")
@@ -766,8 +727,8 @@ test "a deputy can't take the successor's place by renaming, whatever the case o
 }
 
 test "a graduate can't confirm for her successor by renaming" {
-  with_bank_handover(() => {
-    sign_in("ana")
+  with_club(bank_lines, () => {
+    begin_handover("bank", steps: 4)
     expect send("ana", "rename ana to x") == token_refusal("ana")
     expect send("ana", "rename ben to ana") == "error ana is already a member"
     expect send("ana", "confirm bank")
@@ -776,18 +737,19 @@ test "a graduate can't confirm for her successor by renaming" {
 }
 
 test "a graduate is renamed only after her token, so her farewell stops it" {
-  with_bank_handover(() => {
+  with_club(bank_lines, () => {
+    begin_handover("bank", steps: 4)
     shown = send("op", "show")
     expect send("op", "rename ana to anna") == token_refusal("ana")
     expect send("op", "show") == shown
 
-    others = ["ben", "cleo", "op"].map(name => "{name}:{token_of(name)}").join(",")
-    start(["TOKENS=anna:{token_of("ana")},{others}"])
+    start(["{setting_for(["ben", "cleo", "op"])},anna:{token_of("ana")}"])
     reconnect("op")
+    close("ana")
     expect send("ana", "login {token_of("ana")}").contains("\nok hello anna.")
     expect send("op", "rename ana to anna") == "ok ana is now anna"
     for person in ["ben", "cleo"] {
-      sign_in(person)
+      reconnect(person)
       expect send(person, "confirm bank") == "ok {person} has confirmed access to bank"
     }
 
@@ -808,9 +770,10 @@ test "a member can be renamed onto a token but not off it, and an account either
 }
 
 test "of two members without tokens, just one can be renamed onto a token, even at once" {
-  lines = ["member ana abe eli", "account bank", "holds ana bank", "vital bank", "graduating ana"]
-  with_club(lines + ["successor bank abe", "deputy bank eli"], () => {
-    for person in ["ana", "ben"] { sign_in(person) }
+  with_club(bank_lines + ["member abe eli"], () => {
+    expect send("op", "forget member ben cleo") == "ok forgotten"
+    expect send("op", "successor bank abe") == "ok abe is the successor for bank"
+    expect send("op", "deputy bank eli") == "ok eli is the deputy for bank"
     (first, second, confirmation) = simulate(
       only: [],
       () => tasks.all(
