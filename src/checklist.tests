@@ -265,6 +265,24 @@ test "with one member staying the checklist chooses nobody, until there's a seco
   expect steps.ends_with("\nok 7 steps left")
 }
 
+test "that refusal doesn't stop another account from being handed over" {
+  var club = club_of([
+    "member ana ben",
+    "account bank wiki",
+    "holds ana bank wiki",
+    "vital bank",
+    "graduating ana",
+  ])
+  for (user, line, reply) in [
+    ("op", "checklist", "error bank is vital, so it needs two members who are staying"),
+    ("op", "successor wiki ben", "ok ben is the successor for wiki"),
+    ("ben", "confirm wiki", "ok ben has confirmed access to wiki"),
+    ("op", "remove ana from wiki", "ok wiki no longer relies on ana"),
+  ] {
+    expect say(edit club, line, user) == reply
+  }
+}
+
 test "that refusal names the first account by name that needs both roles" {
   var club = club_of([
     "member ana ben",

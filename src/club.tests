@@ -131,6 +131,41 @@ test "a graduate's name can't be freed by forgetting it, or by giving it to an a
   expect say(edit club, line) == "error {reason}"
 }
 
+test "a graduate's token is a member line's first fault, and the others come in the line's order" {
+  var club = club_of(["member ana ben", "account bank", "graduating ben"])
+  expect say(edit club, "farewell ben") == "ok ben has graduated"
+  (names, reason) = each(
+    ("bank dev\u{200b} ben", "ben has graduated, so take their token off the server first"),
+    ("bank dev\u{200b}", "bank is already an account"),
+    (
+      "dev\u{200b} bank",
+      "the name dev\u{200b} has an invisible character, so type it and don't paste it",
+    ),
+  )
+  expect say(edit club, "member {names}") == "error {reason}"
+}
+
+// It has 500 members, counting m1, who has had their farewell.
+fn full_club() -> Club {
+  var club =
+    club_of(["member ben {List.filled_by(499, i => "m{i + 1}").join(" ")}", "graduating m1"])
+  expect say(edit club, "farewell m1", user: "op") == "ok m1 has graduated"
+  club
+}
+
+test "a graduate keeps their place among the 500, until they're brought back and forgotten" {
+  var club = full_club()
+  expect say(edit club, "show", user: "op").ends_with("\nok 499 members, 0 accounts")
+  for (line, reply) in [
+    ("member dev", "error there's room for only 500 members"),
+    ("member m1", "ok noted"),
+    ("forget member m1", "ok forgotten"),
+    ("member dev", "ok noted"),
+  ] {
+    expect say(edit club, line, user: "op") == reply
+  }
+}
+
 test "each kind of fact can be taken back" {
   var club = chess_club()
   line = each(
@@ -176,6 +211,13 @@ test "a correction can't get around the checklist, or leave a name dangling" {
     ("graduating ben", "ben isn't graduating"),
   )
   expect say(edit club, "forget {line}") == "error {reason}"
+}
+
+test "a line's accounts are forgotten in order, so one has to come before those that it needs" {
+  var club =
+    club_of(["member ana ben", "account bank card", "recover card with bank", "holds ben bank"])
+  expect say(edit club, "forget account bank card", user: "op") == "error card still relies on bank"
+  expect say(edit club, "forget account card bank", user: "op") == "ok forgotten"
 }
 
 test "a successor who loses access has to confirm again, as does one whose handover was called off" {
@@ -407,4 +449,11 @@ test "a graduate can't be renamed, and only a member can take their name, once i
     == "error bne has a token, so change its name in TOKENS and restart first"
   expect say(edit club, "rename bne to ben", tokens: ["ana"]) == "ok bne is now ben"
   expect club == club_of(["member ana ben", "account bank", "holds ben bank"])
+}
+
+test "a member who takes a graduate's name frees a place among the 500" {
+  var club = full_club()
+  expect say(edit club, "rename m2 to m1", user: "op") == "ok m2 is now m1"
+  expect say(edit club, "member dev", user: "op") == "ok noted"
+  expect say(edit club, "show", user: "op").ends_with("\nok 500 members, 0 accounts")
 }

@@ -1,7 +1,9 @@
 // These tests run the real main on a simulated network, disk and clock.
 import json
 import tasks
-import server/scenarios { checkpoint, close, power_loss, set_disk_fault, start, wait, write_bytes }
+import server/scenarios {
+  checkpoint, close, power_loss, send_sigterm, set_disk_fault, start, wait, write_bytes,
+}
 import ./helpers { bank_lines, command_in, mistyped_lines, usual_tokens, vital_lines }
 import ./names { Name }
 
@@ -155,6 +157,26 @@ test "a client has a minute to sign in, an hour between lines and 30 s to finish
 
     expect send("ana", "show") == "ok 0 members, 0 accounts"
     expect hear("ana", 59m) == "" and hear("ana", 2m) == goodbye
+  })
+}
+
+test "a line can have 64 KiB, and a longer one closes the connection" {
+  with_club([], () => {
+    expect send("op", "member ben".pad_end(65_536)) == "ok noted"
+    reply = write_bytes("op", "{"member cleo".pad_end(65_537)}\n", 10s)
+    expect reply.bytes() == "error that line is too long\n" and reply.is_closed()
+
+    reconnect("op")
+    expect send("op", "show") == "  member ben\nok 1 member, 0 accounts"
+  })
+}
+
+test "whoever is signed in is told of a shutdown, and the server exits with code 0" {
+  with_club([], () => {
+    before = checkpoint()
+    send_sigterm()
+    expect hear("ana", 1s) == "error the server is shutting down"
+    expect before.exit_codes() == [0]
   })
 }
 
@@ -413,6 +435,14 @@ test "the server starts exactly when its token could sign in, and then it does" 
     } else {
       expect not refusal_to_start(tokens).contains(token)
     }
+  })
+}
+
+test "a member who has been forgotten keeps a working token, and can't have a farewell" {
+  with_club(["member ana ben"], () => {
+    expect send("op", "forget member ben") == "ok forgotten"
+    expect send("ben", "show") == "  member ana\nok 1 member, 0 accounts"
+    expect send("op", "farewell ben") == "error ben isn't a member"
   })
 }
 
