@@ -28,25 +28,9 @@ pub type Club {
   claim every method {
     if (old self).is_sound() { @is_sound() }
   }
-  // **Old holders.** A graduating holder comes off an account only once a member who is staying has
-  // confirmed access to it, and that member still holds it afterward. A vital account takes two.
-  // This and the next three claims go by name, so `rename` claims instead that it carries all over,
-  // and moves nobody off their token.
-  claim every method except [rename] {
-    every name, was in old @accounts {
-      every holder in was.holders {
-        if (old self).is_graduating(holder) {
-          @accounts.get(name) is some(now)
-            and (now.holders.has(holder)
-              or (was.confirmed_by(:successor) is some(successor)
-                and @is_staying(successor)
-                and now.holders.has(successor)
-                and (not was.is_vital or @has_taken_over(was.deputy, now))))
-        }
-      }
-    }
-  }
-  // **Recoveries.** A graduate who is only named in a recovery waits for that confirmation too.
+  // **Waiting.** A graduate comes off an account, as a holder or in a recovery, only once it has
+  // been handed over. This and the other claims that leave out `rename` go by name, so it claims
+  // instead that it carries all over, and moves nobody off their token.
   claim every method except [rename] {
     every graduate: Name {
       if (old self).stands(graduate, :graduating) {

@@ -120,20 +120,9 @@ fn Club.confirm(edit self, user: Name, name: Name) {
 // them.
 fn Club.remove(edit self, members: [Name], name: Name) {
   claim if fails { identical(self, old self) }
-  claim identical(@members, old @members)
-  claim keeps_each_account(old @accounts, (old self).present(), @accounts, (old self).present())
-
-  // Once the confirmations are in, the graduates can be removed, and they really are.
-  claim if old @accounts.get(name) is some(was) and (old self).is_handed_over(was, was) {
-    succeeds == every member in members { (old self).is_graduating(member) }
-  }
-
-  claim if succeeds {
-    every member in members { not @accounts[name].relies_on(member) }
-  }
-
-  claim if succeeds { is_removal(old self, self, members, name) }
   claim succeeds == (old self).is_ready_to_remove(members, name)
+  claim if succeeds { is_removal(old self, self, members, name) }
+  claim keeps_each_account(old @accounts, (old self).present(), @accounts, (old self).present())
 
   var account = @account(name)
   for member in members { @check_graduating(member) }
