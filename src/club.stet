@@ -8,7 +8,7 @@ import ./accounts {
 import ./names { Name }
 import ./refusal { Refusal }
 
-part corrections, handover, renaming, rules, proofs/renaming
+part corrections, handover, renaming, rules, proofs/club, proofs/renaming
 
 const max_members = 500
 const max_accounts = 200
@@ -48,6 +48,14 @@ pub type Club {
       if @knows(name) and not (old self).knows(name) { is_all_visible(name) }
     }
   }
+
+// What one line can ask to have changed. commands.stet carries it out, by the methods here.
+pub type Command =
+  | describe(List<Fact>)
+  | forget(List<Fact>)
+  | rename(old_name: Name, new_name: Name)
+  | checklist
+  | step(Step)
 
 pub fn Club.new(take members: Map<Name, Standing>, take accounts: Map<Name, Account>) -> Club {
   Club { members, accounts }

@@ -5,84 +5,15 @@ import ./checklist {
   names_what_is_exposed, names_who_needs_tokens, needing_tokens, remaining_steps,
 }
 import ./club {
-  Club, Fact, Step, confirms_nothing, graduates_stay_out, graduates_wait, is_renaming, keeps_access,
-  keeps_all_ties, keeps_marks, keeps_members, reach_ignores_roles,
+  Club, Command, Fact, Step, follows_the_rules, graduates_stay_out, keeps_all_ties, name_before,
+  reach_ignores_roles, takes_no_step,
 }
 import ./names { Name }
-import ./protocol { Command, Reply }
+import ./protocol { Reply }
 import ./refusal { Refusal }
 import ./reports
 
 part proofs/commands
-
-// What a command has to keep to, even one that's made of several changes.
-pub spec fn follows_the_rules(
-  before: Club,
-  after: Club,
-  user: Name,
-  command: Command,
-  token_owners: Set<Name>,
-) -> Bool {
-  (after.is_sound() or not before.is_sound())
-    and not before.stands(user, :graduated)
-    and graduates_stay_out(before, after, token_owners)
-    and members_keep_their_tokens(before, after, command, token_owners)
-    and confirms_in_person(before, after, user, command, token_owners)
-    and match command {
-      :rename(old_name, new_name) => is_renaming(before, after, old_name, new_name)
-      :describe(_) => graduates_wait(before, after) and keeps_marks(before, after, [])
-      :forget(facts) => graduates_wait(before, after) and keeps_marks(before, after, facts)
-      :checklist | :step(_) => graduates_wait(before, after)
-        and keeps_marks(before, after, [])
-        and keeps_access(before, after)
-    }
-}
-
-// **Tokens.** A token acts for the member who has its name, and only their farewell stops it. So
-// that name stays theirs until they're forgotten.
-spec fn members_keep_their_tokens(
-  before: Club,
-  after: Club,
-  command: Command,
-  token_owners: Set<Name>,
-) -> Bool {
-  every member: Name {
-    if before.has_a_token(member, token_owners) {
-      after.members.has(member) or takes_back(command, :member(member))
-    }
-  }
-}
-
-spec fn takes_back(command: Command, fact: Fact) -> Bool {
-  command is :forget(facts) and facts.has(fact)
-}
-
-// **Confirmations.** Each one was there before, or has just been typed by the member whose it is.
-// One that a token made never passes to another name.
-spec fn confirms_in_person(
-  before: Club,
-  after: Club,
-  user: Name,
-  command: Command,
-  token_owners: Set<Name>,
-) -> Bool {
-  every name: Name {
-    every member: Name {
-      if after.has_confirmed(member, name) {
-        account = name_before(command, name)
-        confirmer = name_before(command, member)
-        before.has_confirmed(member, account)
-          or (before.has_confirmed(confirmer, account)
-            and not before.has_a_token(confirmer, token_owners))
-          or (member == user and command == :step(:confirm(name)) and before.has_a_role(user, name))
-      }
-    }
-  }
-}
-
-spec fn name_before(command: Command, name: Name) -> Name {
-  if command is :rename(old_name, new_name) and name == new_name { old_name } else { name }
-}
 
 // If this fails, discard the club, since part of the command may have been carried out.
 pub fn run(edit club: Club, user: Name, command: Command, token_owners: Set<Name>) -> Reply {
@@ -143,9 +74,7 @@ pub fn run(edit club: Club, user: Name, command: Command, token_owners: Set<Name
 
 fn describe(edit club: Club, facts: [Fact], token_owners: Set<Name>) -> Reply {
   claim if succeeds {
-    takes_no_step(old club, club)
-      and forgets_only(old club, club, [])
-      and graduates_stay_out(old club, club, token_owners)
+    takes_no_step(old club, club, []) and graduates_stay_out(old club, club, token_owners)
   }
 
   // A token can't say whether it's the graduate's or their namesake's.
@@ -154,8 +83,7 @@ fn describe(edit club: Club, facts: [Fact], token_owners: Set<Name>) -> Reply {
   if at_fault.min() is some(name) { fail Refusal.still_has_a_token(name) }
 
   for fact in facts {
-    invariant graduates_stay_out(old club, club, token_owners) and forgets_only(old club, club, [])
-    invariant (club.is_sound() or not (old club).is_sound()) and confirms_nothing(old club, club)
+    invariant takes_no_step(old club, club, []) and graduates_stay_out(old club, club, token_owners)
     invariant every member: Name { keeps_all_ties(old club, club, member) }
 
     club.describe(fact)
@@ -164,30 +92,16 @@ fn describe(edit club: Club, facts: [Fact], token_owners: Set<Name>) -> Reply {
   Reply { summary: "noted" }
 }
 
-spec fn takes_no_step(before: Club, after: Club) -> Bool {
-  (after.is_sound() or not before.is_sound())
-    and graduates_wait(before, after)
-    and confirms_nothing(before, after)
-}
-
-spec fn forgets_only(before: Club, after: Club, facts: [Fact]) -> Bool {
-  keeps_members(before, after, facts) and keeps_marks(before, after, facts)
-}
-
 // Warns of each account that the correction leaves with no way in.
 fn forget(edit club: Club, facts: [Fact]) -> Reply {
-  claim if succeeds {
-    takes_no_step(old club, club) and forgets_only(old club, club, facts)
-  }
-
+  claim if succeeds { takes_no_step(old club, club, facts) }
   claim every member: Name {
     if succeeds and (old club).stands(member, :graduated) { club.stands(member, :graduated) }
   }
 
   before = ways_in(club.accounts, club.present())
   for fact in facts {
-    invariant forgets_only(old club, club, facts)
-    invariant (club.is_sound() or not (old club).is_sound()) and confirms_nothing(old club, club)
+    invariant takes_no_step(old club, club, facts)
     invariant every member: Name {
       if club.stands(member, :graduating) or club.stands(member, :graduated) {
         club.members.get(member) == (old club).members.get(member)

@@ -1,16 +1,9 @@
 // Reads a line as a request, and writes a reply as lines.
-import ./club { Fact, Step }
+import ./club { Command, Fact }
 import ./names { Name }
 import ./refusal { Refusal }
 
 pub type Query = help | show | rehearse(without: List<Name>) | risks
-
-pub type Command =
-  | describe(List<Fact>)
-  | forget(List<Fact>)
-  | rename(old_name: Name, new_name: Name)
-  | checklist
-  | step(Step)
 
 pub type Request = query(Query) | command(Command)
 

@@ -2,6 +2,89 @@
 // helper with the code, so that one slip can't change both.
 part of club
 
+// ## Whole commands
+
+// **The rules.** Every command that's accepted keeps to this, even one that's made of several
+// changes. The rest of this file defines its terms, and says just what each step and a rename do.
+pub spec fn follows_the_rules(
+  before: Club,
+  after: Club,
+  user: Name,
+  command: Command,
+  token_owners: Set<Name>,
+) -> Bool {
+  (after.is_sound() or not before.is_sound())
+    and not before.stands(user, :graduated)
+    and graduates_stay_out(before, after, token_owners)
+    and members_keep_their_tokens(before, after, command, token_owners)
+    and confirms_in_person(before, after, user, command, token_owners)
+    and match command {
+      :rename(old_name, new_name) => is_renaming(before, after, old_name, new_name)
+      :describe(_) => graduates_wait(before, after) and keeps_marks(before, after, [])
+      :forget(facts) => graduates_wait(before, after) and keeps_marks(before, after, facts)
+      :checklist | :step(_) => graduates_wait(before, after)
+        and keeps_marks(before, after, [])
+        and keeps_access(before, after)
+    }
+}
+
+// **Tokens.** A token acts for the member who has its name, and only their farewell stops it. So
+// that name stays theirs until they're forgotten.
+spec fn members_keep_their_tokens(
+  before: Club,
+  after: Club,
+  command: Command,
+  token_owners: Set<Name>,
+) -> Bool {
+  every member: Name {
+    if before.has_a_token(member, token_owners) {
+      after.members.has(member) or takes_back(command, :member(member))
+    }
+  }
+}
+
+spec fn takes_back(command: Command, fact: Fact) -> Bool {
+  command is :forget(facts) and facts.has(fact)
+}
+
+// **Confirmations.** Each one was there before, or has just been typed by the member whose it is.
+// One that a token made never passes to another name.
+spec fn confirms_in_person(
+  before: Club,
+  after: Club,
+  user: Name,
+  command: Command,
+  token_owners: Set<Name>,
+) -> Bool {
+  every name: Name {
+    every member: Name {
+      if after.has_confirmed(member, name) {
+        account = name_before(command, name)
+        confirmer = name_before(command, member)
+        before.has_confirmed(member, account)
+          or (before.has_confirmed(confirmer, account)
+            and not before.has_a_token(confirmer, token_owners))
+          or (member == user and command == :step(:confirm(name)) and before.has_a_role(user, name))
+      }
+    }
+  }
+}
+
+pub spec fn name_before(command: Command, name: Name) -> Name {
+  if command is :rename(old_name, new_name) and name == new_name { old_name } else { name }
+}
+
+// What a line of facts keeps to, whether it describes them or takes them back.
+pub spec fn takes_no_step(before: Club, after: Club, forgotten: [Fact]) -> Bool {
+  (after.is_sound() or not before.is_sound())
+    and graduates_wait(before, after)
+    and confirms_nothing(before, after)
+    and keeps_members(before, after, forgotten)
+    and keeps_marks(before, after, forgotten)
+}
+
+// ## Members and names
+
 pub spec fn Club.stands(self, name: Name, standing: Standing) -> Bool {
   @members.get(name) == some(standing)
 }
@@ -137,14 +220,14 @@ pub spec fn graduates_stay_out(before: Club, after: Club, token_owners: Set<Name
 }
 
 // Whether each member still has their name, unless they're among what was forgotten.
-pub spec fn keeps_members(before: Club, after: Club, forgotten: [Fact]) -> Bool {
+spec fn keeps_members(before: Club, after: Club, forgotten: [Fact]) -> Bool {
   every member: Name {
     if before.members.has(member) { after.members.has(member) or forgotten.has(:member(member)) }
   }
 }
 
 // Whether each vital account is still there and still vital, unless its mark was forgotten.
-pub spec fn keeps_marks(before: Club, after: Club, forgotten: [Fact]) -> Bool {
+spec fn keeps_marks(before: Club, after: Club, forgotten: [Fact]) -> Bool {
   every name, was in before.accounts {
     if was.is_vital and not forgotten.has(:vital(name)) {
       after.accounts.get(name) is some(now) and now.is_vital
@@ -187,14 +270,6 @@ pub spec fn differs_only_in_roles(before: Club, after: Club) -> Bool {
       else => false
     }
   }
-}
-
-pub proof fn reach_ignores_roles(before: Club, after: Club) {
-  require differs_only_in_roles(before, after)
-  claim every name: Name { after.can_reach(name) == before.can_reach(name) }
-
-  access.access_is_kept(before.accounts, before.present(), after.accounts, after.present())
-  access.access_is_kept(after.accounts, after.present(), before.accounts, before.present())
 }
 
 // ## What each step does
@@ -279,14 +354,6 @@ pub spec fn is_removal(before: Club, after: Club, members: [Name], name: Name) -
         == (was.recoveries.has(recovery)
           and every member in recovery.members { not members.has(member) })
     }
-}
-
-proof fn removal_keeps_soundness(before: Club, after: Club, members: [Name], name: Name) {
-  require is_removal(before, after, members, name)
-  require every member in members { before.stands(member, :graduating) }
-  require after.awaits_handover(name)
-    or (after.accounts[name].successor is none and after.accounts[name].deputy is none)
-  claim if before.is_sound() { after.is_sound() }
 }
 
 pub spec fn is_farewell(before: Club, after: Club, member: Name) -> Bool {

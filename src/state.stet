@@ -3,10 +3,10 @@ import server/saved_state
 import server/store
 import ./access
 import ./accounts { Account }
-import ./club { Club, Standing, graduates_wait, is_renaming }
-import ./commands { follows_the_rules }
+import ./club { Club, Command, Standing, follows_the_rules, graduates_wait, is_renaming }
+import ./commands
 import ./names { Name }
-import ./protocol { Command, Reply }
+import ./protocol { Reply }
 
 part proofs/state
 
