@@ -125,6 +125,42 @@ pub fn Club.recovery_links(self) -> List<(Name, Name)> {
   links
 }
 
+// ## New names
+
+type Bearer = member | account
+
+// Decides whether a name is free, for `member`, `account` and `rename` alike. Only the standing
+// that a farewell leaves stops a graduate's token, and a token can't say whether it's the
+// graduate's or their namesake's. So a member can take that name only once it has no token.
+fn Club.check_name_is_free(self, name: Name, bearer: Bearer, token_owners: Set<Name>) {
+  if @accounts.has(name) { fail Refusal.already_an_account(name) }
+  if @has_graduated(name) {
+    if bearer is :account { fail Refusal.a_graduates_name(name) }
+    if token_owners.has(name) { fail Refusal.graduates_token_remains(name) }
+  } else if @members.has(name) {
+    fail Refusal.already_a_member(name)
+  }
+}
+
+// `describe` would refuse these names too. This gives them their turn, which is before a line's
+// other faults, and in order of name.
+pub fn Club.check_graduates_first(self, facts: [Fact], token_owners: Set<Name>) {
+  returning = facts.filter_map(fact => {
+    if fact is :member(name) and @has_graduated(name) { name } else { none }
+  })
+
+  for name in returning.sorted() { @check_name_is_free(name, :member, token_owners) }
+}
+
+// This isn't part of parsing, since a saved club may have such a name, which has to stay usable.
+fn check_is_visible(name: Name) {
+  claim succeeds == is_all_visible(name)
+
+  if name.chars.any(letter => letter is '\u{ad}' | '\u{200b}' | '\u{2060}' | '\u{feff}') {
+    fail Refusal.invisible_character(name)
+  }
+}
+
 // ## Describing
 
 // One thing that a maintainer can say about the club.
@@ -137,38 +173,31 @@ pub type Fact =
   | vital(Name)
 
 // Saying something twice does no harm, so a command whose reply was lost can be sent again.
-pub fn Club.describe(edit self, fact: Fact) {
+pub fn Club.describe(edit self, fact: Fact, token_owners: Set<Name>) {
   claim every member: Name { keeps_all_ties(old self, self, member) }
-  claim keeps_members(old self, self, [])
+  claim keeps_members(old self, self, []) and graduates_stay_out(old self, self, token_owners)
 
   match fact {
-    :member(name) => @add_member(name)
+    :member(name) => @add_member(name, token_owners)
     :graduating(name) => @mark_graduating(name)
-    :account(name) => @add_account(name)
+    :account(name) => @add_account(name, token_owners)
     :holds(member, name) => @add_holder(member, name)
     :recover(name, needs) => @add_recovery(name, needs)
     :vital(name) => @mark_vital(name)
   }
 }
 
-fn Club.add_member(edit self, name: Name) {
-  if @is_graduating(name) { return }
-  if @accounts.has(name) { fail Refusal.already_an_account(name) }
+fn Club.add_member(edit self, name: Name, token_owners: Set<Name>) {
+  if @is_staying(name) or @is_graduating(name) { return }
+  @check_name_is_free(name, :member, token_owners)
+
+  // A graduate who comes back has their name and their place already.
   if not @members.has(name) {
-    check_new_name(name)
+    check_is_visible(name)
     if @members.size >= max_members { fail Refusal.too_many(max_members, "members") }
   }
 
   @members[name] = :staying
-}
-
-// This isn't part of parsing, since a saved club may have such a name, which has to stay usable.
-fn check_new_name(name: Name) {
-  claim succeeds == is_all_visible(name)
-
-  if name.chars.any(letter => letter is '\u{ad}' | '\u{200b}' | '\u{2060}' | '\u{feff}') {
-    fail Refusal.invisible_character(name)
-  }
 }
 
 fn Club.mark_graduating(edit self, name: Name) {
@@ -194,11 +223,10 @@ fn Club.release_roles(edit self, member: Name) {
   }
 }
 
-fn Club.add_account(edit self, name: Name) {
+fn Club.add_account(edit self, name: Name, token_owners: Set<Name>) {
   if @accounts.has(name) { return }
-  if @has_graduated(name) { fail Refusal.a_graduates_name(name) }
-  if @members.has(name) { fail Refusal.already_a_member(name) }
-  check_new_name(name)
+  @check_name_is_free(name, :account, token_owners)
+  check_is_visible(name)
   if @accounts.size >= max_accounts { fail Refusal.too_many(max_accounts, "accounts") }
   @accounts[name] = Account {}
 }

@@ -10,7 +10,6 @@ import ./club {
 }
 import ./names { Name }
 import ./protocol { Reply }
-import ./refusal { Refusal }
 import ./reports
 
 part proofs/commands
@@ -77,16 +76,12 @@ fn describe(edit club: Club, facts: [Fact], token_owners: Set<Name>) -> Reply {
     takes_no_step(old club, club, []) and graduates_stay_out(old club, club, token_owners)
   }
 
-  // A token can't say whether it's the graduate's or their namesake's.
-  at_fault =
-    token_owners.keys().filter(name => club.has_graduated(name) and facts.has(:member(name)))
-  if at_fault.min() is some(name) { fail Refusal.still_has_a_token(name) }
-
+  club.check_graduates_first(facts, token_owners)
   for fact in facts {
     invariant takes_no_step(old club, club, []) and graduates_stay_out(old club, club, token_owners)
     invariant every member: Name { keeps_all_ties(old club, club, member) }
 
-    club.describe(fact)
+    club.describe(fact, token_owners)
   }
 
   Reply { summary: "noted" }

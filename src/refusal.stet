@@ -12,8 +12,8 @@ pub type Refusal =
   | invisible_character(Name)
   | not_a_member(Name)
   | graduated(Name)
-  | still_has_a_token(Name)
-  | has_a_token(Name)
+  | graduates_token_remains(Name)
+  | renaming_off_a_token(Name)
   | not_an_account(Name)
   | unknown_name(Name)
   | already_a_member(Name)
@@ -50,8 +50,10 @@ pub fn Refusal.explain(self) -> Text {
       "the name {name} has an invisible character, so type it and don't paste it"
     :not_a_member(name) => "{name} isn't a member"
     :graduated(name) => "{name} has graduated"
-    :still_has_a_token(name) => "{name} has graduated, so take their token off the server first"
-    :has_a_token(name) => "{name} has a token, so change its name in TOKENS and restart first"
+    :graduates_token_remains(name) =>
+      "{name} has graduated, so take their token off the server first"
+    :renaming_off_a_token(name) =>
+      "{name} has a token, so change its name in TOKENS and restart first"
     :not_an_account(name) => "{name} isn't an account"
     :unknown_name(name) => "{name} isn't a member or an account"
     :already_a_member(name) => "{name} is already a member"

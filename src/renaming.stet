@@ -27,22 +27,14 @@ pub fn Club.rename(edit self, old_name: Name, new_name: Name, token_owners: Set<
   proof renaming_keeps_soundness(old self, self, old_name, new_name)
 }
 
-// Only the mark that a farewell leaves on a name stops its token. So a graduate can't be renamed,
-// and their name can be taken only as `member` would take it. A member who has a token can't be
-// renamed either, since it would stay behind and act for whoever had the old name next.
+// A token stays with its name. So a graduate can't be renamed, since theirs would work again, and
+// nor can a member who has one, since it would act for whoever had the old name next.
 fn Club.check_rename(self, old_name: Name, new_name: Name, token_owners: Set<Name>) {
   is_member = @members.has(old_name)
   if not is_member and not @accounts.has(old_name) { fail Refusal.unknown_name(old_name) }
   if @has_graduated(old_name) { fail Refusal.graduated(old_name) }
 
-  if @accounts.has(new_name) { fail Refusal.already_an_account(new_name) }
-  if @has_graduated(new_name) {
-    if not is_member { fail Refusal.a_graduates_name(new_name) }
-    if token_owners.has(new_name) { fail Refusal.still_has_a_token(new_name) }
-  } else if @members.has(new_name) {
-    fail Refusal.already_a_member(new_name)
-  }
-
-  check_new_name(new_name)
-  if is_member and token_owners.has(old_name) { fail Refusal.has_a_token(old_name) }
+  @check_name_is_free(new_name, if is_member { :member } else { :account }, token_owners)
+  check_is_visible(new_name)
+  if is_member and token_owners.has(old_name) { fail Refusal.renaming_off_a_token(old_name) }
 }
