@@ -23,15 +23,15 @@ pub fn Role.other(self) -> Role {
 
 // A member who is to take an account over, in either role. There's one only while a handover is
 // under way, so an earlier year's confirmation can't be used for this year's.
-pub data Successor { member: Name, has_confirmed: Bool }
+pub data Appointee { member: Name, has_confirmed: Bool }
 
 // Any one holder can get in alone, and so can any one recovery.
 pub data Account {
   holders: List<Name> = [],
   recoveries: List<Recovery> = [],
-  successor: Successor? = none,
+  successor: Appointee? = none,
   is_vital: Bool = false,
-  deputy: Successor? = none,
+  deputy: Appointee? = none,
 } where deputy is none or (is_vital and deputy?.member != successor?.member)
 
 // Whether the member holds the account, or is named in one of its recoveries. The rules use this,
@@ -52,11 +52,11 @@ pub fn Account.name_count(self) -> Int {
 }
 
 // The rules use this, and the code uses `chosen`.
-pub spec fn in_role(account: Account, role: Role) -> Successor? {
+pub spec fn in_role(account: Account, role: Role) -> Appointee? {
   if role is :successor { account.successor } else { account.deputy }
 }
 
-pub fn Account.chosen(self, role: Role) -> Successor? {
+pub fn Account.chosen(self, role: Role) -> Appointee? {
   claim result == in_role(self, role)
 
   match role {
@@ -65,7 +65,7 @@ pub fn Account.chosen(self, role: Role) -> Successor? {
   }
 }
 
-pub fn Account.set_chosen(edit self, role: Role, take chosen: Successor?) {
+pub fn Account.set_chosen(edit self, role: Role, take chosen: Appointee?) {
   match role {
     :successor => @successor = chosen
     :deputy => @deputy = chosen
@@ -89,7 +89,7 @@ pub fn Account.clear_roles(edit self) {
 
 pub fn Account.confirmed_by(self, role: Role) -> Name? {
   claim every member: Name {
-    (result == member) == (in_role(self, role) == some(Successor { member, has_confirmed: true }))
+    (result == member) == (in_role(self, role) == some(Appointee { member, has_confirmed: true }))
   }
 
   if @chosen(role) is some(chosen) and chosen.has_confirmed { chosen.member } else { none }
@@ -104,7 +104,7 @@ pub fn Account.rename(edit self, old_name: Name, new_name: Name) {
   replace_name(edit @holders, old_name, new_name)
   for edit recovery in @recoveries { recovery.rename(old_name, new_name) }
   if @role_of(old_name) is some(role) {
-    @set_chosen(role, Successor {
+    @set_chosen(role, Appointee {
       member: new_name,
       has_confirmed: @confirmed_by(role) is not none,
     })
@@ -144,9 +144,9 @@ pub spec fn is_carried_over(was: Account, now: Account, old_name: Name, new_name
     }
 }
 
-spec fn renamed_role(chosen: Successor?, old_name: Name, new_name: Name) -> Successor? {
+spec fn renamed_role(chosen: Appointee?, old_name: Name, new_name: Name) -> Appointee? {
   was = try chosen
-  Successor { ..was, member: renamed(was.member, old_name, new_name) }
+  Appointee { ..was, member: renamed(was.member, old_name, new_name) }
 }
 
 pub spec fn has_renamed_needs(

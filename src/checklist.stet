@@ -1,5 +1,5 @@
 // Plans the rest of the handover. The plan only advises: Club.take_step decides what's safe, so
-// successors needn't wait for one another.
+// appointees needn't wait for one another.
 import graph
 import ./access { Way, has_way_in, ways_in }
 import ./accounts { Account, Recovery, Role, in_role, is_tied_to }
@@ -13,6 +13,8 @@ import ./risks { are_staying, could_open, is_exposed, rests_on, vital_risks }
 
 part proofs/checklist
 
+// A numbered line of the checklist. It asks for a `Step`, but a confirmation here also says whose
+// role it's for, and choosing someone is never an item.
 pub type Item =
   | confirm(account: Name, role: Role)
   | remove(members: List<Name>, account: Name)
@@ -24,7 +26,7 @@ data Post { account: Name, role: Role }
 // Fills each empty role of an account that needs it, leaving out whoever has the other. It prefers
 // a member who holds the account already, then one who has a token, then whoever has the fewest
 // accounts, and then the first by name.
-pub fn choose_successors(edit club: Club, user: Name, token_owners: Set<Name>) {
+pub fn fill_roles(edit club: Club, user: Name, token_owners: Set<Name>) {
   // Each choice follows the rule, in the club as the earlier choices have left it.
   claim before Club.take_step(current, _, step) {
     step is :choose(name, role, member)
@@ -36,7 +38,7 @@ pub fn choose_successors(edit club: Club, user: Name, token_owners: Set<Name>) {
   claim keeps_choices(old club, club)
 
   // Each role that's needed is filled, unless too few are staying.
-  claim if succeeds { has_successors(club) }
+  claim if succeeds { are_roles_filled(club) }
   claim fails == is_stuck(old club)
 
   // It changes nothing but who has the roles.
@@ -146,7 +148,7 @@ spec fn is_filled(club: Club, name: Name, role: Role) -> Bool {
 }
 
 // Whether each account has the successor and the deputy that it needs.
-pub spec fn has_successors(club: Club) -> Bool {
+pub spec fn are_roles_filled(club: Club) -> Bool {
   every name: Name {
     every role: Role {
       if needs_role(club, name, role) { is_filled(club, name, role) }
@@ -164,7 +166,7 @@ spec fn keeps_choices(before: Club, after: Club) -> Bool {
 
 // Whether an account lacks a role and nobody is staying, or needs both and just one member is.
 pub spec fn is_stuck(club: Club) -> Bool {
-  (not has_successors(club) and every member: Name { not club.stands(member, :staying) })
+  (not are_roles_filled(club) and every member: Name { not club.stands(member, :staying) })
     or (has_one_staying(club) and any name: Name { needs_role(club, name, :deputy) })
 }
 
@@ -237,7 +239,7 @@ fn load_of(club: Club, member: Name) -> Int {
 }
 
 // Every confirmation comes first, while the graduates can still help, and then the removals.
-pub fn remaining_steps(club: Club, user: Name) -> List<Item> {
+pub fn remaining_items(club: Club, user: Name) -> List<Item> {
   claim is_plan(club, result) and leaves_last(user, result)
 
   ways = ways_in(club.accounts, club.present())
@@ -249,7 +251,7 @@ pub fn remaining_steps(club: Club, user: Name) -> List<Item> {
 
   var removals = List<Item>()
   for done, name in order {
-    invariant every step in removals { step is :remove(_, _) and is_due(club, step) }
+    invariant every item in removals { item is :remove(_, _) and is_due(club, item) }
     invariant every earlier in order[..done] { has_removals(club, removals, earlier) }
 
     account = club.accounts[name]
@@ -262,11 +264,11 @@ pub fn remaining_steps(club: Club, user: Name) -> List<Item> {
 }
 
 // The successors and deputies who can't sign in to make their confirmations, in order of name.
-pub fn needing_tokens(club: Club, steps: [Item], token_owners: Set<Name>) -> List<Name> {
-  claim names_who_needs_tokens(result, club, steps, token_owners)
+pub fn needing_tokens(club: Club, items: [Item], token_owners: Set<Name>) -> List<Name> {
+  claim names_who_needs_tokens(result, club, items, token_owners)
 
-  confirmers = steps.filter_map(step => {
-    :confirm(name, role) = step else return none
+  confirmers = items.filter_map(item => {
+    :confirm(name, role) = item else return none
     club.accounts[name].chosen(role)?.member
   })
 
@@ -276,49 +278,49 @@ pub fn needing_tokens(club: Club, steps: [Item], token_owners: Set<Name>) -> Lis
 pub spec fn names_who_needs_tokens(
   named: [Name],
   club: Club,
-  steps: [Item],
+  items: [Item],
   token_owners: Set<Name>,
 ) -> Bool {
   every member: Name {
-    named.has(member) == (has_to_confirm(club, steps, member) and not token_owners.has(member))
+    named.has(member) == (has_to_confirm(club, items, member) and not token_owners.has(member))
   }
 }
 
-spec fn has_to_confirm(club: Club, steps: [Item], member: Name) -> Bool {
-  any step in steps {
-    step is :confirm(name, role)
+spec fn has_to_confirm(club: Club, items: [Item], member: Name) -> Bool {
+  any item in items {
+    item is :confirm(name, role)
       and club.accounts.get(name) is some(account)
       and in_role(account, role)?.member == member
   }
 }
 
-// The vital accounts that would rest on one member once the steps had been taken, in order of name.
-pub fn left_exposed(club: Club, steps: [Item]) -> List<Name> {
-  claim names_what_is_exposed(result, club, steps)
+// The vital accounts that would rest on one member once the items were done, in order of name.
+pub fn left_exposed(club: Club, items: [Item]) -> List<Name> {
+  claim names_what_is_exposed(result, club, items)
 
   if not club.accounts.any((_, account) => account.is_vital) { return [] }
-  foreseen = with_confirmations(club, steps)
-  proof outcomes_are_alike(club, steps, foreseen)
+  foreseen = with_confirmations(club, items)
+  proof outcomes_are_alike(club, items, foreseen)
   vital_risks(foreseen)
 }
 
-// Makes a holder of each member who is to confirm. The other steps only take graduates away, and
+// Makes a holder of each member who is to confirm. The other items only take graduates away, and
 // `risks` leaves those out already.
-fn with_confirmations(club: Club, steps: [Item]) -> Club {
-  claim leads_to(club, steps, result)
+fn with_confirmations(club: Club, items: [Item]) -> Club {
+  claim leads_to(club, items, result)
 
   var accounts = copy club.accounts
-  for done, step in steps {
+  for done, item in items {
     invariant every name: Name { accounts.has(name) == club.accounts.has(name) }
     invariant every name, was in club.accounts {
       accounts[name].is_vital == was.is_vital
         and accounts[name].recoveries == was.recoveries
         and every member: Name {
-          accounts[name].holders.has(member) == will_hold(was, name, steps[..done], member)
+          accounts[name].holders.has(member) == will_hold(was, name, items[..done], member)
         }
     }
 
-    if step is :confirm(name, role) and club.accounts[name].chosen(role) is some(chosen) {
+    if item is :confirm(name, role) and club.accounts[name].chosen(role) is some(chosen) {
       accounts[name].holders.push_unique(chosen.member)
     }
   }
@@ -326,17 +328,17 @@ fn with_confirmations(club: Club, steps: [Item]) -> Club {
   Club(club.members, accounts)
 }
 
-pub spec fn names_what_is_exposed(named: [Name], club: Club, steps: [Item]) -> Bool {
+pub spec fn names_what_is_exposed(named: [Name], club: Club, items: [Item]) -> Bool {
   every end: Club {
-    if leads_to(club, steps, end) {
+    if leads_to(club, items, end) {
       every name: Name { named.has(name) == is_exposed(end, name) }
     }
   }
 }
 
-// Whether `end` gives the members who are staying just what they'd have after these steps.
-// `follow_checklist` proves that taking the steps does end in such a club.
-spec fn leads_to(club: Club, steps: [Item], end: Club) -> Bool {
+// Whether `end` gives the members who are staying just what they'd have after these items.
+// `follow_checklist` proves that doing the items does end in such a club.
+spec fn leads_to(club: Club, items: [Item], end: Club) -> Bool {
   (every member: Name {
     end.stands(member, :staying) == club.stands(member, :staying)
   })
@@ -346,7 +348,7 @@ spec fn leads_to(club: Club, steps: [Item], end: Club) -> Bool {
         and now.is_vital == was.is_vital
         and (every member: Name {
           if club.stands(member, :staying) {
-            now.holders.has(member) == will_hold(was, name, steps, member)
+            now.holders.has(member) == will_hold(was, name, items, member)
           }
         })
         and every recovery: Recovery {
@@ -357,35 +359,35 @@ spec fn leads_to(club: Club, steps: [Item], end: Club) -> Bool {
     }
 }
 
-spec fn will_hold(account: Account, name: Name, steps: [Item], member: Name) -> Bool {
+spec fn will_hold(account: Account, name: Name, items: [Item], member: Name) -> Bool {
   account.holders.has(member)
-    or (account.successor?.member == member and steps.has(:confirm(name, :successor)))
-    or (account.deputy?.member == member and steps.has(:confirm(name, :deputy)))
+    or (account.successor?.member == member and items.has(:confirm(name, :successor)))
+    or (account.deputy?.member == member and items.has(:confirm(name, :deputy)))
 }
 
-// A user can type nothing after their own farewell, so no step may follow it.
-pub spec fn leaves_last(user: Name, steps: [Item]) -> Bool {
-  every at in 0..steps.size {
-    if steps[at] == :farewell(user) { at == steps.size - 1 }
+// A user can type nothing after their own farewell, so no item may follow it.
+pub spec fn leaves_last(user: Name, items: [Item]) -> Bool {
+  every at in 0..items.size {
+    if items[at] == :farewell(user) { at == items.size - 1 }
   }
 }
 
-// Whether these steps are all that's left to do, with the confirmations first and farewells last.
-pub spec fn is_plan(club: Club, steps: [Item]) -> Bool {
-  (every step in steps { is_due(club, step) })
+// Whether these items are all that's left to do, with the confirmations first and farewells last.
+pub spec fn is_plan(club: Club, items: [Item]) -> Bool {
+  (every item in items { is_due(club, item) })
     and (every name, _ in club.accounts {
-      has_confirmation(club, steps, name) and has_removals(club, steps, name)
+      has_confirmation(club, items, name) and has_removals(club, items, name)
     })
     and (every member: Name {
-      if club.stands(member, :graduating) { steps.has(:farewell(member)) }
+      if club.stands(member, :graduating) { items.has(:farewell(member)) }
     })
-    and every later in 0..steps.size {
-      every earlier in 0..later { stage_of(steps[earlier]) <= stage_of(steps[later]) }
+    and every later in 0..items.size {
+      every earlier in 0..later { stage_of(items[earlier]) <= stage_of(items[later]) }
     }
 }
 
-spec fn is_due(club: Club, step: Item) -> Bool {
-  match step {
+spec fn is_due(club: Club, item: Item) -> Bool {
+  match item {
     :confirm(name, role) => needs_role(club, name, role)
     :remove(members, name) => club.accounts.has(name)
       and every member in members { club.stands(member, :graduating) }
@@ -393,28 +395,28 @@ spec fn is_due(club: Club, step: Item) -> Bool {
   }
 }
 
-spec fn has_confirmation(club: Club, steps: [Item], name: Name) -> Bool {
+spec fn has_confirmation(club: Club, items: [Item], name: Name) -> Bool {
   every role: Role {
     if club.accounts.get(name) is some(account) and needs_role(club, name, role) {
-      club.has_taken_over(in_role(account, role), account) or steps.has(:confirm(name, role))
+      club.has_taken_over(in_role(account, role), account) or items.has(:confirm(name, role))
     }
   }
 }
 
-spec fn has_removals(club: Club, steps: [Item], name: Name) -> Bool {
+spec fn has_removals(club: Club, items: [Item], name: Name) -> Bool {
   every member: Name {
     if club.accounts.get(name) is some(account)
         and club.stands(member, :graduating)
         and is_tied_to(account, member) {
-      any step in steps {
-        step is :remove(members, from) and from == name and members.has(member)
+      any item in items {
+        item is :remove(members, from) and from == name and members.has(member)
       }
     }
   }
 }
 
-spec fn stage_of(step: Item) -> Int {
-  match step {
+spec fn stage_of(item: Item) -> Int {
+  match item {
     :confirm(_, _) => 1
     :remove(_, _) => 2
     :farewell(_) => 3

@@ -59,7 +59,7 @@ test "a choice that was made stands, and otherwise someone who holds the account
 
 // Ana graduates from the club that the lines describe, whose members all have tokens. Returns who
 // takes over what, in the checklist's order.
-fn successors_in(lines: [Str]) -> List<Text> {
+fn appointees_in(lines: [Str]) -> List<Text> {
   var club = club_of([])
   for line in lines + ["graduating ana"] { expect say(edit club, line).starts_with("ok") }
   tokens = club.members.keys()
@@ -70,7 +70,7 @@ fn successors_in(lines: [Str]) -> List<Text> {
 }
 
 test "the holder with the fewest accounts is preferred to the first by name" {
-  expect successors_in([
+  expect appointees_in([
     "member ana ben eve",
     "account domain",
     "holds ana domain",
@@ -82,7 +82,7 @@ test "the holder with the fewest accounts is preferred to the first by name" {
 }
 
 test "a holder is preferred to a member who has fewer accounts" {
-  expect successors_in([
+  expect appointees_in([
     "member ana ben cleo eve",
     "account domain",
     "holds ana domain",
@@ -92,7 +92,7 @@ test "a holder is preferred to a member who has fewer accounts" {
 }
 
 test "an account that a member both holds and takes over counts once" {
-  expect successors_in([
+  expect appointees_in([
     "member ana ben eve",
     "account domain mailbox",
     "recover domain with mailbox",
@@ -103,7 +103,7 @@ test "an account that a member both holds and takes over counts once" {
 }
 
 test "a holding that's forgotten and described again doesn't lose its holder a tie" {
-  expect successors_in([
+  expect appointees_in([
     "member ana ben eve",
     "account domain",
     "holds ana domain",
@@ -122,7 +122,7 @@ test "names are compared byte by byte, as they're printed" {
     ("émile", "zoe"),
     ("𠮷", "﨑"),  // UTF-16 has these two the other way around.
   )
-  expect successors_in([
+  expect appointees_in([
     "member ana {later} {first}",
     "account domain",
     "holds ana domain",
@@ -319,7 +319,7 @@ test "a deputy who turns out to be graduating is replaced, and comes off with th
 }
 
 test "a deputy is chosen straight after the successor, and that counts toward their accounts" {
-  expect successors_in([
+  expect appointees_in([
     "member ana ben cleo dev",
     "account bank chat wiki",
     "holds ana bank chat wiki",

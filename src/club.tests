@@ -301,14 +301,14 @@ test "a deputy can confirm even before there's a successor, and then holds the a
   expect club.account("bank").holders == ["ana", "cleo"]
 }
 
-fn waiting(member: Name) -> Successor? { Successor { member, has_confirmed: false } }
-fn confirmed(member: Name) -> Successor? { Successor { member, has_confirmed: true } }
+fn waiting(member: Name) -> Appointee? { Appointee { member, has_confirmed: false } }
+fn confirmed(member: Name) -> Appointee? { Appointee { member, has_confirmed: true } }
 
 test "when one role ends or is replaced, the other stays as it was" {
   var club = vital_club()
   for line in ["member dev", "successor bank ben", "deputy bank cleo"] { _ = say(edit club, line) }
   for user in ["ben", "cleo"] { _ = say(edit club, "confirm bank", user) }
-  (lines, successor, deputy) = each<(Str, Successor?, Successor?)>(
+  (lines, successor, deputy) = each<(Str, Appointee?, Appointee?)>(
     ("vital bank; deputy bank cleo; successor bank ben", confirmed("ben"), confirmed("cleo")),
     ("deputy bank dev", confirmed("ben"), waiting("dev")),
     ("deputy bank dev; deputy bank cleo", confirmed("ben"), waiting("cleo")),

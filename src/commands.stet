@@ -1,8 +1,8 @@
 // Carries out the requests that change the club.
 import ./access { ways_in }
 import ./checklist {
-  choose_successors, has_successors, is_plan, is_stuck, leaves_last, left_exposed,
-  names_what_is_exposed, names_who_needs_tokens, needing_tokens, remaining_steps,
+  fill_roles, are_roles_filled, is_plan, is_stuck, leaves_last, left_exposed, names_what_is_exposed,
+  names_who_needs_tokens, needing_tokens, remaining_items,
 }
 import ./club {
   Club, Command, Fact, Step, follows_the_rules, graduates_stay_out, keeps_all_ties, name_before,
@@ -35,18 +35,18 @@ pub fn run(edit club: Club, user: Name, command: Command, token_owners: Set<Name
   // The step that's taken is the one asked for, and the checklist that's shown is a whole plan.
   claim if succeeds and command is :step(step) { Club.take_step(_, user, step) returned _ }
   claim if succeeds and command is :checklist {
-    any reports.numbered_steps(shown, steps, tokenless, exposed) returned reply {
+    any reports.numbered_items(shown, items, tokenless, exposed) returned reply {
       identical(reply, result)
         and identical(shown, club)
-        and has_successors(shown)
-        and is_plan(shown, steps)
-        and leaves_last(user, steps)
-        and names_who_needs_tokens(tokenless, shown, steps, token_owners)
-        and names_what_is_exposed(exposed, shown, steps)
+        and are_roles_filled(shown)
+        and is_plan(shown, items)
+        and leaves_last(user, items)
+        and names_who_needs_tokens(tokenless, shown, items, token_owners)
+        and names_what_is_exposed(exposed, shown, items)
     }
   }
 
-  claim before choose_successors(_, _, owners) { identical(owners, token_owners) }
+  claim before fill_roles(_, _, owners) { identical(owners, token_owners) }
 
   // An open connection can outlast its user's graduation.
   club.check_maintainer(user)
@@ -58,11 +58,11 @@ pub fn run(edit club: Club, user: Name, command: Command, token_owners: Set<Name
       Reply { summary: "{old_name} is now {new_name}" }
     }
     :checklist => {
-      choose_successors(edit club, user, token_owners)
+      fill_roles(edit club, user, token_owners)
       proof reach_ignores_roles(old club, club)
-      steps = remaining_steps(club, user)
-      tokenless = needing_tokens(club, steps, token_owners)
-      reports.numbered_steps(club, steps, tokenless, left_exposed(club, steps))
+      items = remaining_items(club, user)
+      tokenless = needing_tokens(club, items, token_owners)
+      reports.numbered_items(club, items, tokenless, left_exposed(club, items))
     }
     :step(step) => {
       club.take_step(user, step)

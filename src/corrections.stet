@@ -98,7 +98,7 @@ fn Club.forget_holder(edit self, member: Name, name: Name) {
 
   account.holders.retain(holder => holder != member)
   if account.role_of(member) is some(role) {
-    account.set_chosen(role, Successor { member, has_confirmed: false })
+    account.set_chosen(role, Appointee { member, has_confirmed: false })
   }
 
   @accounts[name] = account

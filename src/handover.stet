@@ -82,7 +82,7 @@ pub fn Club.awaited_role(self, account: Account) -> Role? {
 }
 
 pub spec fn Club.has_confirmed(self, member: Name, name: Name) -> Bool {
-  confirmation = some(Successor { member, has_confirmed: true })
+  confirmation = some(Appointee { member, has_confirmed: true })
   @accounts.get(name) is some(account)
     and (account.successor == confirmation or account.deputy == confirmation)
 }
@@ -91,7 +91,7 @@ pub spec fn Club.has_confirmed(self, member: Name, name: Name) -> Bool {
 fn Club.choose(edit self, name: Name, role: Role, member: Name) {
   var account = @account(name)
   @check_member(member)
-  if @is_graduating(member) { fail Refusal.graduating_successor(member, role) }
+  if @is_graduating(member) { fail Refusal.graduating_appointee(member, role) }
   if not @needs_handover(account) { fail Refusal.no_handover(name) }
   if role is :deputy and not account.is_vital { fail Refusal.not_vital(name) }
   if account.role_of(member) is some(current) {
@@ -99,7 +99,7 @@ fn Club.choose(edit self, name: Name, role: Role, member: Name) {
     fail Refusal.has_the_other_role(member, current, name)
   }
 
-  account.set_chosen(role, Successor { member, has_confirmed: false })
+  account.set_chosen(role, Appointee { member, has_confirmed: false })
   @accounts[name] = account
 }
 
@@ -112,7 +112,7 @@ fn Club.confirm(edit self, user: Name, name: Name) {
   }
 
   account.holders.push_unique(user)
-  account.set_chosen(role, Successor { member: user, has_confirmed: true })
+  account.set_chosen(role, Appointee { member: user, has_confirmed: true })
   @accounts[name] = account
 }
 

@@ -21,7 +21,7 @@ pub type Refusal =
   | a_graduates_name(Name)
   | not_vital(Name)
   | still_vital(Name)
-  | graduating_successor(member: Name, role: Role)
+  | graduating_appointee(member: Name, role: Role)
   | has_the_other_role(member: Name, role: Role, account: Name)
   | no_handover(Name)
   | no_successor(Name)
@@ -61,7 +61,7 @@ pub fn Refusal.explain(self) -> Text {
     :a_graduates_name(name) => "{name} has graduated, so an account can't have their name"
     :not_vital(name) => "{name} isn't marked as vital"
     :still_vital(name) => "{name} is vital, so first: forget vital {name}"
-    :graduating_successor(name, role) => "{name} is graduating, so can't be a {role.name}"
+    :graduating_appointee(name, role) => "{name} is graduating, so can't be a {role.name}"
     :has_the_other_role(member, role, name) => "{member} is already the {role.name} for {name}"
     :no_handover(name) => "{name} has no graduate to take over from"
     :no_successor(name) => "{name} has no successor yet"

@@ -117,9 +117,9 @@ fn with_marks(club: Club, names: [Name]) -> Text {
 
 // ## Checklists
 
-// Each step ends with the command that records it.
-pub fn numbered_steps(club: Club, steps: [Item], tokenless: [Name], exposed: [Name]) -> Reply {
-  if steps.is_empty() { return Reply { summary: "nobody is graduating" } }
+// Each item ends with the command that records it. To a user, it's a step.
+pub fn numbered_items(club: Club, items: [Item], tokenless: [Name], exposed: [Name]) -> Reply {
+  if items.is_empty() { return Reply { summary: "nobody is graduating" } }
 
   ways = ways_in(club.accounts, club.present())
   var lines = List<Text>()
@@ -132,18 +132,18 @@ pub fn numbered_steps(club: Club, steps: [Item], tokenless: [Name], exposed: [Na
     lines.push("No token yet, so they can't confirm until they have one: {tokenless.join(", ")}")
   }
 
-  for index, step in steps { lines.push("{index + 1}. {instruction(club, ways, step)}") }
+  for index, item in items { lines.push("{index + 1}. {instruction(club, ways, item)}") }
 
   if not exposed.is_empty() {
     lines.push("Vital, but would still rest on one member after these steps: {exposed.join(", ")}")
   }
 
   // There can be over a thousand, and `with_noun` would put a comma in that.
-  Reply { lines, summary: "{steps.size} {if steps.size == 1 { "step" } else { "steps" }} left" }
+  Reply { lines, summary: "{items.size} {if items.size == 1 { "step" } else { "steps" }} left" }
 }
 
-fn instruction(club: Club, ways: Map<Name, Way>, step: Item) -> Text {
-  match step {
+fn instruction(club: Club, ways: Map<Name, Way>, item: Item) -> Text {
+  match item {
     :confirm(name, role) => {
       account = club.accounts[name]
       member = member_in(account, role)

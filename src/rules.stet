@@ -135,11 +135,11 @@ spec fn Club.knows_its_needs(self, account: Account) -> Bool {
 
 // A successor or a deputy, and so a confirmation, lasts only while they're staying and the account
 // relies on a graduate. One who has confirmed holds the account.
-pub spec fn Club.is_live(self, account: Account, chosen: Successor?) -> Bool {
-  if chosen is some(successor) {
-    @stands(successor.member, :staying)
+pub spec fn Club.is_live(self, account: Account, chosen: Appointee?) -> Bool {
+  if chosen is some(appointee) {
+    @stands(appointee.member, :staying)
       and @is_tied_to_a_graduate(account)
-      and (account.holders.has(successor.member) or not successor.has_confirmed)
+      and (account.holders.has(appointee.member) or not appointee.has_confirmed)
   }
 }
 
@@ -172,11 +172,11 @@ pub spec fn Club.is_handed_over(self, was: Account, now: Account) -> Bool {
 }
 
 // Whether the member who was chosen had confirmed, and is now a holder who stays.
-pub spec fn Club.has_taken_over(self, chosen: Successor?, now: Account) -> Bool {
-  chosen is some(successor)
-    and successor.has_confirmed
-    and @stands(successor.member, :staying)
-    and now.holders.has(successor.member)
+pub spec fn Club.has_taken_over(self, chosen: Appointee?, now: Account) -> Bool {
+  chosen is some(appointee)
+    and appointee.has_confirmed
+    and @stands(appointee.member, :staying)
+    and now.holders.has(appointee.member)
 }
 
 // A whole command may unmark a graduate, and then they have nothing to wait for.
@@ -335,8 +335,8 @@ pub spec fn is_confirmation(before: Club, after: Club, user: Name, name: Name) -
     }
 }
 
-spec fn confirmed_if_theirs(chosen: Successor?, user: Name) -> Successor? {
-  if chosen?.member == user { Successor { member: user, has_confirmed: true } } else { chosen }
+spec fn confirmed_if_theirs(chosen: Appointee?, user: Name) -> Appointee? {
+  if chosen?.member == user { Appointee { member: user, has_confirmed: true } } else { chosen }
 }
 
 pub spec fn is_removal(before: Club, after: Club, members: [Name], name: Name) -> Bool {

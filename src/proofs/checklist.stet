@@ -1,7 +1,7 @@
 // Follows a whole checklist, to prove where that leads. The server never calls this.
 part of checklist
 
-// **Finishing.** If we follow the checklist to its end, no step is refused, the graduates are gone,
+// **Finishing.** If we follow the checklist to its end, no item is refused, the graduates are gone,
 // and we can reach just what we could before. Each successor and deputy types their own
 // confirmation, and `user`, who asked for the checklist, types the rest. Returns the accounts that
 // the checklist warned of.
@@ -28,28 +28,28 @@ pub fn follow_checklist(edit club: Club, user: Name, token_owners: Set<Name>) ->
     every name: Name { result.has(name) == is_exposed(club, name) }
   }
 
-  choose_successors(edit club, user, token_owners)
+  fill_roles(edit club, user, token_owners)
   proof reach_ignores_roles(old club, club)
-  steps = remaining_steps(club, user)
-  exposed = left_exposed(club, steps)
-  for at in 0..steps.size {
-    // The steps that are left are still a plan.
-    invariant club.is_sound() and has_successors(club) and is_plan(club, steps[at..])
+  items = remaining_items(club, user)
+  exposed = left_exposed(club, items)
+  for at in 0..items.size {
+    // The items that are left are still a plan.
+    invariant club.is_sound() and are_roles_filled(club) and is_plan(club, items[at..])
     invariant only_graduates_left(old club, club)
 
     // Whoever asked can still type, since their own farewell comes last.
-    invariant at == steps.size or not club.stands(user, :graduated)
+    invariant at == items.size or not club.stands(user, :graduated)
 
     // Nothing is lost. Nor does a lost account open, which would hold up its removal.
     invariant every name: Name { club.can_reach(name) == (old club).can_reach(name) }
 
-    // The warning is still right for the steps that are left.
-    invariant names_what_is_exposed(exposed, club, steps[at..])
+    // The warning is still right for the items that are left.
+    invariant names_what_is_exposed(exposed, club, items[at..])
 
-    follow_first(edit club, user, steps[at..])
+    follow_first(edit club, user, items[at..])
   }
 
-  prove leads_to(club, steps[steps.size..], club)
+  prove leads_to(club, items[items.size..], club)
   exposed
 }
 
@@ -60,66 +60,66 @@ spec fn only_graduates_left(before: Club, after: Club) -> Bool {
   }
 }
 
-// Whether `after` has the same access, and the rest of the steps are a plan for it.
-spec fn is_on_track(before: Club, after: Club, steps: [Item]) -> Bool {
-  has_successors(after) and is_plan(after, steps) and has_same_access(before, after)
+// Whether `after` has the same access, and the rest of the items are a plan for it.
+spec fn is_on_track(before: Club, after: Club, items: [Item]) -> Bool {
+  are_roles_filled(after) and is_plan(after, items) and has_same_access(before, after)
 }
 
 spec fn has_same_access(before: Club, after: Club) -> Bool {
   every name: Name { after.can_reach(name) == before.can_reach(name) }
 }
 
-// A plan's first step is accepted, and the rest is then a plan too.
-fn follow_first(edit club: Club, user: Name, steps: [Item]) {
-  proved require not steps.is_empty() and not club.stands(user, :graduated)
-  proved require club.is_sound() and has_successors(club) and is_plan(club, steps)
+// A plan's first item is accepted, and the rest is then a plan too.
+fn follow_first(edit club: Club, user: Name, items: [Item]) {
+  proved require not items.is_empty() and not club.stands(user, :graduated)
+  proved require club.is_sound() and are_roles_filled(club) and is_plan(club, items)
   claim succeeds
   claim club.is_sound() and only_graduates_left(old club, club)
-  claim is_on_track(old club, club, steps[1..]) and keeps_the_outcome(old club, club, steps)
-  claim if club.stands(user, :graduated) { steps[0] == :farewell(user) }
+  claim is_on_track(old club, club, items[1..]) and keeps_the_outcome(old club, club, items)
+  claim if club.stands(user, :graduated) { items[0] == :farewell(user) }
 
   spec before = club
-  match steps[0] {
+  match items[0] {
     :confirm(name, role) => {
       member = club.account(name).chosen(role)?.member else fail Refusal.no_successor(name)
       club.check_maintainer(member)
       club.take_step(member, :confirm(name))
-      proof after_a_confirmation(before, club, steps, member, name, role)
-      proof a_confirmation_was_foreseen(before, club, steps, member, name, role)
+      proof after_a_confirmation(before, club, items, member, name, role)
+      proof a_confirmation_was_foreseen(before, club, items, member, name, role)
     }
     :remove(members, name) => {
       club.check_maintainer(user)
       club.take_step(user, :remove(members, name))
-      proof after_a_removal(before, club, steps, members, name)
-      proof a_removal_was_foreseen(before, club, steps, members, name)
+      proof after_a_removal(before, club, items, members, name)
+      proof a_removal_was_foreseen(before, club, items, members, name)
     }
     :farewell(member) => {
       club.check_maintainer(user)
       club.take_step(user, :farewell(member))
-      proof after_a_farewell(before, club, steps, member)
-      proof a_farewell_was_foreseen(before, club, steps, member)
+      proof after_a_farewell(before, club, items, member)
+      proof a_farewell_was_foreseen(before, club, items, member)
     }
   }
 }
 
-proof fn rest_has_the_others(steps: [Item]) {
-  require not steps.is_empty()
-  claim every step in steps { step == steps[0] or steps[1..].has(step) }
+proof fn rest_has_the_others(items: [Item]) {
+  require not items.is_empty()
+  claim every item in items { item == items[0] or items[1..].has(item) }
 }
 
 proof fn after_a_confirmation(
   before: Club,
   after: Club,
-  steps: [Item],
+  items: [Item],
   user: Name,
   name: Name,
   role: Role,
 ) {
-  require not steps.is_empty() and steps[0] == :confirm(name, role)
+  require not items.is_empty() and items[0] == :confirm(name, role)
   require before.accounts.get(name) is some(was) and in_role(was, role)?.member == user
-  require has_successors(before) and is_plan(before, steps) and before.stands(user, :staying)
+  require are_roles_filled(before) and is_plan(before, items) and before.stands(user, :staying)
   require is_confirmation(before, after, user, name) and keeps_access(before, after)
-  claim is_on_track(before, after, steps[1..])
+  claim is_on_track(before, after, items[1..])
 
   access.access_is_not_gained(before.accounts, before.present(), after.accounts, after.present())
   prove has_same_access(before, after)
@@ -127,24 +127,24 @@ proof fn after_a_confirmation(
     after.awaits_handover(other) == before.awaits_handover(other)
   }
 
-  prove has_successors(after)
-  rest_has_the_others(steps)
-  prove every step in steps[1..] { is_due(after, step) }
-  prove every other, _ in after.accounts { has_confirmation(after, steps[1..], other) }
-  prove every other, _ in after.accounts { has_removals(after, steps[1..], other) }
+  prove are_roles_filled(after)
+  rest_has_the_others(items)
+  prove every item in items[1..] { is_due(after, item) }
+  prove every other, _ in after.accounts { has_confirmation(after, items[1..], other) }
+  prove every other, _ in after.accounts { has_removals(after, items[1..], other) }
 }
 
 proof fn after_a_removal(
   before: Club,
   after: Club,
-  steps: [Item],
+  items: [Item],
   members: List<Name>,
   name: Name,
 ) {
-  require not steps.is_empty() and steps[0] == :remove(members, name)
-  require has_successors(before) and is_plan(before, steps)
+  require not items.is_empty() and items[0] == :remove(members, name)
+  require are_roles_filled(before) and is_plan(before, items)
   require is_removal(before, after, members, name) and keeps_access(before, after)
-  claim is_on_track(before, after, steps[1..])
+  claim is_on_track(before, after, items[1..])
 
   access.access_is_not_gained(before.accounts, before.present(), after.accounts, after.present())
   prove has_same_access(before, after)
@@ -158,55 +158,55 @@ proof fn after_a_removal(
     if after.awaits_handover(other) { before.awaits_handover(other) }
   }
 
-  prove has_successors(after)
-  rest_has_the_others(steps)
-  prove every step in steps { step is not :confirm(_, _) }
-  prove every step in steps[1..] { is_due(after, step) }
-  prove every other, _ in after.accounts { has_confirmation(after, steps[1..], other) }
-  prove every other, _ in after.accounts { has_removals(after, steps[1..], other) }
+  prove are_roles_filled(after)
+  rest_has_the_others(items)
+  prove every item in items { item is not :confirm(_, _) }
+  prove every item in items[1..] { is_due(after, item) }
+  prove every other, _ in after.accounts { has_confirmation(after, items[1..], other) }
+  prove every other, _ in after.accounts { has_removals(after, items[1..], other) }
 }
 
-proof fn after_a_farewell(before: Club, after: Club, steps: [Item], member: Name) {
-  require not steps.is_empty() and steps[0] == :farewell(member)
-  require is_plan(before, steps)
+proof fn after_a_farewell(before: Club, after: Club, items: [Item], member: Name) {
+  require not items.is_empty() and items[0] == :farewell(member)
+  require is_plan(before, items)
   require is_farewell(before, after, member) and keeps_access(before, after)
-  claim is_on_track(before, after, steps[1..])
+  claim is_on_track(before, after, items[1..])
 
   access.access_is_not_gained(before.accounts, before.present(), after.accounts, after.present())
   prove has_same_access(before, after)
-  prove every step in steps { step is :farewell(_) }
+  prove every item in items { item is :farewell(_) }
   prove every name: Name { not before.awaits_handover(name) }
   prove every name: Name { not after.awaits_handover(name) }
-  rest_has_the_others(steps)
+  rest_has_the_others(items)
 }
 
-// ## What the steps leave with those who are staying
+// ## What the items leave with those who are staying
 
-// Whether the steps after the first still lead where all of them did.
-spec fn keeps_the_outcome(before: Club, after: Club, steps: [Item]) -> Bool {
+// Whether the items after the first still lead where all of them did.
+spec fn keeps_the_outcome(before: Club, after: Club, items: [Item]) -> Bool {
   every end: Club {
-    if leads_to(after, steps[1..], end) { leads_to(before, steps, end) }
+    if leads_to(after, items[1..], end) { leads_to(before, items, end) }
   }
 }
 
 proof fn a_confirmation_was_foreseen(
   before: Club,
   after: Club,
-  steps: [Item],
+  items: [Item],
   user: Name,
   name: Name,
   role: Role,
 ) {
-  require not steps.is_empty() and steps[0] == :confirm(name, role)
+  require not items.is_empty() and items[0] == :confirm(name, role)
   require before.accounts.get(name) is some(was) and in_role(was, role)?.member == user
   require is_confirmation(before, after, user, name)
-  claim keeps_the_outcome(before, after, steps)
+  claim keeps_the_outcome(before, after, items)
 
-  rest_has_the_others(steps)
+  rest_has_the_others(items)
   prove every other, was in before.accounts {
     every member: Name {
-      will_hold(after.accounts[other], other, steps[1..], member)
-        == will_hold(was, other, steps, member)
+      will_hold(after.accounts[other], other, items[1..], member)
+        == will_hold(was, other, items, member)
     }
   }
 }
@@ -214,32 +214,32 @@ proof fn a_confirmation_was_foreseen(
 proof fn a_removal_was_foreseen(
   before: Club,
   after: Club,
-  steps: [Item],
+  items: [Item],
   members: List<Name>,
   name: Name,
 ) {
-  require not steps.is_empty() and steps[0] == :remove(members, name)
-  require is_plan(before, steps) and is_removal(before, after, members, name)
-  claim keeps_the_outcome(before, after, steps)
+  require not items.is_empty() and items[0] == :remove(members, name)
+  require is_plan(before, items) and is_removal(before, after, members, name)
+  claim keeps_the_outcome(before, after, items)
 
-  prove every step in steps { step is not :confirm(_, _) }
+  prove every item in items { item is not :confirm(_, _) }
   prove every member in members { before.stands(member, :graduating) }
 }
 
-proof fn a_farewell_was_foreseen(before: Club, after: Club, steps: [Item], member: Name) {
-  require not steps.is_empty() and steps[0] == :farewell(member)
-  require is_plan(before, steps) and is_farewell(before, after, member)
-  claim keeps_the_outcome(before, after, steps)
+proof fn a_farewell_was_foreseen(before: Club, after: Club, items: [Item], member: Name) {
+  require not items.is_empty() and items[0] == :farewell(member)
+  require is_plan(before, items) and is_farewell(before, after, member)
+  claim keeps_the_outcome(before, after, items)
 
   prove not before.stands(member, :staying)
 }
 
-// In any two clubs that the steps lead to, a group of those who are staying opens the same
+// In any two clubs that the items lead to, a group of those who are staying opens the same
 // accounts.
-proof fn outcomes_are_alike(club: Club, steps: [Item], foreseen: Club) {
-  require leads_to(club, steps, foreseen)
+proof fn outcomes_are_alike(club: Club, items: [Item], foreseen: Club) {
+  require leads_to(club, items, foreseen)
   claim every end: Club {
-    if leads_to(club, steps, end) {
+    if leads_to(club, items, end) {
       every name: Name { is_exposed(end, name) == is_exposed(foreseen, name) }
     }
   } by {
