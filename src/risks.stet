@@ -14,6 +14,82 @@ pub data Risk { member: Name, accounts: List<Name> }
 // The longest lists come first, and members who have none are left out.
 pub data Risks { lost_anyway: List<Name>, by_member: List<Risk> }
 
+pub fn risks_of(club: Club) -> Risks {
+  // **Risks.** It lists just what a maintainer would find by rehearsing each member in turn.
+  claim every member: Name {
+    if rehearse(club, [member]) returns without {
+      every name: Name {
+        is_listed(result.by_member, member, name)
+          == (calls_safe(rehearse(club, []), name) and loses(without, name))
+      }
+    }
+  }
+
+  claim every name: Name {
+    result.lost_anyway.has(name) == loses(rehearse(club, []), name)
+  }
+
+  // The checklist's warning is claimed in these terms too, so the two agree.
+  claim every member: Name {
+    every name: Name {
+      is_listed(result.by_member, member, name) == rests_on(club, member, name)
+    }
+  }
+
+  reliance = reliance_of(club)
+  proof risks_are_rehearsals(club)
+  lost_anyway = club.accounts.keys().filter(name => not reliance.needed.has(name)).sorted()
+  Risks { lost_anyway, by_member: group_by_member(reliance) }
+}
+
+fn group_by_member(reliance: Reliance) -> List<Risk> {
+  claim every member: Name {
+    every name: Name {
+      is_listed(result, member, name) == reliance.needs(member, name)
+    }
+  }
+
+  names = reliance.needed.keys().sorted()
+  var risks = List<Risk>()
+  for at, member in reliance.staying.keys() {
+    invariant every risk in risks {
+      every name in risk.accounts { reliance.needs(risk.member, name) }
+    }
+
+    invariant every earlier in reliance.staying.keys()[..at] {
+      every name in names {
+        if reliance.needs(earlier, name) { is_listed(risks, earlier, name) }
+      }
+    }
+
+    accounts = names.filter(name => reliance.needed[name].has(at))
+    if not accounts.is_empty() { risks.push(Risk { member, accounts }) }
+  }
+
+  risks.sort_by(risk => (-risk.accounts.size, risk.member))
+  risks
+}
+
+// How many times an account would be listed under a member, which can be far more than the names
+// that the club holds. Counting them takes little memory.
+pub fn listing_count(club: Club) -> Int {
+  reliance_of(club).needed.map((_, bits) => bits.count()).sum()
+}
+
+// The vital accounts that `risks_of` lists under a member, in order of name. This doesn't build
+// those lists, which can be far larger than the club.
+pub fn vital_risks(club: Club) -> List<Name> {
+  claim every name: Name { result.has(name) == is_exposed(club, name) }
+
+  reliance = reliance_of(club)
+  proof each_bit_is_a_member(reliance)
+  reliance.needed.keys()
+    .filter(name => club.accounts[name].is_vital and not reliance.needed[name].is_empty())
+    .sorted()
+}
+
+// ## What a risk is
+
 spec fn is_listed(risks: [Risk], member: Name, name: Name) -> Bool {
   any risk in risks { risk.member == member and risk.accounts.has(name) }
 }
@@ -47,41 +123,6 @@ pub spec fn is_exposed(club: Club, name: Name) -> Bool {
     and any member: Name { rests_on(club, member, name) }
 }
 
-pub fn risks_of(club: Club) -> Risks {
-  // **Risks.** It lists just what a maintainer would find by rehearsing each member in turn.
-  claim every member: Name {
-    if rehearse(club, [member]) returns without {
-      every name: Name {
-        is_listed(result.by_member, member, name)
-          == (calls_safe(rehearse(club, []), name) and loses(without, name))
-      }
-    }
-  }
-
-  claim every name: Name {
-    result.lost_anyway.has(name) == loses(rehearse(club, []), name)
-  }
-
-  // The checklist's warning is claimed in these terms too, so the two agree.
-  claim every member: Name {
-    every name: Name {
-      is_listed(result.by_member, member, name) == rests_on(club, member, name)
-    }
-  }
-
-  plain = rehearse(club, [])
-  needed = people_needed(club.accounts, plain.remaining)
-  names = club.accounts.keys().sorted()
-  safe = names.filter(name => plain.fates[name].is_safe())
-  lost_anyway = names.filter(name => not plain.fates[name].is_safe())
-  prove every name: Name { names.has(name) == club.accounts.has(name) }
-  prove every name: Name { safe.has(name) == calls_safe(plain, name) }
-
-  proof marks_are_rehearsals(club, plain, needed)
-  proof marks_are_risks(club, plain.remaining, needed)
-  Risks { lost_anyway, by_member: group_by_member(safe, plain.remaining, needed) }
-}
-
 // **Renames.** Each account is listed just where it was before, under the new name.
 pub proof fn a_rename_changes_no_risk(
   before: Club,
@@ -110,61 +151,47 @@ pub proof fn a_rename_changes_no_risk(
     == loses(rehearse(before, [member]), name)
 }
 
-fn group_by_member(names: [Name], people: Set<Name>, needed: Map<Name, BitSet>) -> List<Risk> {
-  claim every member: Name {
-    every name: Name {
-      is_listed(result, member, name)
-        == (names.has(name) and is_marked(people, needed, member, name))
-    }
-  }
-
-  var risks = List<Risk>()
-  for at, member in people.keys() {
-    invariant every risk in risks {
-      every name in risk.accounts {
-        names.has(name) and is_marked(people, needed, risk.member, name)
-      }
-    }
-
-    invariant every earlier in people.keys()[..at] {
-      every name in names {
-        if is_marked(people, needed, earlier, name) { is_listed(risks, earlier, name) }
-      }
-    }
-
-    accounts = names.filter(name => needed[name].has(at))
-    if not accounts.is_empty() { risks.push(Risk { member, accounts }) }
-  }
-
-  risks.sort_by(risk => (-risk.accounts.size, risk.member))
-  risks
-}
-
-// How many times an account would be listed under a member, which can be far more than the names
-// that the club holds. Counting them takes little memory.
-pub fn listing_count(club: Club) -> Int {
-  plain = rehearse(club, [])
-  people_needed(club.accounts, plain.remaining)
-    .map((name, needed) => if plain.fates[name].is_safe() { needed.count() } else { 0 })
-    .sum()
-}
-
-// The vital accounts that `risks_of` lists under a member, in order of name. This doesn't build
-// those lists, which can be far larger than the club.
-pub fn vital_risks(club: Club) -> List<Name> {
-  claim every name: Name { result.has(name) == is_exposed(club, name) }
-
-  plain = rehearse(club, [])
-  needed = people_needed(club.accounts, plain.remaining)
-  proof marks_are_risks(club, plain.remaining, needed)
-  proof a_bit_is_a_mark(plain.remaining, needed)
-  club.accounts.keys()
-    .filter(name => club.accounts[name].is_vital and plain.fates[name].is_safe())
-    .filter(name => not needed[name].is_empty())
-    .sorted()
-}
-
 // ## The search
+
+// `needed` has each account that those who are staying could get into, with a bit for each of them
+// that it would be lost without. A member's bit is their position in `staying`.
+data Reliance { staying: Set<Name>, needed: Map<Name, BitSet> }
+
+spec fn Reliance.needs(self, member: Name, name: Name) -> Bool {
+  @staying.position(member) is some(at) and @needed.get(name) is some(bits) and bits.has(at)
+}
+
+fn reliance_of(club: Club) -> Reliance {
+  claim every name: Name {
+    result.needed.has(name) == calls_safe(rehearse(club, []), name)
+  }
+
+  claim has_only_positions(result.needed, result.staying)
+  claim every member: Name {
+    every name: Name { result.needs(member, name) == rests_on(club, member, name) }
+  }
+
+  plain = rehearse(club, [])
+  var needed = people_needed(club.accounts, plain.remaining)
+  proof bits_are_risks(club, plain.remaining, needed)
+  needed.retain((name, _) => plain.fates[name].is_safe())
+  Reliance { staying: plain.remaining, needed }
+}
+
+// Whether each account has the bit of just those without whom the rest would have no way in.
+spec fn has_right_bits(
+  accounts: Map<Name, Account>,
+  people: Set<Name>,
+  needed: Map<Name, BitSet>,
+) -> Bool {
+  (every name: Name { needed.has(name) == accounts.has(name) }) and every rest: Set<Name> {
+    every at: Int {
+      if is_all_but(rest, people, at) {
+        every name, bits in needed { bits.has(at) == not has_way_in(accounts, rest, name) }
+      }
+    }
+  }
+}
 
 // Whether `rest` is all of the people but the one at this position.
 spec fn is_all_but(rest: Set<Name>, people: Set<Name>, at: Int) -> Bool {
@@ -173,20 +200,10 @@ spec fn is_all_but(rest: Set<Name>, people: Set<Name>, at: Int) -> Bool {
   }
 }
 
-// Returns, for each account, the positions in `people` of those without whom the rest would have no
-// way in. A search without each person in turn would be too slow for the largest club, so this runs
-// them all at once, with a bit for each.
+// A search without each person in turn would be too slow for the largest club, so this runs them
+// all at once, with a bit for each.
 fn people_needed(accounts: Map<Name, Account>, people: Set<Name>) -> Map<Name, BitSet> {
-  claim every name: Name { result.has(name) == accounts.has(name) }
-  claim every rest: Set<Name> {
-    every at: Int {
-      if is_all_but(rest, people, at) {
-        every name, needed in result { needed.has(at) == not has_way_in(accounts, rest, name) }
-      }
-    }
-  }
-
-  claim has_only_positions(result, people)
+  claim has_right_bits(accounts, people, result) and has_only_positions(result, people)
 
   var needed = Map<Name, BitSet>()
   for name, account in accounts { needed[name] = needed_to_hold(account, people) }

@@ -99,19 +99,19 @@ proof fn search_is_over(
     }
   }
 
-  claim every rest: Set<Name> {
+  claim has_right_bits(accounts, people, needed)
+
+  prove every rest: Set<Name> {
     every at: Int {
-      if is_all_but(rest, people, at) {
-        every name, bits in needed { bits.has(at) == not has_way_in(accounts, rest, name) }
+      every name: Name {
+        if is_all_but(rest, people, at) {
+          has_way_in(accounts, rest, name) == opens_within(accounts, rest, name, depth)
+        }
       }
     }
   } by {
     prove is_settled(accounts, rest, depth)
-    prove every name: Name {
-      has_way_in(accounts, rest, name) == opens_within(accounts, rest, name, depth)
-    } by {
-      access.search_is_over(accounts, rest, name, depth)
-    }
+    access.search_is_over(accounts, rest, name, depth)
   }
 }
 
@@ -130,35 +130,44 @@ proof fn holders_come_first(
   claim is_right_within(accounts, people, needed, 0)
 }
 
-spec fn is_marked(people: Set<Name>, needed: Map<Name, BitSet>, member: Name, name: Name) -> Bool {
-  people.position(member) is some(at) and needed.get(name) is some(bits) and bits.has(at)
-}
-
-// A rehearsal without a member is of all the people but the one at that member's position.
-proof fn marks_are_rehearsals(club: Club, plain: Rehearsal, needed: Map<Name, BitSet>) {
-  require identical(plain, rehearse(club, []))
-  require every name: Name { needed.has(name) == club.accounts.has(name) }
-  require every rest: Set<Name> {
-    every at: Int {
-      if is_all_but(rest, plain.remaining, at) {
-        every name, bits in needed { bits.has(at) == not has_way_in(club.accounts, rest, name) }
-      }
-    }
-  }
-
+// A rehearsal without a member is of the largest group that leaves them out.
+proof fn risks_are_rehearsals(club: Club) {
   claim every member: Name {
     every name: Name {
-      if calls_safe(plain, name) {
-        is_marked(plain.remaining, needed, member, name) == loses(rehearse(club, [member]), name)
+      if rehearse(club, []) returns plain and rehearse(club, [member]) returns without {
+        rests_on(club, member, name) == (calls_safe(plain, name) and loses(without, name))
       }
     }
   } by {
     spec rest = rehearse(club, [member]).remaining
-    if plain.remaining.position(member) is some(at) {
-      prove is_all_but(rest, plain.remaining, at)
-    } else {
-      access.access_is_kept(club.accounts, plain.remaining, club.accounts, rest)
-    }
+    largest_groups_decide(club, rehearse(club, []).remaining, rest, member, name)
+  }
+}
+
+// A smaller group opens no more, so it's enough to try everyone, and everyone but the member.
+proof fn largest_groups_decide(
+  club: Club,
+  people: Set<Name>,
+  rest: Set<Name>,
+  member: Name,
+  name: Name,
+) {
+  require every other: Name { people.has(other) == club.stands(other, :staying) }
+  require every other: Name { rest.has(other) == (people.has(other) and other != member) }
+  claim rests_on(club, member, name)
+    == (has_way_in(club.accounts, people, name) and not has_way_in(club.accounts, rest, name))
+
+  prove are_staying(club, people) and are_staying(club, rest)
+  prove every group: Set<Name> {
+    if could_open(club, group, name) { could_open(club, people, name) }
+  } by {
+    access.access_is_kept(club.accounts, group, club.accounts, people)
+  }
+
+  prove every group: Set<Name> {
+    if could_open(club, group, name) and not group.has(member) { could_open(club, rest, name) }
+  } by {
+    access.access_is_kept(club.accounts, group, club.accounts, rest)
   }
 }
 
@@ -170,48 +179,33 @@ spec fn has_only_positions(needed: Map<Name, BitSet>, people: Set<Name>) -> Bool
   }
 }
 
-proof fn a_bit_is_a_mark(people: Set<Name>, needed: Map<Name, BitSet>) {
-  require has_only_positions(needed, people)
-  claim every name, bits in needed {
-    bits.is_empty() == not any member: Name { is_marked(people, needed, member, name) }
+proof fn each_bit_is_a_member(reliance: Reliance) {
+  require has_only_positions(reliance.needed, reliance.staying)
+  claim every name, bits in reliance.needed {
+    bits.is_empty() == not any member: Name { reliance.needs(member, name) }
   } by {
-    if bits.first_from(0) is some(at) { prove is_marked(people, needed, people.keys()[at], name) }
+    if bits.first_from(0) is some(at) { prove reliance.needs(reliance.staying.keys()[at], name) }
   }
 }
 
-// A smaller group opens no more, so it's enough to try everyone but the member.
-proof fn marks_are_risks(club: Club, people: Set<Name>, needed: Map<Name, BitSet>) {
+proof fn bits_are_risks(club: Club, people: Set<Name>, needed: Map<Name, BitSet>) {
   require every member: Name { people.has(member) == club.stands(member, :staying) }
-  require every name: Name { needed.has(name) == club.accounts.has(name) }
-  require every rest: Set<Name> {
-    every at: Int {
-      if is_all_but(rest, people, at) {
-        every name, bits in needed { bits.has(at) == not has_way_in(club.accounts, rest, name) }
-      }
-    }
-  }
-
+  require has_right_bits(club.accounts, people, needed)
   claim every member: Name {
     every name: Name {
       rests_on(club, member, name)
-        == (has_way_in(club.accounts, people, name) and is_marked(people, needed, member, name))
+        == (has_way_in(club.accounts, people, name)
+          and people.position(member) is some(at)
+          and needed[name].has(at))
     }
   } by {
     spec rest = all_but(people, member)
-    prove are_staying(club, people) and are_staying(club, rest)
-    prove every group: Set<Name> {
-      if could_open(club, group, name) { could_open(club, people, name) }
-    } by {
-      access.access_is_kept(club.accounts, group, club.accounts, people)
+    largest_groups_decide(club, people, rest, member, name)
+    if people.position(member) is some(at) {
+      prove is_all_but(rest, people, at)
+    } else {
+      access.access_is_kept(club.accounts, people, club.accounts, rest)
     }
-
-    prove every group: Set<Name> {
-      if could_open(club, group, name) and not group.has(member) { could_open(club, rest, name) }
-    } by {
-      access.access_is_kept(club.accounts, group, club.accounts, rest)
-    }
-
-    if people.position(member) is some(at) { prove is_all_but(rest, people, at) }
   }
 }
 
