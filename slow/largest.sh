@@ -1,5 +1,5 @@
 #!/bin/sh
-# Runs test/run.py with every graduate holding every account, which takes about 2 GB of disk.
+# Runs test/run.py with every graduate holding every account, which takes up to 4.5 GB of disk.
 # Run it from the project's top, after building tmp/main.
 set -e
 project=$PWD

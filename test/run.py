@@ -7,22 +7,30 @@ import secrets
 import socket
 import subprocess
 import tarfile
+import tempfile
 import time
 
+HERE = os.path.dirname(os.path.abspath(__file__))
+PROGRAM = os.path.abspath(os.environ["PROGRAM"])
 PORT = int(os.environ["PORT"])
 TOKENS = {name: secrets.token_hex(16) for name in ["ana", "ben", "cleo", "dev", "eve"]}
 
 # How many accounts every graduate holds. slow/largest.sh sets all 200, which writes gigabytes.
 CROWDED = int(os.environ.get("CROWDED", 5))
 
+# A full club, in which each name is as long as it can be.
+MEMBERS = [f"member-{i:03}".ljust(64, "x") for i in range(500)]
+ACCOUNTS = [f"account-{i:03}".ljust(64, "x") for i in range(200)]
+ALL_ACCOUNTS = " ".join(ACCOUNTS)
+
 
 class Server:
-    def __init__(self, folder, **settings):
+    def __init__(self, folder="data", **settings):
         self.folder = folder
         self.settings = settings
 
     def __enter__(self):
-        command = [os.environ["PROGRAM"], "--listen", f"127.0.0.1:{PORT}", "--data", self.folder]
+        command = [PROGRAM, "--listen", f"127.0.0.1:{PORT}", "--data", self.folder]
         tokens = ",".join(f"{name}:{token}" for name, token in TOKENS.items())
         settings = {**os.environ, "TOKENS": tokens, **self.settings}
         self.process = subprocess.Popen(command, env=settings, stdout=subprocess.PIPE)
@@ -47,23 +55,68 @@ class Console:
             lines.append(self.replies.readline().rstrip("\n"))
         return lines
 
+    def send(self, line):
+        self.socket.sendall(f"{line}\n".encode())
+
+    def ask(self, line):
+        self.send(line)
+        return self.read_reply()
+
     def ok(self, line):
         """Sends a line that has to be accepted, and returns the reply's lines."""
-        self.socket.sendall(f"{line}\n".encode())
-        reply = self.read_reply()
+        reply = self.ask(line)
         assert reply[-1].startswith("ok "), f"{line[:80]}: {reply[-1]}"
         return reply
 
+    def refused(self, line, reason):
+        reply = self.ask(line)
+        assert reply == [f"error {reason}"], f"{line[:80]}: {reply[-1]}"
+
+    def timed(self, line, within=float("inf")):
+        began = time.monotonic()
+        reply = self.ok(line)
+        seconds = time.monotonic() - began
+        print(f"{line.split()[0]}: {seconds:.2f} s, {sum(map(len, reply))} bytes")
+        assert seconds < within
+        return reply
+
+    def enroll(self, members, accounts=ACCOUNTS):
+        self.ok(f"member {' '.join(members)}")
+        self.ok(f"account {' '.join(accounts)}")
+
+    def crowd(self, holders):
+        """The first of them holds every account, and the rest hold the crowded ones."""
+        self.ok(f"holds {holders[0]} {ALL_ACCOUNTS}")
+        for holder in holders[1:]:
+            self.ok(f"holds {holder} {' '.join(ACCOUNTS[:CROWDED])}")
+
+    def follow(self, step):
+        self.ok(step.rpartition(":")[2])
+
+
+def asked_at_once(line):
+    consoles = [Console("cleo") for _ in range(8)]
+    with concurrent.futures.ThreadPoolExecutor(len(consoles)) as pool:
+        return list(pool.map(lambda console: console.ok(line), consoles))
+
+
+def unpack(name):
+    """Returns the folder of a club that an earlier build saved."""
+    with tarfile.open(os.path.join(HERE, name)) as archive:
+        archive.extractall("unpacked")
+    [folder] = os.listdir("unpacked")
+    return os.path.join("unpacked", folder)
+
 
 def a_handover_survives_a_kill():
-    with Server("small"):
+    with Server():
         ana = Console("ana")
         for line in ["member ana ben", "account domain", "holds ana domain", "graduating ana"]:
             ana.ok(line)
         ana.ok("checklist")
         Console("ben").ok("confirm domain")
 
-    with Server("small") as server:
+    with Server() as server:
         ben = Console("ben")
         ben.ok("remove ana from domain")
         ben.ok("farewell ana")
@@ -74,11 +127,9 @@ def a_handover_survives_a_kill():
 
 def an_old_club_is_handed_over():
     """The data was written by a build that allowed any invisible character, and ignored tokens."""
-    with tarfile.open(os.path.join(os.path.dirname(__file__), "old-club.tar.gz")) as archive:
-        archive.extractall()
-
+    folder = unpack("old-club.tar.gz")
     twin, domain = "ben\u200b", "\ufeffdomain"
-    with Server("before-tokens"):
+    with Server(folder):
         ben = Console("ben")
         shown = [line.strip() for line in ben.ok("show")]
         assert shown == [
@@ -97,8 +148,7 @@ def an_old_club_is_handed_over():
 
         # The old confirmation stands under a new mark, and is enough again without it.
         ben.ok(f"vital {domain}")
-        ben.socket.sendall(f"remove ana from {domain}\n".encode())
-        assert ben.read_reply() == [f"error a deputy has to confirm {domain} first"]
+        ben.refused(f"remove ana from {domain}", f"a deputy has to confirm {domain} first")
         ben.ok(f"forget vital {domain}")
         ben.ok(f"remove ana {twin} from {domain}")
         ben.ok(f"farewell {twin}")
@@ -109,22 +159,19 @@ def an_old_club_is_handed_over():
 
 
 def an_old_club_has_its_names_mended():
-    with tarfile.open(os.path.join(os.path.dirname(__file__), "old-club.tar.gz")) as archive:
-        archive.extractall("mended")
-
-    with Server("mended/before-tokens"):
+    folder = unpack("old-club.tar.gz")
+    with Server(folder):
         ben = Console("ben")
         for line in ["ben\u200b to benny", "\ufeffdomain to domain", "abe to eve"]:
             ben.ok(f"rename {line}")
 
         # Dev's farewell was saved too.
-        ben.socket.sendall(b"rename eve to dev\n")
-        assert ben.read_reply() == [
-            "error dev has graduated, so take their token off the server first"
-        ]
+        ben.refused(
+            "rename eve to dev", "dev has graduated, so take their token off the server first"
+        )
 
     # The bank's successor now has a token, and Cleo's confirmation of the domain still counts.
-    with Server("mended/before-tokens"):
+    with Server(folder):
         ben = Console("ben")
         assert all(line.isascii() for line in ben.ok("show"))
         Console("eve").ok("confirm bank")
@@ -134,11 +181,9 @@ def an_old_club_has_its_names_mended():
 
 def a_club_that_was_renamed_past_a_token_loads():
     """The data was written in mid-handover, by a build that let Ana be renamed off her token."""
-    with tarfile.open(os.path.join(os.path.dirname(__file__), "renamed-club.tar.gz")) as archive:
-        archive.extractall()
-
+    folder = unpack("renamed-club.tar.gz")
     tokens = f"anna:{TOKENS['ana']},ben:{TOKENS['ben']}"
-    with Server("before-token-checks", TOKENS=tokens):
+    with Server(folder, TOKENS=tokens):
         ana, ben = Console("ana"), Console("ben")
         assert [line.strip() for line in ben.ok("show")] == [
             "member anna", "member ben", "member cleo", "graduating anna", "account bank",
@@ -148,15 +193,13 @@ def a_club_that_was_renamed_past_a_token_loads():
         # Ben is still the successor, and Cleo's confirmation as deputy still counts.
         for line in ["confirm bank", "remove anna from bank", "farewell anna"]:
             ben.ok(line)
-        ana.socket.sendall(b"show\n")
-        assert ana.read_reply() == ["error anna has graduated"]
+        ana.refused("show", "anna has graduated")
 
 
 def a_long_roster_fits_a_small_server():
-    with Server("roster", STET_MEMORY="64M"):
+    with Server(STET_MEMORY="64M"):
         ben = Console("ben")
-        ben.ok(f"member ben {' '.join(f'm{i}' for i in range(499))}")
-        ben.ok(f"account {' '.join(f'a{i}' for i in range(200))}")
+        ben.enroll(["ben"] + [f"m{i}" for i in range(499)], [f"a{i}" for i in range(200)])
         assert ben.ok("show")[-1] == "ok 500 members, 200 accounts"
         assert ben.ok("risks")[-1] == "ok 0 of 200 accounts would rest on one member"
         ben.ok("forget account a0")
@@ -191,159 +234,134 @@ def no_club_locks_its_maintainers_out():
             assert ben.ok("show")[-1] == f"ok {people} members, 0 accounts"
 
 
-def timed(console, line):
-    began = time.monotonic()
-    reply = console.ok(line)
-    print(f"{line.split()[0]}: {time.monotonic() - began:.2f} s, {sum(map(len, reply))} bytes")
-    return reply
-
-
-def asked_at_once(line):
-    consoles = [Console("cleo") for _ in range(8)]
-    with concurrent.futures.ThreadPoolExecutor(len(consoles)) as pool:
-        return list(pool.map(lambda console: console.ok(line), consoles))
-
-
 def the_largest_club_is_handed_over():
     """Each limit is reached, and the search has to follow one chain through all the accounts."""
-    graduates = [f"member-{i:03}".ljust(64, "x") for i in range(499)]
-    accounts = [f"account-{i:03}".ljust(64, "x") for i in range(200)]
-    with Server("large"):
+    graduates = MEMBERS[:499]
+    with Server():
         ben = Console("ben")
-        ben.ok(f"member ben {' '.join(graduates)}")
-        ben.ok(f"account {' '.join(accounts)}")
-        for i, account in enumerate(accounts):
+        ben.enroll(["ben"] + graduates)
+        for i, account in enumerate(ACCOUNTS):
             for route in range(10):
                 people = graduates[route:route + 7] if route else ["ben"]
-                needs = people + [accounts[i - 1]]
+                needs = people + [ACCOUNTS[i - 1]]
                 ben.ok(f"recover {account} with {' + '.join(needs)}")
-        ben.ok(f"holds {graduates[0]} {' '.join(accounts)}")
-        for member in graduates[1:]:
-            ben.ok(f"holds {member} {' '.join(accounts[:CROWDED])}")
-        assert timed(ben, "risks")[-1].startswith("ok 0 of 200 ")
-        timed(ben, f"graduating {' '.join(graduates)}")
+        ben.crowd(graduates)
+        assert ben.timed("risks")[-1].startswith("ok 0 of 200 ")
+        ben.timed(f"graduating {' '.join(graduates)}")
 
-        assert timed(ben, "rehearse")[-1].startswith("ok 200 of 200 ")
-        timed(ben, f"holds ben {accounts[0]}")
-        assert timed(ben, "rehearse")[-1].startswith("ok 0 of 200 ")
-        assert timed(ben, "risks")[-1].startswith("ok 200 of 200 ")
+        assert ben.timed("rehearse")[-1].startswith("ok 200 of 200 ")
+        ben.timed(f"holds ben {ACCOUNTS[0]}")
+        assert ben.timed("rehearse")[-1].startswith("ok 0 of 200 ")
+        assert ben.timed("risks")[-1].startswith("ok 200 of 200 ")
         holdings = 1 + 200 + 498 * CROWDED
-        assert len(timed(ben, "show")[:-1]) == 500 + 499 + 200 + 2000 + holdings
+        assert len(ben.timed("show")[:-1]) == 500 + 499 + 200 + 2000 + holdings
 
         # Others ask for the largest reply and don't read it.
         stalled = [Console("cleo") for _ in range(20)]
         for console in stalled:
-            console.socket.sendall(b"show\n")
+            console.send("show")
 
-        steps = timed(ben, "checklist")
+        steps = ben.timed("checklist")
         assert steps.pop() == f"ok {200 + 200 + 499} steps left"
         for step in steps:
-            ben.ok(step.rpartition(":")[2])
+            ben.follow(step)
         assert ben.ok("rehearse")[-1].startswith("ok 0 of 200 ")
         assert ben.ok("checklist") == ["ok nobody is graduating"]
 
 
 def the_most_vital_accounts_are_handed_over():
     """Every account is vital, two members stay, and the server is killed once they've confirmed."""
-    graduates = [f"member-{i:03}".ljust(64, "x") for i in range(498)]
-    accounts = [f"account-{i:03}".ljust(64, "x") for i in range(200)]
-    with Server("vital"):
+    graduates = MEMBERS[:498]
+    with Server():
         ben = Console("ben")
-        ben.ok(f"member ben cleo {' '.join(graduates)}")
-        ben.ok(f"account {' '.join(accounts)}")
-        timed(ben, f"vital {' '.join(accounts)}")
-        ben.ok(f"holds {graduates[0]} {' '.join(accounts)}")
-        for member in graduates[1:]:
-            ben.ok(f"holds {member} {' '.join(accounts[:CROWDED])}")
-        assert timed(ben, "risks")[-1].startswith(f"ok {200 - CROWDED} of 200 ")
+        ben.enroll(["ben", "cleo"] + graduates)
+        ben.timed(f"vital {ALL_ACCOUNTS}")
+        ben.crowd(graduates)
+        assert ben.timed("risks")[-1].startswith(f"ok {200 - CROWDED} of 200 ")
         ben.ok(f"graduating {' '.join(graduates)}")
-        timed(ben, f"deputy {accounts[0]} ben")
-        began = time.monotonic()
-        steps = timed(ben, "checklist")
-        assert time.monotonic() - began < 5
+        ben.timed(f"deputy {ACCOUNTS[0]} ben")
+        steps = ben.timed("checklist", within=5)
         assert steps.pop() == f"ok {400 + 200 + 498} steps left"
         consoles = {"ben": ben, "cleo": Console("cleo")}
         for step in steps[:400]:
-            consoles[step.split()[1]].ok(step.rpartition(":")[2])
+            consoles[step.split()[1]].follow(step)
 
-    with Server("vital"):
+    with Server():
         ben = Console("ben")
         for step in steps[400:]:
-            ben.ok(step.rpartition(":")[2])
+            ben.follow(step)
         assert ben.ok("risks") == ["ok 0 of 200 accounts would rest on one member"]
-        timed(ben, f"forget vital {' '.join(accounts)}")
+        ben.timed(f"forget vital {ALL_ACCOUNTS}")
 
 
 def a_full_club_has_its_names_mended():
     """One member holds all 200 accounts, and one account is in each recovery of all the others."""
-    members = [f"member-{i:03}".ljust(64, "x") for i in range(500)]
-    accounts = [f"account-{i:03}".ljust(64, "x") for i in range(200)]
     member, account = "member-".ljust(64, "z"), "account-".ljust(64, "z")
-    with Server("full"):
+    with Server():
         ben = Console("ben")
-        ben.ok(f"member {' '.join(members)}")
-        ben.ok(f"account {' '.join(accounts)}")
-        for other in accounts[1:]:
+        ben.enroll(MEMBERS)
+        for other in ACCOUNTS[1:]:
             for route in range(10):
-                needs = [members[0], accounts[0]] + members[route + 1:route + 7]
+                needs = [MEMBERS[0], ACCOUNTS[0]] + MEMBERS[route + 1:route + 7]
                 ben.ok(f"recover {other} with {' + '.join(needs)}")
-        ben.ok(f"holds {members[0]} {' '.join(accounts)}")
-        for holder in members[1:]:
-            ben.ok(f"holds {holder} {' '.join(accounts[:CROWDED])}")
+        ben.crowd(MEMBERS)
         before = ben.ok("show")
-        timed(ben, f"rename {members[0]} to {member}")
-        timed(ben, f"rename {accounts[0]} to {account}")
+        ben.timed(f"rename {MEMBERS[0]} to {member}")
+        ben.timed(f"rename {ACCOUNTS[0]} to {account}")
 
-    with Server("full"):
+    with Server():
         after = Console("ben").ok("show")
     assert after[-1] == "ok 500 members, 200 accounts"
-    expected = [line.replace(members[0], member).replace(accounts[0], account) for line in before]
+    expected = [line.replace(MEMBERS[0], member).replace(ACCOUNTS[0], account) for line in before]
     assert sorted(sorted(line.split()) for line in after) == sorted(
         sorted(line.split()) for line in expected
     )
 
 
-def nearly_everything_rests_on_everyone():
-    """Each account needs the next, and the last 72 need seven members each, which is all 500."""
-    members = [f"member-{i:03}".ljust(64, "x") for i in range(500)]
-    accounts = [f"account-{i:03}".ljust(64, "x") for i in range(200)]
-    chain = accounts[::-1]
-    with Server("risks"):
-        ben = Console("ben")
-        ben.ok(f"member {' '.join(members)}")
-        ben.ok(f"account {' '.join(accounts)}")
-        ben.ok(f"vital {' '.join(accounts)}")
-        for i, account in enumerate(chain):
-            people = members[7 * i:7 * i + 7]
-            ben.ok(f"recover {account} with {' + '.join(people + chain[:i][-1:])}")
-            for route in range(9):
-                # These are no help, since they need the account itself.
-                needs = [account] + members[route:route + 7]
-                ben.ok(f"recover {account} with {' + '.join(needs)}")
+def describe_a_chain(console):
+    """Each account is vital and needs the next. The last 72 need all 500 members, seven each."""
+    console.enroll(MEMBERS)
+    console.ok(f"vital {ALL_ACCOUNTS}")
+    chain = ACCOUNTS[::-1]
+    for i, account in enumerate(chain):
+        people = MEMBERS[7 * i:7 * i + 7]
+        console.ok(f"recover {account} with {' + '.join(people + chain[:i][-1:])}")
+        for route in range(9):
+            # These are no help, since they need the account itself.
+            needs = [account] + MEMBERS[route:route + 7]
+            console.ok(f"recover {account} with {' + '.join(needs)}")
 
-        began = time.monotonic()
-        risks = timed(ben, "risks")
-        assert time.monotonic() - began < 5
+
+def nearly_everything_rests_on_everyone():
+    with Server():
+        ben = Console("ben")
+        describe_a_chain(ben)
+        risks = ben.timed("risks", within=5)
         assert risks.pop() == "ok 200 of 200 accounts would rest on one member"
-        marked = [f"{account} (vital)" for account in accounts]
+        marked = [f"{account} (vital)" for account in ACCOUNTS]
         assert risks == [
             f"  Without {member}: {', '.join(marked[:200 - i // 7])}"
-            for i, member in enumerate(members)
+            for i, member in enumerate(MEMBERS)
         ]
 
     # The reply is far larger than the club, so those who ask at once have to take turns.
-    with Server("risks", STET_MEMORY="96M"):
+    with Server(STET_MEMORY="96M"):
         for reply in asked_at_once("risks"):
             assert reply[:-1] == risks
 
-        # The last member is in just one recovery. All the accounts above it rest on its successor.
+
+def the_checklist_warns_of_nearly_every_account():
+    """The last member is in one account's recovery, so all that need it rest on its successor."""
+    handed_over = ACCOUNTS[-72]
+    with Server():
+        describe_a_chain(Console("ben"))
+
+    with Server(STET_MEMORY="96M"):
         ben = Console("ben")
-        ben.ok(f"forget vital {chain[71]}")
-        ben.ok(f"graduating {members[-1]}")
-        began = time.monotonic()
-        steps = timed(ben, "checklist")
-        assert time.monotonic() - began < 5
-        exposed = ", ".join(account for account in accounts if account != chain[71])
+        ben.ok(f"forget vital {handed_over}")
+        ben.ok(f"graduating {MEMBERS[-1]}")
+        steps = ben.timed("checklist", within=5)
+        exposed = ", ".join(account for account in ACCOUNTS if account != handed_over)
         assert steps[-2:] == [
             f"  Vital, but would still rest on one member after these steps: {exposed}",
             "ok 3 steps left",
@@ -354,54 +372,60 @@ def nearly_everything_rests_on_everyone():
 
 def a_small_server_lists_the_steps_for_deputies():
     """Each of 20,000 holdings is named twice in the confirmations, and twice in the removals."""
-    graduates = [f"member-{i:03}".ljust(64, "x") for i in range(100)]
-    accounts = " ".join(f"account-{i:03}".ljust(64, "x") for i in range(200))
-    with Server("deputies"):
+    graduates = MEMBERS[:100]
+    with Server():
         ben = Console("ben")
-        for line in [f"member ben cleo {' '.join(graduates)}", f"account {accounts}"]:
-            ben.ok(line)
+        ben.enroll(["ben", "cleo"] + graduates)
         for member in graduates:
-            ben.ok(f"holds {member} {accounts}")
-        for line in [f"vital {accounts}", f"graduating {' '.join(graduates)}"]:
+            ben.ok(f"holds {member} {ALL_ACCOUNTS}")
+        for line in [f"vital {ALL_ACCOUNTS}", f"graduating {' '.join(graduates)}"]:
             ben.ok(line)
         steps = ben.ok("checklist")
 
-    with Server("deputies", STET_MEMORY="48M"):
+    with Server(STET_MEMORY="48M"):
         for reply in asked_at_once("checklist"):
             assert reply == steps
 
 
 def the_longest_roster_is_matched_to_its_tokens():
     """Every graduate has a token, and each account goes to a different member who has none."""
-    names = [f"member-{i:03}".ljust(64, "x") for i in range(500)]
-    staying, graduates = names[:200], names[200:]
+    staying, graduates = MEMBERS[:200], MEMBERS[200:]
     accounts = " ".join(f"a{i}" for i in range(200))
     tokens = [f"ben:{TOKENS['ben']}"] + [f"{name}:{secrets.token_hex(16)}" for name in graduates]
-    with Server("tokens", TOKENS=",".join(tokens)):
+    with Server(TOKENS=",".join(tokens)):
         ben = Console("ben")
-        timed(ben, f"member {' '.join(names)}")
+        ben.timed(f"member {' '.join(MEMBERS)}")
         ben.ok(f"account {accounts}")
         ben.ok(f"holds {graduates[0]} {accounts}")
         ben.ok(f"graduating {' '.join(graduates)}")
-        assert timed(ben, "checklist")[0].endswith(f"until they have one: {', '.join(staying)}")
+        assert ben.timed("checklist")[0].endswith(f"until they have one: {', '.join(staying)}")
 
         for name in graduates[1:]:
             ben.ok(f"farewell {name}")
-        ben.socket.sendall(f"member {' '.join(reversed(names))}\n".encode())
-        assert ben.read_reply() == [
-            f"error {graduates[1]} has graduated, so take their token off the server first"
-        ]
+        ben.refused(
+            f"member {' '.join(reversed(MEMBERS))}",
+            f"{graduates[1]} has graduated, so take their token off the server first",
+        )
 
 
-a_handover_survives_a_kill()
-an_old_club_is_handed_over()
-an_old_club_has_its_names_mended()
-a_club_that_was_renamed_past_a_token_loads()
-a_long_roster_fits_a_small_server()
-no_club_locks_its_maintainers_out()
-the_largest_club_is_handed_over()
-the_most_vital_accounts_are_handed_over()
-a_full_club_has_its_names_mended()
-nearly_everything_rests_on_everyone()
-a_small_server_lists_the_steps_for_deputies()
-the_longest_roster_is_matched_to_its_tokens()
+# Each test has an empty folder, which is removed before the next, since some fill gigabytes.
+start = os.getcwd()
+for test in [
+    a_handover_survives_a_kill,
+    an_old_club_is_handed_over,
+    an_old_club_has_its_names_mended,
+    a_club_that_was_renamed_past_a_token_loads,
+    a_long_roster_fits_a_small_server,
+    no_club_locks_its_maintainers_out,
+    the_largest_club_is_handed_over,
+    the_most_vital_accounts_are_handed_over,
+    a_full_club_has_its_names_mended,
+    nearly_everything_rests_on_everyone,
+    the_checklist_warns_of_nearly_every_account,
+    a_small_server_lists_the_steps_for_deputies,
+    the_longest_roster_is_matched_to_its_tokens,
+]:
+    with tempfile.TemporaryDirectory(dir=start) as scratch:
+        os.chdir(scratch)
+        test()
+        os.chdir(start)
