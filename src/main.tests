@@ -355,6 +355,13 @@ test "a token may have spaces inside it" {
   })
 }
 
+test "a name that has a colon can have a token, in the JSON form of TOKENS" {
+  with_machine(() => {
+    start([`TOKENS={"a-token-for-the-doctor":"dr:who"}`])
+    expect reply_to_first_line("login a-token-for-the-doctor").starts_with("ok hello dr:who.")
+  })
+}
+
 test "the longest token that the server starts with can sign in" {
   with_machine(() => {
     token = "t".repeat(16_384)
@@ -463,6 +470,24 @@ test "a graduate's name can't be a member again until their token is off the ser
     start(["TOKENS=ana:a-token-for-the-new-ana"])
     expect reply_to_first_line("login a-token-for-the-new-ana").starts_with("ok hello ana.")
     expect reply_to_first_line("login {token_of("ana")}") == "error that isn't anyone's token"
+  })
+}
+
+test "someone who was locked out by a farewell can be let back in, even if everyone was" {
+  with_club(["member ana op", "graduating ana op"], tokens: ["ana", "op"], () => {
+    for name in ["ana", "op"] {
+      expect send("op", "farewell {name}") == "ok {name} has graduated"
+    }
+
+    expect send("ana", "show") == "error ana has graduated"
+
+    start([setting_for(["dev"])])
+    sign_in("dev")
+    expect send("dev", "member ana op") == "ok noted"
+
+    restart_with_tokens(["ana", "op"])
+    reconnect("ana")
+    expect send("ana", "show") == "  member ana\n  member op\nok 2 members, 0 accounts"
   })
 }
 

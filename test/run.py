@@ -3,6 +3,7 @@
 import concurrent.futures
 import os
 import random
+import re
 import secrets
 import socket
 import subprocess
@@ -106,6 +107,19 @@ def unpack(name):
         archive.extractall("unpacked")
     [folder] = os.listdir("unpacked")
     return os.path.join("unpacked", folder)
+
+
+def the_readmes_handover_runs_as_shown():
+    with open(os.path.join(HERE, "..", "README.md"), encoding="utf-8") as readme:
+        turns = re.findall(r"^    (\w+)> (.*)\n((?:      .*\n)*    .*\n)", readme.read(), re.M)
+    assert any(line == "farewell ana" for _, line, _ in turns)
+
+    tokens = ",".join(f"{name}:{TOKENS[name]}" for name in ["ana", "ben", "cleo"])
+    with Server(TOKENS=tokens):
+        consoles = {name: Console(name) for name in ["ana", "ben", "cleo"]}
+        for name, line, shown in turns:
+            reply = consoles[name].ask(line)
+            assert reply == [row[4:] for row in shown.splitlines()], f"{line}: {reply}"
 
 
 def a_handover_survives_a_kill():
@@ -411,6 +425,7 @@ def the_longest_roster_is_matched_to_its_tokens():
 # Each test has an empty folder, which is removed before the next, since some fill gigabytes.
 start = os.getcwd()
 for test in [
+    the_readmes_handover_runs_as_shown,
     a_handover_survives_a_kill,
     an_old_club_is_handed_over,
     an_old_club_has_its_names_mended,
