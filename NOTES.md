@@ -1,63 +1,56 @@
 # Notes
 
 ## Rules that must always hold
-1. A circle of accounts that recover only one another never counts as access.
-2. A recovery that needs two things is possible only when both are available.
-3. A rehearsal calls an account safe exactly when the people who stay could get into it, and it changes nothing.
-4. No checklist step leaves an account that we could reach without a way in.
-5. A graduating holder isn't taken off an account until its successor has confirmed access, and nobody can confirm for the successor or the deputy.
-6. If we follow the checklist to its end, the graduates are gone and we can still reach all that we could before.
-7. What the server has answered with `ok` survives a crash.
-8. Each successor or deputy that the checklist chooses is the one that the rule below gives, in whatever order the members and holders were entered.
-9. The checklist never replaces a successor or a deputy who has been chosen, even if the tokens change.
-10. A confirmation doesn't outlast its handover, and no account relies on someone who has left.
+1. A circle of accounts that recover only one another never counts as access, and a recovery that needs two things is possible only when both are available.
+2. `rehearse` calls an account safe exactly when the people who stay could get into it. `risks` lists an account under a member exactly when it's safe, but wouldn't be without them. Neither changes anything.
+3. No checklist step leaves an account that we could reach without a way in. If we follow the checklist to its end, the graduates are gone and we can still reach all that we could before.
+4. No graduate comes off an account that has a way in until its successor has confirmed it. While it's vital, that takes its deputy too, who is a different staying member.
+5. Nobody can confirm for a successor or a deputy. While the tokens stay the same, no commands let one token confirm both roles of an account.
+6. A confirmation doesn't outlast its handover, and no account relies on someone who has left.
+7. A vital account stays, and stays vital, until `forget vital` takes its mark back.
+8. The checklist chooses by the rule in README.md, in whatever order the members and holders were entered. It never replaces someone who has been chosen, even if the tokens change.
+9. The checklist names everyone who needs a token to finish it. While anyone is graduating, it warns of a vital account exactly when following it would leave that account resting on one member.
+10. No command moves a member off their token, so their `farewell` stops it, and no command then makes it work again.
 11. The server never starts with a token that has no way to sign in, unless its owner has had their `farewell`.
-12. After a `farewell`, no command makes that person's token work again.
-13. The checklist names everyone who needs a token to finish it.
-14. A club that an earlier build saved loads as it was, with its names, marks, roles and confirmations.
-15. While an account is vital and has a way in, no graduate comes off it until two different staying members have each confirmed it themselves.
-16. `risks` lists an account under a member exactly when a plain `rehearse` calls it safe, and rehearsing without that member loses it. It changes nothing.
-17. A club with no vital accounts, even one that an earlier build saved, is handed over with successors alone.
-18. A rename changes no account's fate: `rehearse` and `risks` find what they found before, under the new name.
-19. After a rename, `show` has the old name nowhere, and has as many lines as before.
-20. A rename never merges two members or two accounts, and a handover goes on from where it was.
-21. While the tokens stay the same, no commands let one token confirm both roles of an account, or move a member off their token, so their `farewell` always stops it.
-22. While anyone is graduating, the checklist warns of a vital account exactly when following it would leave that account resting on one member.
-23. A vital account stays, and stays vital, until `forget vital` takes its mark back.
+12. A rename changes a name everywhere, and nothing else. It never merges two members or two accounts, or changes an account's fate, and a handover goes on from where it was.
+13. What the server has answered with `ok` survives a crash, and a club that an earlier build saved loads as it was.
 
 ## Other rules
-- There's one club to a server, and each person signs in with their own token.
-- `login` takes the rest of its line as the token, less any ASCII whitespace at either end. The line has at most 17 KiB, which has room for the longest token that `TOKENS` allows.
-- If the server refuses a token's name, it doesn't say which, since that may be a token that was put in the name's place. A name is judged as a member's is, so a no-break space at its end is just dropped.
-- Members pool what they have, so a recovery works even if its needs are held by different people.
-- Anyone with a token may use the console, member or not, until their `farewell`. A token's name is matched to the member with that name, ignoring case, so a successor or a deputy needs a token to confirm.
-- A `CIRCLE` line names lost accounts that each have a recovery which leads back to them through the others. It says that recovering them takes one of them only if all their recoveries do, and otherwise that no other works.
-- For each empty role, `checklist` leaves out whoever has the account's other role. It then prefers a member who holds the account already, then one who has a token, then whoever has the fewest accounts, then the first by name. It chooses an account's deputy straight after its successor. A member's accounts are those that they hold or are the successor or the deputy for, each counted once, including those given to them earlier in the same checklist. Names are compared byte by byte, as the console prints them.
-- `successor` and `deputy` accept a member who has no token. `deputy` is refused wherever `successor` would be, and if the account isn't vital. Neither accepts the member who has the other role, so the two can't swap in one command.
-- `checklist` is refused if an account needs a successor and nobody is staying, whether or not it's vital. If just one member is staying and an account needs both roles, it's refused and names the first such account by name.
-- The checklist lists all confirmations, then removals, then farewells, with each account after those that can recover it, circles aside. A circle's accounts come in an order in which they can be opened. A deputy's step comes just after the successor's. Steps may be taken in any order that's safe. Their count has no comma, as in `ok 1098 steps left`.
-- A reachable account that relies on a graduate, as a holder or in a recovery, needs a confirmed successor, even if the others could regain it. If it's vital, it needs a confirmed deputy too, even if it was marked in mid-handover.
-- A deputy may confirm before the successor, and even before there is one. `remove` names the successor until they've confirmed, and then the deputy.
-- A successor or a deputy has to confirm even if they were described as a holder. Confirming makes them a holder.
-- A confirmation ends when whoever made it is replaced, is marked as graduating or is forgotten as a holder, and when the account no longer relies on a graduate. A deputy's role and confirmation also end with `forget vital`, and they keep what they hold.
-- When one role ends or is replaced, the other stays as it was. So a deputy is never promoted to successor.
-- `forget vital` is refused if the account isn't marked.
-- `Lost anyway` includes the accounts that have no way in even now. The last line of `risks` counts out of all the accounts, and says `of 1 account` if there's just one, as `rehearse` does.
-- `risks` and `checklist` take a few seconds at most on the largest club.
-- `remove` also drops each of the account's recoveries that names the graduate. An account that has no way in needs no confirmation for that.
-- `forget member` accepts a member who has a token. That token goes on working, as a non-member's does.
-- To forget a graduate and free their place among the 500, take their token off the server and bring them back with `member` first.
-- If a `member` line names several graduates who still have tokens, its error gives the first by name. That comes before any other fault but a name that can't be parsed.
-- A correction is accepted, with its warning, even if it leaves an account with no way in. It isn't a checklist step. To correct a graduate's holding, first unmark them with `forget graduating`.
-- `forget` refuses a member or an account that another account relies on, and an account that relies on a graduate. For each account in turn, those refusals come before the one for a vital mark.
-- `rename` gives the first of these refusals that applies: the line's form, a name that can't be parsed, an old name that's unknown, a new name that's taken, even by the one being renamed, an invisible character in the new name, and a member whose old name has a token. It works in a full club.
-- Someone who has had their `farewell` can't be renamed, and the error is `ana has graduated`. A member may be renamed to their name once it has no token, as with `member`, and an account never may. A member who takes it frees the graduate's place among the 500.
-- A renamed holder keeps their place among an account's holders, and a recovery's needs are put in order again. A successor or a deputy who has been chosen stays, even if the new name would have lost the tie.
+**Connections**
+- There's one club to a server.
+- `login` takes the rest of its line as the token, less any ASCII whitespace at either end, so a token may have spaces inside it. That line has at most 17 KiB, which has room for the longest token that `TOKENS` allows. Any other line has at most 64 KiB.
+- If the server refuses a token's name, it doesn't say which, since that may be a token that was put in the name's place. A no-break space at a name's end is just dropped.
+- The connection closes if its first line isn't a valid `login`, after a minute's silence before signing in and an hour's after, or if a line is too long or takes over 30 s to arrive. On SIGTERM, whoever is idle is told, and the server exits with code 0.
 - A command whose connection was cut before its reply may still take effect a moment later. `show` has only what's been saved.
-- A name that's repeated in a list counts once.
-- A refused command changes nothing. Repeating a description or a step changes nothing more, and a repeated `rename` is refused.
-- Names ignore case, have at most 64 bytes of UTF-8, and hold no space, `+`, comma or control character. A member and an account can't share one.
-- A saved name that has an invisible character isn't new until it has been forgotten, even after its `farewell`. So `member` and `account` accept it again, and a token can have such a name. `rename` accepts one only as the old name, which is then forgotten.
-- There's room for 500 members, counting those who have graduated, 200 accounts, 10 recoveries of an account and 8 needs in a recovery. A line has at most 64 KiB.
-- `show`, `rehearse`, `risks` and `checklist` wait for enough memory for the club as it is, and close the connection if there isn't enough. Other commands don't wait, so the club can still be corrected.
-- The connection closes if its first line isn't a valid `login`, after a minute's silence before signing in and an hour's after, or if a line is too long or takes over 30 s to arrive.
+- Repeating a description or a step changes nothing more, but a repeated `rename` is refused. A name that's repeated in a list counts once.
+- `show`, `rehearse`, `risks` and `checklist` take a few seconds at most on the largest club. They wait for enough memory, and close the connection if there isn't enough. Other commands don't wait, so the club can still be corrected.
+
+**Names**
+- A member and an account can't share a name. Names are put in order byte by byte, as the console prints them.
+- A `member` line that names a graduate who still has a token is refused for that before any fault but a name that can't be parsed. If there are several, the error gives the first by name.
+- A saved name that has an invisible character isn't new until it has been forgotten, even after its `farewell`. So `member` and `account` accept it again, and a token can have it. `rename` accepts one only as the old name.
+- `rename` gives the first of these refusals that applies: the line's form, a name that can't be parsed, an old name that's unknown or has had its `farewell`, a new name that isn't free, even if it's the old one, an invisible character in the new name, and a member whose old name has a token.
+- `rename` works in a full club, and a member who takes a graduate's name frees a place among the 500.
+- A renamed holder keeps their place among an account's holders. From then on it's the new name that's put in order, as among a recovery's needs, or that breaks a tie.
+
+**Reports**
+- Members pool what they have, so a recovery works even if its needs are held by different people.
+- A `CIRCLE` line names lost accounts that each have a recovery which leads back to them through the others. It says that recovering them takes one of them only if all their recoveries do, and otherwise that no other works.
+- In `risks`, lists of the same length go by name. Its last line counts each listed account once, out of all the accounts, and leaves out `Lost anyway`, which includes those that have no way in even now.
+
+**Handovers**
+- When the checklist counts a member's accounts, it takes those that they hold or have a role for, each once, including those given to them earlier in the same checklist.
+- If just one member is staying, the checklist's refusal names the first account by name that needs both roles. The other accounts can still be handed over, by choosing with `successor`.
+- Steps may be taken in any order that's safe. Their count has no comma, as in `ok 1098 steps left`.
+- An account needs its confirmations even if the others could regain it, or its successor or deputy was described as a holder. Confirming makes them one.
+- If an account is marked as vital in mid-handover, its successor's confirmation stands, but any graduates still on it wait for a deputy.
+- A deputy may confirm before the successor, and even before there is one. `remove` names the successor until they've confirmed, and then the deputy.
+- When one role ends, the other stays as it was, so a deputy is never promoted. Whoever loses a role keeps what they hold.
+- `remove` also drops each of the account's recoveries that names the graduate.
+
+**Corrections**
+- `forget` takes a line's names in order, so an account has to come before any that it relies on.
+- `forget` refuses a member or an account that another account relies on, and an account that relies on a graduate. For each account, those refusals come before the one for a vital mark.
+- To forget a graduating member, or a holding or a recovery of theirs, first unmark them with `forget graduating`.
+- `forget vital` ends the deputy's role, and is refused if the account isn't marked.
+- `forget member` accepts a member who has a token. That token goes on working, as a non-member's does.
