@@ -110,7 +110,6 @@ proof fn search_is_over(
       }
     }
   } by {
-    prove is_settled(accounts, rest, depth)
     access.search_is_over(accounts, rest, name, depth)
   }
 }
@@ -201,11 +200,6 @@ proof fn bits_are_risks(club: Club, people: Set<Name>, needed: Map<Name, BitSet>
   } by {
     spec rest = all_but(people, member)
     largest_groups_decide(club, people, rest, member, name)
-    if people.position(member) is some(at) {
-      prove is_all_but(rest, people, at)
-    } else {
-      access.access_is_kept(club.accounts, people, club.accounts, rest)
-    }
   }
 }
 
