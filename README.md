@@ -172,7 +172,7 @@ These rules are about the club as it was described. They know a person by their 
 **The checklist**
 - It fills each empty role of an account that has a way in and relies on a graduate, and never replaces someone who has been chosen.
 - It chooses among the staying members, leaving out whoever has the account's other role. It prefers a holder of the account, then someone who has a token, then whoever has the fewest accounts so far, then the first by name.
-- It's refused only if an account needs a successor and nobody is staying, if one needs both roles and just one member is staying, or if whoever asks has had their `farewell`.
+- It's refused exactly when an account needs a successor and nobody is staying, when one needs both roles and just one member is staying, or when whoever asks has had their `farewell`.
 - It leaves out no step, and has the confirmations first, then the removals, then the farewells. If whoever asks is graduating, their own farewell comes last.
 - If it's followed in order, with no other change meanwhile, each step is accepted. The graduates are then gone, and just the same accounts have a way in. This supposes that each successor and deputy has a token and types their own `confirm`, and that whoever asked types the rest.
 - Its warnings name just the people who have a confirmation on it and no token, and just the vital accounts that `risks` would list under a member once it had been followed.

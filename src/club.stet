@@ -3,7 +3,7 @@ import ./access {
   Chain, has_its_people, has_way_in, is_held, keeps_each_account, opens_within, ways_in,
 }
 import ./accounts {
-  Account, Recovery, Role, Appointee, in_role, is_carried_over, is_tied_to, renamed,
+  Account, Appointee, Recovery, Role, in_role, is_carried_over, is_tied_to, renamed,
 }
 import ./names { Name }
 import ./refusal { Refusal }

@@ -1,7 +1,7 @@
 // Carries out the requests that change the club.
 import ./access { ways_in }
 import ./checklist {
-  fill_roles, are_roles_filled, is_plan, is_stuck, leaves_last, left_exposed, names_what_is_exposed,
+  are_roles_filled, fill_roles, is_plan, is_stuck, leaves_last, left_exposed, names_what_is_exposed,
   names_who_needs_tokens, needing_tokens, remaining_items,
 }
 import ./club {
